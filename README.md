@@ -1,0 +1,3 @@
+# fieldfetch
+
+Recovers a field logger's data files through its text console alone.
