@@ -1,4 +1,4 @@
-import server/scenarios { CommandResult, run_command }
+import server/scenarios { CommandResult, run_command, start_command }
 
 with scenarios
 
@@ -24,5 +24,30 @@ test "a caller logs in, reads a range and leaves" {
       """
     expect run_command("logs --password lava", input: "field\rlava\rread a 1 3\rexit\rls\r")
       == CommandResult { stdout: screen.replace("\n", "\r\n") }
+  })
+}
+
+test "the call drops after the given number of bytes" {
+  with_station(() => {
+    process = start_command("logs --hang-up-after 33")
+    process.type_text("field\r")
+    expect process.wait_for_exit(1s) == 0
+    expect process.stdout() == "\r\nField logger console\r\nlogin: fi"
+  })
+}
+
+test "a slow line takes its time" {
+  with_station(() => {
+    started = Clock.monotonic()
+    expect run_command("logs --baud 100").stdout.size == 31
+    expect 3.1s <= Clock.monotonic() - started < 3.2s
+  })
+}
+
+test "a seed repeats the noise" {
+  with_station(() => {
+    noisy = run_command("logs --noise 0.3 --seed 5")
+    expect noisy == run_command("logs --noise 0.3 --seed 5") and noisy != run_command("logs")
+    expect run_command("logs --noise 2").exit_code == 2
   })
 }
