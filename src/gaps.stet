@@ -1,0 +1,103 @@
+// The parts of one file that are still missing.
+
+// The bytes from `start` up to but not including `end`.
+pub data Span { start: Size, end: Size } where start < end
+
+// `modified` is the time that the file had when it was first seen to hold these bytes.
+pub data Gap { span: Span, modified: Int }
+
+pub type Gaps { pub readonly size: Size, pub readonly list: List<Gap> }
+  claim every gap in @list { gap.span.end <= @size }
+
+  // The gaps are in order and don't overlap, and those further into the file are no older.
+  claim every j in 0..@list.size {
+    every i in 0..j {
+      @list[i].span.end <= @list[j].span.start and @list[i].modified <= @list[j].modified
+    }
+  }
+
+pub fn Span.size(self) -> Size { @end - @start }
+
+pub spec fn Span.has(self, position: Int) -> Bool { @start <= position < @end }
+
+pub spec fn Gaps.is_missing(self, position: Int) -> Bool {
+  any gap in @list { gap.span.has(position) }
+}
+
+// All of a new file is missing.
+pub fn Gaps.new(size: Size, modified: Int) -> Gaps {
+  claim result.size == size
+  claim every position: Int { result.is_missing(position) == (0 <= position < size) }
+
+  var gaps = Gaps { size: 0, list: [] }
+  gaps.grow(size, modified)
+  gaps
+}
+
+pub fn Gaps.is_empty(self) -> Bool { @list.is_empty() }
+
+pub fn Gaps.missing_bytes(self) -> Size { @list.sum(gap => gap.span.size()) }
+
+pub fn Gaps.grow(edit self, size: Size, modified: Int) {
+  require size >= @size
+  claim @size == size
+  claim every position: Int {
+    @is_missing(position) == ((old self).is_missing(position) or old @size <= position < size)
+  }
+
+  if size == @size { return }
+
+  // What a logger appends is its newest data, even if its clock has been set back.
+  latest = max(modified, @list.last()?.modified else modified)
+  @list.push(Gap { span: Span { start: @size, end: size }, modified: latest })
+  @size = size
+}
+
+// Marks a span as present. Returns false, and changes nothing, unless it lies within one gap.
+pub fn Gaps.fill(edit self, span: Span) -> Bool {
+  claim result == any gap in old @list { gap.span.start <= span.start and span.end <= gap.span.end }
+  claim @size == old @size
+  claim every position: Int {
+    @is_missing(position)
+      == ((old self).is_missing(position) and not (result and span.has(position)))
+  }
+
+  at = @list.find_last_where(gap => gap.span.start <= span.start and span.end <= gap.span.end)
+    else return false
+  Gap { span: around, modified } = @list.remove(at)
+  if span.end < around.end {
+    @list.insert(at, Gap { span: Span { start: span.end, end: around.end }, modified })
+  }
+
+  if around.start < span.start {
+    @list.insert(at, Gap { span: Span { start: around.start, end: span.start }, modified })
+  }
+
+  true
+}
+
+// Returns the spans that aren't missing, in order.
+pub fn Gaps.present(self) -> List<Span> {
+  var spans = List<Span>(), start: Size = 0
+  for gap in @list {
+    if start < gap.span.start { spans.push(Span { start, end: gap.span.start }) }
+    start = gap.span.end
+  }
+
+  if start < @size { spans.push(Span { start, end: @size }) }
+  spans
+}
+
+// Returns the missing spans in order, with those that touch joined into one.
+pub fn Gaps.missing(self) -> List<Span> {
+  var spans = List<Span>()
+  for gap in @list {
+    if spans.last() is some(last) and last.end == gap.span.start {
+      spans[spans.size - 1] = Span { start: last.start, end: gap.span.end }
+    } else {
+      spans.push(gap.span)
+    }
+  }
+
+  spans
+}
