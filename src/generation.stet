@@ -1,0 +1,81 @@
+// One generation of a station's file: contents that may grow, but that never change.
+import crc
+import /share/protocol { Entry, Piece, Status, Version }
+import ./gaps { Gaps, Span }
+
+// A piece that's been saved: its place in the file, and its record's place in the journal.
+pub data Kept { span: Span, record: Span }
+
+pub type Change = same | grown | replaced
+
+pub type Generation {
+  pub readonly version: Version,
+  pub readonly modified: Int,
+  pub readonly gaps: Gaps,
+  pub readonly pieces: List<Kept> = [],
+}
+  claim @gaps.size == @version.size
+  claim every kept in @pieces { kept.span.end <= @version.size }
+
+  // A byte is in a gap exactly if no saved piece has it.
+  claim every position in 0..@version.size {
+    @gaps.is_missing(position) != (any kept in @pieces { kept.span.has(position) })
+  }
+
+pub fn Generation.new(version: Version, modified: Int) -> Generation {
+  claim result.version == version and result.pieces.is_empty()
+
+  Generation { version, modified, gaps: Gaps.new(version.size, modified) }
+}
+
+pub fn Generation.is_complete(self) -> Bool {
+  claim if result {
+    every position in 0..@version.size {
+      any kept in @pieces { kept.span.has(position) }
+    }
+  }
+
+  @gaps.is_empty()
+}
+
+// Follows the file if it has only grown, and says what has happened to it.
+pub fn Generation.follow(edit self, status: Status) -> Change {
+  claim @pieces == old @pieces
+  claim (result is :same) == (status.entry.version == old @version)
+  claim (result is :grown)
+    == (status.prefix == old @version and status.entry.version.size > old @version.size)
+  claim @version == if result is :replaced { old @version } else { status.entry.version }
+
+  now = status.entry
+  if now.version == @version { return :same }
+  if status.prefix != @version or now.version.size <= @version.size { return :replaced }
+  @gaps.grow(now.version.size, now.modified)
+  (@version, @modified) = (now.version, now.modified)
+  :grown
+}
+
+// Adds a piece that belongs here and fills part of a gap. Returns false for any other.
+pub fn Generation.keep(edit self, piece: Piece, record: Span) -> Bool {
+  claim @version == old @version
+  claim if result {
+    piece.version == @version and piece.checksum == crc.crc32(0, piece.bytes)
+  }
+
+  claim if result {
+    @pieces.size == old @pieces.size + 1
+      and @pieces.starts_with(old @pieces)
+      and @pieces.last() is some(kept)
+      and kept.record == record
+      and kept.span.start == piece.offset
+      and kept.span.end == piece.offset + piece.bytes.size
+  } else {
+    @pieces == old @pieces
+  }
+
+  if piece.version != @version or piece.checksum != protocol.checksum(piece.bytes) { return false }
+  if piece.bytes.is_empty() or piece.bytes.size > @version.size - piece.offset { return false }
+  span = Span { start: piece.offset, end: piece.offset + piece.bytes.size }
+  if not @gaps.fill(span) { return false }
+  @pieces.push(Kept { span, record })
+  true
+}
