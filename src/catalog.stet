@@ -1,0 +1,78 @@
+// All that's known about the station's files. It's built from the journal's events, and only those.
+import json { Json }
+import /share/protocol { Entry, Name, Piece, Status }
+import ./gaps { Span }
+import ./generation { Generation }
+
+pub type Event =
+  | seen(Status)
+  | gone(Name)
+  | piece(Piece)
+  | failed_check(Name)  // The file had no gaps, but didn't match its digest.
+
+pub Event is Json { is_saved = true }
+
+// The generations that a name has had. `earlier` has the replaced ones, oldest first.
+pub data History { current: Generation, earlier: List<Generation> = [], is_gone: Bool = false }
+
+pub type Catalog { pub readonly files: Map<Name, History> = Map() }
+
+pub fn Catalog.new() -> Catalog { Catalog {} }
+
+pub fn Event.name(self) -> Name {
+  match self {
+    :seen(status) => status.entry.name
+    :piece(piece) => piece.name
+    :gone(name) | :failed_check(name) => name
+  }
+}
+
+// Whether each piece of `before` is still there, and in the same generation.
+pub spec fn History.has_pieces_of(self, before: History) -> Bool {
+  if @earlier.size == before.earlier.size {
+    @earlier == before.earlier and @current.pieces.starts_with(before.current.pieces)
+  } else {
+    @earlier == before.earlier + [before.current]
+  }
+}
+
+fn first_sight(entry: Entry) -> Generation { Generation.new(entry.version, entry.modified) }
+
+fn History.see(edit self, status: Status) {
+  claim @has_pieces_of(old self)
+  claim @current.version == status.entry.version
+
+  // Pieces carry over only if the station says that the file still has the contents they came from.
+  claim if status.entry.version != old @current.version and status.prefix != old @current.version {
+    @current.pieces.is_empty()
+  }
+
+  @is_gone = false
+  if @current.follow(status) is :replaced {
+    @earlier.push(replace(edit @current, first_sight(status.entry)))
+  }
+}
+
+// `record` is the event's place in the journal. An event that doesn't fit what's known changes
+// nothing, so a record that the disk has damaged can't put the later ones in the wrong file.
+pub fn Catalog.apply(edit self, event: Event, record: Span) {
+  claim every name, before in old @files {
+    event == :failed_check(name) or (@files.get(name) is some(now) and now.has_pieces_of(before))
+  }
+
+  edit history = @files.get(event.name()) else {
+    if event is :seen(status) {
+      @files[event.name()] = History { current: first_sight(status.entry) }
+    }
+
+    return
+  }
+
+  match event {
+    :seen(status) => history.see(status)
+    :gone(_) => history.is_gone = true
+    :piece(piece) => _ = history.current.keep(piece, record)
+    :failed_check(_) =>
+      history.current = Generation.new(history.current.version, history.current.modified)
+  }
+}
