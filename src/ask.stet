@@ -1,0 +1,83 @@
+// Which piece to ask for next, and whether a reply is that piece.
+import crc
+import /share/protocol { Name, Piece, Request, Version }
+import ./catalog { Catalog, History }
+import ./gaps { Gap, Span }
+
+pub data Ask { name: Name, version: Version, span: Span }
+
+// A piece that's exactly what was asked for. Only `Ask.check` makes one.
+pub check Checked { pub piece: read Piece }
+
+// Returns a file's newest gap, unless the station no longer has the file or it's to be skipped.
+fn wanted_gap(name: Name, history: History, skipped: Set<Name>) -> Gap? {
+  claim (result is none)
+    == (history.is_gone or skipped.has(name) or history.current.gaps.is_empty())
+  claim if result is some(gap) {
+    history.current.gaps.list.has(gap) and every other in history.current.gaps.list {
+      other.modified <= gap.modified and other.span.end <= gap.span.end
+    }
+  }
+
+  if history.is_gone or skipped.has(name) { none } else { copy history.current.gaps.list.last() }
+}
+
+fn newest_gap(catalog: Catalog, skipped: Set<Name>) -> (Name, Gap)? {
+  claim if result is some((name, gap)) {
+    catalog.files.get(name) is some(history) and wanted_gap(name, history, skipped) == gap
+  }
+
+  claim every name, history in catalog.files {
+    if wanted_gap(name, history, skipped) is some(other) {
+      result is some((_, gap)) and other.modified <= gap.modified
+    }
+  }
+
+  var best: (Name, Gap)? = none
+  for name, history in catalog.files {
+    gap = wanted_gap(name, history, skipped) else continue
+
+    // Loggers number their files or name them by date, so a tie goes to the later name.
+    if best is some((best_name, best_gap)) {
+      if gap.modified < best_gap.modified { continue }
+      if gap.modified == best_gap.modified and name < best_name { continue }
+    }
+
+    best = (name, gap)
+  }
+
+  best
+}
+
+// Asks for the end of the newest gap. Returns none if there's nothing left to ask for.
+pub fn newest(catalog: Catalog, skipped: Set<Name>, max_bytes: Size) -> Ask? {
+  require max_bytes >= 1
+  claim (result is none) == (newest_gap(catalog, skipped) is none)
+  claim if result is some(ask) and newest_gap(catalog, skipped) is some((name, gap)) {
+    ask.name == name
+      and ask.version == catalog.files[name].current.version
+      and ask.span.end == gap.span.end
+      and ask.span.size() == min(max_bytes, gap.span.size())
+  }
+
+  (name, gap) = try newest_gap(catalog, skipped)
+  span = Span { start: max(gap.span.start, gap.span.end - max_bytes), end: gap.span.end }
+  Ask { name, version: catalog.files[name].current.version, span }
+}
+
+pub fn Ask.request(self) -> Request { :read(@name, @span.start, @span.size(), @version.size) }
+
+pub fn Ask.check(self, piece: Piece) -> Checked? {
+  claim (result is not none)
+    == (piece.name == @name
+      and piece.version == @version
+      and piece.offset == @span.start
+      and piece.offset + piece.bytes.size == @span.end
+      and piece.checksum == crc.crc32(0, piece.bytes))
+  claim if result is some(checked) { checked.piece == piece }
+
+  if piece.name != @name or piece.version != @version { return none }
+  if piece.offset != @span.start or piece.bytes.size != @span.size() { return none }
+  if piece.checksum != protocol.checksum(piece.bytes) { return none }
+  Checked { piece }
+}
