@@ -1,0 +1,112 @@
+// Saved progress. The journal has a line for each event: a CRC-32, a space and the event as JSON.
+// Lines are only ever added, and each is on the disk before the catalog learns of it.
+import crc
+import io
+import json
+import /share/protocol { Name, Status }
+import ./ask { Checked }
+import ./catalog { Catalog, Event }
+import ./gaps { Span }
+import ./generation { Generation }
+
+// Holds the journal's lock, so only one fetch can use a folder at a time. `changed` has the names
+// whose files in the output folder may be out of date.
+pub unique type Journal { log: io.Appender, pub readonly catalog: Catalog, changed: Set<Name> }
+
+// `end` is where the last intact record ends, and `damaged` counts the others before that.
+type Replay { catalog: Catalog, end: Size = 0, damaged: Size = 0 }
+
+fn journal_path(folder: Path) -> Path { "{folder}/fieldfetch.journal" }
+
+fn checksum_word(text: [u8]) -> Text { crc.crc32(0, text).hex(8) }
+
+fn encode(event: Event) -> Text {
+  text = json.encode(event)
+  "{checksum_word(text)} {text}"
+}
+
+// Returns none for a damaged record. An intact one that can't be read is from a newer version of
+// this program, and going on without it could lose data.
+fn decode(file: io.File, line: [u8]) -> Event? {
+  (checksum, some(text)) = line.cut(' ') else return none
+  if checksum != checksum_word(text).bytes { return none }
+  json.decode_saved<Event>(text) catch _ { fail file.error(:unsupported) }
+}
+
+fn replay(file: io.File) -> Replay {
+  var found = Replay { catalog: Catalog.new() }, skipped: Size = 0, input = file.reader()
+  loop {
+    start = input.position()
+    line = input.read_until('\n') else return found
+    is_whole = input.position() > start + line.size
+    if is_whole and decode(file, line) is some(event) {
+      found.catalog.apply(event, Span { start, end: start + line.size })
+      (found.end, found.damaged) = (input.position(), skipped)
+    } else {
+      skipped += 1
+    }
+  }
+}
+
+// Reads what's been saved so far, even while a fetch is adding to it.
+pub fn read_catalog(folder: Path) -> Catalog { replay(io.open(journal_path(folder))).catalog }
+
+// Fails with `busy` if another fetch has the journal open.
+pub fn Journal.open(folder: Path) -> Journal {
+  io.make_folders(folder)
+  var log = io.open_appender(journal_path(folder), wait: 0s)
+  Replay { catalog, end, damaged } = replay(log.file)
+  if damaged > 0 {
+    Log.line("fieldfetch: damaged records in the journal were skipped: {damaged}")
+  }
+
+  log.cut_to(end)  // A crash may have left part of a record.
+  changed = Set.of(catalog.files.keys())
+  Journal { log, catalog, changed }
+}
+
+fn Journal.record(edit self, events: [Event]) {
+  // Nothing counts as saved until the disk has it.
+  claim before Catalog.apply(_, _, _) { io.Appender.sync returned _ }
+  claim io.Appender.cut_to never called
+
+  if events.is_empty() { return }
+  var records = List<Span>()
+  for event in events {
+    (start, line) = (@log.size, encode(event))
+    @log.add("{line}\n")
+    records.push(Span { start, end: start + line.size })
+  }
+
+  @log.sync()
+  for at, event in events {
+    @catalog.apply(event, records[at])
+    @changed.add(event.name())
+  }
+}
+
+pub fn Journal.note_seen(edit self, files: [Status]) {
+  @record(files.map(file => Event.seen(file)))
+}
+
+pub fn Journal.note_gone(edit self, names: [Name]) { @record(names.map(name => Event.gone(name))) }
+
+pub fn Journal.note_failed_check(edit self, name: Name) { @record([:failed_check(name)]) }
+
+pub fn Journal.keep(edit self, checked: Checked) { @record([:piece(checked.piece)]) }
+
+// Returns the names that have changed since the last call, or all of them at the first.
+pub fn Journal.take_changed(edit self) -> List<Name> { replace(edit @changed, Set()).keys() }
+
+// Joins the generation's pieces that lie within a span.
+pub fn Journal.read(self, saved: Generation, span: Span) -> List<u8> {
+  var contents = List<u8>()
+  within = saved.pieces.filter(kept => span.start <= kept.span.start and kept.span.end <= span.end)
+  for kept in within.sorted_by(kept => kept.span.start) {
+    line = @log.file.read_exact(kept.record.start, kept.record.size()) else []
+    some(:piece(piece)) = decode(@log.file, line) else fail @log.file.error(:changed)
+    contents.extend(piece.bytes)
+  }
+
+  contents
+}

@@ -1,0 +1,64 @@
+import system { FakeDisk }
+import ./samples { save_piece, status_of }
+
+with Fs, Disk, FileInfo, FileControl = FakeDisk.new()
+
+const path: Str = "out/fieldfetch.journal"
+
+fn save_two_pieces() {
+  var log = Journal.open("out")
+  log.note_seen([status_of("a", "abcdef")])
+  save_piece(edit log, "a", "abcdef", 4, 6)
+  save_piece(edit log, "a", "abcdef", 2, 4)
+}
+
+fn missing_spans() -> List<Span> {
+  Journal.open("out").catalog.files["a"].current.gaps.missing()
+}
+
+test "saved pieces outlast a power cut, and read back in order" {
+  save_two_pieces()
+  Disk.restart(each(0..10))
+  log = Journal.open("out")
+  expect log.read(log.catalog.files["a"].current, Span { start: 2, end: 6 }) == "cdef".bytes
+}
+
+test "a torn record is cut off, and later ones are kept" {
+  save_two_pieces()
+  whole = io.read("out/fieldfetch.journal")
+  Fs.write_file(path, whole[..whole.size - each(1, 2, 50)])
+  expect missing_spans() == [Span { start: 0, end: 4 }]
+
+  var log = Journal.open("out")
+  save_piece(edit log, "a", "abcdef", 1, 4)
+  _ = take log
+  expect missing_spans() == [Span { start: 0, end: 1 }]
+}
+
+test "a damaged record costs only its own piece" {
+  save_two_pieces()
+  Fs.write_file(path, io.read_text("out/fieldfetch.journal").replace(`"offset":4`, `"offset":0`))
+  expect missing_spans() == [Span { start: 0, end: 2 }, Span { start: 4, end: 6 }]
+}
+
+test "a journal from a newer version is left alone" {
+  record = `{"moved":"a"}`
+  Fs.write_file(path, "{checksum_word(record)} {record}\n")
+  expect Journal.open("out") fails io.Error { reason: :unsupported, .. }
+  expect io.read_text("out/fieldfetch.journal").contains(record)
+}
+
+test "a piece that the disk has no room for isn't counted" {
+  save_two_pieces()
+  var log = Journal.open("out")
+  Fs.free_bytes = 0
+  expect save_piece(edit log, "a", "abcdef", 0, 2) fails io.Error { reason: :full, .. }
+  expect log.catalog.files["a"].current.gaps.missing_bytes() == 2
+}
+
+test "one fetch has the journal at a time, though anyone may read it" {
+  save_two_pieces()
+  _first = Journal.open("out")
+  expect Journal.open("out") fails io.Error { reason: :busy, .. }
+  expect read_catalog("out").files.has("a")
+}
