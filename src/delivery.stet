@@ -1,0 +1,52 @@
+// Gives finished files their final names, in files/.
+import io
+import sha256
+import /share/protocol { Name, Version }
+import ./gaps { Span }
+import ./journal { Journal }
+
+pub type Delivery = has_gaps | failed_check | delivered | already_there
+
+// Delivers a file if it has no gaps and matches the station's digest.
+pub fn deliver(folder: Path, log: Journal, name: Name) -> Delivery {
+  claim before install(_, installed, contents) {
+    installed == name
+      and log.catalog.files.get(name) is some(history)
+      and history.current.is_complete()
+      and contents.size == history.current.version.size
+      and sha256.sha256(contents) == history.current.version.digest
+  }
+
+  current = log.catalog.files[name].current
+  if not current.is_complete() { return :has_gaps }
+  size = current.version.size
+  contents: List<u8> = if size == 0 { [] } else { log.read(current, Span { start: 0, end: size }) }
+  if Version.of(contents) != current.version { return :failed_check }
+  install(folder, name, contents)
+}
+
+fn install(folder: Path, name: Name, contents: [u8]) -> Delivery {
+  path: Path = "{folder}/files/{name}"
+  if io.exists(path) {
+    existing = io.read(path)
+    if existing == contents { return :already_there }
+
+    // Only a longer copy may take a file's place. The station may no longer have any other.
+    if not contents.starts_with(existing) { move_to_earlier(folder, name) }
+  }
+
+  // The draft is outside files/, so that not even a crash leaves anything unfinished there.
+  draft: Path = "{folder}/fieldfetch.draft"
+  io.save(draft, contents)
+  io.make_folders("{folder}/files")
+  io.rename(draft, path)
+  :delivered
+}
+
+fn move_to_earlier(folder: Path, name: Name) {
+  earlier: Path = "{folder}/earlier/{name}"
+  io.make_folders(earlier)
+  var number = 1
+  while io.exists("{earlier}/{number}") { number += 1 }
+  io.rename("{folder}/files/{name}", "{earlier}/{number}")
+}
