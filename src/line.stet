@@ -1,0 +1,74 @@
+// One call to the station: a program of the user's, such as cu, at the other end of a
+// pseudo-terminal. The call lasts as long as the program does.
+import exec
+import net
+import system
+import tasks
+
+const read_bytes = 4096
+const hang_up_grace = 2s
+
+pub table CallEnd | reason: LogLine {
+  hung_up         | "the line hung up"
+  no_answer       | "the station doesn't answer"
+  login_refused   | "the login was refused"
+  logged_out      | "the station logged us out"
+  too_many_errors | "too many replies in a row were damaged or wrong"
+  interrupted     | "interrupted"
+}
+
+pub data CannotDial { reason: system.FsError }
+
+pub type Line { child: exec.Child, terminal: net.ConnId }
+
+// As on a serial line, the terminal neither echoes nor translates, and no byte is a signal.
+fn raw_modes() -> exec.TerminalModes {
+  var modes = exec.TerminalModes {}
+  modes.set([:icanon, :echo, :isig, :iexten, :icrnl, :ixon, :opost], false)
+  modes
+}
+
+pub fn Line.dial(command: Command) -> Line {
+  options = exec.Start {
+    input: :terminal,
+    output: :terminal,
+    error: :inherit,
+    terminal_modes: raw_modes(),
+  }
+
+  child = match exec.start(command, options) {
+    :started(started) => started
+    :not_runnable => fail CannotDial { reason: :invalid }
+    :failed(reason) => fail CannotDial { reason }
+  }
+
+  terminal = Exec.stream(child, :input) else panic("the child's input is a terminal")
+  Line { child, terminal }
+}
+
+pub fn Line.send(self, keys: [u8], timeout: Duration) {
+  outcome = tasks.limit_waits(timeout, () => Net.write(@terminal, keys))
+  if tasks.is_canceled() { fail CallEnd.interrupted }
+  match outcome {
+    :sent => {}
+    :timed_out | :canceled => fail CallEnd.no_answer
+    :closed | :malformed => fail CallEnd.hung_up
+  }
+}
+
+// Adds the next bytes to `input`. Returns false if the line stays quiet for the whole timeout.
+pub fn Line.receive(self, edit input: List<u8>, timeout: Duration) -> Bool {
+  outcome = tasks.limit_waits(timeout, () => Net.read(@terminal, edit input, read_bytes))
+  if tasks.is_canceled() { fail CallEnd.interrupted }
+  match outcome {
+    :ok(_) => true
+    :timed_out | :canceled => false
+    :closed | :malformed => fail CallEnd.hung_up
+  }
+}
+
+// Gives the program time to release its modem before it's killed.
+pub fn Line.hang_up(take self) {
+  Net.close(@terminal)
+  _ = exec.stop(@child, :hup, hang_up_grace)
+}
