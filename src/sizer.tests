@@ -1,0 +1,56 @@
+import random
+
+fn line_bytes(piece_bytes: Int) -> Int { piece_bytes * 4 / 3 + 200 }
+
+fn chance_of_success(piece_bytes: Int, error_rate: F64) -> F64 {
+  (1.0 - error_rate).pow(F64(line_bytes(piece_bytes)))
+}
+
+// The share of the line that's useful data, with the best size that never changes.
+fn best_fixed_share(error_rate: F64) -> F64 {
+  var best = 0.0
+  for size in 1..=32_768 by 7 {
+    best = max(best, F64(size) * chance_of_success(size, error_rate) / F64(line_bytes(size)))
+  }
+
+  best
+}
+
+// The same share with the sizer's choices, over some exchanges.
+fn Sizer.useful_share(edit self, error_rate: F64, exchanges: Int) -> F64 {
+  var rng = random.new(1), useful = 0, total = 0
+  for _ in 0..exchanges {
+    size = @piece_bytes()
+    total += line_bytes(size)
+    if rng.chance(chance_of_success(size, error_rate)) {
+      useful += size
+      @note_success(line_bytes(size))
+    } else {
+      @note_failure()
+    }
+  }
+
+  F64(useful) / F64(total)
+}
+
+test "it does nearly as well as the best fixed size, at any error rate" {
+  error_rate = each(0.0, 0.00001, 0.0001, 0.001, 0.003, 0.01)
+  var sizer = Sizer.new()
+  expect sizer.useful_share(error_rate, 5000) >= 0.9 * best_fixed_share(error_rate)
+}
+
+test "it follows a line that turns bad, and then recovers" {
+  var sizer = Sizer.new()
+  _ = sizer.useful_share(0.0, 1000)
+  expect sizer.piece_bytes() == 32_768 and sizer.page_files() == 256
+  _ = sizer.useful_share(0.005, 30)
+  expect sizer.piece_bytes() < 256
+  _ = sizer.useful_share(0.0, 100)
+  expect sizer.piece_bytes() > 2048
+}
+
+test "it ends at the smallest size on a hopeless line" {
+  var sizer = Sizer.new()
+  _ = sizer.useful_share(1.0, 30)
+  expect sizer.piece_bytes() == 32 and sizer.page_files() == 1
+}
