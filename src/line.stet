@@ -14,7 +14,7 @@ pub table CallEnd | reason: LogLine {
   login_refused   | "the login was refused"
   logged_out      | "the station logged us out"
   too_many_errors | "too many replies in a row were damaged or wrong"
-  interrupted     | "interrupted"
+  interrupted     | "the run was interrupted"
 }
 
 pub data CannotDial { reason: system.FsError }

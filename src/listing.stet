@@ -1,0 +1,22 @@
+// A pass through the station's list of files, a page at a time. It goes by name, so files that come
+// and go meanwhile can't make it skip another.
+import /share/protocol { Name, Page, Request }
+
+pub type Listing { after: Name? = none, pub readonly is_finished: Bool = false }
+
+pub fn Listing.new() -> Listing { Listing {} }
+
+pub fn Listing.request(self, count: Size) -> Request { :list(count, @after) }
+
+// Moves past the page. Returns false, and stays where it is, unless the page is the next one.
+pub fn Listing.advance(edit self, page: Page) -> Bool {
+  if page.after != @after or (page.has_more and page.files.is_empty()) { return false }
+  var last = copy @after
+  for file in page.files {
+    if last is some(previous) and file.name() <= previous { return false }
+    last = file.name()
+  }
+
+  (@after, @is_finished) = (last, not page.has_more)
+  true
+}
