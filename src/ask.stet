@@ -1,6 +1,6 @@
 // Which piece to ask for next, and whether a reply is that piece.
 import crc
-import /share/protocol { Name, Piece, Request, Version }
+import /share/protocol { Name, Piece, Reply, Request, Version }
 import ./catalog { Catalog, History }
 import ./gaps { Gap, Span }
 
@@ -80,4 +80,16 @@ pub fn Ask.check(self, piece: Piece) -> Checked? {
   if piece.offset != @span.start or piece.bytes.size != @span.size() { return none }
   if piece.checksum != protocol.checksum(piece.bytes) { return none }
   Checked { piece }
+}
+
+// Whether the reply says that the file no longer has the contents that were asked for. A reply to
+// a request that noise has changed never does.
+pub fn Ask.is_outdated_by(self, reply: Reply) -> Bool {
+  match reply {
+    :piece(piece) =>
+      piece.name == @name and piece.version.size == @version.size and piece.version != @version
+    :status(status) => status.entry.name == @name and status.entry.version.size < @version.size
+    :missing(name) => name == @name
+    :page(_) | :unreadable(_) | :error(_) => false
+  }
 }

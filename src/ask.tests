@@ -56,3 +56,14 @@ test "a piece has to be the one that was asked for" {
 
   expect asked.check(bad) is none
 }
+
+test "a changed file is told from a garbled request" {
+  asked = Ask { name: "a", version: Version.of("abcd"), span: Span { start: 1, end: 3 } }
+  expect asked.is_outdated_by(:piece(piece_of("a", "abcx", 1, 3)))
+  expect asked.is_outdated_by(:status(status_of("a", "abc", 4)))
+  expect asked.is_outdated_by(:missing("a"))
+
+  expect not asked.is_outdated_by(:piece(piece_of("a", "abc", 1, 3)))
+  expect not asked.is_outdated_by(:status(status_of("a", "abcd", 6)))
+  expect not asked.is_outdated_by(:missing("q"))
+}

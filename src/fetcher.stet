@@ -6,14 +6,22 @@ import ./listing { Listing }
 import ./output
 import ./sizer { Sizer }
 
-pub type Step = list(Request) | read(Ask)
+// A file that's replaced again and again is always the newest, and would hold up all the others.
+const max_restarts = 3
 
-// `set_aside` has the files that this run has given up on.
+// `stat` asks what has become of a file that was last seen with `base` bytes.
+pub type Step = list(Request) | stat(name: Name, base: Size) | read(Ask)
+
+// `changed` has the files that are no longer as the catalog has them. `restarts` counts the times
+// that each has had to start over since it was last delivered, and `set_aside` has those that this
+// run has given up on.
 pub unique type Fetcher {
   folder: Path,
   log: Journal,
   sizer: Sizer,
   listing: Listing,
+  changed: Set<Name> = Set(),
+  restarts: Map<Name, Int> = Map(),
   set_aside: Set<Name> = Set(),
   pub readonly bytes_saved: Size = 0,
 }
@@ -38,6 +46,7 @@ pub fn Fetcher.has_everything(self) -> Bool { @next_step() is none and @set_asid
 pub fn Step.request(self) -> Request {
   match self {
     :list(request) => request
+    :stat(name, base) => :stat(name, base)
     :read(asked) => asked.request()
   }
 }
@@ -45,6 +54,10 @@ pub fn Step.request(self) -> Request {
 // Returns none when there's nothing left to ask.
 pub fn Fetcher.next_step(self) -> Step? {
   if not @listing.is_finished { return :list(@listing.request(@sizer.page_files())) }
+  for name in @changed {
+    return :stat(name, @log.catalog.files[name].current.version.size)
+  }
+
   :read(try ask.newest(@log.catalog, @set_aside, @sizer.piece_bytes()))
 }
 
@@ -52,6 +65,7 @@ pub fn Fetcher.next_step(self) -> Step? {
 pub fn Fetcher.take_reply(edit self, step: Step, reply: Reply?, bytes_heard: Size) -> Bool {
   is_answer = reply is some(intact) and match step {
     :list(_) => @take_page(intact)
+    :stat(name, base) => @take_status(name, base, intact)
     :read(asked) => @take_piece(asked, intact)
   }
 
@@ -65,21 +79,47 @@ fn Fetcher.take_page(edit self, reply: Reply) -> Bool {
 
   var seen = List<Status>()
   for file in page.files {
-    match file {
-      :unreadable(name) => @give_up_on(name, "the station can't read it")
-      :file(entry) => if not @log.catalog.files.has(entry.name) {
-        seen.push(Status { entry, prefix: entry.version })
-      }
+    :file(entry) = file else {
+      @give_up_on(file.name(), "the station can't read it")
+      continue
+    }
+
+    // A page can't tell a file that has grown from one that's been replaced, so that takes a stat.
+    match @log.catalog.files.get(entry.name) {
+      some(known) if known.current.version != entry.version => _ = @changed.add(entry.name)
+      some(known) if not known.is_gone => {}
+      else => seen.push(Status { entry, prefix: entry.version })
     }
   }
 
+  @log.note_gone(listing.vanished(page, @log.catalog))
   @log.note_seen(seen)
   for status in seen { @finish(status.entry.name) }  // An empty file is complete already.
   true
 }
 
+fn Fetcher.take_status(edit self, name: Name, base: Size, reply: Reply) -> Bool {
+  match reply {
+    :status(status) => {
+      // The digest of some other prefix would make a file that has grown look replaced.
+      if status.entry.name != name { return false }
+      if status.prefix.size != min(base, status.entry.version.size) { return false }
+      if @log.catalog.files[name].current.compare(status) is not :grown { @note_restart(name) }
+      @log.note_seen([status])
+      @finish(name)
+    }
+    :missing(missing) if missing == name => @log.note_gone([name])
+    :unreadable(unreadable) if unreadable == name => @give_up_on(name, "the station can't read it")
+    else => return false
+  }
+
+  @changed.swap_remove(name)
+  true
+}
+
 fn Fetcher.take_piece(edit self, asked: Ask, reply: Reply) -> Bool {
   match reply {
+    _ if asked.is_outdated_by(reply) => _ = @changed.add(asked.name)
     :piece(piece) => {
       @log.keep(asked.check(piece) else return false)
       @bytes_saved += piece.bytes.size
@@ -92,10 +132,20 @@ fn Fetcher.take_piece(edit self, asked: Ask, reply: Reply) -> Bool {
   true
 }
 
-// Noise can hardly get past both a frame's checksum and a piece's, so a file that fails its check
-// points to a fault that a second try would only repeat.
 fn Fetcher.finish(edit self, name: Name) {
-  if output.finish(@folder, edit @log, name) is :failed_check { @set_aside.add(name) }
+  match output.finish(@folder, edit @log, name) {
+    :has_gaps => {}
+    :delivered | :already_there => _ = @restarts.swap_remove(name)
+
+    // Noise can hardly get past both a frame's checksum and a piece's, so this points to a fault
+    // that a second try would only repeat.
+    :failed_check => _ = @set_aside.add(name)
+  }
+}
+
+fn Fetcher.note_restart(edit self, name: Name) {
+  @restarts.increment(name)
+  if @restarts[name] > max_restarts { @give_up_on(name, "it keeps being replaced") }
 }
 
 fn Fetcher.give_up_on(edit self, name: Name, reason: LogLine) {

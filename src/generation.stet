@@ -38,6 +38,12 @@ pub fn Generation.is_complete(self) -> Bool {
   @gaps.is_empty()
 }
 
+pub fn Generation.compare(self, status: Status) -> Change {
+  now = status.entry.version
+  if now == @version { return :same }
+  if status.prefix == @version and now.size > @version.size { :grown } else { :replaced }
+}
+
 // Follows the file if it has only grown, and says what has happened to it.
 pub fn Generation.follow(edit self, status: Status) -> Change {
   claim @pieces == old @pieces
@@ -46,12 +52,13 @@ pub fn Generation.follow(edit self, status: Status) -> Change {
     == (status.prefix == old @version and status.entry.version.size > old @version.size)
   claim @version == if result is :replaced { old @version } else { status.entry.version }
 
-  now = status.entry
-  if now.version == @version { return :same }
-  if status.prefix != @version or now.version.size <= @version.size { return :replaced }
-  @gaps.grow(now.version.size, now.modified)
-  (@version, @modified) = (now.version, now.modified)
-  :grown
+  change = @compare(status)
+  if change is :grown {
+    @gaps.grow(status.entry.version.size, status.entry.modified)
+    (@version, @modified) = (status.entry.version, status.entry.modified)
+  }
+
+  change
 }
 
 // Adds a piece that belongs here and fills part of a gap. Returns false for any other.

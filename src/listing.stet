@@ -1,6 +1,7 @@
 // A pass through the station's list of files, a page at a time. It goes by name, so files that come
 // and go meanwhile can't make it skip another.
 import /share/protocol { Name, Page, Request }
+import ./catalog { Catalog }
 
 pub type Listing { after: Name? = none, pub readonly is_finished: Bool = false }
 
@@ -19,4 +20,18 @@ pub fn Listing.advance(edit self, page: Page) -> Bool {
 
   (@after, @is_finished) = (last, not page.has_more)
   true
+}
+
+// Whether the page would have the name, if the station had such a file.
+fn covers(page: Page, name: Name) -> Bool {
+  if page.after is some(after) and name <= after { return false }
+  not page.has_more or (page.files.last() is some(last) and name <= last.name())
+}
+
+// Returns the files that the page shows to have gone since they were last seen.
+pub fn vanished(page: Page, known: Catalog) -> List<Name> {
+  listed = Set.of(page.files.map(file => file.name()))
+  known.files.filter_map((name, history) => {
+    if not history.is_gone and covers(page, name) and not listed.has(name) { name } else { none }
+  })
 }

@@ -1,6 +1,9 @@
 // These tests run the real fetcher against the real station, on a simulated machine.
 import random
-import server/scenarios { CommandResult, read_file, read_file_bytes, run_command, wait, write_file }
+import server/scenarios {
+  CommandResult, read_file, read_file_bytes, remove_file, run_command, start_command, wait,
+  write_file,
+}
 import ./station/main as station
 
 with scenarios
@@ -82,5 +85,86 @@ test "mistakes have their own exit codes" {
       exit_code: 2,
       stderr: "fieldfetch: the dialing program can't be run: no such file or folder\n",
     }
+  })
+}
+
+// Leaves the end of logs/a fetched, and returns the offset at which that starts.
+fn fetch_part_of_a() -> Int {
+  run = fetch_with("-v", "--hang-up-after 2000")
+  expect run.exit_code == 1 and read_file("out/files/a") is none
+  (_, offset, _) = reads(run).last() else panic("a piece was read")
+  offset
+}
+
+test "a file that grows between calls keeps its pieces" {
+  with_station(() => {
+    write_file("logs/a", samples(1, 5000))
+    offset = fetch_part_of_a()
+    grown = samples(1, 5000) + samples(2, 1000)
+    write_file("logs/a", grown)
+
+    run = fetch_with("-v")
+    expect run.exit_code == 0 and read_file_bytes("out/files/a") == grown
+    expect reads(run).sum(((_, _, length)) => length) == offset + 1000
+  })
+}
+
+test "a file that's replaced between calls starts over, and its old pieces are kept apart" {
+  with_station(() => {
+    first = samples(1, 5000)
+    write_file("logs/a", first)
+    offset = fetch_part_of_a()
+
+    // Only the first byte tells each of these from the old file, or from more of it.
+    second = [first[0] ^ 1] + (first + samples(2, 500))[1..each(4000, 5000, 5500)]
+    write_file("logs/a", second)
+    expect fetch_with().exit_code == 0 and read_file_bytes("out/files/a") == second
+    expect read_file_bytes("out/partial/a/gen1.{offset}-5000") == first[offset..]
+    expect read_file("out/gaps.txt")
+      == map_header
+        + "a 1 replaced {5000 - offset}/5000 0-{offset}\na 2 complete {second.size}/{second.size}\n"
+  })
+}
+
+test "a file that has gone stays on the map, and is resumed if it comes back" {
+  with_station(() => {
+    write_file("logs/a", samples(1, 5000))
+    offset = fetch_part_of_a()
+    remove_file("logs/a")
+    expect fetch_with().exit_code == 0
+    expect read_file("out/gaps.txt") == map_header + "a 1 gone {5000 - offset}/5000 0-{offset}\n"
+
+    write_file("logs/a", samples(1, 5000))
+    expect reads(fetch_with("-v")).sum(((_, _, length)) => length) == offset
+    expect read_file_bytes("out/files/a") == samples(1, 5000)
+  })
+}
+
+test "a change in the middle of a call is noticed" {
+  with_station(() => {
+    write_file("logs/a", samples(1, 5000))
+    process = start_command("fetch out -- station logs --baud 9600")
+    wait(3s)
+    change = each("same size", "shorter", "removed")
+    now = samples(2, if change == "shorter" { 100 } else { 5000 })
+    if change == "removed" { remove_file("logs/a") } else { write_file("logs/a", now) }
+
+    expect process.wait_for_exit(1m) == 0
+    expect read_file_bytes("out/files/a") == read_file_bytes("logs/a")
+  })
+}
+
+test "a file that keeps being replaced doesn't hold up the others" {
+  with_station(() => {
+    write_file("logs/a", samples(1, 500))
+    write_file("logs/status", samples(2, 5000))
+    process = start_command("fetch out -- station logs --baud 9600")
+    for round in 3..13 {
+      wait(2s)
+      write_file("logs/status", samples(round, 5000))
+    }
+
+    expect process.exit_code() == 1 and read_file_bytes("out/files/a") == samples(1, 500)
+    expect process.stderr().contains("status is left for the next run: it keeps being replaced")
   })
 }
