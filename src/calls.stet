@@ -1,5 +1,6 @@
-// Calls the station, and runs the fetcher's steps over the line.
+// Calls the station, as often as it takes, and runs the fetcher's steps over the line.
 import io
+import tasks
 import /share/protocol
 import ./fetcher { Fetcher }
 import ./line { CallEnd }
@@ -8,14 +9,29 @@ import ./session { Login, Session }
 // After this many, a new call is likelier to help than another try.
 const max_errors_in_a_row = 30
 
-pub data Plan { login: Login, timeout: Duration, is_verbose: Bool }
+pub type CallCount = Int where it >= 1
+
+// An idle call is one in which no command got its answer.
+pub data Plan {
+  login: Login,
+  timeout: Duration,
+  max_calls: CallCount?,
+  max_idle_calls: CallCount,
+  redial_wait: Duration,
+  is_verbose: Bool,
+}
 
 fn converse(edit work: Fetcher, edit console: Session, plan: Plan) {
   console.log_in(plan.login)
   var errors = 0
   while work.next_step() is some(step) {
     heard_before = console.bytes_heard
-    reply = console.exchange(step.request())
+    reply = console.exchange(step.request()) catch end {
+      // Pieces have to shrink for this too, or they might never fit in a short call.
+      _ = work.take_reply(step, none, 0)
+      fail end
+    }
+
     is_answer = work.take_reply(step, reply, console.bytes_heard - heard_before)
     if plan.is_verbose { log_exchange(step.request(), reply, is_answer) }
     errors = if is_answer { 0 } else { errors + 1 }
@@ -33,11 +49,32 @@ fn log_exchange(request: protocol.Request, reply: protocol.Reply?, is_answer: Bo
   io.print_error("{request.text()}: {outcome}")
 }
 
-pub fn make_call(edit work: Fetcher, command: Command, plan: Plan) {
-  saved_before = work.bytes_saved
-  var console = Session.dial(command, plan.timeout), ending: LogLine = "nothing is left to ask for"
+// Returns why the call ended.
+fn make_call(edit work: Fetcher, command: Command, plan: Plan) -> LogLine {
+  var console = Session.dial(command, plan.timeout), ending: LogLine = "nothing was left to ask for"
+  work.begin_call()
   converse(edit work, edit console, plan) catch CallEnd(end) { ending = end.reason }
   console.hang_up()
-  work.update_output()
-  Log.line("fieldfetch: saved {work.bytes_saved - saved_before} bytes, and then {ending}")
+  ending
+}
+
+// Calls until there's nothing left to ask for, or the plan says to stop.
+pub fn run(edit work: Fetcher, command: Command, plan: Plan) {
+  var calls = 0, idle_calls = 0
+  loop {
+    (saved_before, answers_before) = (work.bytes_saved, work.answers)
+    ending = make_call(edit work, command, plan)
+    work.update_output()
+    calls += 1
+    idle_calls = if work.answers == answers_before { idle_calls + 1 } else { 0 }
+    Log.line("fieldfetch: call {calls} saved {work.bytes_saved - saved_before} bytes, and {ending}")
+
+    if work.next_step() is none or calls == plan.max_calls { return }
+    if idle_calls == plan.max_idle_calls {
+      Log.line("fieldfetch: giving up, since the calls are getting nowhere")
+      return
+    }
+
+    if tasks.sleep(plan.redial_wait) is not :woke { return }
+  }
 }

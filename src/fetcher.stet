@@ -14,16 +14,18 @@ pub type Step = list(Request) | stat(name: Name, base: Size) | read(Ask)
 
 // `changed` has the files that are no longer as the catalog has them. `restarts` counts the times
 // that each has had to start over since it was last delivered, and `set_aside` has those that this
-// run has given up on.
+// run has given up on. `listing_debt` is the bytes of pages that no saved data has made up for yet.
 pub unique type Fetcher {
   folder: Path,
   log: Journal,
   sizer: Sizer,
   listing: Listing,
+  listing_debt: Size = 0,
   changed: Set<Name> = Set(),
   restarts: Map<Name, Int> = Map(),
   set_aside: Set<Name> = Set(),
   pub readonly bytes_saved: Size = 0,
+  pub readonly answers: Size = 0,
 }
 
 pub fn Fetcher.open(folder: Path) -> Fetcher {
@@ -39,6 +41,13 @@ pub fn Fetcher.open(folder: Path) -> Fetcher {
 }
 
 pub fn Fetcher.update_output(edit self) { output.update(@folder, edit @log) }
+
+// Files may have changed since the last call, so they're listed again. But a listing that was cut
+// off is resumed, and one that takes most of a call isn't repeated until as much data has been
+// saved, or short calls would never get to the data.
+pub fn Fetcher.begin_call(edit self) {
+  if @listing.is_finished and @listing_debt == 0 { @listing = Listing.new() }
+}
 
 // Whether every file that the station was last seen to have has been delivered.
 pub fn Fetcher.has_everything(self) -> Bool { @next_step() is none and @set_aside.is_empty() }
@@ -69,8 +78,15 @@ pub fn Fetcher.take_reply(edit self, step: Step, reply: Reply?, bytes_heard: Siz
     :read(asked) => @take_piece(asked, intact)
   }
 
-  if is_answer { @sizer.note_success(bytes_heard) } else { @sizer.note_failure() }
-  is_answer
+  if not is_answer {
+    @sizer.note_failure()
+    return false
+  }
+
+  @sizer.note_success(bytes_heard)
+  @answers += 1
+  if step is :list(_) { @listing_debt += bytes_heard }
+  true
 }
 
 fn Fetcher.take_page(edit self, reply: Reply) -> Bool {
@@ -123,6 +139,7 @@ fn Fetcher.take_piece(edit self, asked: Ask, reply: Reply) -> Bool {
     :piece(piece) => {
       @log.keep(asked.check(piece) else return false)
       @bytes_saved += piece.bytes.size
+      @listing_debt = max(@listing_debt - piece.bytes.size, 0)
       @finish(asked.name)
     }
     :unreadable(name) if name == asked.name => @give_up_on(name, "the station can't read it")

@@ -3,7 +3,7 @@ import cli
 import exec
 import io
 import settings
-import ./calls { Plan }
+import ./calls { CallCount, Plan }
 import ./fetcher { Fetcher }
 import ./gap_map
 import ./journal
@@ -24,9 +24,12 @@ type Action =
   | map(folder: cli.File)
 
 data FetchOptions {
-  user: Text = "field",   // the name to log in with. Its password is in STATION_PASSWORD
-  timeout: Timeout = 5s,  // how long the line may be quiet before a reply counts as lost
-  verbose: Bool,          // print each command, and what came of it
+  user: Text = "field",            // the name to log in with. Its password is in STATION_PASSWORD
+  timeout: Timeout = 5s,           // how long the line may be quiet before a reply counts as lost
+  max_calls: CallCount?,           // stop after this many calls
+  max_idle_calls: CallCount = 10,  // give up after this many calls in a row that get no answer
+  redial_wait: Duration = 10s,     // the pause between calls
+  verbose: Bool,                   // print each command, and what came of it
 }
 
 Action is cli.Cli
@@ -34,12 +37,20 @@ FetchOptions is cli.Cli { verbose as "-v --verbose" }
 
 fn fetch(folder: Path, command: Command, options: FetchOptions) -> u8 {
   login = Login { user: options.user, password: settings.secret("STATION_PASSWORD") }
-  plan = Plan { login, timeout: options.timeout, is_verbose: options.verbose }
+  plan = Plan {
+    login,
+    timeout: options.timeout,
+    max_calls: options.max_calls,
+    max_idle_calls: options.max_idle_calls,
+    redial_wait: options.redial_wait,
+    is_verbose: options.verbose,
+  }
+
   var work = Fetcher.open(folder) catch io.Error { reason: :busy, .. } {
     return io.report(exit_cannot_start, "fieldfetch: another fetch is using that folder")
   }
 
-  calls.make_call(edit work, command, plan) catch CannotDial { reason } {
+  calls.run(edit work, command, plan) catch CannotDial { reason } {
     return io.report(exit_cannot_start, "fieldfetch: the dialing program can't be run: {reason}")
   }
 

@@ -90,7 +90,7 @@ test "mistakes have their own exit codes" {
 
 // Leaves the end of logs/a fetched, and returns the offset at which that starts.
 fn fetch_part_of_a() -> Int {
-  run = fetch_with("-v", "--hang-up-after 2000")
+  run = fetch_with("-v --max-calls 1", "--hang-up-after 2000")
   expect run.exit_code == 1 and read_file("out/files/a") is none
   (_, offset, _) = reads(run).last() else panic("a piece was read")
   offset
@@ -166,5 +166,67 @@ test "a file that keeps being replaced doesn't hold up the others" {
 
     expect process.exit_code() == 1 and read_file_bytes("out/files/a") == samples(1, 500)
     expect process.stderr().contains("status is left for the next run: it keeps being replaced")
+  })
+}
+
+test "hang-ups never make it ask again for a saved byte" {
+  with_station(() => {
+    write_file("logs/a", samples(1, 3000))
+
+    // The shortest of these calls has no room for a piece of the first size.
+    run = fetch_with("-v", "--hang-up-after {each(500, 1100, 2500)}")
+    expect run.exit_code == 0 and read_file_bytes("out/files/a") == samples(1, 3000)
+    expect run.stderr.contains("call 2 saved")
+    expect reads(run).sum(((_, _, length)) => length) == 3000
+  })
+}
+
+test "a listing that's longer than a call is resumed, and doesn't crowd out the data" {
+  with_station(() => {
+    for number in 0..30 { write_file("logs/{number}", samples(number, 200)) }
+    expect fetch_with("--max-calls 20", "--hang-up-after 2000").exit_code == 0
+    for number in 0..30 {
+      expect read_file_bytes("out/files/{number}") == samples(number, 200)
+    }
+  })
+}
+
+test "data that appears between calls goes ahead of the older gaps" {
+  with_station(() => {
+    write_file("logs/old", samples(1, 5000))
+    process = start_command("fetch out --redial-wait 10s -- station logs --hang-up-after 2000")
+    wait(5s)
+    write_file("logs/new", samples(2, 2000))
+    expect process.wait_for_exit(5m) == 0
+    expect process.stdout() == "delivered new (2,000 bytes)\ndelivered old (5,000 bytes)\n"
+  })
+}
+
+test "it gives up on a line that gets nowhere" {
+  with_station(() => {
+    write_file("logs/a", samples(1, 5000))
+    run = fetch_with("--max-idle-calls 2", each("--hang-up-after 0", "--noise 0.5"))
+    expect run.exit_code == 1 and run.stderr.count(" saved 0 bytes") == 2
+    expect run.stderr.ends_with("giving up, since the calls are getting nowhere\n")
+  })
+}
+
+type FileSize = Int where 0 <= it <= 1500
+type CallBytes = Int where 1000 <= it <= 5000
+type ErrorsIn10000 = Int where 0 <= it <= 30
+
+test "any files get through a line that's noisy and keeps hanging up" (
+  sizes: [FileSize; 3],
+  call_bytes: CallBytes,
+  errors: ErrorsIn10000,
+  seed: u16,
+) {
+  with_station(() => {
+    for at, size in sizes { write_file("logs/{at}", samples(seed + at, size)) }
+    line = "--noise {F64(errors) / 10_000.0} --hang-up-after {call_bytes}"
+    expect fetch_with("--max-idle-calls 30", line).exit_code == 0
+    for at, size in sizes {
+      expect read_file_bytes("out/files/{at}") == samples(seed + at, size)
+    }
   })
 }
