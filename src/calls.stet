@@ -32,7 +32,8 @@ fn converse(edit work: Fetcher, edit console: Session, plan: Plan) {
       fail end
     }
 
-    is_answer = work.take_reply(step, reply, console.bytes_heard - heard_before)
+    heard = console.bytes_heard - heard_before
+    is_answer = tasks.uncanceled(forever, () => work.take_reply(step, reply, heard))
     if plan.is_verbose { log_exchange(step.request(), reply, is_answer) }
     errors = if is_answer { 0 } else { errors + 1 }
     if errors == max_errors_in_a_row { fail CallEnd.too_many_errors }
@@ -58,18 +59,19 @@ fn make_call(edit work: Fetcher, command: Command, plan: Plan) -> LogLine {
   ending
 }
 
-// Calls until there's nothing left to ask for, or the plan says to stop.
+// Calls until there's nothing left to ask for, or the plan says to stop. A cancel ends the waits on
+// the line, but not the work on the disk.
 pub fn run(edit work: Fetcher, command: Command, plan: Plan) {
   var calls = 0, idle_calls = 0
   loop {
     (saved_before, answers_before) = (work.bytes_saved, work.answers)
     ending = make_call(edit work, command, plan)
-    work.update_output()
+    tasks.uncanceled(forever, () => work.update_output())
     calls += 1
     idle_calls = if work.answers == answers_before { idle_calls + 1 } else { 0 }
     Log.line("fieldfetch: call {calls} saved {work.bytes_saved - saved_before} bytes, and {ending}")
 
-    if work.next_step() is none or calls == plan.max_calls { return }
+    if work.next_step() is none or calls == plan.max_calls or tasks.is_canceled() { return }
     if idle_calls == plan.max_idle_calls {
       Log.line("fieldfetch: giving up, since the calls are getting nowhere")
       return

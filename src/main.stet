@@ -3,6 +3,7 @@ import cli
 import exec
 import io
 import settings
+import sockets
 import ./calls { CallCount, Plan }
 import ./fetcher { Fetcher }
 import ./gap_map
@@ -13,6 +14,8 @@ import ./session { Login }
 const exit_unfinished: u8 = 1
 const exit_cannot_start: u8 = 2
 const exit_disk_failed: u8 = 3
+
+const signal_grace = 30s  // to hang up and write the map
 
 type Timeout = Duration where it > 0s, "has to be more than 0s"
 
@@ -50,10 +53,15 @@ fn fetch(folder: Path, command: Command, options: FetchOptions) -> u8 {
     return io.report(exit_cannot_start, "fieldfetch: another fetch is using that folder")
   }
 
-  calls.run(edit work, command, plan) catch CannotDial { reason } {
+  (_, signal) = sockets.until_signal(
+    [:int, :term, :hup],
+    signal_grace,
+    () => calls.run(edit work, command, plan),
+  ) catch CannotDial { reason } {
     return io.report(exit_cannot_start, "fieldfetch: the dialing program can't be run: {reason}")
   }
 
+  if signal is some(received) { Signals.exit_with_signal(received) }
   if work.has_everything() { 0 } else { exit_unfinished }
 }
 

@@ -1,5 +1,6 @@
 // These tests run the real fetcher against the real station, on a simulated machine.
 import random
+import unix
 import server/scenarios {
   CommandResult, read_file, read_file_bytes, remove_file, run_command, start_command, wait,
   write_file,
@@ -228,5 +229,19 @@ test "any files get through a line that's noisy and keeps hanging up" (
     for at, size in sizes {
       expect read_file_bytes("out/files/{at}") == samples(seed + at, size)
     }
+  })
+}
+
+test "a signal ends the run with an up-to-date map" {
+  with_station(() => {
+    write_file("logs/a", samples(1, 5000))
+    process = start_command("fetch out -- station logs --baud 9600")
+    wait(3s)
+    signal = each(unix.SignalKind.int, :term, :hup)
+    process.signal(signal)
+    expect process.wait_for_exit(3s) == Int(signal.exit_code())
+    expect process.stderr().ends_with("the run was interrupted\n")
+    expect read_file("out/gaps.txt") is some(map) and map.contains("a 1 partial")
+    expect read_file("out/gaps.txt") == run_command("map out").stdout
   })
 }
