@@ -25,6 +25,14 @@ pub fn deliver(folder: Path, log: Journal, name: Name) -> Delivery {
   install(folder, name, contents)
 }
 
+// A run that was killed may have renamed a file without syncing, and a power cut could still undo
+// that after this run has reported the file as delivered.
+pub fn sync_earlier_renames(folder: Path) {
+  if io.exists("{folder}/earlier") { io.sync_tree("{folder}/earlier") }
+  if io.exists("{folder}/files") { io.sync("{folder}/files") }
+  io.sync(folder)
+}
+
 fn install(folder: Path, name: Name, contents: [u8]) -> Delivery {
   path: Path = "{folder}/files/{name}"
   if io.exists(path) {

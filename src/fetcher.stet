@@ -1,6 +1,7 @@
 // Decides what to ask the station next, and saves what it answers.
 import /share/protocol { Name, Reply, Request, Status }
 import ./ask { Ask }
+import ./delivery
 import ./journal { Journal }
 import ./listing { Listing }
 import ./output
@@ -36,6 +37,7 @@ pub fn Fetcher.open(folder: Path) -> Fetcher {
     listing: Listing.new(),
   }
 
+  delivery.sync_earlier_renames(folder)
   fetcher.update_output()  // The last run may have ended before it could.
   fetcher
 }

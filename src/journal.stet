@@ -60,7 +60,9 @@ pub fn Journal.open(folder: Path) -> Journal {
     Log.line("fieldfetch: damaged records in the journal were skipped: {damaged}")
   }
 
-  log.cut_to(end)  // A crash may have left part of a record.
+  // A crash may have left part of a record, or a whole one that the disk doesn't have yet.
+  log.cut_to(end)
+  log.sync()
   changed = Set.of(catalog.files.keys())
   Journal { log, catalog, changed }
 }

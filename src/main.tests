@@ -1,10 +1,15 @@
 // These tests run the real fetcher against the real station, on a simulated machine.
+import io
 import random
+import tasks
 import unix
 import server/scenarios {
-  CommandResult, read_file, read_file_bytes, remove_file, run_command, start_command, wait,
-  write_file,
+  CommandResult, main_host, power_loss, read_file, read_file_bytes, remove_file, run_command,
+  start_command, wait, write_file,
 }
+import /share/frame
+import /share/protocol { Piece, Reply, Request, Version }
+import ./station/folder { Folder }
 import ./station/main as station
 
 with scenarios
@@ -243,5 +248,109 @@ test "a signal ends the run with an up-to-date map" {
     expect process.stderr().ends_with("the run was interrupted\n")
     expect read_file("out/gaps.txt") is some(map) and map.contains("a 1 partial")
     expect read_file("out/gaps.txt") == run_command("map out").stdout
+  })
+}
+
+// The bytes of logs/a that the map says are saved.
+fn saved_bytes() -> Int {
+  for row in run_command("map out").stdout.lines() {
+    if row.words().list() is ["a", "1", _, progress, ..] {
+      return progress.cut('/').0.to_int() else panic("the map has a count")
+    }
+  }
+
+  0
+}
+
+test "whatever fails, saved progress stays and no wrong file is delivered" {
+  set_time_limit(120s)
+  with_station(() => {
+    (a, first_b, second_b) = (samples(1, 1500), samples(2, 50), samples(3, 60))
+    write_file("logs/a", a)
+    write_file("logs/b", first_b)
+    expect fetch_with("--max-calls 1", "--hang-up-after 2000").exit_code == 1
+    before = saved_bytes()
+    expect before > 0 and read_file_bytes("out/files/b") == first_b
+
+    write_file("logs/b", second_b)
+    run = simulate(() => fetch_with("--max-calls 2"))
+    expect saved_bytes() >= before
+    if read_file_bytes("out/files/a") is some(found) { expect found == a }
+    if read_file_bytes("out/files/b") is some(found) {
+      expect found == first_b or found == second_b
+    }
+
+    if run.exit_code != 0 { expect fetch_with().exit_code == 0 }
+
+    power_loss()
+    expect read_file_bytes("out/files/a") == a and read_file_bytes("out/files/b") == second_b
+    expect read_file_bytes("out/earlier/b/1") == first_b and saved_bytes() == 1500
+  })
+}
+
+test "of two fetches into one folder, one does the work" {
+  with_station(() => {
+    write_file("logs/a", samples(1, 1500))
+    runs = simulate(only: [], () => tasks.map_index(2, _ => fetch_with("-v")))
+    expect runs.all(run => {
+      run.exit_code == 0 or run.stderr == "fieldfetch: another fetch is using that folder\n"
+    })
+
+    expect runs.sum(run => reads(run).sum(((_, _, length)) => length)) == 1500
+    expect read_file_bytes("out/files/a") == samples(1, 1500)
+  })
+}
+
+type Fault = wrong_offset | short | wrong_checksum | wrong_bytes
+
+fn Fault.spoil(self, piece: Piece) -> Piece {
+  var spoiled = piece
+  match self {
+    :wrong_offset => spoiled.offset += 1
+    :short => _ = spoiled.bytes.pop()
+    :wrong_bytes | :wrong_checksum => spoiled.bytes[0] ^= 1
+  }
+
+  if self is not :wrong_checksum { spoiled.checksum = protocol.checksum(spoiled.bytes) }
+  spoiled
+}
+
+// A station that spoils every piece, and sends it in an intact frame.
+fn faulty_station(fault: Fault) -> u8 {
+  var logs = Folder.new("logs"), input = io.stdin()
+  {
+    io.write_stdout(frame.shell_prompt)
+    while input.read_until('\r') is some(keys) {
+      (command, tag) = frame.split_tag(keys[1..].utf8() else panic("commands are text"))
+      var reply = logs.answer(Request.parse(command) else panic("the line is clean"))
+      if reply is :piece(piece) { reply = :piece(fault.spoil(piece)) }
+      io.write_stdout(frame.encode(tag, reply.lines()))
+    }
+  } catch _ {
+    return 1
+  }
+
+  0
+}
+
+test "nothing is kept from a station whose pieces are wrong" {
+  fault = each(Fault.all)
+  scenarios.run(main, autostart: false, other_programs: _ => faulty_station(fault), () => {
+    write_file("logs/a", samples(1, 1000))
+    run = fetch_with("--max-idle-calls 1")
+    expect run.exit_code == 1 and run.stdout == "" and read_file("out/files/a") is none
+    expect read_file("out/gaps.txt") == map_header + "a 1 partial 0/1000 0-1000\n"
+    expect run.stderr.contains("doesn't match its digest") == (fault is :wrong_bytes)
+  })
+}
+
+test "a file that the station can't read is reported, and the others are fetched" {
+  with_station(() => {
+    write_file("logs/a", "tremor")
+    write_file("logs/b", "tilt")
+    main_host().edit_disk(disk => disk.denied = ["logs/b"])
+    run = fetch_with()
+    expect run.exit_code == 1 and run.stdout == "delivered a (6 bytes)\n"
+    expect run.stderr.contains("b is left for the next run: the station can't read it")
   })
 }
