@@ -45,6 +45,8 @@ fn Downlink.send(edit self, text: Str) {
 }
 
 fn take_call(options: Options) {
+  _ = io.list_names(options.folder.path())  // A mistyped folder is reported before the login.
+
   seed = options.seed else Random.below(1 << 62)
   var uplink = Noise.new(options.noise, random.stream(seed, 0))
   var downlink = Downlink {

@@ -51,3 +51,10 @@ test "a seed repeats the noise" {
     expect run_command("logs --noise 2").exit_code == 2
   })
 }
+
+test "a folder that isn't there is reported at once" {
+  with_station(() => {
+    expect run_command("log")
+      == CommandResult { exit_code: 1, stderr: "station: \"log\": no such file or folder\n" }
+  })
+}
