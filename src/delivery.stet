@@ -34,6 +34,13 @@ pub fn sync_earlier_renames(folder: Path) {
 }
 
 fn install(folder: Path, name: Name, contents: [u8]) -> Delivery {
+  // What's written is what was checked, and it wipes out no byte that was found under that name.
+  claim before io.save(_, written, _) {
+    written == contents and every io.read(_, _) returned existing {
+      written.starts_with(existing) or move_to_earlier returned _
+    }
+  }
+
   path: Path = "{folder}/files/{name}"
   if io.exists(path) {
     existing = io.read(path)
