@@ -22,6 +22,7 @@ pub unique type Fetcher {
   sizer: Sizer,
   listing: Listing,
   listing_debt: Size = 0,
+  is_listing_due: Bool = false,
   changed: Set<Name> = Set(),
   restarts: Map<Name, Int> = Map(),
   set_aside: Set<Name> = Set(),
@@ -44,11 +45,19 @@ pub fn Fetcher.open(folder: Path) -> Fetcher {
 
 pub fn Fetcher.update_output(edit self) { output.update(@folder, edit @log) }
 
-// Files may have changed since the last call, so they're listed again. But a listing that was cut
-// off is resumed, and one that takes most of a call isn't repeated until as much data has been
-// saved, or short calls would never get to the data.
+// Files may have changed since the last call, so they're listed again. A listing that was cut off
+// is resumed instead.
 pub fn Fetcher.begin_call(edit self) {
-  if @listing.is_finished and @listing_debt == 0 { @listing = Listing.new() }
+  @is_listing_due = @listing.is_finished
+  @list_again_if_due()
+}
+
+// A listing can take most of a call, and short calls would then never get to the data. So the next
+// one waits until as much data has been saved as the last one took, or there's nothing else to do.
+fn Fetcher.list_again_if_due(edit self) {
+  if @is_listing_due and (@listing_debt == 0 or @next_step() is none) {
+    (@listing, @listing_debt, @is_listing_due) = (Listing.new(), 0, false)
+  }
 }
 
 // Whether every file that the station was last seen to have has been delivered.
@@ -88,6 +97,7 @@ pub fn Fetcher.take_reply(edit self, step: Step, reply: Reply?, bytes_heard: Siz
   @sizer.note_success(bytes_heard)
   @answers += 1
   if step is :list(_) { @listing_debt += bytes_heard }
+  @list_again_if_due()
   true
 }
 

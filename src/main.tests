@@ -208,6 +208,19 @@ test "data that appears between calls goes ahead of the older gaps" {
   })
 }
 
+test "a listing that was put off is still made before the run ends" {
+  with_station(() => {
+    for number in 0..8 { write_file("logs/{number}", "") }
+    write_file("logs/a", samples(1, 800))
+
+    // The first call saves less data than its listing took, and so does the second.
+    process = start_command("fetch out --redial-wait 10s -- station logs --hang-up-after 2000")
+    wait(5s)
+    write_file("logs/0", "grown")
+    expect process.wait_for_exit(5m) == 0 and read_file("out/files/0") == "grown"
+  })
+}
+
 test "it gives up on a line that gets nowhere" {
   with_station(() => {
     write_file("logs/a", samples(1, 5000))
