@@ -16,3 +16,25 @@
 4. A hang-up never discards saved progress. Nor does a kill, a power cut or a replaced file.
 5. The map shows exactly the bytes that are still missing.
 6. The newest missing data is asked for first.
+
+## Other rules
+- Data is as new as its file's time when it was first listed, and the end of a file is newer than
+  its start. Of two files with the same time, the later name goes first.
+- Each call lists the files again, and resumes a listing that was cut off. If less data has been
+  saved than the last listing took, the next one waits until it has, or until nothing else is left.
+- A run ends when it has all that its last listing showed. It doesn't follow a growing file.
+- Pieces are from 32 bytes to 32 KB, apart from the last of a gap. A run starts at 600 bytes.
+- A call ends after 3 refused logins, 30 turns of logging in, 3 commands in a row that get no
+  answer, or 30 in a row that get a bad one. A wrong password looks like noise, so it's tried until
+  `--max-idle-calls` is reached.
+- A file is left for the next run, and the exit code is 1, if the station can't read it, if it's
+  replaced four times without being delivered, or if it fails its final check. In that last case
+  all of its pieces are fetched again.
+- A replaced file or one that has gone doesn't affect the exit code, whatever gaps it has.
+- A file that has grown or been replaced keeps its old copy in `files/` until the new one is whole.
+- A delivered file that's removed or edited is written again by the next run. An edited one is
+  first moved to `earlier/`, unless it was only cut short.
+- A damaged record in the journal is skipped with a warning, and what depended on it is fetched
+  again. A journal from a newer version is refused.
+- A second fetch into the same folder exits with 2.
+- SIGINT, SIGTERM and SIGHUP hang up and write the map before they end the run.

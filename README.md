@@ -1,3 +1,86 @@
 # fieldfetch
 
-Recovers a field logger's data files through its text console alone.
+Recovers a field logger's data files through its text console alone. It runs a dialing program of
+yours on a pseudo-terminal, logs in, and asks for the newest missing data first. It checks each
+piece, sizes pieces to the line's error rate, redials after a hang-up, and notices files that have
+grown or been replaced. `station` is a simulated logger to run it against.
+
+## Try it
+
+    stet build -o tmp/fieldfetch
+    stet build src/station/main.stet -o tmp/station
+
+    mkdir -p data/logger
+    head -c 40000 /dev/urandom > data/logger/quake.dat
+    export STATION_PASSWORD=lava
+
+    # One call, which is cut short.
+    tmp/fieldfetch fetch data/recovered --max-calls 1 -- \
+      tmp/station data/logger --password lava --hang-up-after 20000
+    tmp/fieldfetch map data/recovered
+
+    # The rest, over a line that damages one byte in a thousand and keeps hanging up.
+    tmp/fieldfetch fetch data/recovered --timeout 200ms --redial-wait 0s -- \
+      tmp/station data/logger --password lava --noise 0.001 --hang-up-after 20000
+    cmp data/logger/quake.dat data/recovered/files/quake.dat
+
+What follows `--` is run once for each call, so it can be any program that connects its terminal to
+the station's console. `-v` shows each command and what came of it, and `--help` lists the options.
+
+`fetch` exits with 0 if every file that the station has is delivered, with 1 if some aren't yet,
+with 2 if it couldn't start, and with 3 if the output folder couldn't be read or written. Run it
+again to resume.
+
+## What it delivers
+
+| In the output folder | What it is |
+|-|-|
+| `files/NAME` | The latest copy that had no gaps and matched the station's SHA-256 |
+| `earlier/NAME/1`, `2`, … | What was in `files/NAME` before a different file took its place |
+| `partial/NAME/gen1.START-END` | Each unbroken stretch of a generation that still has gaps |
+| `gaps.txt` | The map, as of the end of the last call. `fieldfetch map` prints it as of now |
+| `fieldfetch.journal` | Every piece that was kept. Resuming needs it |
+
+    # name generation state saved/size gaps
+    quake.dat 1 replaced 1200/5000 0-3800
+    quake.dat 2 partial 13500/40000 0-26500
+    tilt%20log 1 complete 4096/4096
+
+A range leaves out its end, and names are percent-encoded. The gaps of a generation that's
+`replaced`, or `gone` from the station, can't be filled. The journal takes a third more room than
+the data, and checking a file takes up to twice its size in memory.
+
+## The console
+
+Run `tmp/station data/logger` to try it by hand, as the user `field` with an empty password.
+
+| Command | Reply |
+|-|-|
+| `ls [COUNT [AFTER]]` | A page of files in order of name, each with its size, SHA-256 and time |
+| `stat NAME [BASE]` | The same for one file, and the SHA-256 of its first BASE bytes |
+| `read NAME OFFSET LENGTH [BASE]` | That digest, and the range in base64 with its CRC-32 |
+| `exit` | The station hangs up |
+
+BASE is the size that the fetcher knows the file by, so its digest stays the same while the file
+grows, and changes when it's replaced. A command may end in a tag such as `#7`. Its reply comes
+between `begin #7` and `end #7`, with a CRC-32 of the whole.
+
+## What's proved, and what's tested
+
+Proved, for every input:
+- A piece passes the check exactly if it has the name, digest, position and length that were asked
+  for, and the right checksum. The journal takes no piece that hasn't passed.
+- A piece joins only the generation whose digest it carries. A file keeps its pieces only if the
+  station says that it still begins with the same contents.
+- No reply makes the fetcher forget a piece. Only a file that fails its final check loses any.
+- A byte counts as missing exactly if no saved piece has it. Printing that as a map is only tested.
+- The piece that's chosen is the end of a gap that's as new as any other still to be fetched.
+- An error never makes pieces larger, and a success never makes them smaller.
+
+Checked on every delivery, with a proof that the check can't be skipped: the file has no gaps, and
+the bytes that are written match the station's size and SHA-256.
+
+Only tested: the text formats, logging in, redialing, noticing a change, what's in `partial/` and
+`earlier/`, and that saved progress outlasts hang-ups, kills, power cuts and a failing disk. The
+tests run the real fetcher against the real station, on a simulated machine and through a real
+pseudo-terminal. No real modem or logger has been tried.
