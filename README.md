@@ -72,7 +72,8 @@ Proved, for every input:
   for, and the right checksum. The journal takes no piece that hasn't passed.
 - A piece joins only the generation whose digest it carries. A file keeps its pieces only if the
   station says that it still begins with the same contents.
-- No reply makes the fetcher forget a piece. Only a file that fails its final check loses any.
+- No record in the journal drops an earlier piece, except one that says a file failed its final
+  check. When that record is written is only tested.
 - A byte counts as missing exactly if no saved piece has it. Printing that as a map is only tested.
 - The piece that's chosen is the end of a gap that's as new as any other still to be fetched.
 - An error never makes pieces larger, and a success never makes them smaller.
