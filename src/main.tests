@@ -9,6 +9,7 @@ import server/scenarios {
 }
 import /share/frame
 import /share/protocol { Piece, Reply, Request, Version }
+import ./recovery_model { Recovery, StationFile }
 import ./station/folder { Folder }
 import ./station/main as station
 
@@ -248,6 +249,123 @@ test "any files get through a line that's noisy and keeps hanging up" (
       expect read_file_bytes("out/files/{at}") == samples(seed + at, size)
     }
   })
+}
+
+// `put_back` gives a file what it had before its last change, so one that has gone comes back.
+type Change = leave | grow(FileSize) | replace(FileSize) | shrink | alter_start | remove | put_back
+
+// What happens to each file, and then to the calls of one run. Files that are changed with no
+// `pause` between them have the same time.
+data Round {
+  changes: [Change; 3],
+  pause: Bool,
+  errors: ErrorsIn10000,
+  call_bytes: CallBytes,
+  second_call: Bool,
+}
+
+// `before` has what each file held before its last change.
+type Logger {
+  files: Map<Text, StationFile> = Map(),
+  before: Map<Text, List<u8>> = Map(),
+  minutes: Int = 0,
+  rng: random.Rng,
+}
+
+fn Logger.pause(edit self) {
+  wait(1m)
+  @minutes += 1
+}
+
+fn Logger.change(edit self, name: Str, change: Change) {
+  had: List<u8> = @files.get(name)?.contents else []
+  contents: List<u8>? = match change {
+    :leave => return
+    :grow(size) => had + @rng.bytes(size)
+    :replace(size) => @rng.bytes(size)
+    :shrink => had[..had.size / 2]
+    :alter_start => if had.is_empty() { return } else { [had[0] ^ 1] + had[1..] }
+    :remove => none
+    :put_back => @before.get(name) else return
+  }
+
+  if @files.has(name) { @before[name] = had }
+  if contents is some(bytes) {
+    write_file("logs/{name}", bytes)
+    @files[name] = StationFile { contents: bytes, time: @minutes }
+  } else if @files.swap_remove(name) is not none {
+    remove_file("logs/{name}")
+  }
+}
+
+// Every file in the output folder but the journal, by its path there.
+fn output_folder() -> Map<Text, List<u8>> {
+  var found = Map<Text, List<u8>>()
+  main_host().edit_disk(
+    disk => for path, contents in disk.files {
+      if path.strip_prefix("out/") is some(below) and below != "fieldfetch.journal" {
+        found[below] = contents
+      }
+    }
+  )
+
+  found
+}
+
+// A run reads nothing until it has looked at every file. So one that was cut off sooner is made
+// again with another call, and then the model knows what the fetcher has seen.
+fn fetch_and_compare(edit model: Recovery, logger: Logger, first_calls: Int, line: Str) {
+  for calls in first_calls..100 {
+    run = fetch_with("-v --max-calls {calls}", line)
+    answered = run.stderr.lines().filter(text => text.ends_with(": ok")).join("\n")
+    saved = reads(CommandResult { stderr: answered })
+    if run.exit_code == 1 and saved.is_empty() { continue }
+
+    model.see(logger.files)
+    for (name, offset, length) in saved {
+      expect model.newest_missing() == (name, offset + length - 1)
+      expect model.save(name, offset, length)
+    }
+
+    expect run_command("map out").stdout == model.map()
+    expect output_folder() == model.output()
+
+    // A run that has every byte still exits with 1 if it's cut off while it lists the files again.
+    is_finished = run.stderr.ends_with("nothing was left to ask for\n")
+    expect run.exit_code == if is_finished { 0 } else { 1 }
+    if is_finished or calls == 1 { expect is_finished == (model.newest_missing() is none) }
+    return
+  }
+
+  panic("no run got past the listing")
+}
+
+fn check_history(rounds: [Round]) {
+  with_station(() => {
+    names: List<Text> = ["a", "b", "c"]
+    var logger = Logger { rng: random.new(1) }, model = Recovery.new()
+    for name in names { logger.change(name, :replace(1200)) }
+    for round in rounds {
+      for at, change in round.changes {
+        logger.change(names[at], change)
+        if round.pause { logger.pause() }
+      }
+
+      line = "--noise {F64(round.errors) / 10_000.0} --hang-up-after {round.call_bytes}"
+      fetch_and_compare(edit model, logger, if round.second_call { 2 } else { 1 }, line)
+      logger.pause()
+    }
+
+    fetch_and_compare(edit model, logger, 1, "")
+    for name, file in logger.files { expect read_file_bytes("out/files/{name}") == file.contents }
+  })
+}
+
+test "through any history of the station's files, the output is what a plain model says" (
+  rounds: [Round; 5],
+) {
+  set_time_limit(120s)
+  check_history(rounds)
 }
 
 test "a signal ends the run with an up-to-date map" {

@@ -1,0 +1,120 @@
+// What a recovery should have on disk, worked out from the station's bytes with a mark for each
+// one. It's written from README.md and NOTES.md, and shares no code with the fetcher.
+
+// A file on the station, and when it was last written.
+pub data StationFile { contents: List<u8>, time: Int }
+
+// `times` has the time that the file had when each byte was first seen.
+type Generation { contents: List<u8> = [], is_saved: List<Bool> = [], times: List<Int> = [] }
+
+type File {
+  generations: List<Generation> = [],
+  is_gone: Bool = false,
+  delivered: List<u8>? = none,
+  moved_aside: List<List<u8>> = [],
+}
+
+pub type Recovery { files: Map<Text, File> = Map() }
+
+pub fn Recovery.new() -> Recovery { Recovery {} }
+
+// The runs of bytes that are saved, or of those that aren't.
+fn Generation.runs(self, is_saved: Bool) -> List<(Int, Int)> {
+  var runs = List<(Int, Int)>(), start = 0
+  for end in 1..=@is_saved.size {
+    if @is_saved.get(end) == @is_saved[start] { continue }
+    if @is_saved[start] == is_saved { runs.push((start, end)) }
+    start = end
+  }
+
+  runs
+}
+
+fn Generation.is_whole(self) -> Bool { not @is_saved.has(false) }
+
+fn File.current(self) -> edit Generation { @generations[@generations.size - 1] }
+
+fn File.deliver_if_whole(edit self) {
+  if not @current().is_whole() { return }
+  contents = copy @current().contents
+  if @delivered is some(before) and not contents.starts_with(before) { @moved_aside.push(before) }
+  @delivered = contents
+}
+
+fn File.see(edit self, now: StationFile) {
+  if @generations.is_empty() or not now.contents.starts_with(@current().contents) {
+    @generations.push(Generation {})
+  }
+
+  edit current = @current()
+  current.contents = now.contents
+  current.is_saved.grow_to(now.contents.size, false)
+  current.times.grow_to(now.contents.size, now.time)
+  @deliver_if_whole()
+}
+
+// The fetcher has looked at every file.
+pub fn Recovery.see(edit self, station: Map<Text, StationFile>) {
+  for name, now in station { @files.get_or_insert(name, File {}).see(now) }
+  for name in @files.keys() { @files[name].is_gone = not station.has(name) }
+}
+
+// Returns the name and the position of the newest byte that can still be fetched.
+pub fn Recovery.newest_missing(self) -> (Text, Int)? {
+  var missing = List<(Int, Text, Int)>()
+  for name, file in @files {
+    if not file.is_gone
+        and file.current().is_saved.find_last_where(saved => not saved) is some(at) {
+      missing.push((file.current().times[at], name, at))
+    }
+  }
+
+  (_, name, at) = try missing.sorted().pop()
+  (name, at)
+}
+
+// The fetcher has read a range. Returns false if it already had any of it.
+pub fn Recovery.save(edit self, name: Str, offset: Int, length: Int) -> Bool {
+  edit file = @files[name]
+  if file.current().is_saved[offset..offset + length].has(true) { return false }
+  for at in offset..offset + length { file.current().is_saved[at] = true }
+  file.deliver_if_whole()
+  true
+}
+
+fn File.state(self, number: Int) -> Str {
+  if number < @generations.size { return "replaced" }
+  if @current().is_whole() { "complete" } else if @is_gone { "gone" } else { "partial" }
+}
+
+pub fn Recovery.map(self) -> Text {
+  var map = "# name generation state saved/size gaps\n"
+  for name in @files.keys().sorted() {
+    for at, generation in @files[name].generations {
+      saved = generation.is_saved.count(is_saved => is_saved)
+      map.add("{name} {at + 1} {@files[name].state(at + 1)} {saved}/{generation.contents.size}")
+      for (start, end) in generation.runs(false) { map.add(" {start}-{end}") }
+      map.add("\n")
+    }
+  }
+
+  map
+}
+
+// Every file in the output folder but the journal, by its path there.
+pub fn Recovery.output(self) -> Map<Text, List<u8>> {
+  var output = Map<Text, List<u8>>()
+  output["gaps.txt"] = @map().into_bytes()
+  for name, file in @files {
+    if file.delivered is some(contents) { output["files/{name}"] = contents }
+    for at, contents in file.moved_aside { output["earlier/{name}/{at + 1}"] = contents }
+    for at, generation in file.generations {
+      if generation.is_whole() { continue }
+      for (start, end) in generation.runs(true) {
+        output["partial/{name}/gen{at + 1}.{start}-{end}"] = generation.contents[start..end]
+      }
+    }
+  }
+
+  output
+}
