@@ -13,7 +13,13 @@ pub type Event =
 pub Event is Json { is_saved = true }
 
 // The generations that a name has had. `earlier` has the replaced ones, oldest first.
-pub data History { current: Generation, earlier: List<Generation> = [], is_gone: Bool = false }
+// `needs_time` says that the current one's time was in a record that the disk has damaged.
+pub data History {
+  current: Generation,
+  earlier: List<Generation> = [],
+  is_gone: Bool = false,
+  needs_time: Bool = false,
+}
 
 pub type Catalog { pub readonly files: Map<Name, History> = Map() }
 
@@ -50,7 +56,11 @@ fn History.see(edit self, status: Status) {
   @is_gone = false
   if @current.follow(status) is :replaced {
     @earlier.push(replace(edit @current, first_sight(status.entry)))
+  } else if @needs_time {
+    @current.set_modified(status.entry.modified)
   }
+
+  @needs_time = false
 }
 
 // `record` is the event's place in the journal. An event that doesn't fit what's known changes
@@ -75,4 +85,34 @@ pub fn Catalog.apply(edit self, event: Event, record: Span) {
     :failed_check(_) =>
       history.current = Generation.new(history.current.version, history.current.modified)
   }
+}
+
+pub fn Catalog.has_room_for(self, piece: Piece) -> Bool {
+  @files.get(piece.name) is some(history) and history.current.has_room_for(piece)
+}
+
+pub fn Catalog.is_complete(self, name: Name) -> Bool {
+  @files.get(name) is some(history) and history.current.is_complete()
+}
+
+// Starts a generation from what one of its pieces says. Nothing shows that it grew from the one
+// before, so the two are kept apart.
+fn Catalog.start_generation(edit self, piece: Piece) {
+  current = Generation.new(piece.version, 0)
+  edit history = @files.get(piece.name) else {
+    @files[piece.name] = History { current, needs_time: true }
+    return
+  }
+
+  history.earlier.push(replace(edit history.current, current))
+  (history.is_gone, history.needs_time) = (false, true)
+}
+
+// Applies an event that's read back from the journal, where earlier records may have been lost. A
+// fetch saves only pieces that there's room for, so any other is from a generation whose start was
+// lost. And it checks only whole files, so a failed check of any other may be about a lost one.
+pub fn Catalog.restore(edit self, event: Event, record: Span) {
+  if event is :piece(piece) and not @has_room_for(piece) { @start_generation(piece) }
+  if event is :failed_check(name) and not @is_complete(name) { return }
+  @apply(event, record)
 }

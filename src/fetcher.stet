@@ -115,7 +115,7 @@ fn Fetcher.take_page(edit self, reply: Reply) -> Bool {
     // A page can't tell a file that has grown from one that's been replaced, so that takes a stat.
     match @log.catalog.files.get(entry.name) {
       some(known) if known.current.version != entry.version => _ = @changed.add(entry.name)
-      some(known) if not known.is_gone => {}
+      some(known) if not known.is_gone and not known.needs_time => {}
       else => seen.push(Status { entry, prefix: entry.version })
     }
   }

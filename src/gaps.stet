@@ -53,6 +53,19 @@ pub fn Gaps.grow(edit self, size: Size, modified: Int) {
   @size = size
 }
 
+// Gives every gap the same time.
+pub fn Gaps.set_modified(edit self, modified: Int) {
+  claim @size == old @size
+  claim every position: Int { @is_missing(position) == (old self).is_missing(position) }
+
+  @list = @list.map(gap => Gap { span: gap.span, modified })
+}
+
+// Whether the span lies within one gap.
+pub fn Gaps.has_room_for(self, span: Span) -> Bool {
+  @list.any(gap => gap.span.start <= span.start and span.end <= gap.span.end)
+}
+
 // Marks a span as present. Returns false, and changes nothing, unless it lies within one gap.
 pub fn Gaps.fill(edit self, span: Span) -> Bool {
   claim result == any gap in old @list { gap.span.start <= span.start and span.end <= gap.span.end }

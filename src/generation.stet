@@ -61,6 +61,20 @@ pub fn Generation.follow(edit self, status: Status) -> Change {
   change
 }
 
+pub fn Generation.set_modified(edit self, modified: Int) {
+  claim @pieces == old @pieces and @version == old @version
+
+  @gaps.set_modified(modified)
+  @modified = modified
+}
+
+// Whether the piece belongs here, and lies within one gap.
+pub fn Generation.has_room_for(self, piece: Piece) -> Bool {
+  piece.version == @version
+    and 0 < piece.bytes.size <= @version.size - piece.offset
+    and @gaps.has_room_for(Span { start: piece.offset, end: piece.offset + piece.bytes.size })
+}
+
 // Adds a piece that belongs here and fills part of a gap. Returns false for any other.
 pub fn Generation.keep(edit self, piece: Piece, record: Span) -> Bool {
   claim @version == old @version

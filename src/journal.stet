@@ -40,7 +40,7 @@ fn replay(file: io.File) -> Replay {
     line = input.read_until('\n') else return found
     is_whole = input.position() > start + line.size
     if is_whole and decode(file, line) is some(event) {
-      found.catalog.apply(event, Span { start, end: start + line.size })
+      found.catalog.restore(event, Span { start, end: start + line.size })
       (found.end, found.damaged) = (input.position(), skipped)
     } else {
       skipped += 1

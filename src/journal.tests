@@ -41,6 +41,69 @@ test "a damaged record costs only its own piece" {
   expect missing_spans() == [Span { start: 0, end: 2 }, Span { start: 4, end: 6 }]
 }
 
+// Has each kind of record, and each way for a generation to begin. Returns the bytes that are
+// saved.
+fn save_a_long_history() -> List<Text> {
+  var log = Journal.open("out")
+  log.note_seen([status_of("a", "abcd"), status_of("b", "wxyz")])
+  save_piece(edit log, "a", "abcd", 2, 4)
+  log.note_seen([status_of("a", "abcdef", 4)])
+  save_piece(edit log, "a", "abcdef", 4, 6)
+  save_piece(edit log, "a", "abcdef", 1, 2)
+  log.note_gone(["a"])
+  log.note_seen([status_of("a", "1234", 6)])
+  save_piece(edit log, "a", "1234", 3, 4)
+
+  // It's replaced twice with no piece in between, and then has the same contents as before.
+  log.note_seen([status_of("a", "5678", 4), status_of("a", "1234", 4)])
+  save_piece(edit log, "a", "1234", 1, 4)
+  save_piece(edit log, "b", "wxyz", 0, 4)
+  log.note_failed_check("b")
+  save_piece(edit log, "b", "wxyz", 1, 4)
+  ["a 2 cd", "a 4 ef", "a 1 b", "a 3 4", "a 1 234", "b 1 xyz"]
+}
+
+// Each piece's name, position and bytes, and where its record is.
+fn saved_pieces() -> Map<Text, Span> {
+  log = Journal.open("out")
+  var pieces = Map<Text, Span>()
+  for name, history in log.catalog.files {
+    for saved in history.earlier + [history.current] {
+      for kept in saved.pieces {
+        pieces["{name} {kept.span.start} {log.read(saved, kept.span).utf8_lossy()}"] = kept.record
+      }
+    }
+  }
+
+  pieces
+}
+
+test "whichever record is damaged, the pieces in the others are kept" {
+  labels = save_a_long_history()
+  (before, whole) = (saved_pieces(), io.read("out/fieldfetch.journal"))
+  expect Set.of(before.keys()) == Set.of(labels)
+
+  for at in 0..whole.size by 7 {
+    if whole[at] == '\n' { continue }
+    var damaged = copy whole
+    damaged[at] ^= 1
+    Fs.write_file(path, damaged)
+    after = saved_pieces()
+    for label, record in before {
+      expect after.has(label) == not (record.start <= at <= record.end)
+    }
+  }
+}
+
+test "a failed check doesn't fall on the generation before one whose records are lost" {
+  save_two_pieces()
+  Fs.write_file(
+    path,
+    io.read_text("out/fieldfetch.journal") + "lost\n{encode(:failed_check("a"))}\n",
+  )
+  expect missing_spans() == [Span { start: 0, end: 2 }]
+}
+
 test "a journal from a newer version is left alone" {
   record = `{"moved":"a"}`
   Fs.write_file(path, "{checksum_word(record)} {record}\n")

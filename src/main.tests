@@ -147,6 +147,46 @@ test "a file that has gone stays on the map, and is resumed if it comes back" {
   })
 }
 
+// Changes one byte of the journal's first record that has `text` in it.
+fn damage_record(text: Str) {
+  var records = read_file_bytes("out/fieldfetch.journal") else panic("there's a journal")
+  records[records.find_bytes(text) else panic("there's such a record")] ^= 1
+  write_file("out/fieldfetch.journal", records)
+}
+
+test "a file's pieces outlast its damaged first record, though the station no longer has it" {
+  with_station(() => {
+    write_file("logs/a", samples(1, 5000))
+    offset = fetch_part_of_a()
+    map = run_command("map out").stdout
+    damage_record("seen")
+    expect run_command("map out").stdout == map
+
+    remove_file("logs/a")
+    expect fetch_with().exit_code == 0
+    expect read_file_bytes("out/partial/a/gen1.{offset}-5000") == samples(1, 5000)[offset..]
+    expect read_file("out/gaps.txt") == map.replace("partial", "gone")
+  })
+}
+
+test "a file whose first record is damaged is resumed, in its turn" {
+  with_station(() => {
+    write_file("logs/b", samples(2, 100))
+    wait(1m)
+    write_file("logs/a", samples(1, 5000))
+    offset = fetch_part_of_a()
+    wait(1m)
+    write_file("logs/c", samples(3, 100))
+    damage_record(`"name":"a"`)
+
+    run = fetch_with("-v")
+    expect run.stdout
+      == "delivered c (100 bytes)\ndelivered a (5,000 bytes)\ndelivered b (100 bytes)\n"
+    expect reads(run).sum(((_, _, length)) => length) == offset + 200
+    expect read_file_bytes("out/files/a") == samples(1, 5000)
+  })
+}
+
 test "a change in the middle of a call is noticed" {
   with_station(() => {
     write_file("logs/a", samples(1, 5000))
