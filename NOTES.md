@@ -34,7 +34,7 @@
 - A file that has grown or been replaced keeps its old copy in `files/` until the new one is whole.
 - A delivered file that's removed or edited is written again by the next run. An edited one is
   first moved to `earlier/`, unless it was only cut short.
-- A damaged record in the journal is skipped with a warning, and costs no piece but its own. If it
+- A damaged record in the journal is skipped with a warning from either command, and costs no piece but its own. If it
   said that a file had grown or failed its check, the pieces after it start a new generation, and the
   rest of that is fetched again. A journal from a newer version is refused.
 - A second fetch into the same folder exits with 2.

@@ -9,43 +9,81 @@ import ./catalog { Catalog, Event }
 import ./gaps { Span }
 import ./generation { Generation }
 
+const checksum_digits = 8
+
 // Holds the journal's lock, so only one fetch can use a folder at a time. `changed` has the names
 // whose files in the output folder may be out of date.
 pub unique type Journal { log: io.Appender, pub readonly catalog: Catalog, changed: Set<Name> }
 
-// `end` is where the last intact record ends, and `damaged` counts the others before that.
+// `end` is where the last whole line ends, and `damaged` counts those that aren't an intact record.
 type Replay { catalog: Catalog, end: Size = 0, damaged: Size = 0 }
 
 fn journal_path(folder: Path) -> Path { "{folder}/fieldfetch.journal" }
 
-fn checksum_word(text: [u8]) -> Text { crc.crc32(0, text).hex(8) }
+fn checksum_word(text: [u8]) -> Text { crc.crc32(0, text).hex(checksum_digits) }
 
 fn encode(event: Event) -> Text {
   text = json.encode(event)
   "{checksum_word(text)} {text}"
 }
 
+fn is_intact(record: [u8]) -> Bool {
+  record.cut(' ') is (checksum, some(text)) and checksum == checksum_word(text).bytes
+}
+
 // Returns none for a damaged record. An intact one that can't be read is from a newer version of
 // this program, and going on without it could lose data.
 fn decode(file: io.File, line: [u8]) -> Event? {
-  (checksum, some(text)) = line.cut(' ') else return none
-  if checksum != checksum_word(text).bytes { return none }
-  json.decode_saved<Event>(text) catch _ { fail file.error(:unsupported) }
+  if not is_intact(line) { return none }
+  json.decode_saved<Event>(line[checksum_digits + 1..]) catch _ { fail file.error(:unsupported) }
+}
+
+// Returns where the line's intact record starts. That's at 0, unless the newline before it has been
+// damaged, which joins it to the record before.
+fn record_start(line: [u8]) -> Size? {
+  for at in 0..line.size - checksum_digits {
+    if line[at + checksum_digits..].starts_with(` {"`) and is_intact(line[at..]) { return at }
+  }
+
+  none
+}
+
+// Buffers the next line, and returns its size without the newline. Returns none if there's no
+// newline left.
+fn buffer_line(edit input: io.Reader) -> Size? {
+  var searched: Size = 0
+  while input.fill(searched + 1) > searched {
+    if input.buffered()[searched..].find('\n') is some(at) { return searched + at }
+    searched = input.buffered().size
+  }
+
+  none
+}
+
+fn Replay.take_line(edit self, file: io.File, line: [u8]) {
+  if decode(file, line) is some(event) {
+    return @catalog.restore(event, Span { start: @end, end: @end + line.size })
+  }
+
+  @damaged += 1
+  if record_start(line) is some(at) and decode(file, line[at..]) is some(event) {
+    @catalog.restore(event, Span { start: @end + at, end: @end + line.size })
+  }
 }
 
 fn replay(file: io.File) -> Replay {
-  var found = Replay { catalog: Catalog.new() }, skipped: Size = 0, input = file.reader()
-  loop {
-    start = input.position()
-    line = input.read_until('\n') else return found
-    is_whole = input.position() > start + line.size
-    if is_whole and decode(file, line) is some(event) {
-      found.catalog.restore(event, Span { start, end: start + line.size })
-      (found.end, found.damaged) = (input.position(), skipped)
-    } else {
-      skipped += 1
-    }
+  var found = Replay { catalog: Catalog.new() }, input = file.reader()
+  while buffer_line(edit input) is some(size) {
+    found.take_line(file, input.buffered()[..size])
+    input.skip(size + 1)
+    found.end = input.position()
   }
+
+  if found.damaged > 0 {
+    Log.line("fieldfetch: damaged records in the journal were skipped: {found.damaged}")
+  }
+
+  found
 }
 
 // Reads what's been saved so far, even while a fetch is adding to it.
@@ -55,10 +93,7 @@ pub fn read_catalog(folder: Path) -> Catalog { replay(io.open(journal_path(folde
 pub fn Journal.open(folder: Path) -> Journal {
   io.make_folders(folder)
   var log = io.open_appender(journal_path(folder), wait: 0s)
-  Replay { catalog, end, damaged } = replay(log.file)
-  if damaged > 0 {
-    Log.line("fieldfetch: damaged records in the journal were skipped: {damaged}")
-  }
+  Replay { catalog, end, .. } = replay(log.file)
 
   // A crash may have left part of a record, or a whole one that the disk doesn't have yet.
   log.cut_to(end)

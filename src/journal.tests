@@ -83,10 +83,10 @@ test "whichever record is damaged, the pieces in the others are kept" {
   (before, whole) = (saved_pieces(), io.read("out/fieldfetch.journal"))
   expect Set.of(before.keys()) == Set.of(labels)
 
-  for at in 0..whole.size by 7 {
-    if whole[at] == '\n' { continue }
+  for at in 0..whole.size {
+    if at % 7 != 0 and whole[at] != '\n' { continue }
     var damaged = copy whole
-    damaged[at] ^= 1
+    damaged[at] = if at % 2 == 0 and whole[at] != '\n' { '\n' } else { whole[at] ^ 1 }
     Fs.write_file(path, damaged)
     after = saved_pieces()
     for label, record in before {
@@ -102,6 +102,14 @@ test "a failed check doesn't fall on the generation before one whose records are
     io.read_text("out/fieldfetch.journal") + "lost\n{encode(:failed_check("a"))}\n",
   )
   expect missing_spans() == [Span { start: 0, end: 2 }]
+}
+
+test "a name that looks like a record's start doesn't hide the real one" {
+  var log = Journal.open("out")
+  log.note_seen([status_of("a", "abcd"), status_of("12345678 \{", "abcd")])
+  _ = take log
+  Fs.write_file(path, io.read_text("out/fieldfetch.journal").lines().join("?") + "\n")
+  expect read_catalog("out").files.keys() == ["12345678 \{"]
 }
 
 test "a journal from a newer version is left alone" {

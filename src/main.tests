@@ -169,6 +169,21 @@ test "a file's pieces outlast its damaged first record, though the station no lo
   })
 }
 
+test "both commands warn of a damaged record, even if it's the last" {
+  with_station(() => {
+    write_file("logs/a", samples(1, 5000))
+    offset = fetch_part_of_a()
+    expect run_command("map out").stderr == ""
+
+    damage_record(each("seen", `"offset":` + "{offset}"))
+    warning = "fieldfetch: damaged records in the journal were skipped: 1\n"
+    expect run_command("map out").stderr == warning
+    run = fetch_with()
+    expect run.exit_code == 0 and run.stderr.starts_with(warning)
+    expect read_file_bytes("out/files/a") == samples(1, 5000)
+  })
+}
+
 test "a file whose first record is damaged is resumed, in its turn" {
   with_station(() => {
     write_file("logs/b", samples(2, 100))
