@@ -37,5 +37,7 @@
 - A damaged record in the journal is skipped with a warning from either command, and costs no piece but its own. If it
   said that a file had grown or failed its check, the pieces after it start a new generation, and the
   rest of that is fetched again. A journal from a newer version is refused.
+- A stretch leaves `partial/` only once the journal has the same bytes in a longer one or a whole
+  file. So one that has the only copy of a damaged piece stays, though the map shows a gap there.
 - A second fetch into the same folder exits with 2.
 - SIGINT, SIGTERM and SIGHUP hang up and write the map before they end the run.

@@ -18,6 +18,8 @@ pub type Gaps { pub readonly size: Size, pub readonly list: List<Gap> }
 
 pub fn Span.size(self) -> Size { @end - @start }
 
+pub fn Span.covers(self, other: Span) -> Bool { @start <= other.start and other.end <= @end }
+
 pub spec fn Span.has(self, position: Int) -> Bool { @start <= position < @end }
 
 pub spec fn Gaps.is_missing(self, position: Int) -> Bool {
@@ -62,9 +64,7 @@ pub fn Gaps.set_modified(edit self, modified: Int) {
 }
 
 // Whether the span lies within one gap.
-pub fn Gaps.has_room_for(self, span: Span) -> Bool {
-  @list.any(gap => gap.span.start <= span.start and span.end <= gap.span.end)
-}
+pub fn Gaps.has_room_for(self, span: Span) -> Bool { @list.any(gap => gap.span.covers(span)) }
 
 // Marks a span as present. Returns false, and changes nothing, unless it lies within one gap.
 pub fn Gaps.fill(edit self, span: Span) -> Bool {
@@ -75,8 +75,7 @@ pub fn Gaps.fill(edit self, span: Span) -> Bool {
       == ((old self).is_missing(position) and not (result and span.has(position)))
   }
 
-  at = @list.find_last_where(gap => gap.span.start <= span.start and span.end <= gap.span.end)
-    else return false
+  at = @list.find_last_where(gap => gap.span.covers(span)) else return false
   Gap { span: around, modified } = @list.remove(at)
   if span.end < around.end {
     @list.insert(at, Gap { span: Span { start: span.end, end: around.end }, modified })

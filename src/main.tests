@@ -471,6 +471,7 @@ test "whatever fails, saved progress stays and no wrong file is delivered" {
     power_loss()
     expect read_file_bytes("out/files/a") == a and read_file_bytes("out/files/b") == second_b
     expect read_file_bytes("out/earlier/b/1") == first_b and saved_bytes() == 1500
+    expect not output_folder().any((path, _) => path.starts_with("partial/"))
   })
 }
 

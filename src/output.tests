@@ -1,5 +1,7 @@
 import system { FakeDisk }
-import ./samples { save_piece, status_of }
+import ./ask { Ask }
+import ./gaps { Span }
+import ./samples { piece_of, save_piece, status_of }
 
 with Fs, Disk, FileInfo, FileControl = FakeDisk.new()
 
@@ -40,4 +42,55 @@ test "a file that's been removed is delivered again from the journal" {
   var reopened = Journal.open("out")
   update("out", edit reopened)
   expect io.read_text("out/files/a") == "abcd"
+}
+
+// Leaves the stretch 2-6 of a in partial/, and damages the records that have any of these words.
+fn reopen_damaged(words: [Text]) -> Journal {
+  var log = Journal.open("out")
+  log.note_seen([status_of("a", "abcdef")])
+  save_piece(edit log, "a", "abcdef", 4, 6)
+  save_piece(edit log, "a", "abcdef", 2, 4)
+  update("out", edit log)
+  _ = take log
+
+  var records = io.read_text("out/fieldfetch.journal")
+  for word in words { records = records.replace(word, "?") }
+  Fs.write_file("out/fieldfetch.journal", records)
+  Journal.open("out")
+}
+
+test "a stretch that has the only copy of a damaged piece stays until that's fetched again" {
+  var log = reopen_damaged([`"offset":4`])
+  update("out", edit log)
+  expect io.list_names("out/partial/a") == ["gen1.2-4", "gen1.2-6"]
+  expect io.read_text("out/partial/a/gen1.2-6") == "cdef"
+
+  save_piece(edit log, "a", "abcdef", 5, 6)
+  save_piece(edit log, "a", "abcdef", 4, 5)
+  save_piece(edit log, "a", "abcdef", 1, 2)
+  update("out", edit log)
+  expect io.list_names("out/partial/a") == ["gen1.1-6"]
+}
+
+test "a stretch that the journal has forgotten isn't taken for part of the next file" {
+  var log = reopen_damaged(["seen", "piece"])
+  log.note_seen([status_of("a", "uvwxyz")])
+  save_piece(edit log, "a", "uvwxyz", 0, 6)
+  update("out", edit log)
+  expect io.read_text("out/files/a") == "uvwxyz"
+  expect io.read_text("out/partial/a/gen1.2-6") == "cdef"
+}
+
+test "a file that fails its check leaves no stretch" {
+  var log = Journal.open("out")
+  log.note_seen([status_of("a", "abcd")])
+  forged = protocol.Piece { ..piece_of("a", "abcX", 2, 4), version: protocol.Version.of("abcd") }
+  asked = Ask { name: "a", version: forged.version, span: Span { start: 2, end: 4 } }
+  log.keep(asked.check(forged) else panic("the piece passes on its own"))
+  update("out", edit log)
+  expect io.list_names("out/partial/a") == ["gen1.2-4"]
+
+  save_piece(edit log, "a", "abcd", 0, 2)
+  update("out", edit log)
+  expect io.list_names("out/partial").is_empty() and not io.exists("out/files")
 }
