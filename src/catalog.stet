@@ -1,4 +1,5 @@
 // All that's known about the station's files. It's built from the journal's events, and only those.
+import crc
 import json { Json }
 import /share/protocol { Entry, Name, Piece, Status }
 import ./gaps { Span }
@@ -42,6 +43,16 @@ pub spec fn History.has_pieces_of(self, before: History) -> Bool {
   }
 }
 
+// Whether the piece could be right for some file.
+pub spec fn is_sound(piece: Piece) -> Bool {
+  piece.checksum == crc.crc32(0, piece.bytes)
+    and 0 < piece.bytes.size <= piece.version.size - piece.offset
+}
+
+pub spec fn Catalog.has_just_saved(self, piece: Piece, record: Span) -> Bool {
+  @files.get(piece.name) is some(history) and history.current.ends_with(piece, record)
+}
+
 fn first_sight(entry: Entry) -> Generation { Generation.new(entry.version, entry.modified) }
 
 fn History.see(edit self, status: Status) {
@@ -68,6 +79,10 @@ fn History.see(edit self, status: Status) {
 pub fn Catalog.apply(edit self, event: Event, record: Span) {
   claim every name, before in old @files {
     event == :failed_check(name) or (@files.get(name) is some(now) and now.has_pieces_of(before))
+  }
+
+  claim if event is :piece(piece) and is_sound(piece) and (old self).has_room_for(piece) {
+    @has_just_saved(piece, record)
   }
 
   edit history = @files.get(event.name()) else {
@@ -112,6 +127,13 @@ fn Catalog.start_generation(edit self, piece: Piece) {
 // fetch saves only pieces that there's room for, so any other is from a generation whose start was
 // lost. And it checks only whole files, so a failed check of any other may be about a lost one.
 pub fn Catalog.restore(edit self, event: Event, record: Span) {
+  // A piece is kept whatever came before it, and only the failed check of a whole file drops any.
+  claim if event is :piece(piece) and is_sound(piece) { @has_just_saved(piece, record) }
+  claim every name, before in old @files {
+    (event == :failed_check(name) and before.current.is_complete())
+      or (@files.get(name) is some(now) and now.has_pieces_of(before))
+  }
+
   if event is :piece(piece) and not @has_room_for(piece) { @start_generation(piece) }
   if event is :failed_check(name) and not @is_complete(name) { return }
   @apply(event, record)

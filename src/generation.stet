@@ -22,6 +22,15 @@ pub type Generation {
     @gaps.is_missing(position) != (any kept in @pieces { kept.span.has(position) })
   }
 
+// Whether the piece is the latest one that was saved here, and `record` is where.
+pub spec fn Generation.ends_with(self, piece: Piece, record: Span) -> Bool {
+  @version == piece.version
+    and @pieces.last() is some(kept)
+    and kept.record == record
+    and kept.span.start == piece.offset
+    and kept.span.end == piece.offset + piece.bytes.size
+}
+
 pub fn Generation.new(version: Version, modified: Int) -> Generation {
   claim result.version == version and result.pieces.is_empty()
 
@@ -78,17 +87,18 @@ pub fn Generation.has_room_for(self, piece: Piece) -> Bool {
 // Adds a piece that belongs here and fills part of a gap. Returns false for any other.
 pub fn Generation.keep(edit self, piece: Piece, record: Span) -> Bool {
   claim @version == old @version
-  claim if result {
-    piece.version == @version and piece.checksum == crc.crc32(0, piece.bytes)
-  }
+  claim result
+    == (piece.version == @version
+      and piece.checksum == crc.crc32(0, piece.bytes)
+      and not piece.bytes.is_empty()
+      and any gap in old @gaps.list {
+        gap.span.start <= piece.offset and piece.offset + piece.bytes.size <= gap.span.end
+      })
 
   claim if result {
     @pieces.size == old @pieces.size + 1
       and @pieces.starts_with(old @pieces)
-      and @pieces.last() is some(kept)
-      and kept.record == record
-      and kept.span.start == piece.offset
-      and kept.span.end == piece.offset + piece.bytes.size
+      and @ends_with(piece, record)
   } else {
     @pieces == old @pieces
   }
