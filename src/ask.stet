@@ -9,6 +9,36 @@ pub data Ask { name: Name, version: Version, span: Span }
 // A piece that's exactly what was asked for. Only `Ask.check` makes one.
 pub check Checked { pub piece: read Piece }
 
+// Whether nothing is missing from the files that the station has, apart from those to be skipped.
+pub spec fn is_nothing_left(catalog: Catalog, skipped: Set<Name>) -> Bool {
+  every name, history in catalog.files {
+    history.is_gone or skipped.has(name) or history.current.gaps.list.is_empty()
+  }
+}
+
+// Gaps go by their time, then by their file's name, and then by their place in the file.
+spec fn is_no_newer(name: Name, gap: Gap, than_name: Name, than: Gap) -> Bool {
+  if gap.modified != than.modified { return gap.modified < than.modified }
+  if name != than_name { name < than_name } else { gap.span.end <= than.span.end }
+}
+
+// Whether this is the end of a gap that can be fetched, and no other such gap is newer.
+pub spec fn Ask.is_newest(self, catalog: Catalog, skipped: Set<Name>) -> Bool {
+  catalog.files.get(@name) is some(history)
+    and not history.is_gone
+    and not skipped.has(@name)
+    and @version == history.current.version
+    and any gap in history.current.gaps.list {
+      gap.span.start <= @span.start
+        and gap.span.end == @span.end
+        and every name, file in catalog.files {
+          file.is_gone
+            or skipped.has(name)
+            or every other in file.current.gaps.list { is_no_newer(name, other, @name, gap) }
+        }
+    }
+}
+
 // Returns a file's newest gap, unless the station no longer has the file or it's to be skipped.
 fn wanted_gap(name: Name, history: History, skipped: Set<Name>) -> Gap? {
   claim (result is none)
@@ -29,7 +59,7 @@ fn newest_gap(catalog: Catalog, skipped: Set<Name>) -> (Name, Gap)? {
 
   claim every name, history in catalog.files {
     if wanted_gap(name, history, skipped) is some(other) {
-      result is some((_, gap)) and other.modified <= gap.modified
+      result is some((best_name, gap)) and is_no_newer(name, other, best_name, gap)
     }
   }
 
@@ -52,6 +82,12 @@ fn newest_gap(catalog: Catalog, skipped: Set<Name>) -> (Name, Gap)? {
 // Asks for the end of the newest gap. Returns none if there's nothing left to ask for.
 pub fn newest(catalog: Catalog, skipped: Set<Name>, max_bytes: Size) -> Ask? {
   require max_bytes >= 1
+  claim if result is some(ask) {
+    ask.is_newest(catalog, skipped)
+  } else {
+    is_nothing_left(catalog, skipped)
+  }
+
   claim (result is none) == (newest_gap(catalog, skipped) is none)
   claim if result is some(ask) and newest_gap(catalog, skipped) is some((name, gap)) {
     ask.name == name
@@ -65,7 +101,15 @@ pub fn newest(catalog: Catalog, skipped: Set<Name>, max_bytes: Size) -> Ask? {
   Ask { name, version: catalog.files[name].current.version, span }
 }
 
-pub fn Ask.request(self) -> Request { :read(@name, @span.start, @span.size(), @version.size) }
+pub fn Ask.request(self) -> Request {
+  claim result is :read(name, offset, length, base)
+    and name == @name
+    and offset == @span.start
+    and offset + length == @span.end
+    and base == @version.size
+
+  :read(@name, @span.start, @span.size(), @version.size)
+}
 
 pub fn Ask.check(self, piece: Piece) -> Checked? {
   claim (result is not none)

@@ -22,6 +22,11 @@ pub data Plan {
 }
 
 fn converse(edit work: Fetcher, edit console: Session, plan: Plan) {
+  // What's sent is the step that the fetcher has just chosen.
+  claim before Session.exchange(_, request) {
+    last Fetcher.next_step returned some(step) and request == step.request()
+  }
+
   console.log_in(plan.login)
   var errors = 0
   while work.next_step() is some(step) {

@@ -61,9 +61,17 @@ fn Fetcher.list_again_if_due(edit self) {
 }
 
 // Whether every file that the station was last seen to have has been delivered.
-pub fn Fetcher.has_everything(self) -> Bool { @next_step() is none and @set_aside.is_empty() }
+pub fn Fetcher.has_everything(self) -> Bool {
+  claim if result {
+    every _, history in @log.catalog.files { history.is_gone or history.current.is_complete() }
+  }
+
+  @next_step() is none and @set_aside.is_empty()
+}
 
 pub fn Step.request(self) -> Request {
+  claim if self is :read(asked) { result == asked.request() }
+
   match self {
     :list(request) => request
     :stat(name, base) => :stat(name, base)
@@ -73,6 +81,15 @@ pub fn Step.request(self) -> Request {
 
 // Returns none when there's nothing left to ask.
 pub fn Fetcher.next_step(self) -> Step? {
+  // Nothing is read until the files have been listed, and each change has been looked into.
+  claim (result is some(:list(_) | :stat(_, _)))
+    == (not @listing.is_finished or not @changed.is_empty())
+  claim if result is some(step) and step.request() is :read(_, _, _, _) {
+    step is :read(asked) and asked.is_newest(@log.catalog, @set_aside)
+  }
+
+  claim if result is none { ask.is_nothing_left(@log.catalog, @set_aside) }
+
   if not @listing.is_finished { return :list(@listing.request(@sizer.page_files())) }
   for name in @changed {
     return :stat(name, @log.catalog.files[name].current.version.size)
@@ -83,6 +100,22 @@ pub fn Fetcher.next_step(self) -> Step? {
 
 // Returns whether the reply answered the step. One that didn't counts as an error on the line.
 pub fn Fetcher.take_reply(edit self, step: Step, reply: Reply?, bytes_heard: Size) -> Bool {
+  proved require @next_step() == step
+
+  // What's kept is the station's answer to this very step, and a right answer is always kept.
+  claim before Journal.keep(_, checked) {
+    step is :read(asked)
+      and reply == :piece(checked.piece)
+      and asked.check(checked.piece) is not none
+  }
+
+  claim if succeeds
+      and step is :read(asked)
+      and reply is some(:piece(piece))
+      and asked.check(piece) is not none {
+    Journal.keep returned _
+  }
+
   is_answer = reply is some(intact) and match step {
     :list(_) => @take_page(intact)
     :stat(name, base) => @take_status(name, base, intact)
@@ -146,6 +179,11 @@ fn Fetcher.take_status(edit self, name: Name, base: Size, reply: Reply) -> Bool 
 }
 
 fn Fetcher.take_piece(edit self, asked: Ask, reply: Reply) -> Bool {
+  proved require asked.is_newest(@log.catalog, @set_aside)
+  claim if succeeds and reply is :piece(piece) and asked.check(piece) is not none {
+    Journal.keep returned _
+  }
+
   match reply {
     _ if asked.is_outdated_by(reply) => _ = @changed.add(asked.name)
     :piece(piece) => {

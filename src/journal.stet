@@ -130,7 +130,15 @@ pub fn Journal.note_gone(edit self, names: [Name]) { @record(names.map(name => E
 
 pub fn Journal.note_failed_check(edit self, name: Name) { @record([:failed_check(name)]) }
 
-pub fn Journal.keep(edit self, checked: Checked) { @record([:piece(checked.piece)]) }
+// `Catalog.restore` relies on there having been room for each piece.
+pub fn Journal.keep(edit self, checked: Checked) {
+  proved require @catalog.has_room_for(checked.piece)
+  claim if succeeds and catalog.is_sound(checked.piece) {
+    any record: Span { @catalog.has_just_saved(checked.piece, record) }
+  }
+
+  @record([:piece(checked.piece)])
+}
 
 // Returns the names that have changed since the last call, or all of them at the first.
 pub fn Journal.take_changed(edit self) -> List<Name> { replace(edit @changed, Set()).keys() }
