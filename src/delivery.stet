@@ -17,6 +17,21 @@ pub fn deliver(folder: Path, log: Journal, name: Name) -> Delivery {
       and sha256.sha256(contents) == history.current.version.digest
   }
 
+  // The check fails only if the file has no gaps, and all of it has been read and doesn't match.
+  claim if succeeds { (result is :has_gaps) == not log.catalog.is_complete(name) }
+  claim if succeeds and result is :failed_check and log.catalog.files.get(name) is some(history) {
+    if history.current.version.size == 0 {
+      sha256.sha256([]) != history.current.version.digest
+    } else {
+      any Journal.read(_, saved, span) returned contents {
+        saved == history.current
+          and span.size() == saved.version.size
+          and (contents.size != saved.version.size
+            or sha256.sha256(contents) != saved.version.digest)
+      }
+    }
+  }
+
   current = log.catalog.files[name].current
   if not current.is_complete() { return :has_gaps }
   size = current.version.size

@@ -5,11 +5,14 @@ import io
 import settings
 import sockets
 import ./calls { CallCount, Plan }
+import ./delivery
 import ./fetcher { Fetcher }
 import ./gap_map
-import ./journal
+import ./journal { Journal }
 import ./line { CannotDial }
+import ./output
 import ./session { Login }
+import ./stretches
 
 const exit_unfinished: u8 = 1
 const exit_cannot_start: u8 = 2
@@ -18,6 +21,29 @@ const exit_disk_failed: u8 = 3
 const signal_grace = 30s  // to hang up and write the map
 
 type Timeout = Duration where it > 0s, "has to be more than 0s"
+
+// Nothing else changes the output folder, apart from what the dialing program may do.
+claim never uses files except [
+  files.read,
+  exec.start,
+  Journal.open,
+  Journal.record,
+  delivery.deliver,
+  delivery.sync_earlier_renames,
+  stretches.write,
+  output.write_map,
+]
+
+// Only `output.finish` can have a file's pieces forgotten.
+claim before Journal.record(_, events) {
+  every event in events {
+    if event is :failed_check(name) {
+      any delivery.deliver(_, _, checked) returned :failed_check { checked == name }
+    }
+  }
+}
+
+claim never uses Journal.note_failed_check except [output.finish]
 
 // Recovers a field logger's data files through its text console.
 type Action =

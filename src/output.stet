@@ -10,6 +10,12 @@ import ./stretches
 // Delivers a file if it's finished. If it fails its check, there's no telling which piece is
 // wrong, so all of them are forgotten.
 pub fn finish(folder: Path, edit log: Journal, name: Name) -> Delivery {
+  claim before Journal.record(_, events) {
+    events == [:failed_check(name)]
+      and last delivery.deliver(_, _, checked) returned :failed_check
+      and checked == name
+  }
+
   outcome = delivery.deliver(folder, log, name)
   match outcome {
     :delivered => {
@@ -27,11 +33,13 @@ pub fn finish(folder: Path, edit log: Journal, name: Name) -> Delivery {
   outcome
 }
 
+fn write_map(folder: Path, log: Journal) { io.save("{folder}/gaps.txt", gap_map.text(log.catalog)) }
+
 pub fn update(folder: Path, edit log: Journal) {
   for name in log.take_changed() {
     _ = finish(folder, edit log, name)
     stretches.write(folder, log, name)
   }
 
-  io.save("{folder}/gaps.txt", gap_map.text(log.catalog))
+  write_map(folder, log)
 }
