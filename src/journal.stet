@@ -3,6 +3,7 @@
 import crc
 import io
 import json
+import system
 import /share/protocol { Name, Status }
 import ./ask { Checked }
 import ./catalog { Catalog, Event }
@@ -48,11 +49,33 @@ fn record_start(line: [u8]) -> Size? {
   none
 }
 
+// Every record ends in a newline, so no whole one comes after such a position.
+spec fn is_past_last_newline(contents: [u8], position: Int) -> Bool {
+  every at in position..contents.size { contents[at] != '\n' }
+}
+
 // Buffers the next line, and returns its size without the newline. Returns none if there's no
 // newline left.
 fn buffer_line(edit input: io.Reader) -> Size? {
+  claim input.name == old input.name and input.end == old input.end
+  claim input.position() == (old input).position()
+  claim if succeeds and result is some(size) { size < input.buffered().size }
+  claim every contents: List<u8> {
+    if succeeds and io.holds(input.name, contents) and input.end == system.no_limit {
+      if result is some(size) {
+        input.position() + size < contents.size
+      } else {
+        is_past_last_newline(contents, input.position())
+      }
+    }
+  }
+
   var searched: Size = 0
   while input.fill(searched + 1) > searched {
+    invariant input.name == old input.name and input.end == old input.end
+    invariant input.position() == (old input).position()
+    invariant searched <= input.buffered().size and not input.buffered()[..searched].has('\n')
+
     if input.buffered()[searched..].find('\n') is some(at) { return searched + at }
     searched = input.buffered().size
   }
@@ -72,8 +95,17 @@ fn Replay.take_line(edit self, file: io.File, line: [u8]) {
 }
 
 fn replay(file: io.File) -> Replay {
+  claim never uses files except [files.read]
+  claim every contents: List<u8> {
+    if succeeds and io.holds(file.name, contents) { is_past_last_newline(contents, result.end) }
+  }
+
   var found = Replay { catalog: Catalog.new() }, input = file.reader()
   while buffer_line(edit input) is some(size) {
+    invariant input.name == file.name
+      and input.end == system.no_limit
+      and found.end == input.position()
+
     found.take_line(file, input.buffered()[..size])
     input.skip(size + 1)
     found.end = input.position()
@@ -91,6 +123,23 @@ pub fn read_catalog(folder: Path) -> Catalog { replay(io.open(journal_path(folde
 
 // Fails with `busy` if another fetch has the journal open.
 pub fn Journal.open(folder: Path) -> Journal {
+  // All that's cut off is what follows the last newline. The journal is read once, before the cut.
+  claim before io.Appender.cut_to(cut, end) {
+    every contents: List<u8> {
+      if io.holds(cut.file.name, contents) { is_past_last_newline(contents, end) }
+    }
+  }
+
+  claim replay.calls.size <= 1
+  claim never uses files except [
+    io.make_folders,
+    io.open_appender,
+    replay,
+    io.Appender.cut_to,
+    io.Appender.sync,
+  ]
+  claim before replay(_) { io.Appender.cut_to never called }
+
   io.make_folders(folder)
   var log = io.open_appender(journal_path(folder), wait: 0s)
   Replay { catalog, end, .. } = replay(log.file)
