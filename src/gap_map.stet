@@ -1,29 +1,65 @@
 // The map of what has been recovered, with a line for each generation of each file.
 import /share/protocol { Name }
 import ./catalog { Catalog, History }
+import ./gaps { Span }
 import ./generation { Generation }
+
+const header: Str = "# name generation state saved/size gaps\n"
 
 // The gaps of a file that's `gone` or `replaced` can no longer be filled.
 type State = complete | partial | gone | replaced
 
 fn current_state(history: History) -> State {
+  claim (result is :complete)
+    == every position in 0..history.current.version.size { history.current.has(position) }
+
   if history.current.is_complete() { :complete } else if history.is_gone { :gone } else { :partial }
 }
 
+fn ranges(spans: [Span]) -> Text {
+  claim result == spans.flat_map(span => " {span.start}-{span.end}".bytes)
+
+  var words = ""
+  for span in spans { words.add(" {span.start}-{span.end}") }
+  words
+}
+
 fn line(name: Name, number: Size, state: State, saved: Generation) -> Text {
+  spec saved_bytes = saved.version.size - saved.gaps.missing_bytes()
+  claim result
+    == "{protocol.name_word(name)} {number} {state.name} {saved_bytes}/{saved.version.size}".bytes
+      + ranges(saved.gaps.missing()).bytes
+      + "\n".bytes
+
+  // Those ranges have just the bytes that no saved piece has.
+  claim every position: Int {
+    gaps.is_in_any(saved.gaps.missing(), position)
+      == (0 <= position < saved.version.size and not saved.has(position))
+  }
+
   size = saved.version.size
   progress = "{size - saved.gaps.missing_bytes()}/{size}"
-  missing = saved.gaps.missing().map(span => " {span.start}-{span.end}").join("")
-  "{protocol.name_word(name)} {number} {state.name} {progress}{missing}\n"
+  "{protocol.name_word(name)} {number} {state.name} {progress}{ranges(saved.gaps.missing())}\n"
+}
+
+fn lines(name: Name, history: History) -> Text {
+  claim result
+    == range_list(0, history.earlier.size)
+        .flat_map(at => line(name, at + 1, :replaced, history.earlier[at]).bytes)
+      + line(name, history.earlier.size + 1, current_state(history), history.current).bytes
+
+  var rows = ""
+  for at, earlier in history.earlier { rows.add(line(name, at + 1, :replaced, earlier)) }
+  rows.add(line(name, history.earlier.size + 1, current_state(history), history.current))
+  rows
 }
 
 pub fn text(known: Catalog) -> Text {
-  var map = "# name generation state saved/size gaps\n"
-  for name in known.files.keys().sorted() {
-    history = known.files[name]
-    for at, earlier in history.earlier { map.add(line(name, at + 1, :replaced, earlier)) }
-    map.add(line(name, history.earlier.size + 1, current_state(history), history.current))
-  }
+  claim result
+    == header.bytes
+      + known.files.keys().sorted().flat_map(name => lines(name, known.files[name]).bytes)
 
+  var map: Text = header
+  for name in known.files.keys().sorted() { map.add(lines(name, known.files[name])) }
   map
 }

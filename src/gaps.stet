@@ -26,6 +26,15 @@ pub spec fn Gaps.is_missing(self, position: Int) -> Bool {
   any gap in @list { gap.span.has(position) }
 }
 
+pub spec fn is_in_any(spans: [Span], position: Int) -> Bool {
+  any span in spans { span.has(position) }
+}
+
+// Whether the spans are in order, with at least a byte between each and the next.
+pub spec fn are_apart(spans: [Span]) -> Bool {
+  every i in 1..spans.size { spans[i - 1].end < spans[i].start }
+}
+
 // All of a new file is missing.
 pub fn Gaps.new(size: Size, modified: Int) -> Gaps {
   claim result.size == size
@@ -38,7 +47,48 @@ pub fn Gaps.new(size: Size, modified: Int) -> Gaps {
 
 pub fn Gaps.is_empty(self) -> Bool { @list.is_empty() }
 
-pub fn Gaps.missing_bytes(self) -> Size { @list.sum(gap => gap.span.size()) }
+spec fn Gaps.missing_before(self, end: Int) -> Int {
+  range_list(0, end).count(position => @is_missing(position))
+}
+
+// A run of bytes that are all missing, or all present, adds its whole size to the count or nothing.
+proof fn count_run(gaps: Gaps, start: Int, end: Int, is_missing: Bool) {
+  require 0 <= start <= end,
+    every position in start..end { gaps.is_missing(position) == is_missing }
+  claim gaps.missing_before(end)
+    == gaps.missing_before(start) + if is_missing { end - start } else { 0 }
+  decreases end - start
+
+  if start < end {
+    count_run(gaps, start, end - 1, is_missing)
+    prove range_list(0, end) == range_list(0, end - 1) + [end - 1]
+  }
+}
+
+// Up to any place between two gaps, the missing bytes are those of the gaps before it.
+proof fn count_gaps(gaps: Gaps, count: Int, end: Int) {
+  require 0 <= count <= gaps.list.size and 0 <= end
+  require count == 0 or gaps.list[count - 1].span.end <= end
+  require count == gaps.list.size or end <= gaps.list[count].span.start
+  claim gaps.missing_before(end) == gaps.list[..count].sum(gap => gap.span.size())
+  decreases count
+
+  if count == 0 {
+    count_run(gaps, 0, end, false)
+  } else {
+    last = gaps.list[count - 1].span
+    count_gaps(gaps, count - 1, last.start)
+    count_run(gaps, last.start, last.end, true)
+    count_run(gaps, last.end, end, false)
+  }
+}
+
+pub fn Gaps.missing_bytes(self) -> Size {
+  claim result == range_list(0, @size).count(position => @is_missing(position))
+
+  proof count_gaps(self, @list.size, @size)
+  @list.sum(gap => gap.span.size())
+}
 
 pub fn Gaps.grow(edit self, size: Size, modified: Int) {
   require size >= @size
@@ -90,8 +140,20 @@ pub fn Gaps.fill(edit self, span: Span) -> Bool {
 
 // Returns the spans that aren't missing, in order.
 pub fn Gaps.present(self) -> List<Span> {
+  claim every position: Int {
+    is_in_any(result, position) == (0 <= position < @size and not @is_missing(position))
+  }
+
+  claim are_apart(result)
+
   var spans = List<Span>(), start: Size = 0
-  for gap in @list {
+  for at, gap in @list {
+    invariant start == if at == 0 { 0 } else { @list[at - 1].span.end }
+    invariant are_apart(spans) and every span in spans { span.end < start }
+    invariant every position: Int {
+      is_in_any(spans, position) == (0 <= position < start and not @is_missing(position))
+    }
+
     if start < gap.span.start { spans.push(Span { start, end: gap.span.start }) }
     start = gap.span.end
   }
@@ -102,8 +164,22 @@ pub fn Gaps.present(self) -> List<Span> {
 
 // Returns the missing spans in order, with those that touch joined into one.
 pub fn Gaps.missing(self) -> List<Span> {
+  claim every position: Int { is_in_any(result, position) == @is_missing(position) }
+  claim are_apart(result)
+
   var spans = List<Span>()
-  for gap in @list {
+  for at, gap in @list {
+    invariant if at == 0 {
+      spans.is_empty()
+    } else {
+      spans.last() is some(last) and last.end == @list[at - 1].span.end
+    }
+
+    invariant are_apart(spans)
+    invariant every position: Int {
+      is_in_any(spans, position) == any done in @list[..at] { done.span.has(position) }
+    }
+
     if spans.last() is some(last) and last.end == gap.span.start {
       spans[spans.size - 1] = Span { start: last.start, end: gap.span.end }
     } else {

@@ -22,6 +22,10 @@ pub type Generation {
     @gaps.is_missing(position) != (any kept in @pieces { kept.span.has(position) })
   }
 
+pub spec fn Generation.has(self, position: Int) -> Bool {
+  any kept in @pieces { kept.span.has(position) }
+}
+
 // Whether the piece is the latest one that was saved here, and `record` is where.
 pub spec fn Generation.ends_with(self, piece: Piece, record: Span) -> Bool {
   @version == piece.version
@@ -38,10 +42,10 @@ pub fn Generation.new(version: Version, modified: Int) -> Generation {
 }
 
 pub fn Generation.is_complete(self) -> Bool {
-  claim if result {
-    every position in 0..@version.size {
-      any kept in @pieces { kept.span.has(position) }
-    }
+  claim result == every position in 0..@version.size { @has(position) }
+
+  prove if @gaps.list.first() is some(gap) {
+    @gaps.is_missing(gap.span.start) and not @has(gap.span.start)
   }
 
   @gaps.is_empty()

@@ -33,7 +33,11 @@ pub fn finish(folder: Path, edit log: Journal, name: Name) -> Delivery {
   outcome
 }
 
-fn write_map(folder: Path, log: Journal) { io.save("{folder}/gaps.txt", gap_map.text(log.catalog)) }
+fn write_map(folder: Path, log: Journal) {
+  claim before io.save(_, map, _) { map == gap_map.text(log.catalog) }
+
+  io.save("{folder}/gaps.txt", gap_map.text(log.catalog))
+}
 
 pub fn update(folder: Path, edit log: Journal) {
   for name in log.take_changed() {
