@@ -4,11 +4,11 @@ import crc
 import io
 import json
 import system
-import /share/protocol { Name, Status }
+import /share/protocol { Name, Piece, Status }
 import ./ask { Checked }
 import ./catalog { Catalog, Event }
 import ./gaps { Span }
-import ./generation { Generation }
+import ./generation { Generation, Kept }
 
 const checksum_digits = 8
 
@@ -192,15 +192,52 @@ pub fn Journal.keep(edit self, checked: Checked) {
 // Returns the names that have changed since the last call, or all of them at the first.
 pub fn Journal.take_changed(edit self) -> List<Name> { replace(edit @changed, Set()).keys() }
 
-// Joins the generation's pieces that lie within a span.
-pub fn Journal.read(self, saved: Generation, span: Span) -> List<u8> {
-  var contents = List<u8>()
-  within = saved.pieces.filter(kept => span.start <= kept.span.start and kept.span.end <= span.end)
-  for kept in within.sorted_by(kept => kept.span.start) {
-    line = @log.file.read_exact(kept.record.start, kept.record.size()) else []
-    some(:piece(piece)) = decode(@log.file, line) else fail @log.file.error(:changed)
-    contents.extend(piece.bytes)
+// Fails with `changed` unless the record is intact, and has the piece that the catalog says it has.
+fn Journal.read_piece(self, kept: Kept) -> Piece {
+  claim if succeeds {
+    result.offset == kept.span.start
+      and result.bytes.size == kept.span.size()
+      and any io.File.read_exact(_, at, size) returned some(record) {
+        at == kept.record.start and size == kept.record.size() and is_intact(record)
+      }
   }
 
+  line =
+    @log.file.read_exact(kept.record.start, kept.record.size()) else fail @log.file.error(:changed)
+  some(:piece(piece)) = decode(@log.file, line) else fail @log.file.error(:changed)
+  if piece.offset != kept.span.start or piece.bytes.size != kept.span.size() {
+    fail @log.file.error(:changed)
+  }
+
+  piece
+}
+
+// Whether a piece that's been read back for this generation has this byte at this position.
+spec fn has_read(saved: Generation, position: Int, byte: u8) -> Bool {
+  any Journal.read_piece(_, kept) returned piece {
+    saved.pieces.has(kept)
+      and kept.span.has(position)
+      and piece.bytes.get(position - piece.offset) == byte
+  }
+}
+
+// Joins the generation's pieces that make up a span.
+pub fn Journal.read(self, saved: Generation, span: Span) -> List<u8> {
+  // No digest covers a stretch, so this is all that keeps its bytes in their places.
+  claim if succeeds {
+    result.size == span.size()
+      and every at, byte in result { has_read(saved, span.start + at, byte) }
+  }
+
+  var contents = List<u8>()
+  within = saved.pieces.filter(kept => span.covers(kept.span))
+  for kept in within.sorted_by(kept => kept.span.start) {
+    invariant every at, byte in contents { has_read(saved, span.start + at, byte) }
+
+    if kept.span.start != span.start + contents.size { panic("the pieces follow one another") }
+    contents.extend(@read_piece(kept).bytes)
+  }
+
+  if contents.size != span.size() { panic("the pieces fill the span") }
   contents
 }

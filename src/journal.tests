@@ -112,6 +112,19 @@ test "a name that looks like a record's start doesn't hide the real one" {
   expect read_catalog("out").files.keys() == ["12345678 \{"]
 }
 
+test "a record that changes while the journal is open isn't read as its piece" {
+  save_two_pieces()
+  log = Journal.open("out")
+  [seen, first, second] = io.read_text("out/fieldfetch.journal").lines().map(line => copy line)
+    else panic("there are three records")
+  changed = each([seen, second, first], [seen, first.replace("a", "b"), second], [seen, "", first])
+  io.open_to_write("out/fieldfetch.journal").write_at(0, changed.join("\n"))
+  expect log.read(log.catalog.files["a"].current, Span { start: 2, end: 6 }) fails io.Error {
+    reason: :changed,
+    ..,
+  }
+}
+
 test "a journal from a newer version is left alone" {
   record = `{"moved":"a"}`
   Fs.write_file(path, "{checksum_word(record)} {record}\n")

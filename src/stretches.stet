@@ -46,7 +46,33 @@ fn find_outdated(partial: Path, stretches: [Stretch]) -> Map<Text, Span> {
   outdated
 }
 
+// Returns the stretch's bytes, and saves them unless they're a whole file, which goes in files/.
+fn write_stretch(partial: Path, log: Journal, stretch: Stretch) -> List<u8> {
+  // What's saved is what was read for the span in the file's name.
+  claim before save_as(_, label, written) {
+    label == "gen{stretch.number}.{stretch.span.start}-{stretch.span.end}"
+      and written.size == stretch.span.size()
+      and last Journal.read(_, saved, span) returned bytes
+      and saved == stretch.saved
+      and span == stretch.span
+      and bytes == written
+  }
+
+  bytes = log.read(stretch.saved, stretch.span)
+  if not stretch.saved.is_complete() { save_as(partial, stretch.label(), bytes) }
+  bytes
+}
+
+fn save_as(partial: Path, label: Str, bytes: [u8]) {
+  claim before io.save(_, written, _) { written == bytes }
+
+  io.make_folders(partial)
+  io.save("{partial}/{label}", bytes)
+}
+
 pub fn write(folder: Path, log: Journal, name: Name) {
+  claim never uses io.save except [write_stretch]
+
   partial: Path = "{folder}/partial/{name}"
   history = log.catalog.files[name]
   generations = history.earlier + [history.current]
@@ -56,11 +82,7 @@ pub fn write(folder: Path, log: Journal, name: Name) {
   for stretch in stretches {
     inside = outdated.entry_list().filter(entry => stretch.span.covers(entry.value))
     if stretch.saved.is_complete() and inside.is_empty() { continue }
-    bytes = log.read(stretch.saved, stretch.span)
-    if not stretch.saved.is_complete() {
-      io.make_folders(partial)
-      io.save("{partial}/{stretch.label()}", bytes)
-    }
+    bytes = write_stretch(partial, log, stretch)
 
     // A file goes only if the journal still has its bytes. After damage, it may be their only copy.
     for entry in inside {
