@@ -154,11 +154,20 @@ pub fn Journal.open(folder: Path) -> Journal {
 fn Journal.record(edit self, events: [Event]) {
   // Nothing counts as saved until the disk has it.
   claim before Catalog.apply(_, _, _) { io.Appender.sync returned _ }
+  claim before Catalog.apply(_, event, _) {
+    any io.Appender.add(_, line) returned _ { line == encode(event).bytes + "\n".bytes }
+  }
+
+  claim before io.Appender.add(_, _) { io.Appender.sync never called }
   claim io.Appender.cut_to never called
 
   if events.is_empty() { return }
   var records = List<Span>()
-  for event in events {
+  for at, event in events {
+    invariant every done in events[..at] {
+      any io.Appender.add(_, line) returned _ { line == encode(done).bytes + "\n".bytes }
+    }
+
     (start, line) = (@log.size, encode(event))
     @log.add("{line}\n")
     records.push(Span { start, end: start + line.size })

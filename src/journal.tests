@@ -125,6 +125,23 @@ test "a record that changes while the journal is open isn't read as its piece" {
   }
 }
 
+const first_version: [u8] = embed "golden/first_version.journal"
+
+// If the form of a line changed, every saved record would look damaged.
+test "a journal that the first version wrote is still read" {
+  Fs.write_file(path, first_version)
+  log = Journal.open("out")
+  history = log.catalog.files["a"]
+  expect history.is_gone and history.current.modified == 1_700_000_000
+  expect log.read(history.current, Span { start: 0, end: 6 }) == "tremor".bytes
+}
+
+test "any event reads back from a line of its own" (event: Event) {
+  Fs.write_file(path, "")
+  line = encode(event)
+  expect not line.has('\n') and decode(io.open("out/fieldfetch.journal"), line) == event
+}
+
 test "a journal from a newer version is left alone" {
   record = `{"moved":"a"}`
   Fs.write_file(path, "{checksum_word(record)} {record}\n")
