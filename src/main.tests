@@ -202,6 +202,24 @@ test "a file whose first record is damaged is resumed, in its turn" {
   })
 }
 
+test "whichever record is damaged, a replaced file's stretches stay and the new one is delivered" {
+  with_station(() => {
+    (first, second) = (samples(1, 6000), samples(2, 3000))
+    for contents in [first[..3000], first, second] {
+      write_file("logs/a", contents)
+      _ = fetch_part_of_a()
+    }
+
+    stretches = output_folder().filter((path, _) => path.starts_with("partial/a/gen1"))
+    records = (read_file("out/fieldfetch.journal") else "").lines().map(line => copy line)
+    expect stretches.size == 2
+    damage_record(records[each(0..records.size)])
+
+    expect fetch_with().exit_code == 0 and read_file_bytes("out/files/a") == second
+    expect stretches.all((_, bytes) => output_folder().values().has(bytes))
+  })
+}
+
 test "a change in the middle of a call is noticed" {
   with_station(() => {
     write_file("logs/a", samples(1, 5000))
