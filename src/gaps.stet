@@ -59,10 +59,7 @@ proof fn count_run(gaps: Gaps, start: Int, end: Int, is_missing: Bool) {
     == gaps.missing_before(start) + if is_missing { end - start } else { 0 }
   decreases end - start
 
-  if start < end {
-    count_run(gaps, start, end - 1, is_missing)
-    prove range_list(0, end) == range_list(0, end - 1) + [end - 1]
-  }
+  if start < end { count_run(gaps, start, end - 1, is_missing) }
 }
 
 // Up to any place between two gaps, the missing bytes are those of the gaps before it.
@@ -74,7 +71,7 @@ proof fn count_gaps(gaps: Gaps, count: Int, end: Int) {
   decreases count
 
   if count == 0 {
-    count_run(gaps, 0, end, false)
+    count_run(gaps, 0, end, false)  // Nothing is missing before the first gap.
   } else {
     last = gaps.list[count - 1].span
     count_gaps(gaps, count - 1, last.start)
@@ -149,7 +146,6 @@ pub fn Gaps.present(self) -> List<Span> {
   var spans = List<Span>(), start: Size = 0
   for at, gap in @list {
     invariant start == if at == 0 { 0 } else { @list[at - 1].span.end }
-    invariant are_apart(spans) and every span in spans { span.end < start }
     invariant every position: Int {
       is_in_any(spans, position) == (0 <= position < start and not @is_missing(position))
     }
@@ -173,11 +169,6 @@ pub fn Gaps.missing(self) -> List<Span> {
       spans.is_empty()
     } else {
       spans.last() is some(last) and last.end == @list[at - 1].span.end
-    }
-
-    invariant are_apart(spans)
-    invariant every position: Int {
-      is_in_any(spans, position) == any done in @list[..at] { done.span.has(position) }
     }
 
     if spans.last() is some(last) and last.end == gap.span.start {

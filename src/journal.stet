@@ -72,8 +72,6 @@ fn buffer_line(edit input: io.Reader) -> Size? {
 
   var searched: Size = 0
   while input.fill(searched + 1) > searched {
-    invariant input.name == old input.name and input.end == old input.end
-    invariant input.position() == (old input).position()
     invariant searched <= input.buffered().size and not input.buffered()[..searched].has('\n')
 
     if input.buffered()[searched..].find('\n') is some(at) { return searched + at }
@@ -241,8 +239,6 @@ pub fn Journal.read(self, saved: Generation, span: Span) -> List<u8> {
   var contents = List<u8>()
   within = saved.pieces.filter(kept => span.covers(kept.span))
   for kept in within.sorted_by(kept => kept.span.start) {
-    invariant every at, byte in contents { has_read(saved, span.start + at, byte) }
-
     if kept.span.start != span.start + contents.size { panic("the pieces follow one another") }
     contents.extend(@read_piece(kept).bytes)
   }
