@@ -19,11 +19,13 @@
 
 ## Other rules
 - Data is as new as its file's time when it was first listed, and the end of a file is newer than
-  its start. Of two files with the same time, the later name goes first.
+  its start. Of two files with the same time, the later name goes first. A file whose time was in a
+  damaged record takes the one in the next listing.
 - Each call lists the files again, and resumes a listing that was cut off. If less data has been
   saved than the last listing took, the next one waits until it has, or until nothing else is left.
 - A run ends when it has all that its last listing showed. It doesn't follow a growing file.
-- Pieces are from 32 bytes to 32 KB, apart from the last of a gap. A run starts at 600 bytes.
+- Pieces are from 32 bytes to 32 KB, apart from the last of a gap. A run starts at 600 bytes, and
+  with a new listing, so runs of one very short call each may never get any data.
 - A call ends after 3 refused logins, 30 turns of logging in, 3 commands in a row that get no
   answer, or 30 in a row that get a bad one. A wrong password looks like noise, so it's tried until
   `--max-idle-calls` is reached.
@@ -32,11 +34,12 @@
   all of its pieces are fetched again.
 - A replaced file or one that has gone doesn't affect the exit code, whatever gaps it has.
 - A file that has grown or been replaced keeps its old copy in `files/` until the new one is whole.
-- A delivered file that's removed or edited is written again by the next run. An edited one is
-  first moved to `earlier/`, unless it was only cut short.
-- A damaged record in the journal is skipped with a warning from either command, and costs no piece but its own. If it
-  said that a file had grown or failed its check, the pieces after it start a new generation, and the
-  rest of that is fetched again. A journal from a newer version is refused.
+- A delivered file that's removed or edited is written again by the next run, unless the station's
+  has changed since. An edited one is first moved to `earlier/`, unless it was only cut short.
+- A damaged record in the journal is skipped with a warning from either command, and costs no piece
+  but its own. If it said that a file had grown or failed its check, the pieces after it start a new
+  generation, and the rest of that is fetched again. A last record with no newline is taken for one
+  that a crash tore, and is cut off with no warning. A journal from a newer version is refused.
 - A stretch leaves `partial/` only once the journal has the same bytes in a longer one or a whole
   file. So one that has the only copy of a damaged piece stays, though the map shows a gap there.
 - A second fetch into the same folder exits with 2.

@@ -69,19 +69,31 @@ between `begin #7` and `end #7`, with a CRC-32 of the whole.
 
 Proved, for every input:
 - A piece passes the check exactly if it has the name, digest, position and length that were asked
-  for, and the right checksum. The journal takes no piece that hasn't passed.
+  for, and the right checksum. A reply is kept if it passes and the disk takes it, and not otherwise.
+  It counts as saved only after its record has been written and synced.
 - A piece joins only the generation whose digest it carries. A file keeps its pieces only if the
-  station says that it still begins with the same contents.
+  station says that it still begins with the same contents. Noticing a change is only tested.
 - No record in the journal drops an earlier piece, except one that says a file failed its final
-  check. When that record is written is only tested.
-- A byte counts as missing exactly if no saved piece has it. Printing that as a map is only tested.
-- The piece that's chosen is the end of a gap that's as new as any other still to be fetched.
+  check. That's written only after the file, with no gaps, has been read back and hasn't matched.
+- Opening the journal cuts off nothing but what follows its last newline, as long as nothing else
+  writes to it. A piece that's read from it is kept, whichever records before it are lost. Finding
+  and decoding the intact records is only tested.
+- The map has a line for each generation. Its ranges are exactly the bytes that no saved piece has,
+  its count is of the others, and the current generation is `complete` exactly if it has no gaps.
+  Its other states, and the spelling of names, are only tested.
+- Each read that's sent is for the end of the newest gap, among the files that haven't gone or been
+  left for the next run. A tie goes to the later name, and then to the later gap. Which time a gap
+  gets, and which files are left, is only tested.
 - An error never makes pieces larger, and a success never makes them smaller.
 
-Checked on every delivery, with a proof that the check can't be skipped: the file has no gaps, and
-the bytes that are written match the station's size and SHA-256.
+Checked as it runs, with a proof that the check can't be skipped:
+- A file that's delivered has no gaps, and its bytes match the station's size and SHA-256.
+- A stretch that's written to `partial/` fills the span in its name, and each byte comes from that
+  position in one of its generation's pieces. These have passed their CRC-32s, but no SHA-256.
 
-Only tested: the text formats, logging in, redialing, noticing a change, what's in `partial/` and
-`earlier/`, and that saved progress outlasts hang-ups, kills, power cuts and a failing disk. The
-tests run the real fetcher against the real station, on a simulated machine and through a real
-pseudo-terminal. No real modem or logger has been tried.
+Only tested: the console's and the journal's text formats, logging in, redialing, which files are in
+`partial/` and `earlier/`, and that saved progress outlasts hang-ups, kills, power cuts, a failing
+disk and a damaged record. The tests run the real fetcher against the real station, on a simulated
+machine and through a real pseudo-terminal. One draws histories in which files grow, shrink, are
+replaced, go and come back, over a line with noise and hang-ups, and compares the order of the reads
+and the whole output folder with a plain model. No real modem or logger has been tried.
