@@ -38,6 +38,11 @@ fn reads(run: CommandResult) -> List<(Text, Int, Int)> {
   })
 }
 
+fn answered_reads(run: CommandResult) -> List<(Text, Int, Int)> {
+  answered = run.stderr.lines().filter(text => text.ends_with(": ok"))
+  reads(CommandResult { stderr: answered.join("\n") })
+}
+
 test "every file is delivered, the newest first and from its end" {
   with_station(() => {
     write_file("logs/old", samples(1, 700))
@@ -390,8 +395,7 @@ fn output_folder() -> Map<Text, List<u8>> {
 fn fetch_and_compare(edit model: Recovery, logger: Logger, first_calls: Int, line: Str) {
   for calls in first_calls..100 {
     run = fetch_with("-v --max-calls {calls}", line)
-    answered = run.stderr.lines().filter(text => text.ends_with(": ok")).join("\n")
-    saved = reads(CommandResult { stderr: answered })
+    saved = answered_reads(run)
     if run.exit_code == 1 and saved.is_empty() { continue }
 
     model.see(logger.files)
@@ -501,7 +505,8 @@ test "of two fetches into one folder, one does the work" {
       run.exit_code == 0 or run.stderr == "fieldfetch: another fetch is using that folder\n"
     })
 
-    expect runs.sum(run => reads(run).sum(((_, _, length)) => length)) == 1500
+    // A simulation can hold the station up past the timeout, and then a read has to be repeated.
+    expect runs.sum(run => answered_reads(run).sum(((_, _, length)) => length)) == 1500
     expect read_file_bytes("out/files/a") == samples(1, 1500)
   })
 }
