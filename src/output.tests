@@ -94,3 +94,27 @@ test "a file that fails its check leaves no stretch" {
   update("out", edit log)
   expect io.list_names("out/partial").is_empty() and not io.exists("out/files")
 }
+
+test "what a user keeps beside the stretches is left alone" {
+  var log = Journal.open("out")
+  log.note_seen([status_of("a", "abcd")])
+  save_piece(edit log, "a", "abcd", each(0, 2), 4)
+  mine = "out/partial/a/{each("notes", "gen1.2-4.gz", "copy.2-4", "gen1.02-04", "plots/tilt")}"
+  Fs.write_file(mine, "cd")
+  update("out", edit log)
+  expect Fs.files.get(mine) == "cd".bytes
+}
+
+test "a stretch that the journal has forgotten isn't overwritten by one with the same name" {
+  var log = reopen_damaged(["seen", "piece"])
+  log.note_seen([status_of("a", "uvwxyz")])
+  save_piece(edit log, "a", "uvwxyz", 2, 6)
+  Fs.write_file("out/partial/a/gen1.2-6.old1", "3456")
+  update("out", edit log)
+  expect io.read_text("out/partial/a/gen1.2-6") == "wxyz"
+  expect io.read_text("out/partial/a/gen1.2-6.old2") == "cdef"
+  expect io.read_text("out/partial/a/gen1.2-6.old1") == "3456"
+
+  stretches.write("out", log, "a")
+  expect io.list_names("out/partial/a").size == 3
+}
