@@ -1,5 +1,6 @@
 // Writes what there is of unfinished generations to partial/, with a file for each unbroken
 // stretch, so that no filler can be taken for data.
+import file_changes
 import io
 import /share/protocol { Name }
 import ./gaps { Span }
@@ -71,7 +72,24 @@ fn save_as(partial: Path, label: Str, bytes: [u8]) {
 }
 
 pub fn write(folder: Path, log: Journal, name: Name) {
-  claim never uses io.save except [write_stretch]
+  claim never uses io.save_new except [write_stretch]
+
+  // No file is overwritten, and none is removed unless the journal has all of its bytes.
+  claim never uses files except [
+    files.read,
+    io.make_folders,
+    io.save_new,
+    io.rename_new,
+    io.remove,
+    io.remove_folder_if_empty,
+    file_changes.remove_temps,
+  ]
+  claim before io.remove(removed, _) {
+    last io.read(path, _) returned found
+      and identical(path, removed)
+      and last Journal.read returned kept
+      and any at in 0..=kept.size - found.size { kept[at..][..found.size] == found }
+  }
 
   partial: Path = "{folder}/partial/{name}"
   history = log.catalog.files[name]
