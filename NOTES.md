@@ -42,5 +42,7 @@
   that a crash tore, and is cut off with no warning. A journal from a newer version is refused.
 - A stretch leaves `partial/` only once the journal has the same bytes in a longer one or a whole
   file. So one that has the only copy of a damaged piece stays, though the map shows a gap there.
+  If a stretch with other bytes needs its name, it gets the suffix `.old1`, `.old2`, …. Those, and
+  any other files that aren't named as stretches, are left alone.
 - A second fetch into the same folder exits with 2.
 - SIGINT, SIGTERM and SIGHUP hang up and write the map before they end the run.

@@ -90,6 +90,8 @@ Checked as it runs, with a proof that the check can't be skipped:
 - A file that's delivered has no gaps, and its bytes match the station's size and SHA-256.
 - A stretch that's written to `partial/` fills the span in its name, and each byte comes from that
   position in one of its generation's pieces. These have passed their CRC-32s, but no SHA-256.
+- No file in `partial/` is overwritten. Apart from the leftovers of an interrupted save, none is
+  removed unless the same bytes have just been read from the journal.
 
 Only tested: the console's and the journal's text formats, logging in, redialing, which files are in
 `partial/` and `earlier/`, and that saved progress outlasts hang-ups, kills, power cuts, a failing

@@ -7,15 +7,22 @@ import ./gaps { Span }
 import ./generation { Generation }
 import ./journal { Journal }
 
+const label_separators = ascii_set(".-")
+
 // A run of saved bytes, in the generation with this number.
 data Stretch { number: Size, saved: read Generation, span: Span }
 
-fn Stretch.label(self) -> Text { "gen{@number}.{@span.start}-{@span.end}" }
+fn label_of(number: Size, span: Span) -> Text { "gen{number}.{span.start}-{span.end}" }
 
+fn Stretch.label(self) -> Text { label_of(@number, @span) }
+
+// Returns none unless the name is spelled just as a stretch's would be.
 fn span_of(label: Str) -> Span? {
-  (start, end) = (try label.cut('.').1).cut('-')
-  (from, to) = (try Size.of(try start.to_int()), try Size.of(try (try end).to_int()))
-  if from < to { Span { start: from, end: to } } else { none }
+  words = label.trim_prefix("gen").split_in(label_separators)
+  [number, start, end] = words.filter_map(word => Size.of(try word.to_int())) else return none
+  if start >= end { return none }
+  span = Span { start, end }
+  if label == label_of(number, span) { span } else { none }
 }
 
 fn stretches_of(generations: [Generation]) -> List<Stretch> {
@@ -32,12 +39,9 @@ fn stretches_of(generations: [Generation]) -> List<Stretch> {
 fn find_outdated(partial: Path, stretches: [Stretch]) -> Map<Text, Span> {
   var outdated = Map<Text, Span>()
   if not io.exists(partial) { return outdated }
+  _ = file_changes.remove_temps(partial)
   for label in io.list_names(partial) {
-    if span_of(label) is some(span) {
-      outdated[label] = span
-    } else {
-      io.remove("{partial}/{label}")
-    }
+    if span_of(label) is some(span) { outdated[label] = span }
   }
 
   for stretch in stretches {
@@ -65,10 +69,20 @@ fn write_stretch(partial: Path, log: Journal, stretch: Stretch) -> List<u8> {
 }
 
 fn save_as(partial: Path, label: Str, bytes: [u8]) {
-  claim before io.save(_, written, _) { written == bytes }
+  claim before io.save_new(_, written, _) { written == bytes }
+
+  path: Path = "{partial}/{label}"
+  if io.exists(path) {
+    if io.read(path) == bytes { return }
+
+    // Damage to the journal can renumber the generations, and this may be all that's left of one.
+    var number = 1
+    while io.exists("{partial}/{label}.old{number}") { number += 1 }
+    io.rename_new(path, "{partial}/{label}.old{number}")
+  }
 
   io.make_folders(partial)
-  io.save("{partial}/{label}", bytes)
+  io.save_new(path, bytes)
 }
 
 pub fn write(folder: Path, log: Journal, name: Name) {
@@ -105,8 +119,9 @@ pub fn write(folder: Path, log: Journal, name: Name) {
     // A file goes only if the journal still has its bytes. After damage, it may be their only copy.
     for entry in inside {
       (label, span) = (entry.key, entry.value)
-      if io.read("{partial}/{label}") == bytes[span.start - stretch.span.start..][..span.size()] {
-        io.remove("{partial}/{label}")
+      path: Path = "{partial}/{label}"
+      if io.read(path) == bytes[span.start - stretch.span.start..][..span.size()] {
+        io.remove(path)
         _ = outdated.swap_remove(label)
       }
     }
