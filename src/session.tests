@@ -59,3 +59,21 @@ test "a hang-up in the middle of a reply ends the call" {
   var console = Session.dial(exec.any_program("dial"), 5s)
   expect console.exchange(about_a) fails CallEnd.hung_up
 }
+
+// The first Enter, typed while the modem was dialing, is answered a round trip after the greeting.
+test "a prompt that an early Enter has repeated isn't answered twice" {
+  console = call([
+    :sleep(7s),
+    :stdout("login: "),
+    :sleep(300ms),
+    :stdout("\r\nlogin: "),
+    :sleep(300ms),
+    :stdout("field\r\nPassword: "),
+    :sleep(600ms),
+    :stdout("\r\nstation> "),
+  ])
+
+  log_in_as_field(console)
+  console.hang_up()
+  expect Exec.stdin_of(0) == "\rfield\r\r"
+}
