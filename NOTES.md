@@ -26,6 +26,8 @@
 - A run ends when it has all that its last listing showed. It doesn't follow a growing file.
 - Pieces are from 32 bytes to 32 KB, apart from the last of a gap. A run starts at 600 bytes, and
   with a new listing, so runs of one very short call each may never get any data.
+- While it waits for a prompt, it presses Enter each time the line is quiet for `--timeout`, even
+  during the dialing. A prompt that comes out of turn is answered only after the same quiet.
 - A call ends after 3 refused logins, 30 turns of logging in, 3 commands in a row that get no
   answer, or 30 in a row that get a bad one. A wrong password looks like noise, so it's tried until
   `--max-idle-calls` is reached.

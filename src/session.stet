@@ -41,10 +41,19 @@ fn prompt_at_end(input: [u8]) -> Prompt? {
   if input.ends_with(frame.shell_prompt) { :shell } else { none }
 }
 
-fn Session.read_to_prompt(self) -> List<u8> {
+// A prompt that's out of turn may answer an earlier Enter, with the real one still on its way.
+table is_in_turn(prompt: Prompt, is_name_pending: Bool) -> Bool {
+  :login    | true  => false
+  :password | false => false
+  _         | _     => true
+}
+
+fn Session.read_to_prompt(self, has_just_typed_name: Bool) -> List<u8> {
   var input = List<u8>()
   while input.size < chatter_bytes {
-    wait = if prompt_at_end(input) is none { @timeout } else { min(@timeout, prompt_settle_time) }
+    is_name_pending = has_just_typed_name and not input.contains(frame.login_refusal)
+    is_due = prompt_at_end(input) is some(prompt) and is_in_turn(prompt, is_name_pending)
+    wait = if is_due { min(@timeout, prompt_settle_time) } else { @timeout }
     if not @line.receive(edit input, wait) { break }
   }
 
@@ -54,13 +63,14 @@ fn Session.read_to_prompt(self) -> List<u8> {
 fn Session.type_line(self, text: Str) { @line.send("{text}\r", @timeout) }
 
 pub fn Session.log_in(self, login: Login) {
-  var refusals = 0
+  var refusals = 0, prompt: Prompt? = none
   for _ in 0..max_login_turns {
-    input = @read_to_prompt()
+    input = @read_to_prompt(has_just_typed_name: prompt == :login)
     if input.contains(frame.login_refusal) { refusals += 1 }
     if refusals == max_refusals { fail CallEnd.login_refused }
 
-    match prompt_at_end(input) {
+    prompt = prompt_at_end(input)
+    match prompt {
       some(:shell) => return
       some(:login) => @type_line(login.user)
       some(:password) => @type_line(login.password?.expose() else "")
