@@ -19,7 +19,8 @@ pub table CallEnd | reason: LogLine {
 
 pub data CannotDial { reason: system.FsError }
 
-pub type Line { child: exec.Child, terminal: net.ConnId }
+// Dropping a line would kill its program at once, so every call has to end in `hang_up`.
+pub unique type Line { child: exec.Child, terminal: net.ConnId } must finish
 
 // As on a serial line, the terminal neither echoes nor translates, and no byte is a signal.
 fn raw_modes() -> exec.TerminalModes {
@@ -69,6 +70,7 @@ pub fn Line.receive(self, edit input: List<u8>, timeout: Duration) -> Bool {
 
 // Gives the program time to release its modem before it's killed.
 pub fn Line.hang_up(take self) {
-  Net.close(@terminal)
-  _ = exec.stop(@child, :hup, hang_up_grace)
+  Line { child, terminal } = take self
+  Net.close(terminal)
+  _ = exec.stop(child, :hup, hang_up_grace)
 }
