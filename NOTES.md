@@ -47,4 +47,6 @@
   If a stretch with other bytes needs its name, it gets the suffix `.old1`, `.old2`, …. Those, and
   any other files that aren't named as stretches, are left alone.
 - A second fetch into the same folder exits with 2.
+- At a hang-up, the dialing program gets SIGHUP. It and all that it started have 2 s to exit, and
+  are then killed.
 - SIGINT, SIGTERM and SIGHUP hang up and write the map before they end the run.

@@ -57,11 +57,16 @@ fn log_exchange(request: protocol.Request, reply: protocol.Reply?, is_answer: Bo
 
 // Returns why the call ended.
 fn make_call(edit work: Fetcher, command: Command, plan: Plan) -> LogLine {
-  var console = Session.dial(command, plan.timeout), ending: LogLine = "nothing was left to ask for"
   work.begin_call()
-  converse(edit work, edit console, plan) catch CallEnd(end) { ending = end.reason }
-  console.hang_up()
-  ending
+  session.with_call(
+    command,
+    plan.timeout,
+    (edit console) => converse(edit work, edit console, plan),
+  ) catch CallEnd(end) {
+    return end.reason
+  }
+
+  "nothing was left to ask for"
 }
 
 // Calls until there's nothing left to ask for, or the plan says to stop. A cancel ends the waits on

@@ -35,6 +35,7 @@ pub fn Line.dial(command: Command) -> Line {
     output: :terminal,
     error: :inherit,
     terminal_modes: raw_modes(),
+    group: :tree(hang_up_grace),  // A script exits at once, before the program that it ran.
   }
 
   child = match exec.start(command, options) {

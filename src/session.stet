@@ -29,11 +29,18 @@ pub type Session {
 
 type Prompt = login | password | shell
 
-pub fn Session.dial(command: Command, timeout: Duration) -> Session {
-  Session { line: Line.dial(command), timeout }
+// Dials, and hangs up once `talk` has returned or failed.
+pub fn with_call<E>(command: Command, timeout: Duration, talk: fn(edit Session) fails E) {
+  var console = Session { line: Line.dial(command), timeout }
+  talk(edit console) catch e {
+    console.hang_up()
+    fail e
+  }
+
+  console.hang_up()
 }
 
-pub fn Session.hang_up(take self) { @line.hang_up() }
+fn Session.hang_up(take self) { @line.hang_up() }
 
 fn prompt_at_end(input: [u8]) -> Prompt? {
   if input.ends_with(frame.login_prompt) { return :login }
