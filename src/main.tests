@@ -350,6 +350,17 @@ test "a listing that was put off is still made before the run ends" {
   })
 }
 
+test "a file that changes between the two halves of a listing is noticed" {
+  with_station(() => {
+    for number in 0..10 { write_file("logs/{number}", "") }
+    process = start_command("fetch out --redial-wait 10s -- station logs --hang-up-after 1000")
+    wait(5s)
+    write_file("logs/0", "grown")
+    for number in 6..10 { remove_file("logs/{number}") }  // The second call then has time to spare.
+    expect process.wait_for_exit(5m) == 0 and read_file("out/files/0") == "grown"
+  })
+}
+
 test "it gives up on a line that gets nowhere" {
   with_station(() => {
     write_file("logs/a", samples(1, 5000))
