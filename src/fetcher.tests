@@ -1,6 +1,8 @@
+import io
 import system { FakeDisk }
 import /share/protocol { Page }
 import ./samples { piece_of, status_of }
+import ./station/folder { Folder }
 
 with Fs, Disk, FileInfo, FileControl = FakeDisk.new()
 
@@ -29,4 +31,62 @@ test "a status for another file or another prefix isn't taken for a change" {
 
   expect work.answer(:status(status_of("a", "abcdef", 4)))
   expect work.next_step() is some(step) and step.request() == :read("a", 4, 2, 6)
+}
+
+const file_count = 14  // more than two pages
+
+type FileNumber = Int where 0 <= it < file_count
+type ReplyCount = Int where 0 <= it <= 6
+type Change = grow | replace | remove
+
+// A call that's cut off after some replies, and what then happens to one file.
+data CutCall { replies: ReplyCount, file: FileNumber, change: Change }
+
+// Returns whether the call began a listing that it didn't finish.
+fn Fetcher.call_station(edit self, max_replies: Int) -> Bool {
+  var station = Folder.new("logs"), is_listing = false
+  @begin_call()
+  for _ in 0..max_replies {
+    step = @next_step() else break
+    reply = station.answer(step.request())
+    if reply is :page(page) {
+      is_listing = page.has_more and (is_listing or page.after is none)
+    }
+
+    expect @take_reply(step, reply, reply.lines().sum(line => line.size))
+  }
+
+  is_listing
+}
+
+test "a call that lasts leaves every file up to date, wherever the earlier ones were cut" (
+  calls: [CutCall; 4],
+) {
+  for number in 0..file_count { Fs.write_file("logs/{number}", "") }
+  var work = Fetcher.open("out"), cut_listings = 0
+  for round, call in calls {
+    if work.call_station(call.replies) { cut_listings += 1 }
+    path = "logs/{call.file}"
+    match call.change {
+      :grow => Fs.write_file(path, concat([Fs.files.get(path) else [], "more"]))
+      :replace => Fs.write_file(path, "round {round}")
+      :remove => io.remove("logs/{call.file}")
+    }
+  }
+
+  _ = work.call_station(100)
+  if cut_listings > 1 { _ = work.call_station(100) }  // The second in a row isn't made again.
+  expect work.has_everything()
+  for name in io.list_names("logs") { expect io.read("out/files/{name}") == io.read("logs/{name}") }
+}
+
+test "a run ends though no call has room for a listing, and a file keeps growing" {
+  for number in 0..100 { Fs.write_file("logs/{number}", "") }
+  var work = Fetcher.open("out"), calls = 0
+  while not work.has_everything() {
+    calls += 1
+    expect calls <= 10
+    Fs.write_file("logs/0", "x".repeat(calls))
+    _ = work.call_station(5)
+  }
 }
