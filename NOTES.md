@@ -21,8 +21,10 @@
 - Data is as new as its file's time when it was first listed, and the end of a file is newer than
   its start. Of two files with the same time, the later name goes first. A file whose time was in a
   damaged record takes the one in the next listing.
-- Each call lists the files again, and resumes a listing that was cut off. If less data has been
-  saved than the last listing took, the next one waits until it has, or until nothing else is left.
+- Each call lists the files again, after finishing any listing that was cut off. If less data has
+  been saved than the last listing took, the next one waits until it has, or until nothing else is
+  left. A call that finishes the second cut listing in a row starts no other, so a run can then end
+  without seeing a change to a file on that listing's earlier pages. The next run sees it.
 - A run ends when it has all that its last listing showed. It doesn't follow a growing file.
 - Pieces are from 32 bytes to 32 KB, apart from the last of a gap. A run starts at 600 bytes, and
   with a new listing, so runs of one very short call each may never get any data.

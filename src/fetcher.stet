@@ -46,17 +46,17 @@ pub fn Fetcher.open(folder: Path) -> Fetcher {
 pub fn Fetcher.update_output(edit self) { output.update(@folder, edit @log) }
 
 // Files may have changed since the last call, so they're listed again. A listing that was cut off
-// is resumed instead.
+// is finished first.
 pub fn Fetcher.begin_call(edit self) {
-  @is_listing_due = @listing.is_finished
+  @is_listing_due = @listing.begin_call()
   @list_again_if_due()
 }
 
 // A listing can take most of a call, and short calls would then never get to the data. So the next
 // one waits until as much data has been saved as the last one took, or there's nothing else to do.
 fn Fetcher.list_again_if_due(edit self) {
-  if @is_listing_due and (@listing_debt == 0 or @next_step() is none) {
-    (@listing, @listing_debt, @is_listing_due) = (Listing.new(), 0, false)
+  if @is_listing_due and @listing.is_finished and (@listing_debt == 0 or @next_step() is none) {
+    (@listing, @listing_debt, @is_listing_due) = (@listing.next(), 0, false)
   }
 }
 

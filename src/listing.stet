@@ -3,9 +3,25 @@
 import /share/protocol { Name, Page, Request }
 import ./catalog { Catalog }
 
-pub type Listing { after: Name? = none, pub readonly is_finished: Bool = false }
+// `was_cut` says that a call ended partway through, and `follows_cut` the same of the one before.
+pub type Listing {
+  after: Name? = none,
+  pub readonly is_finished: Bool = false,
+  was_cut: Bool = false,
+  follows_cut: Bool = false,
+}
 
 pub fn Listing.new() -> Listing { Listing {} }
+
+pub fn Listing.next(self) -> Listing { Listing { follows_cut: @was_cut } }
+
+// Returns whether another listing should follow, as what earlier calls listed may have changed.
+// After two in a row are cut off it shouldn't, or a run of short calls would never end.
+pub fn Listing.begin_call(edit self) -> Bool {
+  if @is_finished { return true }
+  @was_cut = @after is not none
+  @was_cut and not @follows_cut
+}
 
 pub fn Listing.request(self, count: Size) -> Request { :list(count, @after) }
 
