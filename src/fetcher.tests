@@ -90,3 +90,16 @@ test "a run ends though no call has room for a listing, and a file keeps growing
     _ = work.call_station(5)
   }
 }
+
+test "a file that couldn't be read no longer counts once it has gone" {
+  Fs.write_file("logs/a", "tremor")
+  Fs.denied = ["logs/a"]
+  var work = Fetcher.open("out")
+  _ = work.call_station(100)
+  expect not work.has_everything()
+
+  Fs.denied = []
+  io.remove("logs/a")
+  _ = work.call_station(100)
+  expect work.has_everything()
+}
