@@ -37,7 +37,7 @@ const file_count = 14  // more than two pages
 
 type FileNumber = Int where 0 <= it < file_count
 type ReplyCount = Int where 0 <= it <= 6
-type Change = grow | replace | remove
+type Change = grow | replace | remove | deny
 
 // A call that's cut off after some replies, and what then happens to one file.
 data CutCall { replies: ReplyCount, file: FileNumber, change: Change }
@@ -67,17 +67,21 @@ test "a call that lasts leaves every file up to date, wherever the earlier ones 
   for round, call in calls {
     if work.call_station(call.replies) { cut_listings += 1 }
     path = "logs/{call.file}"
+    Fs.denied = []
     match call.change {
       :grow => Fs.write_file(path, concat([Fs.files.get(path) else [], "more"]))
       :replace => Fs.write_file(path, "round {round}")
       :remove => io.remove("logs/{call.file}")
+      :deny => if Fs.files.has(path) { Fs.denied = [path] }  // for one call
     }
   }
 
   _ = work.call_station(100)
   if cut_listings > 1 { _ = work.call_station(100) }  // The second in a row isn't made again.
-  expect work.has_everything()
-  for name in io.list_names("logs") { expect io.read("out/files/{name}") == io.read("logs/{name}") }
+  left = io.list_names("logs")
+    .filter(name => Fs.files.get("out/files/{name}") != Fs.files.get("logs/{name}"))
+  expect left.all(name => calls.any(call => call.change is :deny and "{call.file}" == name))
+  expect work.has_everything() == (left.is_empty() and Fs.denied.is_empty())
 }
 
 test "a run ends though no call has room for a listing, and a file keeps growing" {
