@@ -16,6 +16,7 @@ pub type Step = list(Request) | stat(name: Name, base: Size) | read(Ask)
 // `changed` has the files that are no longer as the catalog has them. `restarts` counts the times
 // that each has had to start over since it was last delivered, and `set_aside` has those that this
 // run has given up on. `listing_debt` is the bytes of pages that no saved data has made up for yet.
+// `has_unreadable` says that the station has failed to read a file since the listing began.
 pub unique type Fetcher {
   folder: Path,
   log: Journal,
@@ -23,6 +24,7 @@ pub unique type Fetcher {
   listing: Listing,
   listing_debt: Size = 0,
   is_listing_due: Bool = false,
+  has_unreadable: Bool = false,
   changed: Set<Name> = Set(),
   restarts: Map<Name, Int> = Map(),
   set_aside: Set<Name> = Set(),
@@ -57,6 +59,7 @@ pub fn Fetcher.begin_call(edit self) {
 fn Fetcher.list_again_if_due(edit self) {
   if @is_listing_due and @listing.is_finished and (@listing_debt == 0 or @next_step() is none) {
     (@listing, @listing_debt, @is_listing_due) = (@listing.next(), 0, false)
+    @has_unreadable = false
   }
 }
 
@@ -66,7 +69,9 @@ pub fn Fetcher.has_everything(self) -> Bool {
     every _, history in @log.catalog.files { history.is_gone or history.current.is_complete() }
   }
 
-  @next_step() is none and @set_aside.is_empty()
+  @next_step() is none
+    and not @has_unreadable
+    and @log.catalog.files.all((_, history) => history.is_gone or history.current.is_complete())
 }
 
 pub fn Step.request(self) -> Request {
@@ -141,7 +146,7 @@ fn Fetcher.take_page(edit self, reply: Reply) -> Bool {
   var seen = List<Status>()
   for file in page.files {
     :file(entry) = file else {
-      @give_up_on(file.name(), "the station can't read it")
+      @note_unreadable(file.name())
       continue
     }
 
@@ -170,7 +175,7 @@ fn Fetcher.take_status(edit self, name: Name, base: Size, reply: Reply) -> Bool 
       @finish(name)
     }
     :missing(missing) if missing == name => @log.note_gone([name])
-    :unreadable(unreadable) if unreadable == name => @give_up_on(name, "the station can't read it")
+    :unreadable(unreadable) if unreadable == name => @note_unreadable(name)
     else => return false
   }
 
@@ -192,7 +197,7 @@ fn Fetcher.take_piece(edit self, asked: Ask, reply: Reply) -> Bool {
       @listing_debt = max(@listing_debt - piece.bytes.size, 0)
       @finish(asked.name)
     }
-    :unreadable(name) if name == asked.name => @give_up_on(name, "the station can't read it")
+    :unreadable(name) if name == asked.name => @note_unreadable(name)
     else => return false
   }
 
@@ -213,6 +218,11 @@ fn Fetcher.finish(edit self, name: Name) {
 fn Fetcher.note_restart(edit self, name: Name) {
   @restarts.increment(name)
   if @restarts[name] > max_restarts { @give_up_on(name, "it keeps being replaced") }
+}
+
+fn Fetcher.note_unreadable(edit self, name: Name) {
+  @has_unreadable = true
+  @give_up_on(name, "the station can't read it")
 }
 
 fn Fetcher.give_up_on(edit self, name: Name, reason: LogLine) {
