@@ -50,3 +50,13 @@ test "wrong bytes under a right checksum are caught by the file's digest" {
   log.keep(asked.check(forged) else panic("the piece passes on its own"))
   expect deliver("out", log, "a") is :failed_check and not io.exists("out/files/a")
 }
+
+test "a replaced file keeps its old copy if there's no room for the new one" {
+  var log = Journal.open("out")
+  _ = fetch_whole(edit log, "abcd")
+  log.note_seen([status_of("a", "wxyz")])
+  save_piece(edit log, "a", "wxyz", 0, 4)
+  Fs.free_bytes = 0
+  expect deliver("out", log, "a") fails io.Error { reason: :full, .. }
+  expect io.read_text("out/files/a") == "abcd"
+}
