@@ -56,6 +56,9 @@ fn install(folder: Path, name: Name, contents: [u8]) -> Delivery {
     }
   }
 
+  // The old copy stays until the new one is on the disk.
+  claim before io.rename(_, _, _) { io.save returned _ }
+
   path: Path = "{folder}/files/{name}"
   if io.exists(path) {
     existing = io.read(path)
