@@ -38,6 +38,7 @@
   all of its pieces are fetched again.
 - A replaced file or one that has gone doesn't affect the exit code, whatever gaps it has.
 - A file that has grown or been replaced keeps its old copy in `files/` until the new one is whole.
+  A crash just as they change places leaves the old one in `earlier/`, and the next run delivers.
 - A delivered file that's removed or edited is written again by the next run, unless the station's
   has changed since. An edited one is first moved to `earlier/`, unless it was only cut short.
 - A damaged record in the journal is skipped with a warning from either command, and costs no piece

@@ -50,28 +50,32 @@ pub fn sync_earlier_renames(folder: Path) {
 
 fn install(folder: Path, name: Name, contents: [u8]) -> Delivery {
   // What's written is what was checked, and it wipes out no byte that was found under that name.
-  claim before io.save(_, written, _) {
-    written == contents and every io.read(_, _) returned existing {
-      written.starts_with(existing) or move_to_earlier returned _
+  claim before io.save(_, written, _) { written == contents }
+  claim before io.rename(_, _, _) {
+    every io.read(_, _) returned existing {
+      contents.starts_with(existing) or io.rename_new returned _
     }
   }
 
   // The old copy stays until the new one is on the disk.
   claim before io.rename(_, _, _) { io.save returned _ }
+  claim before io.rename_new(_, _, _) { io.save returned _ }
 
   path: Path = "{folder}/files/{name}"
+  var is_in_the_way = false
   if io.exists(path) {
     existing = io.read(path)
     if existing == contents { return :already_there }
 
     // Only a longer copy may take a file's place. The station may no longer have any other.
-    if not contents.starts_with(existing) { move_to_earlier(folder, name) }
+    is_in_the_way = not contents.starts_with(existing)
   }
 
   // The draft is outside files/, so that not even a crash leaves anything unfinished there.
   draft: Path = "{folder}/fieldfetch.draft"
   io.save(draft, contents)
   io.make_folders("{folder}/files")
+  if is_in_the_way { move_to_earlier(folder, name) }
   io.rename(draft, path)
   :delivered
 }
@@ -81,5 +85,5 @@ fn move_to_earlier(folder: Path, name: Name) {
   io.make_folders(earlier)
   var number = 1
   while io.exists("{earlier}/{number}") { number += 1 }
-  io.rename("{folder}/files/{name}", "{earlier}/{number}")
+  io.rename_new("{folder}/files/{name}", "{earlier}/{number}")
 }
