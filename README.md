@@ -84,10 +84,14 @@ Proved, for every input:
 - Each read that's sent is for the end of the newest gap, among the files that haven't gone or been
   left for the next run. A tie goes to the later name, and then to the later gap. Which time a gap
   gets, and which files are left, is only tested.
-- An error never makes pieces larger, and a success never makes them smaller.
+- An error never makes pieces larger, and a success never makes them smaller. That they do shrink and
+  grow is only tested.
+- `fetch` exits with 0 only if every file that it knows of has no gaps or has gone. That it knows of
+  them all is only tested.
 
 Checked as it runs, with a proof that the check can't be skipped:
-- A file that's delivered has no gaps, and its bytes match the station's size and SHA-256.
+- A file that's delivered has no gaps, and its bytes match the station's size and SHA-256. That they
+  go to the right path is only tested, here and below.
 - A stretch that's written to `partial/` fills the span in its name, and each byte comes from that
   position in one of its generation's pieces. These have passed their CRC-32s, but no SHA-256.
 - No file in `partial/` is overwritten. Apart from the leftovers of an interrupted save, none is

@@ -9,6 +9,7 @@ pub type Delivery = has_gaps | failed_check | delivered | already_there
 
 // Delivers a file if it has no gaps and matches the station's digest.
 pub fn deliver(folder: Path, log: Journal, name: Name) -> Delivery {
+  claim never uses files except [files.read, install]
   claim before install(_, installed, contents) {
     installed == name
       and log.catalog.files.get(name) is some(history)
@@ -16,6 +17,8 @@ pub fn deliver(folder: Path, log: Journal, name: Name) -> Delivery {
       and contents.size == history.current.version.size
       and sha256.sha256(contents) == history.current.version.digest
   }
+
+  claim if succeeds and result is :delivered | :already_there { install returned _ }
 
   // The check fails only if the file has no gaps, and all of it has been read and doesn't match.
   claim if succeeds { (result is :has_gaps) == not log.catalog.is_complete(name) }
@@ -50,11 +53,17 @@ pub fn sync_earlier_renames(folder: Path) {
 
 fn install(folder: Path, name: Name, contents: [u8]) -> Delivery {
   // What's written is what was checked, and it wipes out no byte that was found under that name.
+  claim never uses files except [files.read, io.make_folders, io.save, io.rename, io.rename_new]
   claim before io.save(_, written, _) { written == contents }
   claim before io.rename(_, _, _) {
     every io.read(_, _) returned existing {
       contents.starts_with(existing) or io.rename_new returned _
     }
+  }
+
+  // It succeeds only if it has found these contents in place, or has renamed them into place.
+  claim if succeeds {
+    io.rename returned _ or any io.read(_, _) returned existing { existing == contents }
   }
 
   // The old copy stays until the new one is on the disk.

@@ -121,6 +121,11 @@ pub fn Fetcher.take_reply(edit self, step: Step, reply: Reply?, bytes_heard: Siz
     Journal.keep returned _
   }
 
+  // An answer never makes pieces smaller, and a lost or wrong reply never makes them larger.
+  claim if succeeds and result { @sizer.piece_bytes() >= (old @sizer).piece_bytes() }
+  claim if succeeds and not result { @sizer.piece_bytes() <= (old @sizer).piece_bytes() }
+  claim if succeeds and reply is none { not result }
+
   is_answer = reply is some(intact) and match step {
     :list(_) => @take_page(intact)
     :stat(name, base) => @take_status(name, base, intact)

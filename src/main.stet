@@ -65,6 +65,8 @@ Action is cli.Cli
 FetchOptions is cli.Cli { verbose as "-v --verbose" }
 
 fn fetch(folder: Path, command: Command, options: FetchOptions) -> u8 {
+  claim if succeeds and result == 0 { last Fetcher.has_everything returned true }
+
   login = Login { user: options.user, password: settings.secret("STATION_PASSWORD") }
   plan = Plan {
     login,
