@@ -7,6 +7,19 @@
   trusted. A file has *grown* if it still begins with all the bytes that it had, and has been
   *replaced* otherwise. So a logger that rewrites a header as it appends replaces its file each time.
 - **Does a station keep its data in subfolders?** We assume one flat folder of regular files.
+  The station doesn't list subfolders or links, so a run exits with 0 and says nothing of them.
+- **Should a run carry on the last run's listing and piece size?** Each starts afresh, so that the
+  newest data comes first. So runs with `--max-calls 1` never get any data if a call can't hold a
+  listing and a 600-byte piece, as with 300 files and calls of 20 KB. Carrying on would mend that,
+  but would fetch by a listing that may be days old.
+- **What's the slowest line to allow for?** `--timeout` only limits silence, and a wait otherwise
+  ends after 8 KB or more. So a dead line that gives a stray byte each second holds a call for days.
+  A lowest speed, or a limit on a call's length, would end it, but could cut off a slow good call.
+- **Should the map show a file that the station has never been able to read?** It has no known size,
+  so it's only in the warnings and the exit code. A line for it would need a new state in the map.
+- **Should a damaged journal be repaired?** It's only ever added to, so the warning repeats on every
+  run, and a lost record of growth has the older bytes fetched again, even if `files/` has them.
+  Repairing it would mean rewriting the only full record of progress.
 
 ## Rules that must always hold
 1. A piece is kept only if it has the position and the length that were asked for, and its checksum
@@ -26,16 +39,15 @@
   left. A call that finishes the second cut listing in a row starts no other, so a run can then end
   without seeing a change to a file on that listing's earlier pages. The next run sees it.
 - A run ends when it has all that its last listing showed. It doesn't follow a growing file.
-- Pieces are from 32 bytes to 32 KB, apart from the last of a gap. A run starts at 600 bytes, and
-  with a new listing, so runs of one very short call each may never get any data.
+- Pieces are from 32 bytes to 32 KB, apart from the last of a gap. A run starts at 600 bytes.
 - While it waits for a prompt, it presses Enter each time the line is quiet for `--timeout`, even
   during the dialing. A prompt that comes out of turn is answered only after the same quiet.
 - A call ends after 3 refused logins, 30 turns of logging in, 3 commands in a row that get no
   answer, or 30 in a row that get a bad one. A wrong password looks like noise, so it's tried until
   `--max-idle-calls` is reached.
-- A file is left for the next run, and the exit code is 1, if the station can't read it, if it's
-  replaced four times without being delivered, or if it fails its final check. In that last case
-  all of its pieces are fetched again.
+- A file is left for the next run if the station can't read it, if it's replaced four times without
+  being delivered, or if it fails its final check. In that last case all of its pieces are fetched
+  again. The exit code is then 1, as long as the file is still there and is unreadable or has gaps.
 - A replaced file or one that has gone doesn't affect the exit code, whatever gaps it has.
 - A file that has grown or been replaced keeps its old copy in `files/` until the new one is whole.
   A crash just as they change places leaves the old one in `earlier/`, and the next run delivers.
@@ -45,6 +57,8 @@
   but its own. If it said that a file had grown or failed its check, the pieces after it start a new
   generation, and the rest of that is fetched again. A last record with no newline is taken for one
   that a crash tore, and is cut off with no warning. A journal from a newer version is refused.
+- If every record of a file's latest generation is damaged, a whole one before it is delivered again
+  until the latest has been fetched again. The latest copy moves to `earlier/`.
 - A stretch leaves `partial/` only once the journal has the same bytes in a longer one or a whole
   file. So one that has the only copy of a damaged piece stays, though the map shows a gap there.
   If a stretch with other bytes needs its name, it gets the suffix `.old1`, `.old2`, …. Those, and

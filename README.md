@@ -29,7 +29,7 @@ the station's console. `-v` shows each command and what came of it, and `--help`
 
 `fetch` exits with 0 if every file that the station has is delivered, with 1 if some aren't yet,
 with 2 if it couldn't start, and with 3 if the output folder couldn't be read or written. Run it
-again to resume.
+again to resume. Each run lists all the files before it fetches any, so allow it enough calls.
 
 ## What it delivers
 
