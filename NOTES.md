@@ -1,13 +1,6 @@
 # Notes
 
 ## Open questions
-- **What does a real station's console look like?** SPEC.md gives no commands or formats, so the
-  ones in README.md are our own, and only the simulated station speaks them.
-- **What is a generation?** We go by contents, since a logger's clock and inode numbers can't be
-  trusted. A file has *grown* if it still begins with all the bytes that it had, and has been
-  *replaced* otherwise. So a logger that rewrites a header as it appends replaces its file each time.
-- **Does a station keep its data in subfolders?** We assume one flat folder of regular files.
-  The station doesn't list subfolders or links, so a run exits with 0 and says nothing of them.
 - **Should a run carry on the last run's listing and piece size?** Each starts afresh, so that the
   newest data comes first. So runs with `--max-calls 1` never get any data if a call can't hold a
   listing and a 600-byte piece, as with 300 files and calls of 20 KB. Carrying on would mend that,
@@ -17,9 +10,6 @@
   A lowest speed, or a limit on a call's length, would end it, but could cut off a slow good call.
 - **Should the map show a file that the station has never been able to read?** It has no known size,
   so it's only in the warnings and the exit code. A line for it would need a new state in the map.
-- **Should a damaged journal be repaired?** It's only ever added to, so the warning repeats on every
-  run, and a lost record of growth has the older bytes fetched again, even if `files/` has them.
-  Repairing it would mean rewriting the only full record of progress.
 
 ## Rules that must always hold
 1. A piece is kept only if it has the position and the length that were asked for, and its checksum
@@ -31,6 +21,8 @@
 6. The newest missing data is asked for first.
 
 ## Other rules
+- Generations go by contents. A file has *grown* if it still begins with all the bytes that it had,
+  and has been *replaced* otherwise, even if only its header was rewritten.
 - Data is as new as its file's time when it was first listed, and the end of a file is newer than
   its start. Of two files with the same time, the later name goes first. A file whose time was in a
   damaged record takes the one in the next listing.
@@ -57,6 +49,7 @@
   but its own. If it said that a file had grown or failed its check, the pieces after it start a new
   generation, and the rest of that is fetched again. A last record with no newline is taken for one
   that a crash tore, and is cut off with no warning. A journal from a newer version is refused.
+- A damaged journal isn't repaired, so its warning repeats on every run.
 - If every record of a file's latest generation is damaged, a whole one before it is delivered again
   until the latest has been fetched again. The latest copy moves to `earlier/`.
 - A stretch leaves `partial/` only once the journal has the same bytes in a longer one or a whole

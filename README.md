@@ -52,7 +52,9 @@ the data, and checking a file takes up to twice its size in memory.
 
 ## The console
 
-Run `tmp/station data/logger` to try it by hand, as the user `field` with an empty password.
+Run `tmp/station data/logger` to try it by hand, as the user `field` with an empty password. The
+format is our own. The station has one flat folder: subfolders and links aren't seen, so `fetch`
+says nothing of them and can still exit with 0.
 
 | Command | Reply |
 |-|-|
