@@ -625,3 +625,60 @@ test "a file that the station can't read is reported, and the others are fetched
     expect run.stderr.contains("b is left for the next run: the station can't read it")
   })
 }
+
+fn numbered_name(number: Int) -> Text { "f{number.zero_pad(3)}.dat" }
+
+// The higher a file's number, the newer it is.
+fn write_numbered_files(count: Int, size: Size) {
+  for number in 0..count {
+    write_file("logs/{numbered_name(number)}", samples(number, size))
+    wait(1h)
+  }
+}
+
+fn is_delivered(name: Str) -> Bool {
+  read_file_bytes("out/files/{name}") == read_file_bytes("logs/{name}")
+}
+
+fn one_call(call_bytes: Int) -> CommandResult {
+  fetch_with("--max-calls 1", "--hang-up-after {call_bytes}")
+}
+
+test "runs of one call that's shorter than the listing get every file, the newest first" {
+  set_time_limit(120s)
+  with_station(() => {
+    write_numbered_files(300, 2000)
+    for _ in 0..20 { expect one_call(20_000).exit_code == 1 }
+    delivered = output_folder().count((path, _) => path.starts_with("files/"))
+    expect delivered >= 60
+    for number in 300 - delivered..300 { expect is_delivered(numbered_name(number)) }
+
+    for _ in 20..100 { expect one_call(20_000).exit_code == 1 }
+    for number in 0..300 { expect is_delivered(numbered_name(number)) }
+
+    run = fetch_with()
+    expect run.exit_code == 0
+    expect run.stderr == "fieldfetch: call 1 saved 0 bytes, and nothing was left to ask for\n"
+  })
+}
+
+test "runs of one call that has no room for a piece of the first size get the file" {
+  with_station(() => {
+    write_file("logs/a", samples(1, 3000))
+    for _ in 0..15 { _ = one_call(1000) }
+    expect is_delivered("a")
+  })
+}
+
+test "a run that finishes the last one's listing still sees what has changed before that" {
+  set_time_limit(120s)
+  with_station(() => {
+    write_numbered_files(300, 2000)
+    expect one_call(20_000).exit_code == 1
+    write_file("logs/a.dat", "new")
+    write_file("logs/f000.dat", samples(0, 2000) + samples(1, 10))
+
+    expect fetch_with().exit_code == 0 and is_delivered("a.dat")
+    for number in 0..300 { expect is_delivered(numbered_name(number)) }
+  })
+}
