@@ -682,3 +682,36 @@ test "a run that finishes the last one's listing still sees what has changed bef
     for number in 0..300 { expect is_delivered(numbered_name(number)) }
   })
 }
+
+type FileCount = Int where 1 <= it <= 30
+type ShortCallBytes = Int where 600 <= it <= 4000
+
+// `has_grown` says that an earlier run fetched every file, and that each has grown since.
+data Backlog { files: FileCount, size: FileSize, call_bytes: ShortCallBytes, has_grown: Bool }
+
+// Counts the files that are up to date after some runs, each of which may make `calls_each` calls.
+fn delivered_by(backlog: Backlog, runs: Int, calls_each: Int) -> Int {
+  var delivered = 0
+  with_station(() => {
+    line = "--hang-up-after {backlog.call_bytes}"
+    if backlog.has_grown {
+      write_numbered_files(backlog.files, 0)
+      expect fetch_with("", line).exit_code == 0
+    }
+
+    write_numbered_files(backlog.files, backlog.size)
+    for _ in 0..runs { _ = fetch_with("--max-calls {calls_each}", line) }
+    for number in 0..backlog.files {
+      if is_delivered(numbered_name(number)) { delivered += 1 }
+    }
+  })
+
+  delivered
+}
+
+// Each run needs a listing of its own, so separate runs may list a little more often.
+test "runs of one call get about as much as one run of as many calls" (backlog: Backlog) {
+  set_time_limit(120s)
+  expect delivered_by(backlog, runs: 25, calls_each: 1)
+    >= delivered_by(backlog, runs: 1, calls_each: 20)
+}
