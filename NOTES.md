@@ -1,10 +1,6 @@
 # Notes
 
 ## Open questions
-- **Should a run carry on the last run's listing and piece size?** Each starts afresh, so that the
-  newest data comes first. So runs with `--max-calls 1` never get any data if a call can't hold a
-  listing and a 600-byte piece, as with 300 files and calls of 20 KB. Carrying on would mend that,
-  but would fetch by a listing that may be days old.
 - **What's the slowest line to allow for?** `--timeout` only limits silence, and a wait otherwise
   ends after 8 KB or more. So a dead line that gives a stray byte each second holds a call for days.
   A lowest speed, or a limit on a call's length, would end it, but could cut off a slow good call.
@@ -19,6 +15,8 @@
 4. A hang-up never discards saved progress. Nor does a kill, a power cut or a replaced file.
 5. The map shows exactly the bytes that are still missing.
 6. The newest missing data is asked for first.
+7. Stopping between calls costs no progress: one-call runs get about as much as one run of as many.
+8. Exit 0 means that this run listed every file, and all that the station still has are delivered.
 
 ## Other rules
 - Generations go by contents. A file has *grown* if it still begins with all the bytes that it had,
@@ -30,8 +28,14 @@
   been saved than the last listing took, the next one waits until it has, or until nothing else is
   left. A call that finishes the second cut listing in a row starts no other, so a run can then end
   without seeing a change to a file on that listing's earlier pages. The next run sees it.
-- A run ends when it has all that its last listing showed. It doesn't follow a growing file.
-- Pieces are from 32 bytes to 32 KB, apart from the last of a gap. A run starts at 600 bytes.
+- A run's first call carries on from the last run's last: it finishes that listing, looks into the
+  changes that it showed, and fetches the data that's due. Until then, "newest" goes by that listing.
+  A listing of its own always follows, and the last run's doesn't count among the two cut in a row.
+- A run ends when it has all that its own last listing showed. It doesn't follow a growing file.
+- The bookmark is saved as each call ends, so after a kill the next run goes by the call before. If
+  it's missing, or with a warning if it's damaged, the listing and the piece size start over.
+- Pieces are from 32 bytes to 32 KB, apart from the last of a gap. A folder's first run starts at 600
+  bytes, and each later one at the size that the last ended with, even if the line has changed.
 - While it waits for a prompt, it presses Enter each time the line is quiet for `--timeout`, even
   during the dialing. A prompt that comes out of turn is answered only after the same quiet.
 - A call ends after 3 refused logins, 30 turns of logging in, 3 commands in a row that get no

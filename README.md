@@ -29,7 +29,11 @@ the station's console. `-v` shows each command and what came of it, and `--help`
 
 `fetch` exits with 0 if every file that the station has is delivered, with 1 if some aren't yet,
 with 2 if it couldn't start, and with 3 if the output folder couldn't be read or written. Run it
-again to resume. Each run lists all the files before it fetches any, so allow it enough calls.
+again to resume. It carries on where it stopped, so runs of one short call each do add up.
+
+A run exits with 0 only if it has itself listed all of the station's files, from the first to the
+last. So runs that are too short for a whole listing still exit with 1 after everything has arrived.
+A listing takes about 100 bytes a file, and comes after the rest of any that the last run began.
 
 ## What it delivers
 
@@ -40,6 +44,7 @@ again to resume. Each run lists all the files before it fetches any, so allow it
 | `partial/NAME/gen1.START-END` | Each unbroken stretch of a generation that still has gaps |
 | `gaps.txt` | The map, as of the end of the last call. `fieldfetch map` prints it as of now |
 | `fieldfetch.journal` | Every piece that was kept. Resuming needs it |
+| `fieldfetch.bookmark` | The last call's place in the listing, and its piece size. It only saves time |
 
     # name generation state saved/size gaps
     quake.dat 1 replaced 1200/5000 0-3800

@@ -76,7 +76,7 @@ pub fn run(edit work: Fetcher, command: Command, plan: Plan) {
   loop {
     (saved_before, answers_before) = (work.bytes_saved, work.answers)
     ending = make_call(edit work, command, plan)
-    tasks.uncanceled(forever, () => work.update_output())
+    tasks.uncanceled(forever, () => work.end_call())
     calls += 1
     idle_calls = if work.answers == answers_before { idle_calls + 1 } else { 0 }
     Log.line("fieldfetch: call {calls} saved {work.bytes_saved - saved_before} bytes, and {ending}")

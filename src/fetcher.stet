@@ -1,6 +1,7 @@
 // Decides what to ask the station next, and saves what it answers.
 import /share/protocol { Name, Reply, Request, Status }
 import ./ask { Ask }
+import ./bookmark { Bookmark }
 import ./delivery
 import ./journal { Journal }
 import ./listing { Listing }
@@ -32,20 +33,36 @@ pub unique type Fetcher {
   pub readonly answers: Size = 0,
 }
 
+// Carries on where the last run's last call left off.
 pub fn Fetcher.open(folder: Path) -> Fetcher {
+  log = Journal.open(folder)
+  last = Bookmark.read(folder)
+
+  // The journal may have lost a file's records since.
+  changed = Set.of(last.changed.filter(name => log.catalog.files.has(name)))
   var fetcher = Fetcher {
     folder,
-    log: Journal.open(folder),
-    sizer: Sizer.new(),
-    listing: Listing.new(),
+    log,
+    sizer: last.sizer,
+    listing: Listing.resume(last.listing),
+    listing_debt: last.listing_debt,
+    changed,
   }
 
   delivery.sync_earlier_renames(folder)
-  fetcher.update_output()  // The last run may have ended before it could.
+  output.update(folder, edit fetcher.log)  // The last run may have ended before it could.
   fetcher
 }
 
-pub fn Fetcher.update_output(edit self) { output.update(@folder, edit @log) }
+pub fn Fetcher.end_call(edit self) {
+  output.update(@folder, edit @log)
+  Bookmark {
+    sizer: @sizer,
+    listing: @listing.place,
+    listing_debt: @listing_debt,
+    changed: @changed.keys(),
+  }.save(@folder)
+}
 
 // Files may have changed since the last call, so they're listed again. A listing that was cut off
 // is finished first.
@@ -57,19 +74,23 @@ pub fn Fetcher.begin_call(edit self) {
 // A listing can take most of a call, and short calls would then never get to the data. So the next
 // one waits until as much data has been saved as the last one took, or there's nothing else to do.
 fn Fetcher.list_again_if_due(edit self) {
-  if @is_listing_due and @listing.is_finished and (@listing_debt == 0 or @next_step() is none) {
+  if @is_listing_due
+      and @listing.place.is_finished
+      and (@listing_debt == 0 or @next_step() is none) {
     (@listing, @listing_debt, @is_listing_due) = (@listing.next(), 0, false)
     @has_unreadable = false
   }
 }
 
-// Whether every file that the station was last seen to have has been delivered.
+// Whether this run has listed every file, and all that the station had then have been delivered.
 pub fn Fetcher.has_everything(self) -> Bool {
+  claim if result { @listing.is_own_and_whole() }
   claim if result {
     every _, history in @log.catalog.files { history.is_gone or history.current.is_complete() }
   }
 
-  @next_step() is none
+  @listing.is_own_and_whole()
+    and @next_step() is none
     and not @has_unreadable
     and @log.catalog.files.all((_, history) => history.is_gone or history.current.is_complete())
 }
@@ -88,14 +109,14 @@ pub fn Step.request(self) -> Request {
 pub fn Fetcher.next_step(self) -> Step? {
   // Nothing is read until the files have been listed, and each change has been looked into.
   claim (result is some(:list(_) | :stat(_, _)))
-    == (not @listing.is_finished or not @changed.is_empty())
+    == (not @listing.place.is_finished or not @changed.is_empty())
   claim if result is some(step) and step.request() is :read(_, _, _, _) {
     step is :read(asked) and asked.is_newest(@log.catalog, @set_aside)
   }
 
   claim if result is none { ask.is_nothing_left(@log.catalog, @set_aside) }
 
-  if not @listing.is_finished { return :list(@listing.request(@sizer.page_files())) }
+  if not @listing.place.is_finished { return :list(@listing.request(@sizer.page_files())) }
   for name in @changed {
     return :stat(name, @log.catalog.files[name].current.version.size)
   }

@@ -107,3 +107,19 @@ test "a file that couldn't be read no longer counts once it has gone" {
   _ = work.call_station(100)
   expect work.has_everything()
 }
+
+test "a bookmark may name a changed file that the journal has lost" {
+  Fs.write_file("logs/a", "tremor")
+  var work = Fetcher.open("out")
+  _ = work.call_station(100)
+  Fs.write_file("logs/a", "tilt")
+  _ = work.call_station(1)
+  expect work.next_step() == :stat("a", 6)
+  work.end_call()
+  _ = take work
+
+  io.remove("out/fieldfetch.journal")
+  var next = Fetcher.open("out")
+  _ = next.call_station(100)
+  expect next.has_everything() and io.read_text("out/files/a") == "tilt"
+}

@@ -6,14 +6,14 @@ fn page_of(after: Name?, names: [Name], has_more: Bool) -> Page {
 }
 
 test "each page starts after the last name of the one before" {
-  var listing = Listing.new()
-  expect listing.advance(page_of(none, ["a", "b"], true)) and not listing.is_finished
+  var listing = Listing {}
+  expect listing.advance(page_of(none, ["a", "b"], true)) and not listing.place.is_finished
   expect listing.request(5).text() == "ls 5 b"
-  expect listing.advance(page_of("b", [], false)) and listing.is_finished
+  expect listing.advance(page_of("b", [], false)) and listing.place.is_finished
 }
 
 test "a page that skips, repeats or stalls is refused" {
-  var listing = Listing.new()
+  var listing = Listing {}
   expect listing.advance(page_of(none, ["b"], true))
   page = each(
     page_of("c", ["d"], false),

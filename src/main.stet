@@ -4,6 +4,7 @@ import exec
 import io
 import settings
 import sockets
+import ./bookmark { Bookmark }
 import ./calls { CallCount, Plan }
 import ./delivery
 import ./fetcher { Fetcher }
@@ -28,6 +29,7 @@ claim never uses files except [
   exec.start,
   Journal.open,
   Journal.record,
+  Bookmark.save,
   delivery.deliver,
   delivery.sync_earlier_renames,
   stretches.write,

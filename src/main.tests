@@ -437,12 +437,13 @@ fn Logger.change(edit self, name: Str, change: Change) {
   }
 }
 
-// Every file in the output folder but the journal, by its path there.
+// Every file in the output folder but the journal and the bookmark, by its path there.
 fn output_folder() -> Map<Text, List<u8>> {
   var found = Map<Text, List<u8>>()
   main_host().edit_disk(
     disk => for path, contents in disk.files {
-      if path.strip_prefix("out/") is some(below) and below != "fieldfetch.journal" {
+      if path.strip_prefix("out/") is some(below)
+          and below is not "fieldfetch.journal" | "fieldfetch.bookmark" {
         found[below] = contents
       }
     }
@@ -451,31 +452,45 @@ fn output_folder() -> Map<Text, List<u8>> {
   found
 }
 
-// A run reads nothing until it has looked at every file. So one that was cut off sooner is made
-// again with another call, and then the model knows what the fetcher has seen.
-fn fetch_and_compare(edit model: Recovery, logger: Logger, first_calls: Int, line: Str) {
-  for calls in first_calls..100 {
-    run = fetch_with("-v --max-calls {calls}", line)
-    saved = answered_reads(run)
-    if run.exit_code == 1 and saved.is_empty() { continue }
+const longest_listing = 700  // the bytes of three pages, each with one file
 
-    model.see(logger.files)
-    for (name, offset, length) in saved {
-      expect model.newest_missing() == (name, offset + length - 1)
-      expect model.save(name, offset, length)
+fn number_in(word: Str) -> Int { word.to_int() else panic("the command has a number there") }
+
+// Takes the model through the commands that a run had answered.
+fn fetch_and_compare(edit model: Recovery, logger: Logger, calls: Int, line: Str) {
+  run = fetch_with("-v --max-calls {calls}", line)
+  var has_begun_listing = false
+  for command in run.stderr.lines().filter_map(text => text.strip_suffix(": ok")) {
+    match command.words().list() {
+      ["ls", count] => {
+        model.list(logger.files, number_in(count), "")
+        has_begun_listing = true
+      }
+      ["ls", count, after] => model.list(logger.files, number_in(count), after)
+      ["stat", name, _] => model.stat(logger.files, name)
+      ["read", name, offset_word, length_word, _] => {
+        // An earlier run's listing serves only for the data that's due before the next one.
+        expect has_begun_listing or model.saved_since_listing < longest_listing
+        (offset, length) = (number_in(offset_word), number_in(length_word))
+        expect model.has_looked() and model.newest_missing() == (name, offset + length - 1)
+        expect model.read(logger.files, name, offset, length)
+      }
+      else => panic("there's no other command")
     }
-
-    expect run_command("map out").stdout == model.map()
-    expect output_folder() == model.output()
-
-    // A run that has every byte still exits with 1 if it's cut off while it lists the files again.
-    is_finished = run.stderr.ends_with("nothing was left to ask for\n")
-    expect run.exit_code == if is_finished { 0 } else { 1 }
-    if is_finished or calls == 1 { expect is_finished == (model.newest_missing() is none) }
-    return
   }
 
-  panic("no run got past the listing")
+  expect run_command("map out").stdout == model.map()
+  expect output_folder() == model.output()
+
+  // A run that has every byte still exits with 1 if it's cut off while it lists the files again.
+  is_finished = run.stderr.ends_with("nothing was left to ask for\n")
+  expect run.exit_code == if is_finished { 0 } else { 1 }
+  if is_finished or calls == 1 {
+    expect is_finished
+      == (has_begun_listing and model.has_looked() and model.newest_missing() is none)
+  }
+
+  if is_finished { expect logger.files.all((name, _) => is_delivered(name)) }
 }
 
 fn check_history(rounds: [Round]) {
@@ -714,4 +729,39 @@ test "runs of one call get about as much as one run of as many calls" (backlog: 
   set_time_limit(120s)
   expect delivered_by(backlog, runs: 25, calls_each: 1)
     >= delivered_by(backlog, runs: 1, calls_each: 20)
+}
+
+test "a run starts with the piece size that the last one ended with" {
+  with_station(() => {
+    write_file("logs/a", samples(1, 50_000))
+    line = "--hang-up-after {each(1500, 15_000)}"
+    one_run = reads(run_command("fetch other -v --max-calls 2 -- station logs {line}"))
+    two_runs =
+      reads(fetch_with("-v --max-calls 1", line)) + reads(fetch_with("-v --max-calls 1", line))
+    expect two_runs == one_run
+  })
+}
+
+test "a run with calls to spare lists every file itself, however the last one ended" {
+  with_station(() => {
+    write_numbered_files(12, 100)
+    for _ in 0..each(1..12) { _ = one_call(1000) }
+    write_file("logs/a", "new")
+    expect fetch_with("", each("", "--hang-up-after 1000")).exit_code == 0 and is_delivered("a")
+  })
+}
+
+test "a folder whose bookmark is missing or damaged still resumes" {
+  with_station(() => {
+    write_file("logs/a", samples(1, 5000))
+    offset = fetch_part_of_a()
+    is_damaged = each(true, false)
+    remove_file("out/fieldfetch.bookmark")
+    if is_damaged { write_file("out/fieldfetch.bookmark", `{"sizer":`) }
+
+    run = fetch_with("-v")
+    expect run.exit_code == 0 and is_delivered("a")
+    expect reads(run).sum(((_, _, length)) => length) == offset
+    expect run.stderr.contains("the bookmark is damaged") == is_damaged
+  })
 }

@@ -14,7 +14,13 @@ type File {
   moved_aside: List<List<u8>> = [],
 }
 
-pub type Recovery { files: Map<Text, File> = Map() }
+// `changed` has the files that a page or a read has shown to differ, until they're asked about.
+pub type Recovery {
+  files: Map<Text, File> = Map(),
+  changed: Set<Text> = Set(),
+  is_listing: Bool = false,
+  pub readonly saved_since_listing: Int = 0,
+}
 
 pub fn Recovery.new() -> Recovery { Recovery {} }
 
@@ -53,11 +59,35 @@ fn File.see(edit self, now: StationFile) {
   @deliver_if_whole()
 }
 
-// The fetcher has looked at every file.
-pub fn Recovery.see(edit self, station: Map<Text, StationFile>) {
-  for name, now in station { @files.get_or_insert(name, File {}).see(now) }
-  for name in @files.keys() { @files[name].is_gone = not station.has(name) }
+// The fetcher has had a page of the listing, with the first `count` names after `after`.
+pub fn Recovery.list(edit self, station: Map<Text, StationFile>, count: Int, after: Str) {
+  rest = station.keys().sorted().filter(name => name > after)
+  (@is_listing, @saved_since_listing) = (rest.size > count, 0)
+  for name in Set.of(station.keys() + @files.keys()) {
+    if name <= after or (@is_listing and name > rest[count - 1]) { continue }
+    if station.get(name) is some(now)
+        and @files.get(name) is some(file)
+        and file.current().contents != now.contents {
+      @changed.add(name)
+    } else {
+      @see(station, name)
+    }
+  }
 }
+
+fn Recovery.see(edit self, station: Map<Text, StationFile>, name: Str) {
+  if station.get(name) is some(now) { @files.get_or_insert(name, File {}).see(now) }
+  @files[name].is_gone = not station.has(name)
+}
+
+// The fetcher has asked what has become of a file.
+pub fn Recovery.stat(edit self, station: Map<Text, StationFile>, name: Str) {
+  @see(station, name)
+  @changed.swap_remove(name)
+}
+
+// Whether the fetcher has finished its listing, and looked into each change that it has seen.
+pub fn Recovery.has_looked(self) -> Bool { not @is_listing and @changed.is_empty() }
 
 // Returns the name and the position of the newest byte that can still be fetched.
 pub fn Recovery.newest_missing(self) -> (Text, Int)? {
@@ -74,8 +104,20 @@ pub fn Recovery.newest_missing(self) -> (Text, Int)? {
 }
 
 // The fetcher has read a range. Returns false if it already had any of it.
-pub fn Recovery.save(edit self, name: Str, offset: Int, length: Int) -> Bool {
+pub fn Recovery.read(
+  edit self,
+  station: Map<Text, StationFile>,
+  name: Str,
+  offset: Int,
+  length: Int,
+) -> Bool {
   edit file = @files[name]
+  if not (station.get(name) is some(now) and now.contents.starts_with(file.current().contents)) {
+    @changed.add(name)
+    return true
+  }
+
+  @saved_since_listing += length
   if file.current().is_saved[offset..offset + length].has(true) { return false }
   for at in offset..offset + length { file.current().is_saved[at] = true }
   file.deliver_if_whole()
@@ -101,7 +143,7 @@ pub fn Recovery.map(self) -> Text {
   map
 }
 
-// Every file in the output folder but the journal, by its path there.
+// Every file in the output folder but the journal and the bookmark, by its path there.
 pub fn Recovery.output(self) -> Map<Text, List<u8>> {
   var output = Map<Text, List<u8>>()
   output["gaps.txt"] = @map().into_bytes()

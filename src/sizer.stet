@@ -1,4 +1,5 @@
 // Chooses how much to ask for at once, from how long the line usually goes without an error.
+import json { Json }
 import /share/protocol
 
 pub const min_piece_bytes = 32
@@ -18,6 +19,8 @@ type CleanRun = Int where min_clean_run <= it <= max_clean_run
 
 // `clean_run` estimates the bytes between one error and the next.
 pub type Sizer { clean_run: CleanRun = 4000 }
+
+pub Sizer is Json
 
 pub fn Sizer.new() -> Sizer { Sizer {} }
 

@@ -1,0 +1,29 @@
+// Where the last call left off, so that the next run can carry on as another call would have. The
+// journal has all the data, so losing this only costs time on the line.
+import io
+import json { Json }
+import /share/protocol { Name }
+import ./listing { Place }
+import ./sizer { Sizer }
+
+// These are as in `Fetcher`.
+pub data Bookmark { sizer: Sizer, listing: Place, listing_debt: Size = 0, changed: List<Name> = [] }
+
+Bookmark is Json { is_saved = true }
+
+fn bookmark_path(folder: Path) -> Path { "{folder}/fieldfetch.bookmark" }
+
+fn Bookmark.at_start() -> Bookmark { Bookmark { sizer: Sizer.new(), listing: Place {} } }
+
+pub fn Bookmark.read(folder: Path) -> Bookmark {
+  text = io.read(bookmark_path(folder)) catch io.Error { reason: :missing, .. } {
+    return Bookmark.at_start()
+  }
+
+  json.decode_saved<Bookmark>(text) catch _ {
+    Log.line("fieldfetch: the bookmark is damaged, so the listing starts over")
+    Bookmark.at_start()
+  }
+}
+
+pub fn Bookmark.save(self, folder: Path) { io.save(bookmark_path(folder), json.encode(self)) }
