@@ -765,3 +765,20 @@ test "a folder whose bookmark is missing or damaged still resumes" {
     expect run.stderr.contains("the bookmark is damaged") == is_damaged
   })
 }
+
+test "a file that's replaced before every run doesn't hold up the others" {
+  with_station(() => {
+    write_file("logs/a", samples(1, 3000))
+    wait(1m)
+    for round in 2..12 {
+      write_file("logs/status", samples(round, 5000))
+      expect one_call(2500).exit_code == 1
+    }
+
+    expect is_delivered("a")
+
+    // It's still fetched by a run that has time for it.
+    write_file("logs/status", samples(12, 5000))
+    expect fetch_with().exit_code == 0 and is_delivered("status")
+  })
+}
