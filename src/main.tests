@@ -702,7 +702,14 @@ type FileCount = Int where 1 <= it <= 30
 type ShortCallBytes = Int where 600 <= it <= 4000
 
 // `has_grown` says that an earlier run fetched every file, and that each has grown since.
-data Backlog { files: FileCount, size: FileSize, call_bytes: ShortCallBytes, has_grown: Bool }
+// `has_busy_file` adds one that's too long for a call, and that's replaced before each.
+data Backlog {
+  files: FileCount,
+  size: FileSize,
+  call_bytes: ShortCallBytes,
+  has_grown: Bool,
+  has_busy_file: Bool,
+}
 
 // Counts the files that are up to date after some runs, each of which may make `calls_each` calls.
 fn delivered_by(backlog: Backlog, runs: Int, calls_each: Int) -> Int {
@@ -715,7 +722,19 @@ fn delivered_by(backlog: Backlog, runs: Int, calls_each: Int) -> Int {
     }
 
     write_numbered_files(backlog.files, backlog.size)
-    for _ in 0..runs { _ = fetch_with("--max-calls {calls_each}", line) }
+    for run in 0..runs {
+      if backlog.has_busy_file { write_file("logs/busy", samples(run, 5000)) }
+      process =
+        start_command("fetch out --max-calls {calls_each} --redial-wait 1h -- station logs {line}")
+      wait(30m)
+      for call in 1..calls_each {
+        if backlog.has_busy_file { write_file("logs/busy", samples(call, 5000)) }
+        wait(1h)
+      }
+
+      expect process.exit_code() is some(0 | 1)
+    }
+
     for number in 0..backlog.files {
       if is_delivered(numbered_name(number)) { delivered += 1 }
     }
