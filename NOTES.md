@@ -1,6 +1,11 @@
 # Notes
 
 ## Open questions
+- **Should a file that one run gives up on wait behind the others in the next?** Rules 6 and 7 pull
+  apart here. One that keeps being replaced does, or one-call runs would never get another file. One
+  that was unreadable or failed its check is tried again in its turn, by rule 6. So each short run
+  spends about 100 bytes on each unreadable file that has gaps, and a file that always fails its
+  check takes most of the air time.
 - **What's the slowest line to allow for?** `--timeout` only limits silence, and a wait otherwise
   ends after 8 KB or more. So a dead line that gives a stray byte each second holds a call for days.
   A lowest speed, or a limit on a call's length, would end it, but could cut off a slow good call.
@@ -41,9 +46,12 @@
 - A call ends after 3 refused logins, 30 turns of logging in, 3 commands in a row that get no
   answer, or 30 in a row that get a bad one. A wrong password looks like noise, so it's tried until
   `--max-idle-calls` is reached.
-- A file is left for the next run if the station can't read it, if it's replaced four times without
-  being delivered, or if it fails its final check. In that last case all of its pieces are fetched
-  again. The exit code is then 1, as long as the file is still there and is unreadable or has gaps.
+- A file is left for the next run if the station can't read it, if it's replaced four times in one
+  run without being delivered, or if it fails its final check. In that last case all of its pieces
+  are fetched again. The exit code is then 1, as long as the file is still there and is unreadable or
+  has gaps.
+- A file that's replaced four times over several runs without being delivered waits until no other
+  has data to fetch. The count starts again once a run has nothing left to ask for.
 - A replaced file or one that has gone doesn't affect the exit code, whatever gaps it has.
 - A file that has grown or been replaced keeps its old copy in `files/` until the new one is whole.
   A crash just as they change places leaves the old one in `earlier/`, and the next run delivers.

@@ -7,7 +7,13 @@ import ./listing { Place }
 import ./sizer { Sizer }
 
 // These are as in `Fetcher`.
-pub data Bookmark { sizer: Sizer, listing: Place, listing_debt: Size = 0, changed: List<Name> = [] }
+pub data Bookmark {
+  sizer: Sizer,
+  listing: Place,
+  listing_debt: Size = 0,
+  changed: List<Name> = [],
+  restarts: List<(Name, Int)> = [],
+}
 
 Bookmark is Json { is_saved = true }
 

@@ -15,8 +15,9 @@ const max_restarts = 3
 pub type Step = list(Request) | stat(name: Name, base: Size) | read(Ask)
 
 // `changed` has the files that are no longer as the catalog has them. `restarts` counts the times
-// that each has had to start over since it was last delivered, and `set_aside` has those that this
-// run has given up on. `listing_debt` is the bytes of pages that no saved data has made up for yet.
+// that each has had to start over since it was last delivered, and `own_restarts` those in this
+// run. `set_aside` has the files that this run has given up on.
+// `listing_debt` is the bytes of pages that no saved data has made up for yet.
 // `has_unreadable` says that the station has failed to read a file since the listing began.
 pub unique type Fetcher {
   folder: Path,
@@ -28,6 +29,7 @@ pub unique type Fetcher {
   has_unreadable: Bool = false,
   changed: Set<Name> = Set(),
   restarts: Map<Name, Int> = Map(),
+  own_restarts: Map<Name, Int> = Map(),
   set_aside: Set<Name> = Set(),
   pub readonly bytes_saved: Size = 0,
   pub readonly answers: Size = 0,
@@ -47,6 +49,7 @@ pub fn Fetcher.open(folder: Path) -> Fetcher {
     listing: Listing.resume(last.listing),
     listing_debt: last.listing_debt,
     changed,
+    restarts: Map.of_pairs(last.restarts),
   }
 
   delivery.sync_earlier_renames(folder)
@@ -61,6 +64,8 @@ pub fn Fetcher.end_call(edit self) {
     listing: @listing.place,
     listing_debt: @listing_debt,
     changed: @changed.keys(),
+    // Once nothing is left, there's no other file to hold up.
+    restarts: if @next_step() is none { [] } else { @restarts.map((name, count) => (name, count)) },
   }.save(@folder)
 }
 
@@ -105,13 +110,28 @@ pub fn Step.request(self) -> Request {
   }
 }
 
+// The files not to read for now. One that earlier runs have kept starting over waits for the
+// others.
+fn Fetcher.skipped(self) -> Set<Name> {
+  var skipped = copy @set_aside
+  for name, count in @restarts {
+    if count > max_restarts { skipped.add(name) }
+  }
+
+  if skipped.size > @set_aside.size and ask.newest(@log.catalog, skipped, 1) is not none {
+    skipped
+  } else {
+    @set_aside
+  }
+}
+
 // Returns none when there's nothing left to ask.
 pub fn Fetcher.next_step(self) -> Step? {
   // Nothing is read until the files have been listed, and each change has been looked into.
   claim (result is some(:list(_) | :stat(_, _)))
     == (not @listing.place.is_finished or not @changed.is_empty())
   claim if result is some(step) and step.request() is :read(_, _, _, _) {
-    step is :read(asked) and asked.is_newest(@log.catalog, @set_aside)
+    step is :read(asked) and asked.is_newest(@log.catalog, @skipped())
   }
 
   claim if result is none { ask.is_nothing_left(@log.catalog, @set_aside) }
@@ -121,7 +141,7 @@ pub fn Fetcher.next_step(self) -> Step? {
     return :stat(name, @log.catalog.files[name].current.version.size)
   }
 
-  :read(try ask.newest(@log.catalog, @set_aside, @sizer.piece_bytes()))
+  :read(try ask.newest(@log.catalog, @skipped(), @sizer.piece_bytes()))
 }
 
 // Returns whether the reply answered the step. One that didn't counts as an error on the line.
@@ -210,7 +230,7 @@ fn Fetcher.take_status(edit self, name: Name, base: Size, reply: Reply) -> Bool 
 }
 
 fn Fetcher.take_piece(edit self, asked: Ask, reply: Reply) -> Bool {
-  proved require asked.is_newest(@log.catalog, @set_aside)
+  proved require asked.is_newest(@log.catalog, @skipped())
   claim if succeeds and reply is :piece(piece) and asked.check(piece) is not none {
     Journal.keep returned _
   }
@@ -233,7 +253,10 @@ fn Fetcher.take_piece(edit self, asked: Ask, reply: Reply) -> Bool {
 fn Fetcher.finish(edit self, name: Name) {
   match output.finish(@folder, edit @log, name) {
     :has_gaps => {}
-    :delivered | :already_there => _ = @restarts.swap_remove(name)
+    :delivered | :already_there => {
+      @restarts.swap_remove(name)
+      @own_restarts.swap_remove(name)
+    }
 
     // Noise can hardly get past both a frame's checksum and a piece's, so this points to a fault
     // that a second try would only repeat.
@@ -243,7 +266,8 @@ fn Fetcher.finish(edit self, name: Name) {
 
 fn Fetcher.note_restart(edit self, name: Name) {
   @restarts.increment(name)
-  if @restarts[name] > max_restarts { @give_up_on(name, "it keeps being replaced") }
+  @own_restarts.increment(name)
+  if @own_restarts[name] > max_restarts { @give_up_on(name, "it keeps being replaced") }
 }
 
 fn Fetcher.note_unreadable(edit self, name: Name) {

@@ -490,7 +490,10 @@ fn fetch_and_compare(edit model: Recovery, logger: Logger, calls: Int, line: Str
       == (has_begun_listing and model.has_looked() and model.newest_missing() is none)
   }
 
-  if is_finished { expect logger.files.all((name, _) => is_delivered(name)) }
+  if is_finished {
+    expect logger.files.all((name, _) => is_delivered(name))
+    model.finish()
+  }
 }
 
 fn check_history(rounds: [Round]) {
@@ -519,6 +522,19 @@ test "through any history of the station's files, the output is what a plain mod
 ) {
   set_time_limit(120s)
   check_history(rounds)
+}
+
+// Drawn histories seldom replace one file this often.
+test "a file that's replaced in every round waits for the others, as the model says" {
+  round = Round {
+    changes: [:leave, :leave, :replace(1500)],
+    pause: true,
+    errors: 0,
+    call_bytes: each(1500, 2000, 2500),
+    second_call: false,
+  }
+
+  check_history(List.filled(each(4..9), round))
 }
 
 test "a signal ends the run with an up-to-date map" {

@@ -7,11 +7,13 @@ pub data StationFile { contents: List<u8>, time: Int }
 // `times` has the time that the file had when each byte was first seen.
 type Generation { contents: List<u8> = [], is_saved: List<Bool> = [], times: List<Int> = [] }
 
+// `restarts` counts the times that it has started over since it was last whole, or a run finished.
 type File {
   generations: List<Generation> = [],
   is_gone: Bool = false,
   delivered: List<u8>? = none,
   moved_aside: List<List<u8>> = [],
+  restarts: Int = 0,
 }
 
 // `changed` has the files that a page or a read has shown to differ, until they're asked about.
@@ -44,7 +46,7 @@ fn File.deliver_if_whole(edit self) {
   if not @current().is_whole() { return }
   contents = copy @current().contents
   if @delivered is some(before) and not contents.starts_with(before) { @moved_aside.push(before) }
-  @delivered = contents
+  (@delivered, @restarts) = (contents, 0)
 }
 
 fn File.see(edit self, now: StationFile) {
@@ -82,24 +84,35 @@ fn Recovery.see(edit self, station: Map<Text, StationFile>, name: Str) {
 
 // The fetcher has asked what has become of a file.
 pub fn Recovery.stat(edit self, station: Map<Text, StationFile>, name: Str) {
+  had = copy @files[name].current().contents
+  if station.get(name) is some(now) and (now.contents == had or not now.contents.starts_with(had)) {
+    @files[name].restarts += 1
+  }
+
   @see(station, name)
   @changed.swap_remove(name)
+}
+
+// A run has ended with nothing left to ask for.
+pub fn Recovery.finish(edit self) {
+  for name in @files.keys() { @files[name].restarts = 0 }
 }
 
 // Whether the fetcher has finished its listing, and looked into each change that it has seen.
 pub fn Recovery.has_looked(self) -> Bool { not @is_listing and @changed.is_empty() }
 
-// Returns the name and the position of the newest byte that can still be fetched.
+// Returns the name and the position of the newest byte that can still be fetched. A file that has
+// started over four times comes after the others.
 pub fn Recovery.newest_missing(self) -> (Text, Int)? {
-  var missing = List<(Int, Text, Int)>()
+  var missing = List<(Bool, Int, Text, Int)>()
   for name, file in @files {
     if not file.is_gone
         and file.current().is_saved.find_last_where(saved => not saved) is some(at) {
-      missing.push((file.current().times[at], name, at))
+      missing.push((file.restarts < 4, file.current().times[at], name, at))
     }
   }
 
-  (_, name, at) = try missing.sorted().pop()
+  (_, _, name, at) = try missing.sorted().pop()
   (name, at)
 }
 
