@@ -817,3 +817,24 @@ test "a file that's replaced before every run doesn't hold up the others" {
     expect fetch_with().exit_code == 0 and is_delivered("status")
   })
 }
+
+// Prints the text again and again for a day, or until the caller hangs up.
+fn babble(text: Str, interval: Duration) -> u8 {
+  start = Clock.monotonic()
+  while Clock.monotonic() - start < 24h {
+    io.write_stdout(text) catch _ { break }
+    if tasks.sleep(interval) is not :woke { break }
+  }
+
+  0
+}
+
+test "a dead line that gives stray bytes is hung up on after ten minutes" {
+  scenarios.run(main, autostart: false, other_programs: _ => babble("~", 1s), () => {
+    process = start_command("fetch out --max-calls 1 -- station")
+    wait(599s)
+    expect process.exit_code() is none
+    wait(4s)
+    expect process.exit_code() == 1
+  })
+}
