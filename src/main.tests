@@ -838,3 +838,53 @@ test "a dead line that gives stray bytes is hung up on after ten minutes" {
     expect process.exit_code() == 1
   })
 }
+
+type Junk = silence | stray_bytes | login_prompts | refusals
+type GoodReplies = Int where 0 <= it <= 4
+type Seconds = Int where 1 <= it < 599  // within the default --max-idle-time
+
+// A station that takes `reply_seconds` over each good reply, and then gives junk at an interval.
+data Death {
+  has_prompt: Bool,
+  good_replies: GoodReplies,
+  reply_seconds: Seconds,
+  junk: Junk,
+  junk_seconds: Seconds,
+}
+
+fn dying_station(death: Death) -> u8 {
+  var logs = Folder.new("logs"), input = io.stdin()
+  interval = Duration.from_seconds(death.junk_seconds)
+  if death.has_prompt {
+    io.write_stdout(frame.shell_prompt) catch _ { return 0 }
+    var replies = 0
+    while replies < death.good_replies or death.junk is :refusals {
+      keys = (input.read_until('\r') catch _ { none }) else return 0
+      (command, tag) = frame.split_tag(keys[1..].utf8() else panic("commands are text"))
+      is_good = replies < death.good_replies
+      request = Request.parse(command) else panic("the line is clean")
+      reply: Reply = if is_good { logs.answer(request) } else { :error("busy") }
+      _ = tasks.sleep(if is_good { Duration.from_seconds(death.reply_seconds) } else { interval })
+      io.write_stdout(frame.encode(tag, reply.lines())) catch _ { return 0 }
+      replies += 1
+    }
+  }
+
+  match death.junk {
+    :silence | :refusals => babble("", interval)
+    :stray_bytes => babble("~", interval)
+    :login_prompts => babble(frame.login_prompt, interval)
+  }
+}
+
+test "a call lasts while good replies come, and at most ten minutes more, whatever else does" (
+  death: Death,
+) {
+  scenarios.run(main, autostart: false, other_programs: _ => dying_station(death), () => {
+    write_file("logs/a", samples(1, 5000))
+    good_replies = if death.has_prompt { death.good_replies } else { 0 }
+    process = start_command("fetch out -v --max-calls 1 --timeout 1h -- station")
+    wait(Duration.from_seconds(good_replies * death.reply_seconds) + 10m + 3s)
+    expect process.exit_code() == 1 and process.stderr().count(": ok\n") == good_replies
+  })
+}
