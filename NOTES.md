@@ -6,9 +6,6 @@
   that was unreadable or failed its check is tried again in its turn, by rule 6. So each short run
   spends about 100 bytes on each unreadable file that has gaps, and a file that always fails its
   check takes most of the air time.
-- **What's the slowest line to allow for?** `--timeout` only limits silence, and a wait otherwise
-  ends after 8 KB or more. So a dead line that gives a stray byte each second holds a call for days.
-  A lowest speed, or a limit on a call's length, would end it, but could cut off a slow good call.
 - **Should the map show a file that the station has never been able to read?** It has no known size,
   so it's only in the warnings and the exit code. A line for it would need a new state in the map.
 
@@ -22,6 +19,7 @@
 6. The newest missing data is asked for first.
 7. Stopping between calls costs no progress: one-call runs get about as much as one run of as many.
 8. Exit 0 means that this run listed every file, and all that the station still has are delivered.
+9. No call stays up without a good reply for longer than `--max-idle-time`, plus the time to hang up.
 
 ## Other rules
 - Generations go by contents. A file has *grown* if it still begins with all the bytes that it had,
@@ -46,6 +44,9 @@
 - A call ends after 3 refused logins, 30 turns of logging in, 3 commands in a row that get no
   answer, or 30 in a row that get a bad one. A wrong password looks like noise, so it's tried until
   `--max-idle-calls` is reached.
+- A good reply is one that's intact and answers the command that was sent. Prompts, the login and
+  the station's `error` replies don't restart `--max-idle-time`. It counts from a reply's arrival, so
+  it includes the time to save it. A read that it cuts off makes the pieces smaller.
 - A file is left for the next run if the station can't read it, if it's replaced four times in one
   run without being delivered, or if it fails its final check. In that last case all of its pieces
   are fetched again. The exit code is then 1, as long as the file is still there and is unreadable or

@@ -27,6 +27,10 @@ grown or been replaced. `station` is a simulated logger to run it against.
 What follows `--` is run once for each call, so it can be any program that connects its terminal to
 the station's console. `-v` shows each command and what came of it, and `--help` lists the options.
 
+A call is hung up once `--max-idle-time` (10m by default) has passed since the dial or the last good
+reply, whatever bytes arrive. So a line that's so slow that one reply takes longer is cut too. On a
+clean line a reply can grow to 45 KB, which takes 47 s at 9600 baud, and over 10m below 750 baud.
+
 `fetch` exits with 0 if every file that the station has is delivered, with 1 if some aren't yet,
 with 2 if it couldn't start, and with 3 if the output folder couldn't be read or written. Run it
 again to resume. It carries on where it stopped, so runs of one short call each do add up.

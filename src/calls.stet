@@ -15,6 +15,7 @@ pub type CallCount = Int where it >= 1
 pub data Plan {
   login: Login,
   timeout: Duration,
+  max_idle_time: Duration,
   max_calls: CallCount?,
   max_idle_calls: CallCount,
   redial_wait: Duration,
@@ -37,8 +38,9 @@ fn converse(edit work: Fetcher, edit console: Session, plan: Plan) {
       fail end
     }
 
-    heard = console.bytes_heard - heard_before
+    (heard, heard_at) = (console.bytes_heard - heard_before, Clock.monotonic())
     is_answer = tasks.uncanceled(forever, () => work.take_reply(step, reply, heard))
+    if is_answer { console.note_good_reply(heard_at) }
     if plan.is_verbose { log_exchange(step.request(), reply, is_answer) }
     errors = if is_answer { 0 } else { errors + 1 }
     if errors == max_errors_in_a_row { fail CallEnd.too_many_errors }
@@ -61,6 +63,7 @@ fn make_call(edit work: Fetcher, command: Command, plan: Plan) -> LogLine {
   session.with_call(
     command,
     plan.timeout,
+    plan.max_idle_time,
     (edit console) => converse(edit work, edit console, plan),
   ) catch CallEnd(end) {
     return end.reason

@@ -14,13 +14,21 @@ pub table CallEnd | reason: LogLine {
   login_refused   | "the login was refused"
   logged_out      | "the station logged us out"
   too_many_errors | "too many replies in a row were damaged or wrong"
+  idle            | "no good reply came within --max-idle-time"
   interrupted     | "the run was interrupted"
 }
 
 pub data CannotDial { reason: system.FsError }
 
 // Dropping a line would kill its program at once, so every call has to end in `hang_up`.
-pub unique type Line { child: exec.Child, terminal: net.ConnId } must finish
+// No wait goes on past `max_idle_time` after `idle_since`, which is the dial or the last good
+// reply.
+pub unique type Line {
+  child: exec.Child,
+  terminal: net.ConnId,
+  max_idle_time: Duration,
+  idle_since: MonotonicTime,
+} must finish
 
 // As on a serial line, the terminal neither echoes nor translates, and no byte is a signal.
 fn raw_modes() -> exec.TerminalModes {
@@ -29,7 +37,7 @@ fn raw_modes() -> exec.TerminalModes {
   modes
 }
 
-pub fn Line.dial(command: Command) -> Line {
+pub fn Line.dial(command: Command, max_idle_time: Duration) -> Line {
   options = exec.Start {
     input: :terminal,
     output: :terminal,
@@ -38,6 +46,7 @@ pub fn Line.dial(command: Command) -> Line {
     group: :tree(hang_up_grace),  // A script exits at once, before the program that it ran.
   }
 
+  idle_since = Clock.monotonic()
   child = match exec.start(command, options) {
     :started(started) => started
     :not_runnable => fail CannotDial { reason: :invalid }
@@ -45,13 +54,23 @@ pub fn Line.dial(command: Command) -> Line {
   }
 
   terminal = Exec.stream(child, :input) else panic("the child's input is a terminal")
-  Line { child, terminal }
+  Line { child, terminal, max_idle_time, idle_since }
+}
+
+pub fn Line.note_good_reply(edit self, heard_at: MonotonicTime) { @idle_since = heard_at }
+
+fn Line.time_left(self) -> Duration { max(@max_idle_time - (Clock.monotonic() - @idle_since), 0s) }
+
+// Every wait on the line goes through here.
+fn Line.limit_wait<R>(self, timeout: Duration, wait: fn() -> R) -> R {
+  outcome = tasks.limit_waits(min(timeout, @time_left()), wait)
+  if tasks.is_canceled() { fail CallEnd.interrupted }
+  if @time_left() == 0s { fail CallEnd.idle }
+  outcome
 }
 
 pub fn Line.send(self, keys: [u8], timeout: Duration) {
-  outcome = tasks.limit_waits(timeout, () => Net.write(@terminal, keys))
-  if tasks.is_canceled() { fail CallEnd.interrupted }
-  match outcome {
+  match @limit_wait(timeout, () => Net.write(@terminal, keys)) {
     :sent => {}
     :timed_out | :canceled => fail CallEnd.no_answer
     :closed | :malformed => fail CallEnd.hung_up
@@ -60,9 +79,7 @@ pub fn Line.send(self, keys: [u8], timeout: Duration) {
 
 // Adds the next bytes to `input`. Returns false if the line stays quiet for the whole timeout.
 pub fn Line.receive(self, edit input: List<u8>, timeout: Duration) -> Bool {
-  outcome = tasks.limit_waits(timeout, () => Net.read(@terminal, edit input, read_bytes))
-  if tasks.is_canceled() { fail CallEnd.interrupted }
-  match outcome {
+  match @limit_wait(timeout, () => Net.read(@terminal, edit input, read_bytes)) {
     :ok(_) => true
     :timed_out | :canceled => false
     :closed | :malformed => fail CallEnd.hung_up
@@ -71,7 +88,7 @@ pub fn Line.receive(self, edit input: List<u8>, timeout: Duration) -> Bool {
 
 // Gives the program time to release its modem before it's killed.
 pub fn Line.hang_up(take self) {
-  Line { child, terminal } = take self
+  Line { child, terminal, .. } = take self
   Net.close(terminal)
   _ = exec.stop(child, :hup, hang_up_grace)
 }

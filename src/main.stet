@@ -57,6 +57,7 @@ type Action =
 data FetchOptions {
   user: Text = "field",            // the name to log in with. Its password is in STATION_PASSWORD
   timeout: Timeout = 5s,           // how long the line may be quiet before a reply counts as lost
+  max_idle_time: Timeout = 10m,    // hang up once this long has passed with no good reply
   max_calls: CallCount?,           // stop after this many calls
   max_idle_calls: CallCount = 10,  // give up after this many calls in a row that get no answer
   redial_wait: Duration = 10s,     // the pause between calls
@@ -73,6 +74,7 @@ fn fetch(folder: Path, command: Command, options: FetchOptions) -> u8 {
   plan = Plan {
     login,
     timeout: options.timeout,
+    max_idle_time: options.max_idle_time,
     max_calls: options.max_calls,
     max_idle_calls: options.max_idle_calls,
     redial_wait: options.redial_wait,

@@ -888,3 +888,37 @@ test "a call lasts while good replies come, and at most ten minutes more, whatev
     expect process.exit_code() == 1 and process.stderr().count(": ok\n") == good_replies
   })
 }
+
+const impatient: Str = "--max-calls 1 --timeout 200ms --max-idle-time 2s"
+
+test "--max-idle-time counts from the dial, and the usual rules then decide on redialing" {
+  scenarios.run(main, autostart: false, other_programs: _ => babble("~", 100ms), () => {
+    start = Clock.monotonic()
+    ending = "saved 0 bytes, and no good reply came within --max-idle-time\n"
+    expect fetch_with(impatient)
+      == CommandResult { exit_code: 1, stderr: "fieldfetch: call 1 {ending}" }
+    expect 2s <= Clock.monotonic() - start <= 6s
+
+    run = fetch_with("--max-idle-time 2s --max-idle-calls 3")
+    expect run.exit_code == 1 and run.stderr.count(ending) == 3
+  })
+}
+
+test "a --max-idle-time of zero is refused before the dial" {
+  scenarios.run(main, autostart: false, other_programs: _ => panic("it dialed"), () => {
+    run = fetch_with("--max-idle-time 0s")
+    expect run.exit_code == 2 and run.stderr.contains("has to be more than 0s")
+  })
+}
+
+test "a slow call may outlast --max-idle-time, but a single reply may not" {
+  with_station(() => {
+    write_file("logs/a", samples(1, 3000))
+    cut = run_command("fetch other --max-calls 1 --max-idle-time 3s -- station logs --baud 2400")
+    expect cut.exit_code == 1 and cut.stderr.ends_with("within --max-idle-time\n")
+
+    start = Clock.monotonic()
+    expect fetch_with("--max-calls 1 --max-idle-time 3s", "--baud 9600").exit_code == 0
+    expect is_delivered("a") and Clock.monotonic() - start > 5s
+  })
+}

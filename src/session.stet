@@ -30,8 +30,13 @@ pub type Session {
 type Prompt = login | password | shell
 
 // Dials, and hangs up once `talk` has returned or failed.
-pub fn with_call<E>(command: Command, timeout: Duration, talk: fn(edit Session) fails E) {
-  var console = Session { line: Line.dial(command), timeout }
+pub fn with_call<E>(
+  command: Command,
+  timeout: Duration,
+  max_idle_time: Duration,
+  talk: fn(edit Session) fails E,
+) {
+  var console = Session { line: Line.dial(command, max_idle_time), timeout }
   talk(edit console) catch e {
     console.hang_up()
     fail e
@@ -41,6 +46,11 @@ pub fn with_call<E>(command: Command, timeout: Duration, talk: fn(edit Session) 
 }
 
 fn Session.hang_up(take self) { @line.hang_up() }
+
+// Only the caller can tell whether a reply passes its checks, and so keeps the call up.
+pub fn Session.note_good_reply(edit self, heard_at: MonotonicTime) {
+  @line.note_good_reply(heard_at)
+}
 
 fn prompt_at_end(input: [u8]) -> Prompt? {
   if input.ends_with(frame.login_prompt) { return :login }

@@ -7,7 +7,7 @@ const about_a: Request = :stat("a", none)
 // Calls a station that plays these steps, and then stays silent.
 fn call(steps: List<ScriptStep>, talk: fn(edit Session) fails CallEnd) {
   Exec.register("dial", Script { steps: steps + [:read_to_end] })
-  with_call(exec.any_program("dial"), 5s, talk)
+  with_call(exec.any_program("dial"), 5s, 10m, talk)
 }
 
 fn log_in_to(steps: List<ScriptStep>) {
@@ -59,7 +59,7 @@ test "a station that has restarted ends the call" {
 
 test "a hang-up in the middle of a reply ends the call" {
   Exec.register("dial", Script { steps: [:stdout("begin #1\r\nmiss"), :sleep(1s)] })
-  with_call(exec.any_program("dial"), 5s, (edit console) => {
+  with_call(exec.any_program("dial"), 5s, 10m, (edit console) => {
     expect console.exchange(about_a) fails CallEnd.hung_up
   })
 }
