@@ -922,3 +922,22 @@ test "a slow call may outlast --max-idle-time, but a single reply may not" {
     expect is_delivered("a") and Clock.monotonic() - start > 5s
   })
 }
+
+test "a file that the station has never read is on the map, until it's read or has gone" {
+  with_station(() => {
+    write_file("logs/a", "tremor")
+    write_file("logs/b", "tilt")
+    main_host().edit_disk(disk => disk.denied = ["logs/b"])
+    map = map_header + "a 1 complete 6/6\n"
+    expect fetch_with().exit_code == 1
+    expect read_file("out/gaps.txt") == map + "b 0 unreadable 0/?\n"
+    expect read_file("out/gaps.txt") == run_command("map out").stdout
+
+    main_host().edit_disk(disk => disk.denied = [])
+    is_removed = each(false, true)
+    if is_removed { remove_file("logs/b") }
+    expect fetch_with().exit_code == 0
+    expect read_file("out/gaps.txt") == map + if is_removed { "" } else { "b 1 complete 4/4\n" }
+    expect read_file("out/gaps.txt") == run_command("map out").stdout
+  })
+}
