@@ -123,3 +123,57 @@ test "a bookmark may name a changed file that the journal has lost" {
   _ = next.call_station(100)
   expect next.has_everything() and io.read_text("out/files/a") == "tilt"
 }
+
+type Presence = absent | readable | denied
+
+// Each call finds the files in one of these states, and is cut off after some replies.
+data Visit { files: [Presence; 8], replies: ReplyCount, is_new_run: Bool }
+
+test "the map has every file that's been listed, whether or not the station could read it" (
+  visits: [Visit; 4],
+) {
+  io.make_folders("logs")
+  var work = Fetcher.open("out"), station = Folder.new("logs")
+  var has_been_read = Set<Text>(), never_read = Set<Text>()
+  for visit in visits {
+    Fs.denied = []
+    for number, presence in visit.files {
+      if presence is :absent {
+        io.remove("logs/{number}")
+      } else {
+        Fs.write_file("logs/{number}", "tilt")
+      }
+
+      if presence is :denied { Fs.denied.push("logs/{number}") }
+    }
+
+    work.begin_call()
+    for _ in 0..visit.replies {
+      step = work.next_step() else break
+      reply = station.answer(step.request())
+      expect work.take_reply(step, reply, 100)
+      :page(page) = reply else continue
+      for number, presence in visit.files {
+        name = "{number}"
+        if name <= (page.after else "")
+            or (page.has_more and page.files.all(file => file.name() < name)) {
+          continue
+        }
+
+        if presence is :readable { has_been_read.add(name) }
+        never_read.swap_remove(name)
+        if presence is :denied and not has_been_read.has(name) { never_read.add(name) }
+      }
+    }
+
+    work.end_call()
+    rows = io.read_text("out/gaps.txt").lines()[1..].map(row => copy row)
+    expect rows.map(row => copy row.cut(' ').0) == has_been_read.union(never_read).keys().sorted()
+    expect rows.filter(row => row.contains("unreadable"))
+      == never_read.keys().sorted().map(name => "{name} 0 unreadable 0/?")
+    if visit.is_new_run {
+      _ = take work
+      work = Fetcher.open("out")
+    }
+  }
+}
