@@ -6,8 +6,6 @@
   that was unreadable or failed its check is tried again in its turn, by rule 6. So each short run
   spends about 100 bytes on each unreadable file that has gaps, and a file that always fails its
   check takes most of the air time.
-- **Should the map show a file that the station has never been able to read?** It has no known size,
-  so it's only in the warnings and the exit code. A line for it would need a new state in the map.
 
 ## Rules that must always hold
 1. A piece is kept only if it has the position and the length that were asked for, and its checksum

@@ -54,10 +54,12 @@ A listing takes about 100 bytes a file, and comes after the rest of any that the
     quake.dat 1 replaced 1200/5000 0-3800
     quake.dat 2 partial 13500/40000 0-26500
     tilt%20log 1 complete 4096/4096
+    wind.dat 0 unreadable 0/?
 
 A range leaves out its end, and names are percent-encoded. The gaps of a generation that's
-`replaced`, or `gone` from the station, can't be filled. The journal takes a third more room than
-the data, and checking a file takes up to twice its size in memory.
+`replaced`, or `gone` from the station, can't be filled. A file that the station lists but has never
+been able to read is `unreadable`, until it has been read or has gone. The journal takes a third more
+room than the data, and checking a file takes up to twice its size in memory.
 
 ## The console
 

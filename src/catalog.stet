@@ -10,6 +10,7 @@ pub type Event =
   | gone(Name)
   | piece(Piece)
   | failed_check(Name)  // The file had no gaps, but didn't match its digest.
+  | unreadable(Name)    // The station listed the file, and has never been able to read it.
 
 pub Event is Json { is_saved = true }
 
@@ -22,7 +23,12 @@ pub data History {
   needs_time: Bool = false,
 }
 
-pub type Catalog { pub readonly files: Map<Name, History> = Map() }
+// `unreadable` has the station's files that have no generation, since it has never read them.
+pub type Catalog {
+  pub readonly files: Map<Name, History> = Map(),
+  pub readonly unreadable: Set<Name> = Set(),
+}
+  claim every name in @unreadable { not @files.has(name) }
 
 pub fn Catalog.new() -> Catalog { Catalog {} }
 
@@ -30,7 +36,7 @@ pub fn Event.name(self) -> Name {
   match self {
     :seen(status) => status.entry.name
     :piece(piece) => piece.name
-    :gone(name) | :failed_check(name) => name
+    :gone(name) | :failed_check(name) | :unreadable(name) => name
   }
 }
 
@@ -86,6 +92,12 @@ pub fn Catalog.apply(edit self, event: Event, record: Span) {
   }
 
   edit history = @files.get(event.name()) else {
+    if event is :unreadable(name) {
+      @unreadable.add(name)
+    } else {
+      @unreadable.swap_remove(event.name())
+    }
+
     if event is :seen(status) {
       @files[event.name()] = History { current: first_sight(status.entry) }
     }
@@ -99,6 +111,7 @@ pub fn Catalog.apply(edit self, event: Event, record: Span) {
     :piece(piece) => _ = history.current.keep(piece, record)
     :failed_check(_) =>
       history.current = Generation.new(history.current.version, history.current.modified)
+    :unreadable(_) => {}
   }
 }
 
@@ -115,6 +128,7 @@ pub fn Catalog.is_complete(self, name: Name) -> Bool {
 fn Catalog.start_generation(edit self, piece: Piece) {
   current = Generation.new(piece.version, 0)
   edit history = @files.get(piece.name) else {
+    @unreadable.swap_remove(piece.name)
     @files[piece.name] = History { current, needs_time: true }
     return
   }

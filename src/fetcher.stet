@@ -89,7 +89,10 @@ fn Fetcher.list_again_if_due(edit self) {
 
 // Whether this run has listed every file, and all that the station had then have been delivered.
 pub fn Fetcher.has_everything(self) -> Bool {
-  claim if result { @listing.is_own_and_whole() }
+  claim if result {
+    @listing.is_own_and_whole() and @log.catalog.unreadable.is_empty()
+  }
+
   claim if result {
     every _, history in @log.catalog.files { history.is_gone or history.current.is_complete() }
   }
@@ -97,6 +100,7 @@ pub fn Fetcher.has_everything(self) -> Bool {
   @listing.is_own_and_whole()
     and @next_step() is none
     and not @has_unreadable
+    and @log.catalog.unreadable.is_empty()
     and @log.catalog.files.all((_, history) => history.is_gone or history.current.is_complete())
 }
 
@@ -189,10 +193,11 @@ fn Fetcher.take_page(edit self, reply: Reply) -> Bool {
   :page(page) = reply else return false
   if not @listing.advance(page) { return false }
 
-  var seen = List<Status>()
+  var seen = List<Status>(), unreadable = List<Name>()
   for file in page.files {
     :file(entry) = file else {
       @note_unreadable(file.name())
+      unreadable.push(file.name())
       continue
     }
 
@@ -205,6 +210,7 @@ fn Fetcher.take_page(edit self, reply: Reply) -> Bool {
   }
 
   @log.note_gone(listing.vanished(page, @log.catalog))
+  @log.note_unreadable(unreadable)
   @log.note_seen(seen)
   for status in seen { @finish(status.entry.name) }  // An empty file is complete already.
   true

@@ -1,4 +1,5 @@
-// The map of what has been recovered, with a line for each generation of each file.
+// The map of what has been recovered, with a line for each generation of each file, and one
+// for each file that the station has never been able to read.
 import /share/protocol { Name }
 import ./catalog { Catalog, History }
 import ./gaps { Span }
@@ -54,12 +55,27 @@ fn lines(name: Name, history: History) -> Text {
   rows
 }
 
+fn file_lines(name: Name, known: Catalog) -> Text {
+  claim result
+    == if known.files.get(name) is some(history) {
+      lines(name, history)
+    } else {
+      "{protocol.name_word(name)} 0 unreadable 0/?\n"
+    }
+
+  history = known.files.get(name) else return "{protocol.name_word(name)} 0 unreadable 0/?\n"
+  lines(name, history)
+}
+
 pub fn text(known: Catalog) -> Text {
   claim result
-    == header.bytes
-      + known.files.keys().sorted().flat_map(name => lines(name, known.files[name]).bytes)
+    == header.bytes + (known.files.keys() + known.unreadable.keys()).sorted()
+      .flat_map(name => file_lines(name, known).bytes)
 
   var map: Text = header
-  for name in known.files.keys().sorted() { map.add(lines(name, known.files[name])) }
+  for name in (known.files.keys() + known.unreadable.keys()).sorted() {
+    map.add(file_lines(name, known))
+  }
+
   map
 }

@@ -14,6 +14,8 @@ test "each generation has a line with its state and its gaps" {
     :piece(piece_of("rotated", "abcd", 3, 4)),
     :seen(status_of("rotated", "xy", 4)),
     :gone("rotated"),
+    :unreadable("rotated"),
+    :unreadable("locked file"),
   ]
 
   var known = Catalog.new()
@@ -21,6 +23,7 @@ test "each generation has a line with its state and its gaps" {
   expect text(known) == """
     # name generation state saved/size gaps
     grown 1 partial 2/6 0-1 3-6
+    locked%20file 0 unreadable 0/?
     rotated 1 replaced 1/4 0-3
     rotated 2 gone 0/2 0-2
     whole%20file 1 complete 2/2

@@ -174,7 +174,7 @@ fn Journal.record(edit self, events: [Event]) {
   @log.sync()
   for at, event in events {
     @catalog.apply(event, records[at])
-    @changed.add(event.name())
+    if @catalog.files.has(event.name()) { @changed.add(event.name()) }
   }
 }
 
@@ -183,6 +183,12 @@ pub fn Journal.note_seen(edit self, files: [Status]) {
 }
 
 pub fn Journal.note_gone(edit self, names: [Name]) { @record(names.map(name => Event.gone(name))) }
+
+// Only a file that the catalog has never heard of needs a record.
+pub fn Journal.note_unreadable(edit self, names: [Name]) {
+  unknown = names.filter(name => not @catalog.files.has(name) and not @catalog.unreadable.has(name))
+  @record(unknown.map(name => Event.unreadable(name)))
+}
 
 pub fn Journal.note_failed_check(edit self, name: Name) { @record([:failed_check(name)]) }
 

@@ -163,3 +163,16 @@ test "one fetch has the journal at a time, though anyone may read it" {
   expect Journal.open("out") fails io.Error { reason: :busy, .. }
   expect read_catalog("out").files.has("a")
 }
+
+test "an unreadable file is recorded once, and a piece of it outlasts a lost first record" {
+  var log = Journal.open("out")
+  for _ in 0..2 { log.note_unreadable(["a"]) }
+  expect io.read_text("out/fieldfetch.journal").lines().size == 1
+  log.note_seen([status_of("a", "abcd")])
+  save_piece(edit log, "a", "abcd", 2, 4)
+  _ = take log
+
+  Fs.write_file(path, io.read_text("out/fieldfetch.journal").replace("seen", "?"))
+  expect missing_spans() == [Span { start: 0, end: 2 }]
+    and read_catalog("out").unreadable.is_empty()
+}

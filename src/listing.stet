@@ -57,7 +57,7 @@ fn covers(page: Page, name: Name) -> Bool {
 // Returns the files that the page shows to have gone since they were last seen.
 pub fn vanished(page: Page, known: Catalog) -> List<Name> {
   listed = Set.of(page.files.map(file => file.name()))
-  known.files.filter_map((name, history) => {
-    if not history.is_gone and covers(page, name) and not listed.has(name) { name } else { none }
-  })
+  present: List<Name> =
+    known.files.filter_map((name, history) => if history.is_gone { none } else { name })
+  (present + known.unreadable.keys()).filter(name => covers(page, name) and not listed.has(name))
 }
