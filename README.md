@@ -93,14 +93,19 @@ Proved, for every input:
   and decoding the intact records is only tested.
 - The map has a line for each generation. Its ranges are exactly the bytes that no saved piece has,
   its count is of the others, and the current generation is `complete` exactly if it has no gaps.
-  Its other states, and the spelling of names, are only tested.
-- Each read that's sent is for the end of the newest gap, among the files that haven't gone or been
-  left for the next run. A tie goes to the later name, and then to the later gap. Which time a gap
-  gets, and which files are left, is only tested.
+  It has one for each file that's recorded as never read. Making and clearing that record, the
+  other states, and the spelling of names, are only tested.
+- Each read that's sent is for the end of the newest gap, among the files that haven't gone, been
+  left for the next run or been put behind the others for starting over four times. A tie goes to
+  the later name, and then to the later gap. Which time a gap gets, and which files are left or put
+  behind, is only tested.
 - An error never makes pieces larger, and a success never makes them smaller. That they do shrink and
   grow is only tested.
-- `fetch` exits with 0 only if every file that it knows of has no gaps or has gone. That it knows of
-  them all is only tested.
+- `fetch` exits with 0 only if it has finished a listing of its own, every file that it knows of has
+  no gaps or has gone, and none is `unreadable` on the map. While its listing is an earlier run's, a
+  call always has something to ask. That a listing shows it every file is only tested.
+- Only a reply that's taken as an answer restarts `--max-idle-time`. That the call then ends in time
+  is only tested.
 
 Checked as it runs, with a proof that the check can't be skipped:
 - A file that's delivered has no gaps, and its bytes match the station's size and SHA-256. That they
@@ -110,9 +115,10 @@ Checked as it runs, with a proof that the check can't be skipped:
 - No file in `partial/` is overwritten. Apart from the leftovers of an interrupted save, none is
   removed unless the same bytes have just been read from the journal.
 
-Only tested: the console's and the journal's text formats, logging in, redialing, which files are in
-`partial/` and `earlier/`, and that saved progress outlasts hang-ups, kills, power cuts, a failing
-disk and a damaged record. The tests run the real fetcher against the real station, on a simulated
-machine and through a real pseudo-terminal. One draws histories in which files grow, shrink, are
-replaced, go and come back, over a line with noise and hang-ups, and compares the order of the reads
-and the whole output folder with a plain model. No real modem or logger has been tried.
+Only tested: the console's and the journal's text formats, logging in, redialing, that one-call runs
+get about as much as one long run, which files are in `partial/` and `earlier/`, and that saved
+progress outlasts hang-ups, kills, power cuts, a failing disk and a damaged record. The tests run
+the real fetcher against the real station, on a simulated machine and through a real
+pseudo-terminal. One draws histories in which files grow, shrink, are replaced, go and come back,
+over a line with noise and hang-ups, and compares the order of the reads and the whole output folder
+with a plain model. No real modem or logger has been tried.

@@ -28,6 +28,9 @@ fn converse(edit work: Fetcher, edit console: Session, plan: Plan) {
     last Fetcher.next_step returned some(step) and request == step.request()
   }
 
+  // Only an answer keeps the call up.
+  claim before Session.note_good_reply(_, _) { last Fetcher.take_reply returned true }
+
   console.log_in(plan.login)
   var errors = 0
   while work.next_step() is some(step) {

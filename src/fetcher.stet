@@ -4,7 +4,7 @@ import ./ask { Ask }
 import ./bookmark { Bookmark }
 import ./delivery
 import ./journal { Journal }
-import ./listing { Listing }
+import ./listing { Listing, Place }
 import ./output
 import ./sizer { Sizer }
 
@@ -37,6 +37,11 @@ pub unique type Fetcher {
 
 // Carries on where the last run's last call left off.
 pub fn Fetcher.open(folder: Path) -> Fetcher {
+  // No page that an earlier run had counts as this one's.
+  claim if succeeds {
+    result.listing.is_inherited or result.listing.place == Place {}
+  }
+
   log = Journal.open(folder)
   last = Bookmark.read(folder)
 
@@ -57,6 +62,14 @@ pub fn Fetcher.open(folder: Path) -> Fetcher {
   fetcher
 }
 
+// Whether the run can't end on an earlier run's listing.
+spec fn Fetcher.is_sure_to_list(self) -> Bool {
+  has_step = not @listing.place.is_finished
+    or not @changed.is_empty()
+    or not ask.is_nothing_left(@log.catalog, @set_aside)
+  not @listing.is_inherited or (@is_listing_due and has_step)
+}
+
 pub fn Fetcher.end_call(edit self) {
   output.update(@folder, edit @log)
   Bookmark {
@@ -72,6 +85,8 @@ pub fn Fetcher.end_call(edit self) {
 // Files may have changed since the last call, so they're listed again. A listing that was cut off
 // is finished first.
 pub fn Fetcher.begin_call(edit self) {
+  claim @is_sure_to_list()
+
   @is_listing_due = @listing.begin_call()
   @list_again_if_due()
 }
@@ -79,6 +94,8 @@ pub fn Fetcher.begin_call(edit self) {
 // A listing can take most of a call, and short calls would then never get to the data. So the next
 // one waits until as much data has been saved as the last one took, or there's nothing else to do.
 fn Fetcher.list_again_if_due(edit self) {
+  claim if old @is_listing_due { @is_sure_to_list() }
+
   if @is_listing_due
       and @listing.place.is_finished
       and (@listing_debt == 0 or @next_step() is none) {
@@ -117,6 +134,11 @@ pub fn Step.request(self) -> Request {
 // The files not to read for now. One that earlier runs have kept starting over waits for the
 // others.
 fn Fetcher.skipped(self) -> Set<Name> {
+  claim every name in @set_aside { result.has(name) }
+  claim every name in result {
+    @set_aside.has(name) or (@restarts.get(name) is some(count) and count > max_restarts)
+  }
+
   var skipped = copy @set_aside
   for name, count in @restarts {
     if count > max_restarts { skipped.add(name) }
@@ -171,6 +193,10 @@ pub fn Fetcher.take_reply(edit self, step: Step, reply: Reply?, bytes_heard: Siz
   claim if succeeds and not result { @sizer.piece_bytes() <= (old @sizer).piece_bytes() }
   claim if succeeds and reply is none { not result }
 
+  // An earlier run's listing gives way only to one from the start, and the run doesn't end before.
+  claim if old @listing.is_inherited and not @listing.is_inherited { @listing.place == Place {} }
+  claim if succeeds and (old self).is_sure_to_list() { @is_sure_to_list() }
+
   is_answer = reply is some(intact) and match step {
     :list(_) => @take_page(intact)
     :stat(name, base) => @take_status(name, base, intact)
@@ -190,6 +216,8 @@ pub fn Fetcher.take_reply(edit self, step: Step, reply: Reply?, bytes_heard: Siz
 }
 
 fn Fetcher.take_page(edit self, reply: Reply) -> Bool {
+  claim if succeeds and not result { identical(self, old self) }
+
   :page(page) = reply else return false
   if not @listing.advance(page) { return false }
 
@@ -217,6 +245,8 @@ fn Fetcher.take_page(edit self, reply: Reply) -> Bool {
 }
 
 fn Fetcher.take_status(edit self, name: Name, base: Size, reply: Reply) -> Bool {
+  claim if succeeds and not result { identical(self, old self) }
+
   match reply {
     :status(status) => {
       // The digest of some other prefix would make a file that has grown look replaced.

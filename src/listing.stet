@@ -11,7 +11,7 @@ pub data Place is Json { after: Name? = none, is_finished: Bool = false }
 // `is_inherited` says that an earlier run got some of its pages, which may be days old.
 pub type Listing {
   pub readonly place: Place = Place {},
-  is_inherited: Bool = false,
+  pub readonly is_inherited: Bool = false,
   was_cut: Bool = false,
   follows_cut: Bool = false,
 }
