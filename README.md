@@ -37,7 +37,8 @@ again to resume. It carries on where it stopped, so runs of one short call each 
 
 A run exits with 0 only if it has itself listed all of the station's files, from the first to the
 last. So runs that are too short for a whole listing still exit with 1 after everything has arrived.
-A listing takes about 100 bytes a file, and comes after the rest of any that the last run began.
+A listing takes about 100 bytes a file, and comes after the rest of any that the last run began, so
+runs that are only just long enough for one may keep exiting with 1 too. Allow one run more calls.
 
 ## What it delivers
 

@@ -86,6 +86,7 @@ pub fn Fetcher.end_call(edit self) {
 // is finished first.
 pub fn Fetcher.begin_call(edit self) {
   claim @is_sure_to_list()
+  claim if old @listing.is_inherited and not @listing.is_inherited { @listing.place == Place {} }
 
   @is_listing_due = @listing.begin_call()
   @list_again_if_due()
