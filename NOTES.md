@@ -17,7 +17,8 @@
 6. The newest missing data is asked for first.
 7. Stopping between calls costs no progress: one-call runs get about as much as one run of as many.
 8. Exit 0 means that this run listed every file, and all that the station still has are delivered.
-9. No call stays up without a good reply for longer than `--max-idle-time`, plus the time to hang up.
+9. No call stays up without a good reply for longer than `--max-idle-time`, plus the time to hang
+   up.
 
 ## Other rules
 - Generations go by contents. A file has *grown* if it still begins with all the bytes that it had,
@@ -30,25 +31,26 @@
   left. A call that finishes the second cut listing in a row starts no other, so a run can then end
   without seeing a change to a file on that listing's earlier pages. The next run sees it.
 - A run's first call carries on from the last run's last: it finishes that listing, looks into the
-  changes that it showed, and fetches the data that's due. Until then, "newest" goes by that listing.
-  A listing of its own always follows, and the last run's doesn't count among the two cut in a row.
+  changes that it showed, and fetches the data that's due. Until then, "newest" goes by that
+  listing. A listing of its own always follows, and the last run's doesn't count among the two cut
+  in a row.
 - A run ends when it has all that its own last listing showed. It doesn't follow a growing file.
 - The bookmark is saved as each call ends, so after a kill the next run goes by the call before. If
   it's missing, or with a warning if it's damaged, the listing and the piece size start over.
-- Pieces are from 32 bytes to 32 KB, apart from the last of a gap. A folder's first run starts at 600
-  bytes, and each later one at the size that the last ended with, even if the line has changed.
+- Pieces are from 32 bytes to 32 KB, apart from the last of a gap. A folder's first run starts at
+  600 bytes, and each later one at the size that the last ended with, even if the line has changed.
 - While it waits for a prompt, it presses Enter each time the line is quiet for `--timeout`, even
   during the dialing. A prompt that comes out of turn is answered only after the same quiet.
 - A call ends after 3 refused logins, 30 turns of logging in, 3 commands in a row that get no
   answer, or 30 in a row that get a bad one. A wrong password looks like noise, so it's tried until
   `--max-idle-calls` is reached.
 - A good reply is one that's intact and answers the command that was sent. Prompts, the login and
-  the station's `error` replies don't restart `--max-idle-time`. It counts from a reply's arrival, so
-  it includes the time to save it. A read that it cuts off makes the pieces smaller.
+  the station's `error` replies don't restart `--max-idle-time`. It counts from a reply's arrival,
+  so it includes the time to save it. A read that it cuts off makes the pieces smaller.
 - A file is left for the next run if the station can't read it, if it's replaced four times in one
   run without being delivered, or if it fails its final check. In that last case all of its pieces
-  are fetched again. The exit code is then 1, as long as the file is still there and is unreadable or
-  has gaps.
+  are fetched again. The exit code is then 1, as long as the file is still there and is unreadable
+  or has gaps.
 - A file that's replaced four times over several runs without being delivered waits until no other
   has data to fetch. The count starts again once a run has nothing left to ask for.
 - A replaced file or one that has gone doesn't affect the exit code, whatever gaps it has.

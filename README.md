@@ -59,8 +59,8 @@ runs that are only just long enough for one may keep exiting with 1 too. Allow o
 
 A range leaves out its end, and names are percent-encoded. The gaps of a generation that's
 `replaced`, or `gone` from the station, can't be filled. A file that the station lists but has never
-been able to read is `unreadable`, until it has been read or has gone. The journal takes a third more
-room than the data, and checking a file takes up to twice its size in memory.
+been able to read is `unreadable`, until it has been read or has gone. The journal takes a third
+more room than the data, and checking a file takes up to twice its size in memory.
 
 ## The console
 
@@ -83,8 +83,8 @@ between `begin #7` and `end #7`, with a CRC-32 of the whole.
 
 Proved, for every input:
 - A piece passes the check exactly if it has the name, digest, position and length that were asked
-  for, and the right checksum. A reply is kept if it passes and the disk takes it, and not otherwise.
-  It counts as saved only after its record has been written and synced.
+  for, and the right checksum. A reply is kept if it passes and the disk takes it, and not
+  otherwise. It counts as saved only after its record has been written and synced.
 - A piece joins only the generation whose digest it carries. A file keeps its pieces only if the
   station says that it still begins with the same contents. Noticing a change is only tested.
 - No record in the journal drops an earlier piece, except one that says a file failed its final
@@ -100,8 +100,8 @@ Proved, for every input:
   left for the next run or been put behind the others for starting over four times. A tie goes to
   the later name, and then to the later gap. Which time a gap gets, and which files are left or put
   behind, is only tested.
-- An error never makes pieces larger, and a success never makes them smaller. That they do shrink and
-  grow is only tested.
+- An error never makes pieces larger, and a success never makes them smaller. That they do shrink
+  and grow is only tested.
 - `fetch` exits with 0 only if it has finished a listing of its own, every file that it knows of has
   no gaps or has gone, and none is `unreadable` on the map. While its listing is an earlier run's, a
   call always has something to ask. That a listing shows it every file is only tested.
