@@ -1,11 +1,14 @@
 # Notes
 
 ## Open questions
-- **Should a file that one run gives up on wait behind the others in the next?** Rules 6 and 7 pull
-  apart here. One that keeps being replaced does, or one-call runs would never get another file. One
-  that was unreadable or failed its check is tried again in its turn, by rule 6. So each short run
-  spends about 100 bytes on each unreadable file that has gaps, and a file that always fails its
-  check takes most of the air time.
+- **Should the guess at a renamed file reach further?** The ticket ties it to a file that was
+  *replaced*, in the *same listing*. So a file that grew and was renamed is read again in full if
+  nothing took its old name, or if it was renamed in mid-listing and its two names show in different
+  listings. That's likeliest where a listing takes several calls.
+- **May a file that never stops growing take its start on weaker evidence?** An answer comes with the
+  file's digest at that moment. If that differs at every command, no digest ties the answer to the
+  pieces that are already saved. Rule 10 then wins over rule 11, and the start is read over the
+  line. A file with no saved pieces isn't affected.
 
 ## Rules that must always hold
 1. A piece is kept only if it has the position and the length that were asked for, and its checksum
@@ -19,6 +22,11 @@
 8. Exit 0 means that this run listed every file, and all that the station still has are delivered.
 9. No call stays up without a good reply for longer than `--max-idle-time`, plus the time to hang
    up.
+10. A byte is reused only if the station's SHA-256 shows that its source belongs at that place in
+    that very generation, even if the copy or the station's file changes during the run.
+11. No byte that the rules for the archive and for renamed files can supply is read over the line,
+    however the work is split into calls and runs.
+12. The archive is never changed.
 
 ## Other rules
 - Generations go by contents. A file has *grown* if it still begins with all the bytes that it had,
@@ -53,6 +61,23 @@
   or has gaps.
 - A file that's replaced four times over several runs without being delivered waits until no other
   has data to fetch. The count starts again once a run has nothing left to ask for.
+- A file that has failed its final check waits in the same way in later runs, and reuses nothing,
+  until it has been delivered or replaced. An unreadable file is still tried in its turn.
+- A whole copy is taken when its file's turn comes, or else as the call ends. A generation that's
+  known to be replaced or gone takes nothing, though it still gives what it has.
+- The archive is listed once, as a run starts, so a copy that's added or mended later waits for the
+  next run. One that no longer has the bytes that were hashed gets a warning, and is passed over. An
+  unreadable copy gets its warning only if its name or size fits.
+- A file's start is asked about in its turn, before any more of it is read, and only if a yes would
+  fill a gap. Shorter copies and the guess at a renamed file go together, the longest first. A no is
+  kept in the journal, and holds for those contents until the file is replaced.
+- An answer that shows that the file has changed counts only once the change has been looked into.
+  After three in a row that the file has outgrown, it's read over the line, until a listing shows it
+  unchanged or it's replaced.
+- A replacement that a read or a question shows counts as part of the next listing. For the guess,
+  "shorter" goes by the size that the new generation was first seen with.
+- Reusing bytes during a call counts toward `--max-idle-time`, which is checked after each file.
+  What's left is done after the hang-up. After a signal, it's left for the next run.
 - A replaced file or one that has gone doesn't affect the exit code, whatever gaps it has.
 - A file that has grown or been replaced keeps its old copy in `files/` until the new one is whole.
   A crash just as they change places leaves the old one in `earlier/`, and the next run delivers.
