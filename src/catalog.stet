@@ -16,17 +16,21 @@ pub Event is Json { is_saved = true }
 
 // The generations that a name has had. `earlier` has the replaced ones, oldest first.
 // `needs_time` says that the current one's time was in a record that the disk has damaged.
+// `has_failed` says that it has failed its final check, and is being fetched again.
 pub data History {
   current: Generation,
   earlier: List<Generation> = [],
   is_gone: Bool = false,
   needs_time: Bool = false,
+  has_failed: Bool = false,
 }
 
 // `unreadable` has the station's files that have no generation, since it has never read them.
+// `ever_failed` saves a search of all the files for the few that have failed their check.
 pub type Catalog {
   pub readonly files: Map<Name, History> = Map(),
   pub readonly unreadable: Set<Name> = Set(),
+  pub readonly ever_failed: Set<Name> = Set(),
 }
   claim every name in @unreadable { not @files.has(name) }
 
@@ -61,6 +65,11 @@ pub spec fn Catalog.has_just_saved(self, piece: Piece, record: Span) -> Bool {
 
 fn first_sight(entry: Entry) -> Generation { Generation.new(entry.version, entry.modified) }
 
+fn History.start_over(edit self, take next: Generation) {
+  @earlier.push(replace(edit @current, next))
+  @has_failed = false
+}
+
 fn History.see(edit self, status: Status) {
   claim @has_pieces_of(old self)
   claim @current.version == status.entry.version
@@ -71,8 +80,9 @@ fn History.see(edit self, status: Status) {
   }
 
   @is_gone = false
+  if @current.is_complete() { @has_failed = false }  // Another failure would have emptied it.
   if @current.follow(status) is :replaced {
-    @earlier.push(replace(edit @current, first_sight(status.entry)))
+    @start_over(first_sight(status.entry))
   } else if @needs_time {
     @current.set_modified(status.entry.modified)
   }
@@ -109,8 +119,11 @@ pub fn Catalog.apply(edit self, event: Event, record: Span) {
     :seen(status) => history.see(status)
     :gone(_) => history.is_gone = true
     :piece(piece) => _ = history.current.keep(piece, record)
-    :failed_check(_) =>
+    :failed_check(_) => {
       history.current = Generation.new(history.current.version, history.current.modified)
+      history.has_failed = true
+      @ever_failed.add(event.name())
+    }
     :unreadable(_) => {}
   }
 }
@@ -123,6 +136,10 @@ pub fn Catalog.is_complete(self, name: Name) -> Bool {
   @files.get(name) is some(history) and history.current.is_complete()
 }
 
+pub fn Catalog.has_failed(self, name: Name) -> Bool {
+  @files.get(name) is some(history) and history.has_failed
+}
+
 // Starts a generation from what one of its pieces says. Nothing shows that it grew from the one
 // before, so the two are kept apart.
 fn Catalog.start_generation(edit self, piece: Piece) {
@@ -133,7 +150,7 @@ fn Catalog.start_generation(edit self, piece: Piece) {
     return
   }
 
-  history.earlier.push(replace(edit history.current, current))
+  history.start_over(current)
   (history.is_gone, history.needs_time) = (false, true)
 }
 

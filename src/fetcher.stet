@@ -132,17 +132,23 @@ pub fn Step.request(self) -> Request {
   }
 }
 
-// The files not to read for now. One that earlier runs have kept starting over waits for the
-// others.
+// The files not to read for now. One that earlier runs have kept starting over, or that has failed
+// its check, waits for the others.
 fn Fetcher.skipped(self) -> Set<Name> {
   claim every name in @set_aside { result.has(name) }
   claim every name in result {
-    @set_aside.has(name) or (@restarts.get(name) is some(count) and count > max_restarts)
+    @set_aside.has(name)
+      or (@restarts.get(name) is some(count) and count > max_restarts)
+      or @log.catalog.has_failed(name)
   }
 
   var skipped = copy @set_aside
   for name, count in @restarts {
     if count > max_restarts { skipped.add(name) }
+  }
+
+  for name in @log.catalog.ever_failed {
+    if @log.catalog.has_failed(name) { skipped.add(name) }
   }
 
   if skipped.size > @set_aside.size and ask.newest(@log.catalog, skipped, 1) is not none {

@@ -941,3 +941,44 @@ test "a file that the station has never read is on the map, until it's read or h
     expect read_file("out/gaps.txt") == run_command("map out").stdout
   })
 }
+
+// The station sends wrong bytes under right checksums while there's a file named `faulty`.
+fn with_sometimes_faulty_station(scene: fn()) {
+  scenarios.run(
+    main,
+    autostart: false,
+    other_programs: _ => {
+      is_faulty = io.exists("faulty") catch _ { panic("the disk works") }
+      if is_faulty { faulty_station(:wrong_bytes) } else { station.main() }
+    },
+    scene,
+  )
+}
+
+fn fail_the_check() {
+  write_file("faulty", "")
+  run = fetch_with()
+  expect run.exit_code == 1 and run.stderr.contains("doesn't match its digest")
+  remove_file("faulty")
+}
+
+test "a file that has failed its check waits for the others, until it's delivered or replaced" {
+  with_sometimes_faulty_station(() => {
+    write_file("logs/new", samples(1, 500))
+    fail_the_check()
+    write_file("logs/old", samples(2, 500))
+    since = each("nothing", "a short run", "delivered", "replaced")
+    if since == "a short run" { expect one_call(600).exit_code == 1 }
+    if since == "delivered" {
+      expect fetch_with().exit_code == 0
+      write_file("logs/old", samples(5, 500))
+    }
+
+    wait(1m)
+    write_file("logs/new", samples(if since == "replaced" { 3 } else { 1 }, 500) + samples(4, 100))
+    run = fetch_with("-v")
+    expect run.exit_code == 0 and is_delivered("old") and is_delivered("new")
+    order = reads(run).map(((name, _, _)) => name)
+    expect (order[0] == "new") == (since is "delivered" | "replaced")
+  })
+}
