@@ -22,6 +22,18 @@ pub data Plan {
   is_verbose: Bool,
 }
 
+// Repeats `part` until it returns false, and returns whether it ever returned true. A cancel stops
+// the work between two parts.
+fn work_in_parts<E>(part: fn() -> Bool fails E, after_each: fn() fails E) -> Bool {
+  var has_worked = false
+  while tasks.yield_now() and tasks.uncanceled(forever, part) {
+    has_worked = true
+    after_each()
+  }
+
+  has_worked
+}
+
 fn converse(edit work: Fetcher, edit console: Session, plan: Plan) {
   // What's sent is the step that the fetcher has just chosen.
   claim before Session.exchange(_, request) {
@@ -34,6 +46,11 @@ fn converse(edit work: Fetcher, edit console: Session, plan: Plan) {
   console.log_in(plan.login)
   var errors = 0
   while work.next_step() is some(step) {
+    if step is :read(asked)
+        and work_in_parts(() => work.reuse_some(asked.name), () => console.check_time()) {
+      continue
+    }
+
     heard_before = console.bytes_heard
     reply = console.exchange(step.request()) catch end {
       // Pieces have to shrink for this too, or they might never fit in a short call.
@@ -82,6 +99,12 @@ pub fn run(edit work: Fetcher, command: Command, plan: Plan) {
   loop {
     (saved_before, answers_before) = (work.bytes_saved, work.answers)
     ending = make_call(edit work, command, plan)
+
+    // The files whose turn hasn't come needn't wait for another call.
+    for name in work.unfinished() {
+      _ = work_in_parts(() => work.reuse_some(name), () => {})
+    }
+
     tasks.uncanceled(forever, () => work.end_call())
     calls += 1
     idle_calls = if work.answers == answers_before { idle_calls + 1 } else { 0 }

@@ -1,7 +1,7 @@
 // All that's known about the station's files. It's built from the journal's events, and only those.
 import crc
 import json { Json }
-import /share/protocol { Entry, Name, Piece, Status }
+import /share/protocol { Entry, Name, Piece, Status, Version }
 import ./gaps { Span }
 import ./generation { Generation }
 
@@ -26,11 +26,13 @@ pub data History {
 }
 
 // `unreadable` has the station's files that have no generation, since it has never read them.
-// `ever_failed` saves a search of all the files for the few that have failed their check.
+// The other two save searches of all the files. `ever_failed` has the names that have failed a
+// check, and `holders` those that have had pieces of each version.
 pub type Catalog {
   pub readonly files: Map<Name, History> = Map(),
   pub readonly unreadable: Set<Name> = Set(),
   pub readonly ever_failed: Set<Name> = Set(),
+  pub readonly holders: Map<Version, Set<Name>> = Map(),
 }
   claim every name in @unreadable { not @files.has(name) }
 
@@ -126,6 +128,10 @@ pub fn Catalog.apply(edit self, event: Event, record: Span) {
     }
     :unreadable(_) => {}
   }
+
+  if not history.current.pieces.is_empty() {
+    @holders.get_or_insert(history.current.version, Set()).add(event.name())
+  }
 }
 
 pub fn Catalog.has_room_for(self, piece: Piece) -> Bool {
@@ -138,6 +144,14 @@ pub fn Catalog.is_complete(self, name: Name) -> Bool {
 
 pub fn Catalog.has_failed(self, name: Name) -> Bool {
   @files.get(name) is some(history) and history.has_failed
+}
+
+// After a failed check, there's no telling whether the wrong bytes were reused ones.
+pub fn Catalog.can_reuse(self, name: Name) -> Bool {
+  @files.get(name) is some(history)
+    and not history.is_gone
+    and not history.has_failed
+    and not history.current.is_complete()
 }
 
 // Starts a generation from what one of its pieces says. Nothing shows that it grew from the one

@@ -6,6 +6,7 @@ import ./delivery
 import ./journal { Journal }
 import ./listing { Listing, Place }
 import ./output
+import ./reuse { Reuse }
 import ./sizer { Sizer }
 
 // A file that's replaced again and again is always the newest, and would hold up all the others.
@@ -24,6 +25,7 @@ pub unique type Fetcher {
   log: Journal,
   sizer: Sizer,
   listing: Listing,
+  pub readonly reuse: Reuse,
   listing_debt: Size = 0,
   is_listing_due: Bool = false,
   has_unreadable: Bool = false,
@@ -52,6 +54,7 @@ pub fn Fetcher.open(folder: Path) -> Fetcher {
     log,
     sizer: last.sizer,
     listing: Listing.resume(last.listing),
+    reuse: Reuse.new(),
     listing_debt: last.listing_debt,
     changed,
     restarts: Map.of_pairs(last.restarts),
@@ -103,6 +106,28 @@ fn Fetcher.list_again_if_due(edit self) {
     (@listing, @listing_debt, @is_listing_due) = (@listing.next(), 0, false)
     @has_unreadable = false
   }
+}
+
+// The files whose gaps may be filled with bytes that we already have.
+pub fn Fetcher.unfinished(self) -> List<Name> {
+  @log.catalog.files.keys().filter(name => @log.catalog.can_reuse(name))
+}
+
+// Does the next part of what can be done for a file without the station. Returns false if there was
+// nothing to do.
+pub fn Fetcher.reuse_some(edit self, name: Name) -> Bool {
+  has_filled = @take_from_map(name)
+  if has_filled { @list_again_if_due() }
+  has_filled
+}
+
+// Returns whether any gap was filled.
+fn Fetcher.take_from_map(edit self, name: Name) -> Bool {
+  before = @reuse.bytes_filled
+  @reuse.take_from_map(edit @log, name)
+  if @reuse.bytes_filled == before { return false }
+  @finish(name)
+  true
 }
 
 // Whether this run has listed every file, and all that the station had then have been delivered.
@@ -244,10 +269,14 @@ fn Fetcher.take_page(edit self, reply: Reply) -> Bool {
     }
   }
 
-  @log.note_gone(listing.vanished(page, @log.catalog))
+  // A file that has gone or changed gets what was due to it, whether or not its turn had come.
+  vanished = listing.vanished(page, @log.catalog)
+  for name in vanished { _ = @take_from_map(name) }
+  @log.note_gone(vanished)
   @log.note_unreadable(unreadable)
   @log.note_seen(seen)
   for status in seen { @finish(status.entry.name) }  // An empty file is complete already.
+  for file in page.files { _ = @take_from_map(file.name()) }
   true
 }
 
@@ -262,6 +291,7 @@ fn Fetcher.take_status(edit self, name: Name, base: Size, reply: Reply) -> Bool 
       if @log.catalog.files[name].current.compare(status) is not :grown { @note_restart(name) }
       @log.note_seen([status])
       @finish(name)
+      _ = @take_from_map(name)
     }
     :missing(missing) if missing == name => @log.note_gone([name])
     :unreadable(unreadable) if unreadable == name => @note_unreadable(name)

@@ -113,6 +113,12 @@ pub fn Gaps.set_modified(edit self, modified: Int) {
 // Whether the span lies within one gap.
 pub fn Gaps.has_room_for(self, span: Span) -> Bool { @list.any(gap => gap.span.covers(span)) }
 
+// Returns the part of the span that's in the first gap that it meets.
+pub fn Gaps.first_within(self, span: Span) -> Span? {
+  gap = try @list.first_where(gap => gap.span.start < span.end and span.start < gap.span.end)
+  Span { start: max(gap.span.start, span.start), end: min(gap.span.end, span.end) }
+}
+
 // Marks a span as present. Returns false, and changes nothing, unless it lies within one gap.
 pub fn Gaps.fill(edit self, span: Span) -> Bool {
   claim result == any gap in old @list { gap.span.start <= span.start and span.end <= gap.span.end }

@@ -61,11 +61,16 @@ pub fn Line.note_good_reply(edit self, heard_at: MonotonicTime) { @idle_since = 
 
 fn Line.time_left(self) -> Duration { max(@max_idle_time - (Clock.monotonic() - @idle_since), 0s) }
 
+// Fails if the call has to end.
+pub fn Line.check_time(self) {
+  if tasks.is_canceled() { fail CallEnd.interrupted }
+  if @time_left() == 0s { fail CallEnd.idle }
+}
+
 // Every wait on the line goes through here.
 fn Line.limit_wait<R>(self, timeout: Duration, wait: fn() -> R) -> R {
   outcome = tasks.limit_waits(min(timeout, @time_left()), wait)
-  if tasks.is_canceled() { fail CallEnd.interrupted }
-  if @time_left() == 0s { fail CallEnd.idle }
+  @check_time()
   outcome
 }
 

@@ -67,6 +67,12 @@ data FetchOptions {
 Action is cli.Cli
 FetchOptions is cli.Cli { verbose as "-v --verbose" }
 
+fn report_reuse(work: Fetcher) {
+  if work.reuse.bytes_filled > 0 {
+    Log.line("fieldfetch: reused {work.reuse.bytes_filled} bytes")
+  }
+}
+
 fn fetch(folder: Path, command: Command, options: FetchOptions) -> u8 {
   claim if succeeds and result == 0 { last Fetcher.has_everything returned true }
 
@@ -89,10 +95,18 @@ fn fetch(folder: Path, command: Command, options: FetchOptions) -> u8 {
     [:int, :term, :hup],
     signal_grace,
     () => calls.run(edit work, command, plan),
-  ) catch CannotDial { reason } {
-    return io.report(exit_cannot_start, "fieldfetch: the dialing program can't be run: {reason}")
+  ) catch e {
+    code = match e {
+      CannotDial { reason } =>
+        io.report(exit_cannot_start, "fieldfetch: the dialing program can't be run: {reason}")
+      io.Error(failure) => io.report(exit_disk_failed, "fieldfetch: {failure}")
+    }
+
+    report_reuse(work)
+    return code
   }
 
+  report_reuse(work)
   if signal is some(received) { Signals.exit_with_signal(received) }
   if work.has_everything() { 0 } else { exit_unfinished }
 }

@@ -44,6 +44,25 @@ fn answered_reads(run: CommandResult) -> List<(Text, Int, Int)> {
   reads(CommandResult { stderr: answered.join("\n") })
 }
 
+// The bytes that a run's calls saved from the line.
+fn saves(run: CommandResult) -> Int {
+  run.stderr.lines().sum(text => {
+    if text.words().list() is [_, "call", _, "saved", count, ..] { number_in(count) } else { 0 }
+  })
+}
+
+// The count in a run's last line. One that reused nothing has no such line.
+fn reused(run: CommandResult) -> Int {
+  if not run.stderr.contains("reused") { return 0 }
+  last = run.stderr.trim_end().cut_last('\n').1 else ""
+  count = number_in(last.trim_prefix("fieldfetch: reused ").trim_suffix(" bytes"))
+  expect count > 0
+  count
+}
+
+// The exit code, the bytes from the line and the bytes that were reused.
+fn totals(run: CommandResult) -> (Int, Int, Int) { (run.exit_code, saves(run), reused(run)) }
+
 test "every file is delivered, the newest first and from its end" {
   with_station(() => {
     write_file("logs/old", samples(1, 700))
@@ -391,7 +410,21 @@ test "any files get through a line that's noisy and keeps hanging up" (
 }
 
 // `put_back` gives a file what it had before its last change, so one that has gone comes back.
-type Change = leave | grow(FileSize) | replace(FileSize) | shrink | alter_start | remove | put_back
+// `copy_of` gives it what another had as the round began, and perhaps more. That's a rename, if the
+// other is removed or replaced.
+type Change =
+  | leave
+  | grow(FileSize)
+  | replace(FileSize)
+  | shrink
+  | alter_start
+  | remove
+  | put_back
+  | copy_of(file: FileNumber, has_grown: Bool)
+
+type FileNumber = Int where 0 <= it < 3
+
+const file_names: List<Text> = ["a", "b", "c"]
 
 // What happens to each file, and then to the calls of one run. Files that are changed with no
 // `pause` between them have the same time.
@@ -407,6 +440,7 @@ data Round {
 type Logger {
   files: Map<Text, StationFile> = Map(),
   before: Map<Text, List<u8>> = Map(),
+  at_round_start: Map<Text, StationFile> = Map(),
   minutes: Int = 0,
   rng: random.Rng,
 }
@@ -426,6 +460,10 @@ fn Logger.change(edit self, name: Str, change: Change) {
     :alter_start => if had.is_empty() { return } else { [had[0] ^ 1] + had[1..] }
     :remove => none
     :put_back => @before.get(name) else return
+    :copy_of(number, has_grown) => {
+      other = @at_round_start.get(file_names[number]) else return
+      other.contents + @rng.bytes(if has_grown { 100 } else { 0 })
+    }
   }
 
   if @files.has(name) { @before[name] = had }
@@ -459,6 +497,7 @@ fn number_in(word: Str) -> Int { word.to_int() else panic("the command has a num
 // Takes the model through the commands that a run had answered.
 fn fetch_and_compare(edit model: Recovery, logger: Logger, calls: Int, line: Str) {
   run = fetch_with("-v --max-calls {calls}", line)
+  reused_before = model.reused
   var has_begun_listing = false
   for command in run.stderr.lines().filter_map(text => text.strip_suffix(": ok")) {
     match command.words().list() {
@@ -477,13 +516,16 @@ fn fetch_and_compare(edit model: Recovery, logger: Logger, calls: Int, line: Str
       }
       else => panic("there's no other command")
     }
+
+    model.share()
   }
 
+  expect reused(run) == model.reused - reused_before
   expect run_command("map out").stdout == model.map()
   expect output_folder() == model.output()
 
   // A run that has every byte still exits with 1 if it's cut off while it lists the files again.
-  is_finished = run.stderr.ends_with("nothing was left to ask for\n")
+  is_finished = run.stderr.contains("nothing was left to ask for\n")
   expect run.exit_code == if is_finished { 0 } else { 1 }
   if is_finished or calls == 1 {
     expect is_finished
@@ -498,12 +540,12 @@ fn fetch_and_compare(edit model: Recovery, logger: Logger, calls: Int, line: Str
 
 fn check_history(rounds: [Round]) {
   with_station(() => {
-    names: List<Text> = ["a", "b", "c"]
     var logger = Logger { rng: random.new(1) }, model = Recovery.new()
-    for name in names { logger.change(name, :replace(1200)) }
+    for name in file_names { logger.change(name, :replace(1200)) }
     for round in rounds {
+      logger.at_round_start = logger.files
       for at, change in round.changes {
-        logger.change(names[at], change)
+        logger.change(file_names[at], change)
         if round.pause { logger.pause() }
       }
 
@@ -980,5 +1022,45 @@ test "a file that has failed its check waits for the others, until it's delivere
     expect run.exit_code == 0 and is_delivered("old") and is_delivered("new")
     order = reads(run).map(((name, _, _)) => name)
     expect (order[0] == "new") == (since is "delivered" | "replaced")
+  })
+}
+
+// Returns how many of the last bytes of logs/cur are saved.
+fn fetch_end_of_cur() -> Int {
+  write_file("logs/cur", samples(1, 50_000))
+  saved = saves(one_call(50_000))
+  expect 25_000 < saved < 40_000
+  saved
+}
+
+test "a renamed file takes what was saved under its old name" {
+  with_station(() => {
+    saved = fetch_end_of_cur()
+    remove_file("logs/cur")
+    write_file("logs/day1", samples(1, 50_000))
+
+    rest = 50_000 - saved
+    expect totals(fetch_with()) == (0, rest, saved) and is_delivered("day1")
+    expect read_file("out/gaps.txt")
+      == map_header + "cur 1 gone {saved}/50000 0-{rest}\nday1 1 complete 50000/50000\n"
+    expect read_file_bytes("out/partial/cur/gen1.{rest}-50000") == samples(1, 50_000)[rest..]
+  })
+}
+
+test "files with the same contents cross the line once" {
+  with_station(() => {
+    for name in file_names { write_file("logs/{name}", samples(1, 3000)) }
+    expect totals(fetch_with("", each("", "--hang-up-after 2000"))) == (0, 3000, 6000)
+    expect file_names.all(name => is_delivered(name))
+  })
+}
+
+test "a file that has failed its check takes nothing from another with the same contents" {
+  with_sometimes_faulty_station(() => {
+    write_file("logs/a", samples(1, 1000))
+    fail_the_check()
+    write_file("logs/b", samples(1, 1000))
+    remove_file("out/fieldfetch.bookmark")  // so that b is listed before a is read
+    expect totals(fetch_with()) == (0, 2000, 0)
   })
 }

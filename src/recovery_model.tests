@@ -22,6 +22,7 @@ pub type Recovery {
   changed: Set<Text> = Set(),
   is_listing: Bool = false,
   pub readonly saved_since_listing: Int = 0,
+  pub readonly reused: Int = 0,
 }
 
 pub fn Recovery.new() -> Recovery { Recovery {} }
@@ -59,6 +60,36 @@ fn File.see(edit self, now: StationFile) {
   current.is_saved.grow_to(now.contents.size, false)
   current.times.grow_to(now.contents.size, now.time)
   @deliver_if_whole()
+}
+
+// Gives a file the saved bytes of every generation that has these contents.
+fn Recovery.take_saved(edit self, name: Str, contents: [u8]) {
+  positions = @supply(name, contents)
+  for at in positions { @files[name].current().is_saved[at] = true }
+  @reused += positions.size
+  if not positions.is_empty() { @files[name].deliver_if_whole() }
+}
+
+// The positions that a file lacks, and that a generation with these contents has.
+fn Recovery.supply(self, name: Str, contents: [u8]) -> List<Int> {
+  sources = @files.values()
+    .flat_map(file => file.generations.filter(generation => generation.contents == contents))
+  var positions = List<Int>()
+  for at, is_saved in @files[name].current().is_saved {
+    if not is_saved and sources.any(source => source.is_saved.get(at) == true) {
+      positions.push(at)
+    }
+  }
+
+  positions
+}
+
+// Each file takes at once what any generation with the same contents has.
+pub fn Recovery.share(edit self) {
+  for name in @files.keys() {
+    if @files[name].is_gone or @changed.has(name) { continue }
+    @take_saved(name, copy @files[name].current().contents)
+  }
 }
 
 // The fetcher has had a page of the listing, with the first `count` names after `after`.

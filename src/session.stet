@@ -52,6 +52,9 @@ pub fn Session.note_good_reply(edit self, heard_at: MonotonicTime) {
   @line.note_good_reply(heard_at)
 }
 
+// For long work between two commands, which mustn't keep the call up either.
+pub fn Session.check_time(self) { @line.check_time() }
+
 fn prompt_at_end(input: [u8]) -> Prompt? {
   if input.ends_with(frame.login_prompt) { return :login }
   if input.ends_with(frame.password_prompt) { return :password }

@@ -1,0 +1,74 @@
+// Fills gaps with bytes that we already have. They go into the journal as pieces of their own, so
+// they no longer depend on where they came from.
+import /share/protocol { Name, Piece, Version }
+import ./ask { Ask }
+import ./catalog { Catalog }
+import ./gaps { Span }
+import ./generation { Generation }
+import ./journal { Journal }
+
+pub type Reuse { pub readonly bytes_filled: Size = 0 }
+
+// A run of saved bytes that another generation lacks some of.
+data Source { saved: read Generation, span: Span }
+
+pub fn Reuse.new() -> Reuse { Reuse {} }
+
+fn useful_span(saved: Generation, version: Version, target: Generation) -> Span? {
+  if saved.version != version { return none }
+  copy saved.gaps.present().first_where(span => target.gaps.first_within(span) is not none)
+}
+
+// Looks through the generations of that version, under any name, for bytes that the file lacks.
+fn find_source(known: Catalog, name: Name, version: Version) -> Source? {
+  target = known.files[name].current
+  if version.size == 0 or target.gaps.first_within(Span { start: 0, end: version.size }) is none {
+    return none
+  }
+
+  for holder in try known.holders.get(version) {
+    history = known.files[holder]
+    if useful_span(history.current, version, target) is some(span) {
+      return Source { saved: history.current, span }
+    }
+
+    for saved in history.earlier {
+      if useful_span(saved, version, target) is some(span) { return Source { saved, span } }
+    }
+  }
+
+  none
+}
+
+// Saves those of the bytes that fall in the file's gaps. They belong at `place`.
+fn Reuse.fill(edit self, edit log: Journal, name: Name, place: Span, bytes: [u8]) {
+  while log.catalog.files[name].current.gaps.first_within(place) is some(gap) {
+    span = Span { start: gap.start, end: min(gap.end, gap.start + protocol.max_piece_bytes) }
+    part = bytes[span.start - place.start..span.end - place.start]
+    version = log.catalog.files[name].current.version
+    piece = Piece {
+      name,
+      version,
+      offset: span.start,
+      bytes: copy part,
+      checksum: protocol.checksum(part),
+    }
+
+    log.keep(Ask { name, version, span }.check(piece) else panic("the piece was cut to fit"))
+    @bytes_filled += part.size
+  }
+}
+
+// The file has to begin with `version`.
+fn Reuse.take_saved(edit self, edit log: Journal, name: Name, version: Version) {
+  while find_source(log.catalog, name, version) is some(source) {
+    (span, bytes) = (source.span, log.read(source.saved, source.span))
+    @fill(edit log, name, span, bytes)
+  }
+}
+
+// Takes the saved bytes of the generations that have the file's size and digest.
+pub fn Reuse.take_from_map(edit self, edit log: Journal, name: Name) {
+  if not log.catalog.can_reuse(name) { return }
+  @take_saved(edit log, name, log.catalog.files[name].current.version)
+}
