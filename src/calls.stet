@@ -95,6 +95,12 @@ fn make_call(edit work: Fetcher, command: Command, plan: Plan) -> LogLine {
 // Calls until there's nothing left to ask for, or the plan says to stop. A cancel ends the waits on
 // the line, but not the work on the disk.
 pub fn run(edit work: Fetcher, command: Command, plan: Plan) {
+  // What's hashed before the dial costs no time on the line.
+  for name in work.unfinished() {
+    _ = work_in_parts(() => work.hash_next(name), () => {})
+  }
+
+  if tasks.is_canceled() { return }
   var calls = 0, idle_calls = 0
   loop {
     (saved_before, answers_before) = (work.bytes_saved, work.answers)

@@ -1,5 +1,6 @@
 // Decides what to ask the station next, and saves what it answers.
 import /share/protocol { Name, Reply, Request, Status }
+import ./archive { Archive }
 import ./ask { Ask }
 import ./bookmark { Bookmark }
 import ./delivery
@@ -38,7 +39,7 @@ pub unique type Fetcher {
 }
 
 // Carries on where the last run's last call left off.
-pub fn Fetcher.open(folder: Path) -> Fetcher {
+pub fn Fetcher.open(folder: Path, take copies: Archive = Archive.empty()) -> Fetcher {
   // No page that an earlier run had counts as this one's.
   claim if succeeds {
     result.listing.is_inherited or result.listing.place == Place {}
@@ -54,7 +55,7 @@ pub fn Fetcher.open(folder: Path) -> Fetcher {
     log,
     sizer: last.sizer,
     listing: Listing.resume(last.listing),
-    reuse: Reuse.new(),
+    reuse: Reuse.new(copies),
     listing_debt: last.listing_debt,
     changed,
     restarts: Map.of_pairs(last.restarts),
@@ -113,21 +114,25 @@ pub fn Fetcher.unfinished(self) -> List<Name> {
   @log.catalog.files.keys().filter(name => @log.catalog.can_reuse(name))
 }
 
+// Hashes one more of the copies that fit the file. Returns false if none is left.
+pub fn Fetcher.hash_next(edit self, name: Name) -> Bool { @reuse.hash_next(@log.catalog, name) }
+
 // Does the next part of what can be done for a file without the station. Returns false if there was
 // nothing to do.
 pub fn Fetcher.reuse_some(edit self, name: Name) -> Bool {
-  has_filled = @take_from_map(name)
-  if has_filled { @list_again_if_due() }
-  has_filled
-}
-
-// Returns whether any gap was filled.
-fn Fetcher.take_from_map(edit self, name: Name) -> Bool {
+  if @hash_next(name) { return true }
   before = @reuse.bytes_filled
-  @reuse.take_from_map(edit @log, name)
+  @reuse.take_whole(edit @log, name)
   if @reuse.bytes_filled == before { return false }
   @finish(name)
+  @list_again_if_due()
   true
+}
+
+fn Fetcher.take_from_map(edit self, name: Name) {
+  before = @reuse.bytes_filled
+  @reuse.take_from_map(edit @log, name)
+  if @reuse.bytes_filled > before { @finish(name) }
 }
 
 // Whether this run has listed every file, and all that the station had then have been delivered.
@@ -271,12 +276,12 @@ fn Fetcher.take_page(edit self, reply: Reply) -> Bool {
 
   // A file that has gone or changed gets what was due to it, whether or not its turn had come.
   vanished = listing.vanished(page, @log.catalog)
-  for name in vanished { _ = @take_from_map(name) }
+  for name in vanished { @take_from_map(name) }
   @log.note_gone(vanished)
   @log.note_unreadable(unreadable)
   @log.note_seen(seen)
   for status in seen { @finish(status.entry.name) }  // An empty file is complete already.
-  for file in page.files { _ = @take_from_map(file.name()) }
+  for file in page.files { @take_from_map(file.name()) }
   true
 }
 
@@ -291,7 +296,7 @@ fn Fetcher.take_status(edit self, name: Name, base: Size, reply: Reply) -> Bool 
       if @log.catalog.files[name].current.compare(status) is not :grown { @note_restart(name) }
       @log.note_seen([status])
       @finish(name)
-      _ = @take_from_map(name)
+      @take_from_map(name)
     }
     :missing(missing) if missing == name => @log.note_gone([name])
     :unreadable(unreadable) if unreadable == name => @note_unreadable(name)

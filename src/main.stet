@@ -4,6 +4,7 @@ import exec
 import io
 import settings
 import sockets
+import ./archive { Archive }
 import ./bookmark { Bookmark }
 import ./calls { CallCount, Plan }
 import ./delivery
@@ -55,6 +56,7 @@ type Action =
   | map(folder: cli.File)
 
 data FetchOptions {
+  have: cli.File?,                 // a folder of copies. What they have right isn't fetched
   user: Text = "field",            // the name to log in with. Its password is in STATION_PASSWORD
   timeout: Timeout = 5s,           // how long the line may be quiet before a reply counts as lost
   max_idle_time: Timeout = 10m,    // hang up once this long has passed with no good reply
@@ -65,7 +67,16 @@ data FetchOptions {
 }
 
 Action is cli.Cli
-FetchOptions is cli.Cli { verbose as "-v --verbose" }
+FetchOptions is cli.Cli { have as "--have ARCHIVE", verbose as "-v --verbose" }
+
+// The archive and the output folder are the same, or one is inside the other.
+type Nested {}
+
+fn open_archive(have: cli.File?, folder: Path) -> Archive {
+  path = have?.path() else return Archive.empty()
+  if io.is_within(path, folder) or io.is_within(folder, path) { fail Nested {} }
+  Archive.open(path)
+}
 
 fn report_reuse(work: Fetcher) {
   if work.reuse.bytes_filled > 0 {
@@ -87,7 +98,15 @@ fn fetch(folder: Path, command: Command, options: FetchOptions) -> u8 {
     is_verbose: options.verbose,
   }
 
-  var work = Fetcher.open(folder) catch io.Error { reason: :busy, .. } {
+  copies = open_archive(options.have, folder) catch e {
+    return match e {
+      Nested {} =>
+        io.report(exit_cannot_start, "fieldfetch: the archive overlaps the output folder")
+      io.Error(failure) => io.report(exit_cannot_start, "fieldfetch: {failure}")
+    }
+  }
+
+  var work = Fetcher.open(folder, copies) catch io.Error { reason: :busy, .. } {
     return io.report(exit_cannot_start, "fieldfetch: another fetch is using that folder")
   }
 

@@ -1064,3 +1064,72 @@ test "a file that has failed its check takes nothing from another with the same 
     expect totals(fetch_with()) == (0, 2000, 0)
   })
 }
+
+const have: Str = "-v --have archive"
+
+test "a true copy completes a file under any name, with no command but the listing" {
+  with_station(() => {
+    write_file("logs/a", samples(1, 3000))
+    write_file("archive/2026/12/{each("a", "x")}", samples(1, 3000))
+    write_file("archive/a", samples(2, 3000))
+    expect fetch_with(have) == CommandResult {
+      stdout: "delivered a (3,000 bytes)\n",
+      stderr: "ls 6: ok\nfieldfetch: call 1 saved 0 bytes, and nothing was left to ask for\n"
+        + "fieldfetch: reused 3000 bytes\n",
+    }
+
+    expect is_delivered("a")
+  })
+}
+
+test "a short call delivers the files that have copies, though their turn hasn't come" {
+  with_station(() => {
+    write_numbered_files(2, 5000)
+    write_file("archive/x", samples(0, 5000))
+    if each(false, true) { _ = one_call(2000) }
+    run = fetch_with("{have} --max-calls 1", "--hang-up-after 2000")
+    expect run.exit_code == 1 and reused(run) == 5000 and is_delivered(numbered_name(0))
+  })
+}
+
+test "a copy of what a file used to be gives nothing" {
+  with_station(() => {
+    write_file("logs/a", samples(1, 5000))
+    _ = fetch_part_of_a()
+    write_file("archive/a", samples(1, 5000))
+    write_file("logs/a", samples(2, 5000))
+    expect totals(fetch_with(have)) == (0, 5000, 0) and is_delivered("a")
+  })
+}
+
+test "a file that has failed its check takes nothing from the archive" {
+  with_sometimes_faulty_station(() => {
+    write_file("logs/a", samples(1, 1000))
+    fail_the_check()
+    write_file("archive/a", samples(1, 1000)[..each(500, 1000)])
+    expect totals(fetch_with(have)) == (0, 1000, 0)
+  })
+}
+
+test "what can't be read in the archive gets a warning, and is passed over" {
+  with_station(() => {
+    write_file("logs/a", samples(1, 3000))
+    for path in ["a", "closed/a", "open/a"] { write_file("archive/{path}", samples(1, 3000)) }
+    denied = "archive/{each("a", "closed")}"
+    main_host().edit_disk(disk => disk.denied = [denied])
+
+    run = fetch_with(have)
+    warning = "fieldfetch: passed over in the archive: \"{denied}\": access is denied\n"
+    expect totals(run) == (0, 0, 3000) and run.stderr.starts_with(warning)
+  })
+}
+
+test "an archive that's no readable folder, or overlaps the output folder, is refused" {
+  scenarios.run(main, autostart: false, other_programs: _ => panic("it dialed"), () => {
+    for path in ["file", "closed/a", "top/out/files/a"] { write_file(path, "tremor") }
+    main_host().edit_disk(disk => disk.denied = ["closed"])
+    path = each("nowhere", "file", "closed", "top", "top/out", "top/out/files", "top/out/../out")
+    expect run_command("fetch top/out --have {path} -- station").exit_code == 2
+    expect read_file("top/out/fieldfetch.journal") is none
+  })
+}

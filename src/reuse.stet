@@ -1,18 +1,19 @@
 // Fills gaps with bytes that we already have. They go into the journal as pieces of their own, so
 // they no longer depend on where they came from.
 import /share/protocol { Name, Piece, Version }
+import ./archive { Archive }
 import ./ask { Ask }
 import ./catalog { Catalog }
 import ./gaps { Span }
 import ./generation { Generation }
 import ./journal { Journal }
 
-pub type Reuse { pub readonly bytes_filled: Size = 0 }
+pub type Reuse { archive: Archive, pub readonly bytes_filled: Size = 0 }
 
 // A run of saved bytes that another generation lacks some of.
 data Source { saved: read Generation, span: Span }
 
-pub fn Reuse.new() -> Reuse { Reuse {} }
+pub fn Reuse.new(take copies: Archive) -> Reuse { Reuse { archive: copies } }
 
 fn useful_span(saved: Generation, version: Version, target: Generation) -> Span? {
   if saved.version != version { return none }
@@ -71,4 +72,24 @@ fn Reuse.take_saved(edit self, edit log: Journal, name: Name, version: Version) 
 pub fn Reuse.take_from_map(edit self, edit log: Journal, name: Name) {
   if not log.catalog.can_reuse(name) { return }
   @take_saved(edit log, name, log.catalog.files[name].current.version)
+}
+
+// Hashes one more of the copies that fit the file. Returns false if none is left.
+pub fn Reuse.hash_next(edit self, known: Catalog, name: Name) -> Bool {
+  known.can_reuse(name) and @archive.hash_next(known.files[name].current.version.size)
+}
+
+// The file has to begin with `version`.
+fn Reuse.take_copy(edit self, edit log: Journal, name: Name, version: Version) {
+  if @archive.read(version) is some(contents) {
+    @fill(edit log, name, Span { start: 0, end: version.size }, contents)
+  }
+}
+
+// Takes a copy that has the file's size and digest, or else what the map has. The copy goes first,
+// since no digest covers the pieces of a generation that has gaps.
+pub fn Reuse.take_whole(edit self, edit log: Journal, name: Name) {
+  if not log.catalog.can_reuse(name) { return }
+  @take_copy(edit log, name, log.catalog.files[name].current.version)
+  @take_from_map(edit log, name)
 }

@@ -1,0 +1,93 @@
+// The user's copies of the station's files. They may be stale, cut short or damaged, and may change
+// at any time. Nothing here changes them.
+import io
+import sha256 { Sha256 }
+import /share/protocol { Version }
+
+// A regular file, by its path in the archive.
+data FileCopy { path: Text, size: Int, is_hashed: Bool = false }
+
+// The maps hold positions in `copies`. An archive can hold years of data, so a copy is hashed only
+// once it fits a file, and is in `by_version` from then on.
+pub type Archive {
+  folder: io.Folder? = none,
+  copies: List<FileCopy> = [],
+  unhashed_by_size: Map<Int, List<Size>> = Map(),
+  by_version: Map<Version, List<Size>> = Map(),
+}
+
+pub fn Archive.empty() -> Archive { Archive {} }
+
+fn warn(failure: io.Error) {
+  Log.line("fieldfetch: passed over in the archive: {failure}")
+}
+
+// `Folder.walk` would give up on a whole folder for one entry that can't be looked at.
+fn list_copies(folder: io.Folder) -> List<FileCopy> {
+  var copies = List<FileCopy>(), paths = folder.list_names()
+  while paths.pop() is some(path) {
+    {
+      stat = folder.stat(path) else continue
+      if stat.kind is :folder {
+        paths.append(folder.list_names(path).map(name => "{path}/{name}"))
+      }
+
+      if stat.kind is :file and stat.size > 0 { copies.push(FileCopy { path, size: stat.size }) }
+    } catch failure {
+      warn(failure)
+    }
+  }
+
+  copies
+}
+
+// Lists the copies, and reads none.
+pub fn Archive.open(path: Path) -> Archive {
+  folder = io.Folder.open_to_read(path)
+  copies = list_copies(folder)
+  var unhashed_by_size = Map<Int, List<Size>>()
+  for at, found in copies { unhashed_by_size.get_or_insert(found.size, []).push(at) }
+  Archive { folder, copies, unhashed_by_size }
+}
+
+fn Archive.open_copy(self, at: Size) -> io.File {
+  folder = @folder else panic("an archive with copies has a folder")
+  folder.open(@copies[at].path)
+}
+
+fn Archive.hash(edit self, at: Size) {
+  if @copies[at].is_hashed { return }
+  @copies[at].is_hashed = true
+  var hash = Sha256.new()
+  @open_copy(at).read_with(chunk => hash.add(chunk)) catch failure { return warn(failure) }
+  @by_version.get_or_insert(Version { size: hash.size(), digest: hash.digest() }, []).push(at)
+}
+
+// Hashes one more of the copies that fit a file. Returns false if none is left.
+pub fn Archive.hash_next(edit self, size: Size) -> Bool {
+  edit same_size = @unhashed_by_size.get(size) else return false
+  at = same_size.pop() else return false
+  @hash(at)
+  true
+}
+
+// Fails with `changed` unless the copy still begins with that version.
+fn Archive.read_copy(self, at: Size, version: Version) -> List<u8> {
+  file = @open_copy(at)
+  contents = file.read_exact(0, version.size) else fail file.error(:changed)
+  if Version.of(contents) != version { fail file.error(:changed) }
+  contents
+}
+
+// Returns a version's bytes, if a copy that has been hashed still has them. One that doesn't is
+// forgotten.
+pub fn Archive.read(edit self, version: Version) -> List<u8>? {
+  loop {
+    at = try (try @by_version.get(version)).last()
+    return @read_copy(at, version) catch failure {
+      warn(failure)
+      _ = @by_version[version].pop()
+      continue
+    }
+  }
+}
