@@ -2,16 +2,18 @@
 // at any time. Nothing here changes them.
 import io
 import sha256 { Sha256 }
-import /share/protocol { Version }
+import /share/protocol { Name, Version }
 
-// A regular file, by its path in the archive.
-data FileCopy { path: Text, size: Int, is_hashed: Bool = false }
+// A regular file, by its path in the archive. `version` is what it held when it was hashed, if it
+// could be read.
+data FileCopy { path: Text, size: Int, is_hashed: Bool = false, version: Version? = none }
 
 // The maps hold positions in `copies`. An archive can hold years of data, so a copy is hashed only
 // once it fits a file, and is in `by_version` from then on.
 pub type Archive {
   folder: io.Folder? = none,
   copies: List<FileCopy> = [],
+  by_name: Map<Text, List<Size>> = Map(),
   unhashed_by_size: Map<Int, List<Size>> = Map(),
   by_version: Map<Version, List<Size>> = Map(),
 }
@@ -45,9 +47,13 @@ fn list_copies(folder: io.Folder) -> List<FileCopy> {
 pub fn Archive.open(path: Path) -> Archive {
   folder = io.Folder.open_to_read(path)
   copies = list_copies(folder)
-  var unhashed_by_size = Map<Int, List<Size>>()
-  for at, found in copies { unhashed_by_size.get_or_insert(found.size, []).push(at) }
-  Archive { folder, copies, unhashed_by_size }
+  var by_name = Map<Text, List<Size>>(), unhashed_by_size = Map<Int, List<Size>>()
+  for at, found in copies {
+    by_name.get_or_insert(found.path.cut_last('/').1 else found.path, []).push(at)
+    unhashed_by_size.get_or_insert(found.size, []).push(at)
+  }
+
+  Archive { folder, copies, by_name, unhashed_by_size }
 }
 
 fn Archive.open_copy(self, at: Size) -> io.File {
@@ -60,15 +66,31 @@ fn Archive.hash(edit self, at: Size) {
   @copies[at].is_hashed = true
   var hash = Sha256.new()
   @open_copy(at).read_with(chunk => hash.add(chunk)) catch failure { return warn(failure) }
-  @by_version.get_or_insert(Version { size: hash.size(), digest: hash.digest() }, []).push(at)
+  version = Version { size: hash.size(), digest: hash.digest() }
+  @copies[at].version = version
+  @by_version.get_or_insert(version, []).push(at)
 }
 
-// Hashes one more of the copies that fit a file. Returns false if none is left.
-pub fn Archive.hash_next(edit self, size: Size) -> Bool {
+// Hashes one more of the copies that have a file's size, or that have its name and are shorter.
+// Returns false if none is left.
+pub fn Archive.hash_next(edit self, name: Name, size: Size) -> Bool {
+  if @by_name.get(name) is some(named)
+      and named.first_where(at => @copies[at].size < size and not @copies[at].is_hashed)
+        is some(shorter) {
+    @hash(shorter)
+    return true
+  }
+
   edit same_size = @unhashed_by_size.get(size) else return false
-  at = same_size.pop() else return false
-  @hash(at)
+  next = same_size.pop() else return false
+  @hash(next)
   true
+}
+
+// What the copies with this name held, of those that have been hashed.
+pub fn Archive.versions_of(self, name: Name) -> List<Version> {
+  named = @by_name.get(name) else return []
+  named.filter_map(at => @copies[at].version)
 }
 
 // Fails with `changed` unless the copy still begins with that version.
@@ -87,6 +109,7 @@ pub fn Archive.read(edit self, version: Version) -> List<u8>? {
     return @read_copy(at, version) catch failure {
       warn(failure)
       _ = @by_version[version].pop()
+      @copies[at].version = none
       continue
     }
   }

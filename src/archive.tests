@@ -5,7 +5,7 @@ with Fs, Disk, FileInfo, FileControl = FakeDisk.new()
 
 fn hashed_for(contents: Str) -> Archive {
   var archive = Archive.open("archive")
-  while archive.hash_next(contents.size) {}
+  while archive.hash_next("a", contents.size) {}
   archive
 }
 
@@ -26,7 +26,7 @@ test "a copy that changes once it's hashed gives nothing, and another takes its 
   expect archive.read(Version.of("tremor")) == "tremor".bytes
 
   io.remove("archive/{second}")
-  expect archive.read(Version.of("tremor")) is none
+  expect archive.read(Version.of("tremor")) is none and archive.versions_of("a").is_empty()
 }
 
 test "only a copy that fits is opened" {

@@ -46,8 +46,8 @@ fn converse(edit work: Fetcher, edit console: Session, plan: Plan) {
   console.log_in(plan.login)
   var errors = 0
   while work.next_step() is some(step) {
-    if step is :read(asked)
-        and work_in_parts(() => work.reuse_some(asked.name), () => console.check_time()) {
+    if step.turn() is some(name)
+        and work_in_parts(() => work.reuse_some(name), () => console.check_time()) {
       continue
     }
 

@@ -5,24 +5,30 @@ import /share/protocol { Entry, Name, Piece, Status, Version }
 import ./gaps { Span }
 import ./generation { Generation }
 
+// Contents that a file may begin with.
+pub data Start { name: Name, version: Version }
+
 pub type Event =
   | seen(Status)
   | gone(Name)
   | piece(Piece)
   | failed_check(Name)  // The file had no gaps, but didn't match its digest.
   | unreadable(Name)    // The station listed the file, and has never been able to read it.
+  | ruled_out(Start)    // The station has said that the file doesn't begin that way.
 
 pub Event is Json { is_saved = true }
 
 // The generations that a name has had. `earlier` has the replaced ones, oldest first.
 // `needs_time` says that the current one's time was in a record that the disk has damaged.
 // `has_failed` says that it has failed its final check, and is being fetched again.
+// `ruled_out` has the contents that it's known not to begin with.
 pub data History {
   current: Generation,
   earlier: List<Generation> = [],
   is_gone: Bool = false,
   needs_time: Bool = false,
   has_failed: Bool = false,
+  ruled_out: Set<Version> = Set(),
 }
 
 // `unreadable` has the station's files that have no generation, since it has never read them.
@@ -42,6 +48,7 @@ pub fn Event.name(self) -> Name {
   match self {
     :seen(status) => status.entry.name
     :piece(piece) => piece.name
+    :ruled_out(start) => start.name
     :gone(name) | :failed_check(name) | :unreadable(name) => name
   }
 }
@@ -69,7 +76,7 @@ fn first_sight(entry: Entry) -> Generation { Generation.new(entry.version, entry
 
 fn History.start_over(edit self, take next: Generation) {
   @earlier.push(replace(edit @current, next))
-  @has_failed = false
+  (@has_failed, @ruled_out) = (false, Set())
 }
 
 fn History.see(edit self, status: Status) {
@@ -126,6 +133,7 @@ pub fn Catalog.apply(edit self, event: Event, record: Span) {
       history.has_failed = true
       @ever_failed.add(event.name())
     }
+    :ruled_out(start) => _ = history.ruled_out.add(start.version)
     :unreadable(_) => {}
   }
 

@@ -13,8 +13,13 @@ import ./sizer { Sizer }
 // A file that's replaced again and again is always the newest, and would hold up all the others.
 const max_restarts = 3
 
-// `stat` asks what has become of a file that was last seen with `base` bytes.
-pub type Step = list(Request) | stat(name: Name, base: Size) | read(Ask)
+// `stat` asks what has become of a file that was last seen with `base` bytes. `question`
+// asks for the digest of a file's first `size` bytes, which we may have already.
+pub type Step =
+  | list(Request)
+  | stat(name: Name, base: Size)
+  | question(name: Name, size: Size)
+  | read(Ask)
 
 // `changed` has the files that are no longer as the catalog has them. `restarts` counts the times
 // that each has had to start over since it was last delivered, and `own_restarts` those in this
@@ -157,8 +162,17 @@ pub fn Step.request(self) -> Request {
 
   match self {
     :list(request) => request
-    :stat(name, base) => :stat(name, base)
+    :stat(name, base) | :question(name, base) => :stat(name, base)
     :read(asked) => asked.request()
+  }
+}
+
+// The file whose turn has come to have its gaps filled.
+pub fn Step.turn(self) -> Name? {
+  match self {
+    :list(_) | :stat(_, _) => none
+    :question(name, _) => name
+    :read(asked) => asked.name
   }
 }
 
@@ -204,7 +218,9 @@ pub fn Fetcher.next_step(self) -> Step? {
     return :stat(name, @log.catalog.files[name].current.version.size)
   }
 
-  :read(try ask.newest(@log.catalog, @skipped(), @sizer.piece_bytes()))
+  asked = try ask.newest(@log.catalog, @skipped(), @sizer.piece_bytes())
+  if @reuse.question(@log.catalog, asked.name) is some(size) { return :question(asked.name, size) }
+  :read(asked)
 }
 
 // Returns whether the reply answered the step. One that didn't counts as an error on the line.
@@ -237,6 +253,7 @@ pub fn Fetcher.take_reply(edit self, step: Step, reply: Reply?, bytes_heard: Siz
   is_answer = reply is some(intact) and match step {
     :list(_) => @take_page(intact)
     :stat(name, base) => @take_status(name, base, intact)
+    :question(name, size) => @take_answer(name, size, intact)
     :read(asked) => @take_piece(asked, intact)
   }
 
@@ -285,18 +302,19 @@ fn Fetcher.take_page(edit self, reply: Reply) -> Bool {
   true
 }
 
+// The digest of some other prefix would make a file that has grown look replaced, or a true copy
+// look wrong.
+fn is_about(status: Status, name: Name, base: Size) -> Bool {
+  status.entry.name == name and status.prefix.size == min(base, status.entry.version.size)
+}
+
 fn Fetcher.take_status(edit self, name: Name, base: Size, reply: Reply) -> Bool {
   claim if succeeds and not result { identical(self, old self) }
 
   match reply {
     :status(status) => {
-      // The digest of some other prefix would make a file that has grown look replaced.
-      if status.entry.name != name { return false }
-      if status.prefix.size != min(base, status.entry.version.size) { return false }
-      if @log.catalog.files[name].current.compare(status) is not :grown { @note_restart(name) }
-      @log.note_seen([status])
-      @finish(name)
-      @take_from_map(name)
+      if not is_about(status, name, base) { return false }
+      @follow_change(status)
     }
     :missing(missing) if missing == name => @log.note_gone([name])
     :unreadable(unreadable) if unreadable == name => @note_unreadable(name)
@@ -304,6 +322,39 @@ fn Fetcher.take_status(edit self, name: Name, base: Size, reply: Reply) -> Bool 
   }
 
   @changed.swap_remove(name)
+  true
+}
+
+fn Fetcher.follow_change(edit self, status: Status) {
+  name = status.entry.name
+  if @log.catalog.files[name].current.compare(status) is :grown {
+    @reuse.take_whole(edit @log, name)  // Its old digest is about to leave the map.
+  } else {
+    @note_restart(name)
+  }
+
+  @log.note_seen([status])
+  @reuse.take_from_map(edit @log, name)
+  @reuse.take_answer(edit @log, status)  // A copy of the old size needs no question of its own.
+  @finish(name)
+}
+
+fn Fetcher.take_answer(edit self, name: Name, size: Size, reply: Reply) -> Bool {
+  claim if succeeds and not result { identical(self, old self) }
+
+  match reply {
+    :status(answer) if is_about(answer, name, size) => if answer.entry.version
+        == @log.catalog.files[name].current.version {
+      @reuse.take_answer(edit @log, answer)
+      @finish(name)
+    } else {
+      @changed.add(name)
+    }
+    :missing(missing) if missing == name => _ = @changed.add(name)
+    :unreadable(unreadable) if unreadable == name => @note_unreadable(name)
+    else => return false
+  }
+
   true
 }
 

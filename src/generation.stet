@@ -51,6 +51,11 @@ pub fn Generation.is_complete(self) -> Bool {
   @gaps.is_empty()
 }
 
+// Whether any of the bytes before `end` is missing.
+pub fn Generation.has_gap_before(self, end: Size) -> Bool {
+  @gaps.list.first() is some(gap) and gap.span.start < end
+}
+
 pub fn Generation.compare(self, status: Status) -> Change {
   now = status.entry.version
   if now == @version { return :same }

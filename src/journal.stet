@@ -4,9 +4,9 @@ import crc
 import io
 import json
 import system
-import /share/protocol { Name, Piece, Status }
+import /share/protocol { Name, Piece, Status, Version }
 import ./ask { Checked }
-import ./catalog { Catalog, Event }
+import ./catalog { Catalog, Event, Start }
 import ./gaps { Span }
 import ./generation { Generation, Kept }
 
@@ -191,6 +191,10 @@ pub fn Journal.note_unreadable(edit self, names: [Name]) {
 }
 
 pub fn Journal.note_failed_check(edit self, name: Name) { @record([:failed_check(name)]) }
+
+pub fn Journal.note_ruled_out(edit self, name: Name, versions: [Version]) {
+  @record(versions.map(version => Event.ruled_out(Start { name, version })))
+}
 
 // `Catalog.restore` relies on there having been room for each piece.
 pub fn Journal.keep(edit self, checked: Checked) {

@@ -1133,3 +1133,120 @@ test "an archive that's no readable folder, or overlaps the output folder, is re
     expect read_file("top/out/fieldfetch.journal") is none
   })
 }
+
+// The commands that a verbose run had answered, of those that start that way.
+fn answered(run: CommandResult, start: Str) -> List<Text> {
+  run.stderr.lines()
+    .filter(text => text.starts_with(start))
+    .filter_map(text => copy try text.strip_suffix(": ok"))
+}
+
+test "a shorter copy gives a file's start if the station confirms it, and the longest goes first" {
+  with_station(() => {
+    for at, name in ["a", "b", "c", "d"] { write_file("logs/{name}", samples(at, 3000)) }
+    var a = samples(0, 3000), b = samples(1, 3000)
+    a[2999] ^= 1
+    b[500] ^= 1
+    write_file("archive/a", a)
+    write_file("archive/b", b[..1000])
+    write_file("archive/x", samples(2, 3000))
+    write_file("archive/1/d", samples(3, 3000)[..1000])
+    write_file("archive/2/d", samples(3, 3000)[..2000])
+    write_file("archive/3/d", samples(4, 2500))
+    if each(false, true) { write_file("archive/not-b", samples(1, 3000)[..1000]) }
+
+    run = fetch_with(have)
+    expect totals(run) == (0, 7000, 5000)
+    expect answered(run, "stat") == ["stat d 2500", "stat d 2000", "stat b 1000"]
+    expect ["a", "b", "c", "d"].all(name => is_delivered(name))
+    expect output_folder().count((path, _) => path.starts_with("files/")) == 4
+  })
+}
+
+test "reused bytes are saved progress, which outlasts the archive" {
+  with_station(() => {
+    start = copy samples(1, 50_000)[..20_000]
+    write_file("logs/a", samples(1, 50_000))
+    write_file("archive/a", start)
+    first = fetch_with("{have} --max-calls 1", "--hang-up-after 10000")
+    saved = saves(first)
+    expect first.exit_code == 1 and read_file_bytes("out/partial/a/gen1.0-20000") == start
+    expect read_file("out/gaps.txt")
+      == map_header + "a 1 partial {20_000 + saved}/50000 20000-{50_000 - saved}\n"
+
+    remove_file("archive/a")
+    expect totals(fetch_with()) == (0, 30_000 - saved, 0) and is_delivered("a")
+  })
+}
+
+test "a copy fills only the gaps that an earlier run left" {
+  with_station(() => {
+    saved = fetch_end_of_cur()
+    write_file("archive/cur", samples(1, 50_000)[..40_000])
+    expect totals(fetch_with(have)) == (0, 0, 50_000 - saved) and is_delivered("cur")
+  })
+}
+
+test "a question that has been answered isn't asked again in a later run" {
+  set_time_limit(120s)
+  with_station(() => {
+    write_numbered_files(40, 2000)
+    names = List.filled_by(40, number => numbered_name(number))
+    for at, name in names { write_file("archive/{name}", samples(100 + at, 1000)) }
+    var questions = List<Text>()
+    while not names.all(name => is_delivered(name)) {
+      run = fetch_with("{have} --max-calls 1", "--hang-up-after 6000")
+      expect reused(run) == 0
+      questions.append(answered(run, "stat"))
+    }
+
+    expect questions == names.reversed().map(name => "stat {name} 1000")
+  })
+}
+
+test "a no holds as the file grows, but not once the copy changes or the file is replaced" {
+  with_station(() => {
+    write_file("logs/a", samples(1, 5000))
+    write_file("archive/a", samples(2, 5000)[..1000])
+    first = fetch_with("{have} --max-calls 1", "--hang-up-after 2000")
+    expect answered(first, "stat") == ["stat a 1000"]
+
+    change = each("grown", "mended", "replaced")
+    match change {
+      "grown" => write_file("logs/a", samples(1, 5000) + samples(3, 10))
+      "mended" => write_file("archive/a", samples(1, 5000)[..1000])
+      else => write_file("logs/a", samples(2, 5000))
+    }
+
+    remove_file("out/fieldfetch.bookmark")
+    run = fetch_with(have)
+    expect run.exit_code == 0 and is_delivered("a")
+    expect (answered(run, "stat a 1000").size, reused(run))
+      == if change == "grown" { (0, 0) } else { (1, 1000) }
+  })
+}
+
+test "the stat that shows that a file has grown also settles a copy of its old size" {
+  with_station(() => {
+    write_file("logs/a", samples(1, 5000))
+    offset = fetch_part_of_a()
+    write_file("logs/a", samples(1, 5000) + samples(2, 100))
+    is_true = each(true, false)
+    write_file("archive/a", samples(if is_true { 1 } else { 3 }, 5000))
+
+    run = fetch_with(have)
+    expect totals(run) == if is_true { (0, 100, offset) } else { (0, offset + 100, 0) }
+    expect answered(run, "stat") == ["stat a 5000"]
+  })
+}
+
+test "nothing is asked about a copy that would fill no gap" {
+  with_station(() => {
+    write_file("logs/a", samples(1, 5000)[..3000])
+    expect fetch_with().exit_code == 0
+    write_file("logs/a", samples(1, 5000))
+    write_file("archive/a", samples(1, 5000)[..each(0, 2000)])
+    run = fetch_with(have)
+    expect totals(run) == (0, 2000, 0) and answered(run, "stat") == ["stat a 3000"]
+  })
+}

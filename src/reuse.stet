@@ -1,6 +1,6 @@
 // Fills gaps with bytes that we already have. They go into the journal as pieces of their own, so
 // they no longer depend on where they came from.
-import /share/protocol { Name, Piece, Version }
+import /share/protocol { Name, Piece, Status, Version }
 import ./archive { Archive }
 import ./ask { Ask }
 import ./catalog { Catalog }
@@ -23,10 +23,7 @@ fn useful_span(saved: Generation, version: Version, target: Generation) -> Span?
 // Looks through the generations of that version, under any name, for bytes that the file lacks.
 fn find_source(known: Catalog, name: Name, version: Version) -> Source? {
   target = known.files[name].current
-  if version.size == 0 or target.gaps.first_within(Span { start: 0, end: version.size }) is none {
-    return none
-  }
-
+  if not target.has_gap_before(version.size) { return none }
   for holder in try known.holders.get(version) {
     history = known.files[holder]
     if useful_span(history.current, version, target) is some(span) {
@@ -76,7 +73,7 @@ pub fn Reuse.take_from_map(edit self, edit log: Journal, name: Name) {
 
 // Hashes one more of the copies that fit the file. Returns false if none is left.
 pub fn Reuse.hash_next(edit self, known: Catalog, name: Name) -> Bool {
-  known.can_reuse(name) and @archive.hash_next(known.files[name].current.version.size)
+  known.can_reuse(name) and @archive.hash_next(name, known.files[name].current.version.size)
 }
 
 // The file has to begin with `version`.
@@ -92,4 +89,31 @@ pub fn Reuse.take_whole(edit self, edit log: Journal, name: Name) {
   if not log.catalog.can_reuse(name) { return }
   @take_copy(edit log, name, log.catalog.files[name].current.version)
   @take_from_map(edit log, name)
+}
+
+// The contents that the file may begin with, and that would then fill a gap.
+fn Reuse.possible_starts(self, known: Catalog, name: Name) -> List<Version> {
+  if not known.can_reuse(name) { return [] }
+  history = known.files[name]
+  @archive.versions_of(name).filter(version => {
+    version.size < history.current.version.size
+      and history.current.has_gap_before(version.size)
+      and not history.ruled_out.has(version)
+  })
+}
+
+// How much of the file's start to ask about next, if any.
+pub fn Reuse.question(self, known: Catalog, name: Name) -> Size? {
+  @possible_starts(known, name).map(version => version.size).max()
+}
+
+// Takes the start that the station confirms, and rules out the others of that size.
+pub fn Reuse.take_answer(edit self, edit log: Journal, answer: Status) {
+  (name, confirmed) = (answer.entry.name, answer.prefix)
+  asked = @possible_starts(log.catalog, name).filter(version => version.size == confirmed.size)
+  if asked.has(confirmed) and answer.entry.version == log.catalog.files[name].current.version {
+    @take_copy(edit log, name, confirmed)
+  }
+
+  log.note_ruled_out(name, asked.filter(version => version != confirmed))
 }
