@@ -13,6 +13,7 @@ pub data Bookmark {
   listing_debt: Size = 0,
   changed: List<Name> = [],
   restarts: List<(Name, Int)> = [],
+  outgrown: List<(Name, Int)> = [],
 }
 
 Bookmark is Json { is_saved = true }

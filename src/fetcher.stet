@@ -4,6 +4,7 @@ import ./archive { Archive }
 import ./ask { Ask }
 import ./bookmark { Bookmark }
 import ./delivery
+import ./generation { Generation }
 import ./journal { Journal }
 import ./listing { Listing, Place }
 import ./output
@@ -12,6 +13,9 @@ import ./sizer { Sizer }
 
 // A file that's replaced again and again is always the newest, and would hold up all the others.
 const max_restarts = 3
+
+// Nor may one that grows between any two commands keep the line busy with questions.
+const max_outgrown_answers = 3
 
 // `stat` asks what has become of a file that was last seen with `base` bytes. `question`
 // asks for the digest of a file's first `size` bytes, which we may have already.
@@ -26,6 +30,8 @@ pub type Step =
 // run. `set_aside` has the files that this run has given up on.
 // `listing_debt` is the bytes of pages that no saved data has made up for yet.
 // `has_unreadable` says that the station has failed to read a file since the listing began.
+// `held_answer` is one that showed a change, and waits for that to be looked into. `outgrown`
+// counts such answers in a row that have been of no use.
 pub unique type Fetcher {
   folder: Path,
   log: Journal,
@@ -39,6 +45,8 @@ pub unique type Fetcher {
   restarts: Map<Name, Int> = Map(),
   own_restarts: Map<Name, Int> = Map(),
   set_aside: Set<Name> = Set(),
+  held_answer: Status? = none,
+  outgrown: Map<Name, Int> = Map(),
   pub readonly bytes_saved: Size = 0,
   pub readonly answers: Size = 0,
 }
@@ -64,6 +72,7 @@ pub fn Fetcher.open(folder: Path, take copies: Archive = Archive.empty()) -> Fet
     listing_debt: last.listing_debt,
     changed,
     restarts: Map.of_pairs(last.restarts),
+    outgrown: Map.of_pairs(last.outgrown),
   }
 
   delivery.sync_earlier_renames(folder)
@@ -81,13 +90,14 @@ spec fn Fetcher.is_sure_to_list(self) -> Bool {
 
 pub fn Fetcher.end_call(edit self) {
   output.update(@folder, edit @log)
+  is_done = @next_step() is none  // There's then no other file to hold up.
   Bookmark {
     sizer: @sizer,
     listing: @listing.place,
     listing_debt: @listing_debt,
     changed: @changed.keys(),
-    // Once nothing is left, there's no other file to hold up.
-    restarts: if @next_step() is none { [] } else { @restarts.map((name, count) => (name, count)) },
+    restarts: if is_done { [] } else { @restarts.map((name, count) => (name, count)) },
+    outgrown: if is_done { [] } else { @outgrown.map((name, count) => (name, count)) },
   }.save(@folder)
 }
 
@@ -202,6 +212,11 @@ fn Fetcher.skipped(self) -> Set<Name> {
   }
 }
 
+fn Fetcher.question(self, name: Name) -> Size? {
+  if @outgrown.get(name) is some(count) and count >= max_outgrown_answers { return none }
+  @reuse.question(@log.catalog, name)
+}
+
 // Returns none when there's nothing left to ask.
 pub fn Fetcher.next_step(self) -> Step? {
   // Nothing is read until the files have been listed, and each change has been looked into.
@@ -219,7 +234,7 @@ pub fn Fetcher.next_step(self) -> Step? {
   }
 
   asked = try ask.newest(@log.catalog, @skipped(), @sizer.piece_bytes())
-  if @reuse.question(@log.catalog, asked.name) is some(size) { return :question(asked.name, size) }
+  if @question(asked.name) is some(size) { return :question(asked.name, size) }
   :read(asked)
 }
 
@@ -274,6 +289,7 @@ fn Fetcher.take_page(edit self, reply: Reply) -> Bool {
 
   :page(page) = reply else return false
   if not @listing.advance(page) { return false }
+  @held_answer = none  // It may be older than what this page shows, which the run has to fetch.
 
   var seen = List<Status>(), unreadable = List<Name>()
   for file in page.files {
@@ -286,7 +302,8 @@ fn Fetcher.take_page(edit self, reply: Reply) -> Bool {
     // A page can't tell a file that has grown from one that's been replaced, so that takes a stat.
     match @log.catalog.files.get(entry.name) {
       some(known) if known.current.version != entry.version => _ = @changed.add(entry.name)
-      some(known) if not known.is_gone and not known.needs_time => {}
+      some(known) if not known.is_gone and not known.needs_time =>
+        _ = @outgrown.swap_remove(entry.name)
       else => seen.push(Status { entry, prefix: entry.version })
     }
   }
@@ -325,18 +342,41 @@ fn Fetcher.take_status(edit self, name: Name, base: Size, reply: Reply) -> Bool 
   true
 }
 
+// Whether the file, on its way from `current` to `latest`, may have grown past the answer.
+fn is_outgrown(answer: Status, current: Generation, latest: Status) -> Bool {
+  current.compare(latest) is :grown
+    and current.version.size < answer.entry.version.size < latest.entry.version.size
+}
+
 fn Fetcher.follow_change(edit self, status: Status) {
   name = status.entry.name
   if @log.catalog.files[name].current.compare(status) is :grown {
     @reuse.take_whole(edit @log, name)  // Its old digest is about to leave the map.
   } else {
     @note_restart(name)
+    @outgrown.swap_remove(name)
   }
 
-  @log.note_seen([status])
+  held = if @held_answer?.entry.name == name { @held_answer.take() } else { none }
+  if held is some(answer) { @settle_answer(answer, status) } else { @log.note_seen([status]) }
   @reuse.take_from_map(edit @log, name)
   @reuse.take_answer(edit @log, status)  // A copy of the old size needs no question of its own.
   @finish(name)
+}
+
+// Records the change that an answer showed, and makes what use it can of that answer.
+fn Fetcher.settle_answer(edit self, answer: Status, latest: Status) {
+  name = latest.entry.name
+  current = @log.catalog.files[name].current
+  has_outgrown = is_outgrown(answer, current, latest)
+
+  // No digest ties an outgrown answer to the saved pieces, so only a no counts. But a generation
+  // with no pieces has none to mix up, and can grow to just what the answer was about.
+  entry = if has_outgrown and current.pieces.is_empty() { answer.entry } else { latest.entry }
+  @log.note_seen([Status { entry, prefix: latest.prefix }])
+  is_current = answer.entry.version == entry.version
+  if is_current { @outgrown.swap_remove(name) }
+  if is_current or has_outgrown { @reuse.take_answer(edit @log, answer) }
 }
 
 fn Fetcher.take_answer(edit self, name: Name, size: Size, reply: Reply) -> Bool {
@@ -346,9 +386,12 @@ fn Fetcher.take_answer(edit self, name: Name, size: Size, reply: Reply) -> Bool 
     :status(answer) if is_about(answer, name, size) => if answer.entry.version
         == @log.catalog.files[name].current.version {
       @reuse.take_answer(edit @log, answer)
+      @outgrown.swap_remove(name)
       @finish(name)
     } else {
       @changed.add(name)
+      @held_answer = answer
+      @outgrown.increment(name)
     }
     :missing(missing) if missing == name => _ = @changed.add(name)
     :unreadable(unreadable) if unreadable == name => @note_unreadable(name)

@@ -177,3 +177,91 @@ test "the map has every file that's been listed, whether or not the station coul
     }
   }
 }
+
+// Works as a call does, and gives logs/a the contents for each command just before it's sent.
+// Returns the commands.
+fn Fetcher.call_changing_station(
+  edit self,
+  max_replies: Int,
+  contents: fn(Int) -> Text,
+) -> List<Text> {
+  var commands = List<Text>()
+  @begin_call()
+  while commands.size < max_replies and @next_step() is some(step) {
+    if step.turn() is some(name) and @reuse_some(name) { continue }
+    Fs.write_file("logs/a", contents(commands.size))
+    var station = Folder.new("logs")
+    expect @take_reply(step, station.answer(step.request()), 0)
+    commands.push(step.request().text())
+  }
+
+  commands
+}
+
+fn open_with_copy(contents: Str) -> Fetcher {
+  Fs.write_file("archive/a", contents)
+  Fetcher.open("out", Archive.open("archive"))
+}
+
+test "an answer that shows a change counts for the file as it now is, and isn't asked for twice" {
+  var work = open_with_copy("tre")
+  (listed, now) = each(("tremor", "tremors"), ("tilted", "tremor"), ("tremor", "tilted"))
+  commands = work.call_changing_station(100, number => if number == 0 { listed } else { now })
+  expect commands.filter(command => command.starts_with("stat")) == ["stat a 3", "stat a 6"]
+  expect io.read_text("out/files/a") == now
+  expect work.reuse.bytes_filled == if now == "tilted" { 0 } else { 3 }
+  expect work.log.catalog.files["a"].earlier.all(replaced => replaced.pieces.is_empty())
+}
+
+test "a new file that grows before every command still takes its start" {
+  Fs.write_file("archive/wrong/a", "tilt")
+  var work = open_with_copy("tre")
+  commands = work.call_changing_station(100, number => "tremor" + "s".repeat(number))
+  expect commands[1..5] == ["stat a 4", "stat a 6", "stat a 3", "stat a 7"]
+  expect work.reuse.bytes_filled == 3
+  expect work.has_everything() and io.read_text("out/files/a") == "tremorsss"
+}
+
+test "a file with pieces that outgrows every answer is read in the end, even by short runs" {
+  long = "tremor".repeat(200)
+  var work = Fetcher.open("out")
+  _ = work.call_changing_station(2, _ => long)
+  replies = each(4, 5, 100)  // Three go on the listing, the change and the newest bytes.
+  for run in 0..12 {
+    work.end_call()
+    _ = take work
+    work = open_with_copy("tre")
+    _ = work.call_changing_station(replies, number => long + "s".repeat(20 * run + number))
+  }
+
+  expect io.read_text("out/files/a").starts_with(long)
+}
+
+table Shape  | contents: Str {
+  short      | "tremor"
+  grown      | "tremors"
+  other      | "tilted"
+  other_long | "tilted!!"
+  tiny       | "tr"
+}
+
+test "however the file changes between commands, each generation has only its own bytes" (
+  shapes: [Shape; 10],
+) {
+  scale = 200  // so that a file takes several pieces
+  stretched =
+    Shape.all.map(shape => shape.contents.char_list().map(char => "{char}".repeat(scale)).join(""))
+  Fs.write_file("archive/other/a", stretched[Int(Shape.other)].first_bytes(2 * scale))
+  var work = open_with_copy(stretched[Int(Shape.short)].first_bytes(3 * scale))
+  _ = work.call_changing_station(shapes.size, number => stretched[Int(shapes[number])])
+
+  history = work.log.catalog.files["a"]
+  expect not work.log.catalog.ever_failed.has("a")
+  for saved in history.earlier + [history.current] {
+    contents = stretched.first_where(text => protocol.Version.of(text) == saved.version)
+      else panic("the station has had each version")
+    for span in saved.gaps.present() {
+      expect work.log.read(saved, span) == contents.bytes[span.start..span.end]
+    }
+  }
+}
