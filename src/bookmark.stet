@@ -6,7 +6,7 @@ import /share/protocol { Name }
 import ./listing { Place }
 import ./sizer { Sizer }
 
-// These are as in `Fetcher`.
+// `generations` counts those that the journal had. The others are as in `Fetcher`.
 pub data Bookmark {
   sizer: Sizer,
   listing: Place,
@@ -14,6 +14,8 @@ pub data Bookmark {
   changed: List<Name> = [],
   restarts: List<(Name, Int)> = [],
   outgrown: List<(Name, Int)> = [],
+  is_listing_open: Bool = false,
+  generations: Size? = none,
 }
 
 Bookmark is Json { is_saved = true }

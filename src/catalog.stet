@@ -4,6 +4,7 @@ import json { Json }
 import /share/protocol { Entry, Name, Piece, Status, Version }
 import ./gaps { Span }
 import ./generation { Generation }
+import ./rotation { Replaced, Rotations }
 
 // Contents that a file may begin with.
 pub data Start { name: Name, version: Version }
@@ -15,6 +16,7 @@ pub type Event =
   | failed_check(Name)  // The file had no gaps, but didn't match its digest.
   | unreadable(Name)    // The station listed the file, and has never been able to read it.
   | ruled_out(Start)    // The station has said that the file doesn't begin that way.
+  | next_listing(Size)  // A listing has ended, and its changes have been looked into.
 
 pub Event is Json { is_saved = true }
 
@@ -32,24 +34,26 @@ pub data History {
 }
 
 // `unreadable` has the station's files that have no generation, since it has never read them.
-// The other two save searches of all the files. `ever_failed` has the names that have failed a
+// The last two save searches of all the files. `ever_failed` has the names that have failed a
 // check, and `holders` those that have had pieces of each version.
 pub type Catalog {
   pub readonly files: Map<Name, History> = Map(),
   pub readonly unreadable: Set<Name> = Set(),
+  pub readonly rotations: Rotations,
   pub readonly ever_failed: Set<Name> = Set(),
   pub readonly holders: Map<Version, Set<Name>> = Map(),
 }
   claim every name in @unreadable { not @files.has(name) }
 
-pub fn Catalog.new() -> Catalog { Catalog {} }
+pub fn Catalog.new() -> Catalog { Catalog { rotations: Rotations.new() } }
 
-pub fn Event.name(self) -> Name {
+pub fn Event.name(self) -> Name? {
   match self {
     :seen(status) => status.entry.name
     :piece(piece) => piece.name
     :ruled_out(start) => start.name
     :gone(name) | :failed_check(name) | :unreadable(name) => name
+    :next_listing(_) => none
   }
 }
 
@@ -99,6 +103,18 @@ fn History.see(edit self, status: Status) {
   @needs_time = false
 }
 
+// Has to come before the status is applied.
+fn Catalog.note_rotation(edit self, status: Status) {
+  name = status.entry.name
+  if @files.get(name)?.current is some(last) {
+    if last.compare(status) is not :replaced { return }
+    saved_bytes = last.version.size - last.gaps.missing_bytes()
+    @rotations.note_replaced(Replaced { name, version: last.version, saved_bytes })
+  }
+
+  @rotations.note_start(name, status.entry.version.size)
+}
+
 // `record` is the event's place in the journal. An event that doesn't fit what's known changes
 // nothing, so a record that the disk has damaged can't put the later ones in the wrong file.
 pub fn Catalog.apply(edit self, event: Event, record: Span) {
@@ -110,15 +126,18 @@ pub fn Catalog.apply(edit self, event: Event, record: Span) {
     @has_just_saved(piece, record)
   }
 
-  edit history = @files.get(event.name()) else {
+  if event is :next_listing(number) { @rotations.move_to(number) }
+  if event is :seen(status) { @note_rotation(status) }
+  subject = event.name() else return
+  edit history = @files.get(subject) else {
     if event is :unreadable(name) {
       @unreadable.add(name)
     } else {
-      @unreadable.swap_remove(event.name())
+      @unreadable.swap_remove(subject)
     }
 
     if event is :seen(status) {
-      @files[event.name()] = History { current: first_sight(status.entry) }
+      @files[subject] = History { current: first_sight(status.entry) }
     }
 
     return
@@ -131,14 +150,14 @@ pub fn Catalog.apply(edit self, event: Event, record: Span) {
     :failed_check(_) => {
       history.current = Generation.new(history.current.version, history.current.modified)
       history.has_failed = true
-      @ever_failed.add(event.name())
+      @ever_failed.add(subject)
     }
     :ruled_out(start) => _ = history.ruled_out.add(start.version)
-    :unreadable(_) => {}
+    :unreadable(_) | :next_listing(_) => {}
   }
 
   if not history.current.pieces.is_empty() {
-    @holders.get_or_insert(history.current.version, Set()).add(event.name())
+    @holders.get_or_insert(history.current.version, Set()).add(subject)
   }
 }
 
@@ -148,6 +167,10 @@ pub fn Catalog.has_room_for(self, piece: Piece) -> Bool {
 
 pub fn Catalog.is_complete(self, name: Name) -> Bool {
   @files.get(name) is some(history) and history.current.is_complete()
+}
+
+pub fn Catalog.generation_count(self) -> Size {
+  @files.map((_, history) => history.earlier.size + 1).sum()
 }
 
 pub fn Catalog.has_failed(self, name: Name) -> Bool {

@@ -29,6 +29,7 @@ pub type Step =
 // that each has had to start over since it was last delivered, and `own_restarts` those in this
 // run. `set_aside` has the files that this run has given up on.
 // `listing_debt` is the bytes of pages that no saved data has made up for yet.
+// `is_listing_open` holds from a listing's first page until its changes have been looked into.
 // `has_unreadable` says that the station has failed to read a file since the listing began.
 // `held_answer` is one that showed a change, and waits for that to be looked into. `outgrown`
 // counts such answers in a row that have been of no use.
@@ -40,6 +41,7 @@ pub unique type Fetcher {
   pub readonly reuse: Reuse,
   listing_debt: Size = 0,
   is_listing_due: Bool = false,
+  is_listing_open: Bool = false,
   has_unreadable: Bool = false,
   changed: Set<Name> = Set(),
   restarts: Map<Name, Int> = Map(),
@@ -58,8 +60,14 @@ pub fn Fetcher.open(folder: Path, take copies: Archive = Archive.empty()) -> Fet
     result.listing.is_inherited or result.listing.place == Place {}
   }
 
-  log = Journal.open(folder)
-  last = Bookmark.read(folder)
+  var log = Journal.open(folder), last = Bookmark.read(folder)
+  if log.catalog.rotations.listing == 0 { log.end_listing() }  // An older version recorded no ends.
+
+  // A call that was killed may have found a file's new name, and not yet that the old one was
+  // replaced. Only a whole listing can make up for that.
+  if last.generations is some(count) and count < log.catalog.generation_count() {
+    (last.listing, last.listing_debt) = (Place {}, 0)
+  }
 
   // The journal may have lost a file's records since.
   changed = Set.of(last.changed.filter(name => log.catalog.files.has(name)))
@@ -70,6 +78,7 @@ pub fn Fetcher.open(folder: Path, take copies: Archive = Archive.empty()) -> Fet
     listing: Listing.resume(last.listing),
     reuse: Reuse.new(copies),
     listing_debt: last.listing_debt,
+    is_listing_open: last.is_listing_open,
     changed,
     restarts: Map.of_pairs(last.restarts),
     outgrown: Map.of_pairs(last.outgrown),
@@ -98,6 +107,8 @@ pub fn Fetcher.end_call(edit self) {
     changed: @changed.keys(),
     restarts: if is_done { [] } else { @restarts.map((name, count) => (name, count)) },
     outgrown: if is_done { [] } else { @outgrown.map((name, count) => (name, count)) },
+    is_listing_open: @is_listing_open,
+    generations: @log.catalog.generation_count(),
   }.save(@folder)
 }
 
@@ -279,7 +290,16 @@ pub fn Fetcher.take_reply(edit self, step: Step, reply: Reply?, bytes_heard: Siz
 
   @sizer.note_success(bytes_heard)
   @answers += 1
-  if step is :list(_) { @listing_debt += bytes_heard }
+  if step is :list(_) {
+    @listing_debt += bytes_heard
+    @is_listing_open = true
+  }
+
+  if @is_listing_open and @listing.place.is_finished and @changed.is_empty() {
+    @log.end_listing()
+    @is_listing_open = false
+  }
+
   @list_again_if_due()
   true
 }

@@ -265,3 +265,18 @@ test "however the file changes between commands, each generation has only its ow
     }
   }
 }
+
+test "a kill between a rotated file's two names doesn't lose the guess" {
+  Fs.write_file("logs/cur", "tremor")
+  var work = Fetcher.open("out")
+  _ = work.call_station(100)
+  work.end_call()
+  Fs.write_file("logs/archived", "tremors")
+  Fs.write_file("logs/cur", "")
+  _ = work.call_station(1)
+  _ = take work
+
+  var next = Fetcher.open("out")
+  _ = next.call_station(100)
+  expect next.has_everything() and next.bytes_saved == 1
+}

@@ -174,7 +174,7 @@ fn Journal.record(edit self, events: [Event]) {
   @log.sync()
   for at, event in events {
     @catalog.apply(event, records[at])
-    if @catalog.files.has(event.name()) { @changed.add(event.name()) }
+    if event.name() is some(name) and @catalog.files.has(name) { @changed.add(name) }
   }
 }
 
@@ -194,6 +194,11 @@ pub fn Journal.note_failed_check(edit self, name: Name) { @record([:failed_check
 
 pub fn Journal.note_ruled_out(edit self, name: Name, versions: [Version]) {
   @record(versions.map(version => Event.ruled_out(Start { name, version })))
+}
+
+// Only a listing in which a generation began needs a record.
+pub fn Journal.end_listing(edit self) {
+  if @catalog.rotations.has_news { @record([:next_listing(@catalog.rotations.listing + 1)]) }
 }
 
 // `Catalog.restore` relies on there having been room for each piece.

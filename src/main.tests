@@ -497,7 +497,7 @@ fn number_in(word: Str) -> Int { word.to_int() else panic("the command has a num
 // Takes the model through the commands that a run had answered.
 fn fetch_and_compare(edit model: Recovery, logger: Logger, calls: Int, line: Str) {
   run = fetch_with("-v --max-calls {calls}", line)
-  reused_before = model.reused
+  model.begin_run()
   var has_begun_listing = false
   for command in run.stderr.lines().filter_map(text => text.strip_suffix(": ok")) {
     match command.words().list() {
@@ -506,21 +506,22 @@ fn fetch_and_compare(edit model: Recovery, logger: Logger, calls: Int, line: Str
         has_begun_listing = true
       }
       ["ls", count, after] => model.list(logger.files, number_in(count), after)
-      ["stat", name, _] => model.stat(logger.files, name)
+      ["stat", name, base] => expect model.stat(logger.files, name, number_in(base))
       ["read", name, offset_word, length_word, _] => {
         // An earlier run's listing serves only for the data that's due before the next one.
         expect has_begun_listing or model.saved_since_listing < longest_listing
         (offset, length) = (number_in(offset_word), number_in(length_word))
         expect model.has_looked() and model.newest_missing() == (name, offset + length - 1)
+        expect model.question(name) is none
         expect model.read(logger.files, name, offset, length)
       }
       else => panic("there's no other command")
     }
 
-    model.share()
+    model.settle()
   }
 
-  expect reused(run) == model.reused - reused_before
+  expect reused(run) == model.reused
   expect run_command("map out").stdout == model.map()
   expect output_folder() == model.output()
 
@@ -577,6 +578,18 @@ test "a file that's replaced in every round waits for the others, as the model s
   }
 
   check_history(List.filled(each(4..9), round))
+}
+
+// Drawn histories seldom line up a rename with a new file under the old name.
+test "files that grow and rotate between runs are recovered as the model says" (
+  rounds: [Round; 4],
+  rotates: [Bool; 4],
+) {
+  set_time_limit(120s)
+  rotation: [Change; 3] = [:replace(700), :copy_of(0, true), :copy_of(1, true)]
+  check_history(List.filled_by(4, at => {
+    if rotates[at] { Round { ..rounds[at], changes: rotation } } else { rounds[at] }
+  }))
 }
 
 test "a signal ends the run with an up-to-date map" {
@@ -1248,5 +1261,37 @@ test "nothing is asked about a copy that would fill no gap" {
     write_file("archive/a", samples(1, 5000)[..each(0, 2000)])
     run = fetch_with(have)
     expect totals(run) == (0, 2000, 0) and answered(run, "stat") == ["stat a 3000"]
+  })
+}
+
+// Fetches logs/cur, which then grows, is renamed, and has a new file take its name.
+fn fetch_and_rotate(new_name: Str) {
+  write_file("logs/cur", samples(1, 50_000))
+  for _ in 0..each(1, 2) { expect fetch_with().exit_code == 0 }
+  write_file("logs/{new_name}", samples(1, 50_000) + samples(2, 3000))
+  write_file("logs/cur", samples(3, 500))
+}
+
+test "a file that grew before it was renamed takes what was saved under its old name" {
+  with_station(() => {
+    name = each("archived", "day1")
+    fetch_and_rotate(name)
+    expect totals(fetch_with()) == (0, 3500, 50_000) and is_delivered(name) and is_delivered("cur")
+    rows: List<Text> = [
+      "{name} 1 complete 53000/53000\n",
+      "cur 1 replaced 50000/50000\ncur 2 complete 500/500\n",
+    ]
+    expect read_file("out/gaps.txt") == map_header + rows.sorted().join("")
+  })
+}
+
+test "runs of one short call take as much of a rotated file as one long call does" {
+  set_time_limit(120s)
+  with_station(() => {
+    (name, call_bytes) = (each("archived", "day1"), each(500, 3000))
+    fetch_and_rotate(name)
+    var runs = List<CommandResult>()
+    while not (is_delivered(name) and is_delivered("cur")) { runs.push(one_call(call_bytes)) }
+    expect runs.sum(saves) == 3500 and runs.sum(reused) == 50_000
   })
 }

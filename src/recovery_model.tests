@@ -8,19 +8,29 @@ pub data StationFile { contents: List<u8>, time: Int }
 type Generation { contents: List<u8> = [], is_saved: List<Bool> = [], times: List<Int> = [] }
 
 // `restarts` counts the times that it has started over since it was last whole, or a run finished.
+// Its current generation began in `first_listing` with `first_size` bytes.
 type File {
   generations: List<Generation> = [],
   is_gone: Bool = false,
   delivered: List<u8>? = none,
   moved_aside: List<List<u8>> = [],
   restarts: Int = 0,
+  first_listing: Int = 0,
+  first_size: Int = 0,
+  was_asked_about: Bool = false,
 }
+
+data Replacement { listing: Int, name: Text, generation: Generation }
 
 // `changed` has the files that a page or a read has shown to differ, until they're asked about.
 pub type Recovery {
   files: Map<Text, File> = Map(),
   changed: Set<Text> = Set(),
   is_listing: Bool = false,
+  has_new_pages: Bool = false,
+  listings_ended: Int = 0,
+  replacements: List<Replacement> = [],
+  held_question: Int? = none,  // the size in one whose answer showed a change
   pub readonly saved_since_listing: Int = 0,
   pub readonly reused: Int = 0,
 }
@@ -85,7 +95,7 @@ fn Recovery.supply(self, name: Str, contents: [u8]) -> List<Int> {
 }
 
 // Each file takes at once what any generation with the same contents has.
-pub fn Recovery.share(edit self) {
+fn Recovery.share(edit self) {
   for name in @files.keys() {
     if @files[name].is_gone or @changed.has(name) { continue }
     @take_saved(name, copy @files[name].current().contents)
@@ -96,6 +106,7 @@ pub fn Recovery.share(edit self) {
 pub fn Recovery.list(edit self, station: Map<Text, StationFile>, count: Int, after: Str) {
   rest = station.keys().sorted().filter(name => name > after)
   (@is_listing, @saved_since_listing) = (rest.size > count, 0)
+  (@has_new_pages, @held_question) = (true, none)
   for name in Set.of(station.keys() + @files.keys()) {
     if name <= after or (@is_listing and name > rest[count - 1]) { continue }
     if station.get(name) is some(now)
@@ -109,12 +120,82 @@ pub fn Recovery.list(edit self, station: Map<Text, StationFile>, count: Int, aft
 }
 
 fn Recovery.see(edit self, station: Map<Text, StationFile>, name: Str) {
-  if station.get(name) is some(now) { @files.get_or_insert(name, File {}).see(now) }
+  if station.get(name) is some(now) {
+    edit file = @files.get_or_insert(name, File {})
+    count = file.generations.size
+    file.see(now)
+    if file.generations.size > count {
+      (file.first_listing, file.first_size) = (@listings_ended, now.contents.size)
+      file.was_asked_about = false
+      if file.generations.get(count - 1) is some(generation) {
+        @replacements.push(Replacement { listing: @listings_ended, name, generation })
+      }
+    }
+  }
+
   @files[name].is_gone = not station.has(name)
 }
 
-// The fetcher has asked what has become of a file.
-pub fn Recovery.stat(edit self, station: Map<Text, StationFile>, name: Str) {
+// The contents that a file's start has to be asked about, before any more of it is read.
+pub fn Recovery.question(self, name: Str) -> List<u8>? {
+  file = @files[name]
+  shorter = @replacements.filter(other => {
+    other.listing == file.first_listing
+      and other.name != name
+      and other.generation.contents.size < file.first_size
+  })
+
+  ranked =
+    shorter.sorted_by(other => (other.generation.is_saved.count(saved => saved), other.name[..]))
+  guess = (try ranked.last()).generation.contents
+  if file.was_asked_about or @supply(name, guess).is_empty() { none } else { guess }
+}
+
+fn Recovery.answer(edit self, name: Str, size: Int) {
+  guess = @question(name) else return
+  if guess.size != size { return }
+  @files[name].was_asked_about = true
+  if @files[name].current().contents.starts_with(guess) { @take_saved(name, guess) }
+}
+
+// The fetcher has sent a `stat`. Returns false if it had no reason to.
+pub fn Recovery.stat(edit self, station: Map<Text, StationFile>, name: Str, base: Int) -> Bool {
+  if @changed.has(name) {
+    @look_into_change(station, name)
+    @share()
+    if station.has(name) {
+      @answer(name, base)
+      if @held_question.take() is some(size) { @answer(name, size) }
+    }
+
+    return true
+  }
+
+  if not @has_looked() or @newest_missing()?.0 != name or @question(name)?.size != base {
+    return false
+  }
+
+  if station.get(name)?.contents == @files[name].current().contents {
+    @answer(name, base)
+  } else {
+    @changed.add(name)
+    if station.has(name) { @held_question = base }
+  }
+
+  true
+}
+
+// The fetcher has had any reply.
+pub fn Recovery.settle(edit self) {
+  @share()
+  if @has_new_pages and @has_looked() {
+    (@listings_ended, @has_new_pages) = (@listings_ended + 1, false)
+  }
+}
+
+pub fn Recovery.begin_run(edit self) { (@reused, @held_question) = (0, none) }
+
+fn Recovery.look_into_change(edit self, station: Map<Text, StationFile>, name: Str) {
   had = copy @files[name].current().contents
   if station.get(name) is some(now) and (now.contents == had or not now.contents.starts_with(had)) {
     @files[name].restarts += 1

@@ -95,11 +95,15 @@ pub fn Reuse.take_whole(edit self, edit log: Journal, name: Name) {
 fn Reuse.possible_starts(self, known: Catalog, name: Name) -> List<Version> {
   if not known.can_reuse(name) { return [] }
   history = known.files[name]
-  @archive.versions_of(name).filter(version => {
-    version.size < history.current.version.size
-      and history.current.has_gap_before(version.size)
-      and not history.ruled_out.has(version)
+  var starts = @archive.versions_of(name).filter(version => {
+    version.size < history.current.version.size and history.current.has_gap_before(version.size)
   })
+
+  if known.rotations.guess(name) is some(guess) and find_source(known, name, guess) is not none {
+    starts.push(guess)
+  }
+
+  starts.filter(version => not history.ruled_out.has(version))
 }
 
 // How much of the file's start to ask about next, if any.
@@ -112,7 +116,8 @@ pub fn Reuse.take_answer(edit self, edit log: Journal, answer: Status) {
   (name, confirmed) = (answer.entry.name, answer.prefix)
   asked = @possible_starts(log.catalog, name).filter(version => version.size == confirmed.size)
   if asked.has(confirmed) and answer.entry.version == log.catalog.files[name].current.version {
-    @take_copy(edit log, name, confirmed)
+    if @archive.versions_of(name).has(confirmed) { @take_copy(edit log, name, confirmed) }
+    @take_saved(edit log, name, confirmed)
   }
 
   log.note_ruled_out(name, asked.filter(version => version != confirmed))

@@ -1,0 +1,50 @@
+// Guesses which file a new one used to be. A logger that rotates its files renames one, often just
+// after it has grown, and starts another under the old name.
+import /share/protocol { Name, Version }
+
+// A generation as it was when it was replaced.
+pub data Replaced { name: Name, version: Version, saved_bytes: Size }
+
+// The listing in which a file's current generation began, and its size then.
+data Origin { listing: Size, size: Size }
+
+// `listing` numbers the one that's under way, or else the next. `replaced` goes by those numbers.
+// `has_news` says that a generation has begun since the last one ended.
+pub type Rotations {
+  pub readonly listing: Size = 0,
+  pub readonly has_news: Bool = false,
+  origins: Map<Name, Origin> = Map(),
+  replaced: Map<Size, List<Replaced>> = Map(),
+}
+
+pub fn Rotations.new() -> Rotations { Rotations {} }
+
+pub fn Rotations.note_start(edit self, name: Name, size: Size) {
+  @origins[name] = Origin { listing: @listing, size }
+  @has_news = true
+}
+
+pub fn Rotations.note_replaced(edit self, take generation: Replaced) {
+  // In a journal from before listings were numbered, all of them would count as the first.
+  if @listing > 0 { @replaced.get_or_insert(@listing, []).push(generation) }
+}
+
+pub fn Rotations.move_to(edit self, listing: Size) { (@listing, @has_news) = (listing, false) }
+
+// Of the other files that were replaced in the listing where this one began, and that are shorter,
+// picks the one with the most saved bytes, and then the later name.
+pub fn Rotations.guess(self, name: Name) -> Version? {
+  origin = try @origins.get(name)
+  var best: read Replaced? = none
+  for other in try @replaced.get(origin.listing) {
+    if other.name == name or other.version.size >= origin.size { continue }
+    if best is some(rival)
+        and (other.saved_bytes, other.name[..]) < (rival.saved_bytes, rival.name[..]) {
+      continue
+    }
+
+    best = other
+  }
+
+  best?.version
+}
