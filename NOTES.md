@@ -65,8 +65,9 @@
   until it has been delivered or replaced. An unreadable file is still tried in its turn.
 - A whole copy is taken when its file's turn comes, or else as the call ends. A generation that's
   known to be replaced or gone takes nothing, though it still gives what it has.
-- The archive is listed once, as a run starts, so a copy that's added or mended later waits for the
-  next run. One that no longer has the bytes that were hashed gets a warning, and is passed over. An
+- The archive is listed once, as a run starts, so a copy that's added later waits for the next run.
+  Before each call, one with the name of a file with gaps is hashed again if its size or time has
+  changed. One that no longer has the bytes that were hashed gets a warning, and is passed over. An
   unreadable copy gets its warning only if its name or size fits.
 - A file's start is asked about in its turn, before any more of it is read, and only if a yes would
   fill a gap. Shorter copies and the guess at a renamed file go together, the longest first. A no is

@@ -6,7 +6,7 @@ import /share/protocol { Name, Version }
 
 // A regular file, by its path in the archive. `version` is what it held when it was hashed, if it
 // could be read.
-data FileCopy { path: Text, size: Int, is_hashed: Bool = false, version: Version? = none }
+data FileCopy { path: Text, stat: io.Stat, is_hashed: Bool = false, version: Version? = none }
 
 // The maps hold positions in `copies`. An archive can hold years of data, so a copy is hashed only
 // once it fits a file, and is in `by_version` from then on.
@@ -34,7 +34,7 @@ fn list_copies(folder: io.Folder) -> List<FileCopy> {
         paths.append(folder.list_names(path).map(name => "{path}/{name}"))
       }
 
-      if stat.kind is :file and stat.size > 0 { copies.push(FileCopy { path, size: stat.size }) }
+      if stat.kind is :file { copies.push(FileCopy { path, stat }) }
     } catch failure {
       warn(failure)
     }
@@ -50,10 +50,28 @@ pub fn Archive.open(path: Path) -> Archive {
   var by_name = Map<Text, List<Size>>(), unhashed_by_size = Map<Int, List<Size>>()
   for at, found in copies {
     by_name.get_or_insert(found.path.cut_last('/').1 else found.path, []).push(at)
-    unhashed_by_size.get_or_insert(found.size, []).push(at)
+    unhashed_by_size.get_or_insert(found.stat.size, []).push(at)
   }
 
   Archive { folder, copies, by_name, unhashed_by_size }
+}
+
+// Has the copies with this name hashed again, if their size or time has changed.
+pub fn Archive.look_again(edit self, name: Name) {
+  folder = @folder else return
+  named = @by_name.get(name) else return
+  for at in named {
+    path = @copies[at].path
+    found = folder.stat(path) catch failure {
+      warn(failure)
+      continue
+    }
+
+    if found is some(stat) and stat.kind is :file and stat != @copies[at].stat {
+      @copies[at] = FileCopy { path, stat }
+      @unhashed_by_size.get_or_insert(stat.size, []).push(at)
+    }
+  }
 }
 
 fn Archive.open_copy(self, at: Size) -> io.File {
@@ -75,7 +93,7 @@ fn Archive.hash(edit self, at: Size) {
 // Returns false if none is left.
 pub fn Archive.hash_next(edit self, name: Name, size: Size) -> Bool {
   if @by_name.get(name) is some(named)
-      and named.first_where(at => @copies[at].size < size and not @copies[at].is_hashed)
+      and named.first_where(at => @copies[at].stat.size < size and not @copies[at].is_hashed)
         is some(shorter) {
     @hash(shorter)
     return true
@@ -104,13 +122,14 @@ fn Archive.read_copy(self, at: Size, version: Version) -> List<u8> {
 // Returns a version's bytes, if a copy that has been hashed still has them. One that doesn't is
 // forgotten.
 pub fn Archive.read(edit self, version: Version) -> List<u8>? {
-  loop {
-    at = try (try @by_version.get(version)).last()
+  for at in try @by_version.get(version) {
+    if @copies[at].version != version { continue }
     return @read_copy(at, version) catch failure {
       warn(failure)
-      _ = @by_version[version].pop()
       @copies[at].version = none
       continue
     }
   }
+
+  none
 }

@@ -92,25 +92,32 @@ fn make_call(edit work: Fetcher, command: Command, plan: Plan) -> LogLine {
   "nothing was left to ask for"
 }
 
+// What's hashed before the dial costs no time on the line. Nothing is taken yet, since the call may
+// show that a file has been replaced or has gone.
+fn hash_copies(edit work: Fetcher) {
+  for name in work.unfinished() {
+    tasks.uncanceled(forever, () => work.look_again(name))
+    _ = work_in_parts(() => work.hash_next(name), () => {})
+  }
+}
+
+// The files whose turn hasn't come needn't wait for another call.
+fn reuse_the_rest(edit work: Fetcher) {
+  for name in work.unfinished() {
+    _ = work_in_parts(() => work.reuse_some(name), () => {})
+  }
+}
+
 // Calls until there's nothing left to ask for, or the plan says to stop. A cancel ends the waits on
 // the line, but not the work on the disk.
 pub fn run(edit work: Fetcher, command: Command, plan: Plan) {
-  // What's hashed before the dial costs no time on the line.
-  for name in work.unfinished() {
-    _ = work_in_parts(() => work.hash_next(name), () => {})
-  }
-
-  if tasks.is_canceled() { return }
   var calls = 0, idle_calls = 0
   loop {
+    hash_copies(edit work)
+    if tasks.is_canceled() { return }
     (saved_before, answers_before) = (work.bytes_saved, work.answers)
     ending = make_call(edit work, command, plan)
-
-    // The files whose turn hasn't come needn't wait for another call.
-    for name in work.unfinished() {
-      _ = work_in_parts(() => work.reuse_some(name), () => {})
-    }
-
+    reuse_the_rest(edit work)
     tasks.uncanceled(forever, () => work.end_call())
     calls += 1
     idle_calls = if work.answers == answers_before { idle_calls + 1 } else { 0 }

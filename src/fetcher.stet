@@ -140,6 +140,9 @@ pub fn Fetcher.unfinished(self) -> List<Name> {
   @log.catalog.files.keys().filter(name => @log.catalog.can_reuse(name))
 }
 
+// A run can last for days, and a copy may be mended meanwhile.
+pub fn Fetcher.look_again(edit self, name: Name) { @reuse.look_again(name) }
+
 // Hashes one more of the copies that fit the file. Returns false if none is left.
 pub fn Fetcher.hash_next(edit self, name: Name) -> Bool { @reuse.hash_next(@log.catalog, name) }
 

@@ -1295,3 +1295,20 @@ test "runs of one short call take as much of a rotated file as one long call doe
     expect runs.sum(saves) == 3500 and runs.sum(reused) == 50_000
   })
 }
+
+test "a copy that changes between two calls counts as it is when it's used" {
+  with_station(() => {
+    write_numbered_files(2, 3000)
+    (right, wrong) = (copy samples(0, 3000)[..1000], samples(9, 1000))
+    is_mended = each(true, false)
+    write_file("archive/f000.dat", if is_mended { wrong } else { right })
+    process = start_command("fetch out {have} -- station logs --hang-up-after 2000")
+    wait(15s)
+    write_file("archive/f000.dat", if is_mended { right } else { wrong })
+
+    exit_code = process.wait_for_exit(5m) else panic("the run ends")
+    expect totals(CommandResult { exit_code, stderr: process.stderr() })
+      == if is_mended { (0, 5000, 1000) } else { (0, 6000, 0) }
+    expect is_delivered("f000.dat")
+  })
+}

@@ -71,6 +71,8 @@ pub fn Reuse.take_from_map(edit self, edit log: Journal, name: Name) {
   @take_saved(edit log, name, log.catalog.files[name].current.version)
 }
 
+pub fn Reuse.look_again(edit self, name: Name) { @archive.look_again(name) }
+
 // Hashes one more of the copies that fit the file. Returns false if none is left.
 pub fn Reuse.hash_next(edit self, known: Catalog, name: Name) -> Bool {
   known.can_reuse(name) and @archive.hash_next(name, known.files[name].current.version.size)
