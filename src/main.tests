@@ -1312,3 +1312,61 @@ test "a copy that changes between two calls counts as it is when it's used" {
     expect is_delivered("f000.dat")
   })
 }
+
+// A copy of one of the station's files, which may be cut short, damaged or under another name.
+data ArchivedCopy { file: FileNumber, cut_to: FileSize?, is_damaged: Bool, has_its_name: Bool }
+
+test "however the work is split, the line carries just the bytes that no copy can give" (
+  copies: [ArchivedCopy; 6],
+  call_bytes: CallBytes,
+  errors: ErrorsIn10000,
+  has_second_call: Bool,
+) {
+  set_time_limit(120s)
+  with_station(() => {
+    size = 1600
+    for at, name in file_names { write_file("logs/{name}", samples(at, size)) }
+    var given = [0, 0, 0]
+    for at, held in copies {
+      var bytes = copy samples(held.file, size)[..held.cut_to else size]
+      if held.is_damaged and not bytes.is_empty() { bytes[0] ^= 1 }
+      write_file(
+        "archive/{at}/{if held.has_its_name { file_names[held.file] } else { "x" }}",
+        bytes,
+      )
+      if not held.is_damaged and (held.has_its_name or bytes.size == size) {
+        given[held.file] = max(given[held.file], bytes.size)
+      }
+    }
+
+    options = "{have} --max-calls {if has_second_call { 2 } else { 1 }}"
+    line = "--noise {F64(errors) / 10_000.0} --hang-up-after {call_bytes}"
+    var runs = List<CommandResult>()
+    while not file_names.all(name => is_delivered(name)) { runs.push(fetch_with(options, line)) }
+    expect runs.sum(reused) == given.sum() and runs.sum(saves) == 3 * size - given.sum()
+    questions = runs.flat_map(run => answered(run, "stat"))
+    expect Set.of(questions).size == questions.size
+  })
+}
+
+test "whatever fails while bytes are reused, the archive is untouched and the line is spared" {
+  set_time_limit(120s)
+  with_station(() => {
+    write_file("logs/cur", samples(1, 300))
+    expect fetch_with().exit_code == 0
+    write_file("logs/a", samples(1, 300) + samples(2, 10))
+    write_file("logs/b", samples(3, 310))
+    write_file("logs/cur", samples(4, 100))
+    write_file("archive/b", samples(3, 310)[..300])
+    write_file("archive/x", samples(4, 100))
+
+    _ = simulate(() => fetch_with("{have} --max-calls 2"))
+    run = fetch_with(have)
+    expect run.exit_code == 0 and reads(run).all(((_, offset, _)) => offset == 300)
+
+    power_loss()
+    expect ["a", "b", "cur"].all(name => is_delivered(name))
+    expect read_file_bytes("archive/b") == samples(3, 310)[..300]
+    expect read_file_bytes("archive/x") == samples(4, 100)
+  })
+}

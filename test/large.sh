@@ -12,3 +12,8 @@ diff -r logs out/files
 
 "$PROGRAM" fetch out --timeout 60s -- "$BIN/station" logs > delivered
 [ ! -s delivered ]
+
+# All of it again, from an archive.
+"$PROGRAM" fetch again --have out/files --timeout 60s -- "$BIN/station" logs > delivered 2> log
+diff -r logs again/files
+grep -q 'call 1 saved 0 bytes' log
