@@ -89,20 +89,28 @@ fn Archive.hash(edit self, at: Size) {
   @by_version.get_or_insert(version, []).push(at)
 }
 
+fn Archive.unhashed_start(self, name: Name, size: Size) -> Size? {
+  named = try @by_name.get(name)
+  named.first_where(at => @copies[at].stat.size < size and not @copies[at].is_hashed)
+}
+
 // Hashes one more of the copies that have a file's size, or that have its name and are shorter.
 // Returns false if none is left.
 pub fn Archive.hash_next(edit self, name: Name, size: Size) -> Bool {
-  if @by_name.get(name) is some(named)
-      and named.first_where(at => @copies[at].stat.size < size and not @copies[at].is_hashed)
-        is some(shorter) {
-    @hash(shorter)
-    return true
+  at = @unhashed_start(name, size) else {
+    edit same_size = @unhashed_by_size.get(size) else return false
+    same_size.pop() else return false
   }
 
-  edit same_size = @unhashed_by_size.get(size) else return false
-  next = same_size.pop() else return false
-  @hash(next)
+  @hash(at)
   true
+}
+
+// Whether a copy has this version of a file, or one that fits it has yet to be hashed.
+pub fn Archive.may_have(self, name: Name, version: Version) -> Bool {
+  @unhashed_start(name, version.size) is not none
+    or (@unhashed_by_size.get(version.size) is some(same_size) and not same_size.is_empty())
+    or (@by_version.get(version) is some(found) and found.any(at => @copies[at].version == version))
 }
 
 // What the copies with this name held, of those that have been hashed.

@@ -1,7 +1,7 @@
 // Calls the station, as often as it takes, and runs the fetcher's steps over the line.
 import io
 import tasks
-import /share/protocol
+import /share/protocol { Name }
 import ./fetcher { Fetcher }
 import ./line { CallEnd }
 import ./session { Login, Session }
@@ -22,16 +22,19 @@ pub data Plan {
   is_verbose: Bool,
 }
 
-// Repeats `part` until it returns false, and returns whether it ever returned true. A cancel stops
-// the work between two parts.
-fn work_in_parts<E>(part: fn() -> Bool fails E, after_each: fn() fails E) -> Bool {
-  var has_worked = false
-  while tasks.yield_now() and tasks.uncanceled(forever, part) {
-    has_worked = true
-    after_each()
-  }
+// Repeats `part` until it returns false. A cancel stops the work between two parts.
+fn work_in_parts<E>(part: fn() -> Bool fails E) {
+  while tasks.yield_now() and tasks.uncanceled(forever, part) {}
+}
 
-  has_worked
+// A large archive takes long to hash, and that mustn't keep the call up.
+fn reuse_in_call(edit work: Fetcher, console: Session, name: Name) {
+  work_in_parts(() => {
+    console.check_time()
+    work.reuse_some(name)
+  })
+
+  console.check_time()
 }
 
 fn converse(edit work: Fetcher, edit console: Session, plan: Plan) {
@@ -46,8 +49,8 @@ fn converse(edit work: Fetcher, edit console: Session, plan: Plan) {
   console.log_in(plan.login)
   var errors = 0
   while work.next_step() is some(step) {
-    if step.turn() is some(name)
-        and work_in_parts(() => work.reuse_some(name), () => console.check_time()) {
+    if step.turn() is some(name) and work.may_reuse(name) {
+      reuse_in_call(edit work, console, name)
       continue
     }
 
@@ -97,15 +100,13 @@ fn make_call(edit work: Fetcher, command: Command, plan: Plan) -> LogLine {
 fn hash_copies(edit work: Fetcher) {
   for name in work.unfinished() {
     tasks.uncanceled(forever, () => work.look_again(name))
-    _ = work_in_parts(() => work.hash_next(name), () => {})
+    work_in_parts(() => work.hash_next(name))
   }
 }
 
 // The files whose turn hasn't come needn't wait for another call.
 fn reuse_the_rest(edit work: Fetcher) {
-  for name in work.unfinished() {
-    _ = work_in_parts(() => work.reuse_some(name), () => {})
-  }
+  for name in work.unfinished() { work_in_parts(() => work.reuse_some(name)) }
 }
 
 // Calls until there's nothing left to ask for, or the plan says to stop. A cancel ends the waits on

@@ -146,6 +146,8 @@ pub fn Fetcher.look_again(edit self, name: Name) { @reuse.look_again(name) }
 // Hashes one more of the copies that fit the file. Returns false if none is left.
 pub fn Fetcher.hash_next(edit self, name: Name) -> Bool { @reuse.hash_next(@log.catalog, name) }
 
+pub fn Fetcher.may_reuse(self, name: Name) -> Bool { @reuse.has_work_for(@log.catalog, name) }
+
 // Does the next part of what can be done for a file without the station. Returns false if there was
 // nothing to do.
 pub fn Fetcher.reuse_some(edit self, name: Name) -> Bool {

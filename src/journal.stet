@@ -211,6 +211,13 @@ pub fn Journal.keep(edit self, checked: Checked) {
   @record([:piece(checked.piece)])
 }
 
+// Saves a piece that didn't come over the line.
+pub fn Journal.keep_reused(edit self, take piece: Piece) {
+  require @catalog.has_room_for(piece)
+
+  @record([:piece(piece)])
+}
+
 // Returns the names that have changed since the last call, or all of them at the first.
 pub fn Journal.take_changed(edit self) -> List<Name> { replace(edit @changed, Set()).keys() }
 

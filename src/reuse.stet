@@ -2,7 +2,6 @@
 // they no longer depend on where they came from.
 import /share/protocol { Name, Piece, Status, Version }
 import ./archive { Archive }
-import ./ask { Ask }
 import ./catalog { Catalog }
 import ./gaps { Span }
 import ./generation { Generation }
@@ -52,7 +51,7 @@ fn Reuse.fill(edit self, edit log: Journal, name: Name, place: Span, bytes: [u8]
       checksum: protocol.checksum(part),
     }
 
-    log.keep(Ask { name, version, span }.check(piece) else panic("the piece was cut to fit"))
+    log.keep_reused(piece)
     @bytes_filled += part.size
   }
 }
@@ -72,6 +71,13 @@ pub fn Reuse.take_from_map(edit self, edit log: Journal, name: Name) {
 }
 
 pub fn Reuse.look_again(edit self, name: Name) { @archive.look_again(name) }
+
+// Whether there's a copy to hash for the file, or bytes that it can take without a question.
+pub fn Reuse.has_work_for(self, known: Catalog, name: Name) -> Bool {
+  if not known.can_reuse(name) { return false }
+  version = known.files[name].current.version
+  @archive.may_have(name, version) or find_source(known, name, version) is not none
+}
 
 // Hashes one more of the copies that fit the file. Returns false if none is left.
 pub fn Reuse.hash_next(edit self, known: Catalog, name: Name) -> Bool {
