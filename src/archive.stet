@@ -130,6 +130,10 @@ fn Archive.read_copy(self, at: Size, version: Version) -> List<u8> {
 // Returns a version's bytes, if a copy that has been hashed still has them. One that doesn't is
 // forgotten.
 pub fn Archive.read(edit self, version: Version) -> List<u8>? {
+  claim if result is some(contents) {
+    contents.size == version.size and sha256.sha256(contents) == version.digest
+  }
+
   for at in try @by_version.get(version) {
     if @copies[at].version != version { continue }
     return @read_copy(at, version) catch failure {

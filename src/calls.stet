@@ -43,6 +43,13 @@ fn converse(edit work: Fetcher, edit console: Session, plan: Plan) {
     last Fetcher.next_step returned some(step) and request == step.request()
   }
 
+  // Nothing is read of a file while it may yet get bytes that we already have.
+  claim before Session.exchange(_, request) {
+    if request is :read(file, _, _, _) {
+      last Fetcher.may_reuse(_, checked) returned false and checked == file
+    }
+  }
+
   // Only an answer keeps the call up.
   claim before Session.note_good_reply(_, _) { last Fetcher.take_reply returned true }
 

@@ -242,6 +242,12 @@ pub fn Fetcher.next_step(self) -> Step? {
     step is :read(asked) and asked.is_newest(@log.catalog, @skipped())
   }
 
+  // A question comes before any more of its file is read, and never holds up newer data.
+  claim if result is some(:read(next)) { @question(next.name) is none }
+  claim if result is some(:question(file, _)) {
+    ask.newest(@log.catalog, @skipped(), @sizer.piece_bytes()) is some(next) and next.name == file
+  }
+
   claim if result is none { ask.is_nothing_left(@log.catalog, @set_aside) }
 
   if not @listing.place.is_finished { return :list(@listing.request(@sizer.page_files())) }
@@ -391,6 +397,12 @@ fn Fetcher.follow_change(edit self, status: Status) {
 
 // Records the change that an answer showed, and makes what use it can of that answer.
 fn Fetcher.settle_answer(edit self, answer: Status, latest: Status) {
+  // Saved pieces carry over only on the station's own word.
+  claim before Journal.note_seen(_, seen) {
+    seen == [latest]
+      or (old @log.catalog.files).get(latest.entry.name)?.current.pieces.is_empty() == true
+  }
+
   name = latest.entry.name
   current = @log.catalog.files[name].current
   has_outgrown = is_outgrown(answer, current, latest)

@@ -13,6 +13,7 @@ import ./gap_map
 import ./journal { Journal }
 import ./line { CannotDial }
 import ./output
+import ./reuse { Reuse }
 import ./session { Login }
 import ./stretches
 
@@ -47,6 +48,12 @@ claim before Journal.record(_, events) {
 }
 
 claim never uses Journal.note_failed_check except [output.finish]
+
+// Bytes are reused only where their claims say on what evidence.
+claim never uses Journal.keep_reused except [Reuse.fill]
+claim never uses Reuse.fill except [Reuse.take_copy, Reuse.take_saved]
+claim never uses Reuse.take_copy except [Reuse.take_whole, Reuse.take_answer]
+claim never uses Reuse.take_saved except [Reuse.take_from_map, Reuse.take_answer]
 
 // Recovers a field logger's data files through its text console.
 type Action =

@@ -31,12 +31,44 @@ pub fn Rotations.note_replaced(edit self, take generation: Replaced) {
 
 pub fn Rotations.move_to(edit self, listing: Size) { (@listing, @has_news) = (listing, false) }
 
+spec fn is_eligible(other: Replaced, name: Name, origin: Origin) -> Bool {
+  other.name != name and other.version.size < origin.size
+}
+
+spec fn is_no_better(one: Replaced, than: Replaced) -> Bool {
+  if one.saved_bytes != than.saved_bytes { return one.saved_bytes < than.saved_bytes }
+  one.name <= than.name
+}
+
 // Of the other files that were replaced in the listing where this one began, and that are shorter,
 // picks the one with the most saved bytes, and then the later name.
 pub fn Rotations.guess(self, name: Name) -> Version? {
+  claim if @origins.get(name) is some(start) and @replaced.get(start.listing) is some(all) {
+    if result is some(version) {
+      any chosen in all {
+        chosen.version == version and is_eligible(chosen, name, start) and every rival in all {
+          if is_eligible(rival, name, start) { is_no_better(rival, chosen) }
+        }
+      }
+    } else {
+      every rival in all { not is_eligible(rival, name, start) }
+    }
+  } else {
+    result is none
+  }
+
   origin = try @origins.get(name)
+  candidates = try @replaced.get(origin.listing)
   var best: read Replaced? = none
-  for other in try @replaced.get(origin.listing) {
+  for at, other in candidates {
+    invariant if best is some(chosen) {
+      candidates.has(chosen) and is_eligible(chosen, name, origin)
+    }
+
+    invariant every done in candidates[..at] {
+      if is_eligible(done, name, origin) { best is some(chosen) and is_no_better(done, chosen) }
+    }
+
     if other.name == name or other.version.size >= origin.size { continue }
     if best is some(rival)
         and (other.saved_bytes, other.name[..]) < (rival.saved_bytes, rival.name[..]) {

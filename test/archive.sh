@@ -45,3 +45,17 @@ ln -s links named
 "$PROGRAM" fetch other --have named -- "$BIN/station" station > delivered 2> log \
   || fail "the fetch didn't finish"
 [ "$(saves)" = 3000 ] || fail "a link was followed"
+
+# Hashing 100 GB of sparse copies keeps neither the call up past its time, nor the run past a signal.
+mkdir years
+head -c 10000000 /dev/urandom > station/a
+truncate -s 10000000 $(seq -f years/%g 10000)
+"$PROGRAM" fetch slow --have years --max-idle-time 2s -- \
+  sh -c 'trap : HUP; "$0" station; touch hung_up' "$BIN/station" 2> log &
+for _ in $(seq 150); do [ -e hung_up ] || sleep 0.1; done
+[ -e hung_up ] || { kill $!; fail "hashing kept the call up"; }
+start=$(date +%s)
+kill $!
+wait $! 2> /dev/null || true
+[ $(($(date +%s) - start)) -le 15 ] || fail "hashing held up the signal"
+grep -q 'within --max-idle-time' log || fail "the call ended some other way"
