@@ -146,15 +146,20 @@ pub fn Fetcher.look_again(edit self, name: Name) { @reuse.look_again(name) }
 // Hashes one more of the copies that fit the file. Returns false if none is left.
 pub fn Fetcher.hash_next(edit self, name: Name) -> Bool { @reuse.hash_next(@log.catalog, name) }
 
-pub fn Fetcher.may_reuse(self, name: Name) -> Bool { @reuse.has_work_for(@log.catalog, name) }
+// A copy of a file that has changed may be a stale one, so the change is looked into first.
+pub fn Fetcher.may_reuse(self, name: Name) -> Bool {
+  not @changed.has(name) and @reuse.has_work_for(@log.catalog, name)
+}
 
 // Does the next part of what can be done for a file without the station. Returns false if there was
 // nothing to do.
 pub fn Fetcher.reuse_some(edit self, name: Name) -> Bool {
+  claim if succeeds and (old self).is_sure_to_list() { @is_sure_to_list() }
+  claim if old @listing.is_inherited and not @listing.is_inherited { @listing.place == Place {} }
+
+  if not @may_reuse(name) { return false }
   if @hash_next(name) { return true }
-  before = @reuse.bytes_filled
   @reuse.take_whole(edit @log, name)
-  if @reuse.bytes_filled == before { return false }
   @finish(name)
   @list_again_if_due()
   true
@@ -420,12 +425,13 @@ fn Fetcher.take_answer(edit self, name: Name, size: Size, reply: Reply) -> Bool 
   claim if succeeds and not result { identical(self, old self) }
 
   match reply {
-    :status(answer) if is_about(answer, name, size) => if answer.entry.version
-        == @log.catalog.files[name].current.version {
+    :status(answer) if not is_about(answer, name, size) => return false
+    :status(answer) if answer.entry.version == @log.catalog.files[name].current.version => {
       @reuse.take_answer(edit @log, answer)
       @outgrown.swap_remove(name)
       @finish(name)
-    } else {
+    }
+    :status(answer) => {
       @changed.add(name)
       @held_answer = answer
       @outgrown.increment(name)

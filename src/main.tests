@@ -1111,6 +1111,13 @@ test "a copy of what a file used to be gives nothing" {
     _ = fetch_part_of_a()
     write_file("archive/a", samples(1, 5000))
     write_file("logs/a", samples(2, 5000))
+
+    // This call is cut between the listing and the stat.
+    if each(false, true) {
+      cut = fetch_with("{have} --max-calls 1", "--hang-up-after 400")
+      expect answered(cut, "").size == 1 and reused(cut) == 0
+    }
+
     expect totals(fetch_with(have)) == (0, 5000, 0) and is_delivered("a")
   })
 }
