@@ -4,10 +4,11 @@
 - **Should the guess at a renamed file reach further?** The ticket ties it to a file that was
   *replaced*, in the *same listing*. So a file that grew and was renamed is read again in full if
   nothing took its old name, or if it was renamed in mid-listing and its two names show in different
-  listings. That's likeliest where a listing takes several calls.
-- **May a file that never stops growing take its start on weaker evidence?** An answer comes with the
-  file's digest at that moment. If that differs at every command, no digest ties the answer to the
-  pieces that are already saved. Rule 10 then wins over rule 11, and the start is read over the
+  listings. That's likeliest where a listing takes several calls. And where `log` became `log.1`
+  and a read of `log.1` shows that first, it's read over the line until the next listing is due.
+- **May a file that never stops growing take its start on weaker evidence?** An answer comes with
+  the file's digest at that moment. If that differs at every command, no digest ties the answer to
+  the pieces that are already saved. Rule 10 then wins over rule 11, and the start is read over the
   line. A file with no saved pieces isn't affected.
 
 ## Rules that must always hold
@@ -44,7 +45,8 @@
   in a row.
 - A run ends when it has all that its own last listing showed. It doesn't follow a growing file.
 - The bookmark is saved as each call ends, so after a kill the next run goes by the call before. If
-  it's missing, or with a warning if it's damaged, the listing and the piece size start over.
+  the killed call had found a new or replaced file, the listing starts over. If the bookmark is
+  missing, or with a warning if it's damaged, the listing and the piece size start over.
 - Pieces are from 32 bytes to 32 KB, apart from the last of a gap. A folder's first run starts at
   600 bytes, and each later one at the size that the last ended with, even if the line has changed.
 - While it waits for a prompt, it presses Enter each time the line is quiet for `--timeout`, even
@@ -64,21 +66,23 @@
 - A file that has failed its final check waits in the same way in later runs, and reuses nothing,
   until it has been delivered or replaced. An unreadable file is still tried in its turn.
 - A whole copy is taken when its file's turn comes, or else as the call ends. A generation that's
-  known to be replaced or gone takes nothing, though it still gives what it has.
+  known to be replaced or gone takes nothing, though it still gives what it has. Until a listing
+  shows that, a copy of it can still complete and deliver it.
 - The archive is listed once, as a run starts, so a copy that's added later waits for the next run.
   Before each call, one with the name of a file with gaps is hashed again if its size or time has
   changed. One that no longer has the bytes that were hashed gets a warning, and is passed over. An
   unreadable copy gets its warning only if its name or size fits.
 - A file's start is asked about in its turn, before any more of it is read, and only if a yes would
   fill a gap. Shorter copies and the guess at a renamed file go together, the longest first. A no is
-  kept in the journal, and holds for those contents until the file is replaced.
+  kept in the journal, and holds for those contents until the file is replaced. A yes is asked for
+  again only if its bytes weren't all saved, as after a crash.
 - An answer that shows that the file has changed counts only once the change has been looked into.
-  After three in a row that the file has outgrown, it's read over the line, until a listing shows it
-  unchanged or it's replaced.
+  It's asked for again if the run ends or a listing comes first. After three in a row that the file
+  has outgrown, it's read over the line, until a listing shows it unchanged or it's replaced.
 - A replacement that a read or a question shows counts as part of the next listing. For the guess,
   "shorter" goes by the size that the new generation was first seen with.
-- Reusing bytes during a call counts toward `--max-idle-time`, which is checked after each file.
-  What's left is done after the hang-up. After a signal, it's left for the next run.
+- Reusing bytes during a call counts toward `--max-idle-time`, which is checked after each file or
+  page. What's left is done after the hang-up. After a signal, it's left for the next run.
 - A replaced file or one that has gone doesn't affect the exit code, whatever gaps it has.
 - A file that has grown or been replaced keeps its old copy in `files/` until the new one is whole.
   A crash just as they change places leaves the old one in `earlier/`, and the next run delivers.

@@ -40,6 +40,37 @@ last. So runs that are too short for a whole listing still exit with 1 after eve
 A listing takes about 100 bytes a file, and comes after the rest of any that the last run began, so
 runs that are only just long enough for one may keep exiting with 1 too. Allow one run more calls.
 
+## What it doesn't fetch
+
+    tmp/fieldfetch fetch data/again --have data/recovered/files -- \
+      tmp/station data/logger --password lava
+
+`--have ARCHIVE` names a folder of copies, at any depth, which may be stale, cut short or damaged.
+It's never changed, links inside it aren't followed, and a copy is read only if its name or size
+fits a file with gaps. If it isn't a readable folder, or it and the output folder are the same or
+one is inside the other, `fetch` exits with 2 before dialing.
+
+- A copy with a file's size and SHA-256 completes it, whatever its name, with no further command.
+- A shorter copy with the same name gives the file's start, if the station confirms it. That takes
+  one `stat`, when the file's turn comes. The longest is tried first, and a no is remembered.
+
+Renamed files are recognized with or without an archive:
+
+- A file with the size and SHA-256 of a generation on the map takes that one's saved bytes.
+- When a listing shows that a file was replaced, each other file that's new or replaced in that
+  listing is asked whether it begins with the old one, and takes its saved bytes if so.
+- **That's one guess for each file.** Of the replaced files that are shorter than it, the guess is
+  the one with the most saved bytes, and then the later name. So where several files grew and were
+  renamed at once, some may be read again in full. So is one whose old name no new file took.
+
+Reused bytes fill only gaps, and are saved progress like any other, so they outlast the archive.
+`call N saved X bytes` doesn't count them: a run that reused any ends with `reused X bytes`. A file
+that fails its final check is fetched again from the line alone, after the others.
+
+Each run hashes anew the copies that fit. If years of files have the same size as one that's
+missing, that's all of them: 60,000 copies of 20 KB took 2 s from the disk's cache. A call that
+this keeps past `--max-idle-time` is hung up, and the work goes on without it.
+
 ## What it delivers
 
 | In the output folder | What it is |
@@ -48,7 +79,7 @@ runs that are only just long enough for one may keep exiting with 1 too. Allow o
 | `earlier/NAME/1`, `2`, … | What was in `files/NAME` before a different file took its place |
 | `partial/NAME/gen1.START-END` | Each unbroken stretch of a generation that still has gaps |
 | `gaps.txt` | The map, as of the end of the last call. `fieldfetch map` prints it as of now |
-| `fieldfetch.journal` | Every piece that was kept. Resuming needs it |
+| `fieldfetch.journal` | Every piece that was kept or reused. Resuming needs it |
 | `fieldfetch.bookmark` | The last call's place in the listing, and its piece size. It only saves time |
 
     # name generation state saved/size gaps
@@ -97,9 +128,16 @@ Proved, for every input:
   It has one for each file that's recorded as never read. Making and clearing that record, the
   other states, and the spelling of names, are only tested.
 - Each read that's sent is for the end of the newest gap, among the files that haven't gone, been
-  left for the next run or been put behind the others for starting over four times. A tie goes to
-  the later name, and then to the later gap. Which time a gap gets, and which files are left or put
-  behind, is only tested.
+  left for the next run, or been put behind the others for starting over four times or failing
+  their check. A tie goes to the later name, and then to the later gap. Which time a gap gets, and
+  which files are left or put behind, is only tested.
+- A question about a file's start is only for the file that would be read next, and no read is sent
+  while one is due. Which are due, and that no byte that could be reused is read, is only tested.
+- Bytes are reused only from a source with the file's own size and SHA-256, or with those that a
+  reply about that very version gives for its start. They keep their positions, and never go to a
+  file that's marked as gone or as having failed its check. Setting those marks is only tested.
+- The guess at a renamed file follows the rule above, among the files that are recorded as replaced
+  in its listing. Which those are is only tested.
 - An error never makes pieces larger, and a success never makes them smaller. That they do shrink
   and grow is only tested.
 - `fetch` exits with 0 only if it has finished a listing of its own, every file that it knows of has
@@ -111,15 +149,22 @@ Proved, for every input:
 Checked as it runs, with a proof that the check can't be skipped:
 - A file that's delivered has no gaps, and its bytes match the station's size and SHA-256. That they
   go to the right path is only tested, here and below.
+- What's taken from a copy is hashed again after it's been read for saving, so a copy that changes
+  during the run gives no wrong byte.
 - A stretch that's written to `partial/` fills the span in its name, and each byte comes from that
-  position in one of its generation's pieces. These have passed their CRC-32s, but no SHA-256.
+  position in one of its generation's pieces. Those that came over the line, under any name, have
+  passed their CRC-32s, but no SHA-256.
 - No file in `partial/` is overwritten. Apart from the leftovers of an interrupted save, none is
   removed unless the same bytes have just been read from the journal.
+
+The limits in package.stet let the program only read the archive, and are enforced as it runs.
+Refusing an archive that overlaps the output folder is only tested.
 
 Only tested: the console's and the journal's text formats, logging in, redialing, that one-call runs
 get about as much as one long run, which files are in `partial/` and `earlier/`, and that saved
 progress outlasts hang-ups, kills, power cuts, a failing disk and a damaged record. The tests run
 the real fetcher against the real station, on a simulated machine and through a real
-pseudo-terminal. One draws histories in which files grow, shrink, are replaced, go and come back,
-over a line with noise and hang-ups, and compares the order of the reads and the whole output folder
-with a plain model. No real modem or logger has been tried.
+pseudo-terminal. One draws histories in which files grow, shrink, are replaced or renamed, go and
+come back, over a line with noise and hang-ups, and compares the order of the reads and questions
+and the whole output folder with a plain model. Another draws archives, and counts the bytes that
+cross the line. No real modem or logger has been tried.
