@@ -1377,3 +1377,16 @@ test "whatever fails while bytes are reused, the archive is untouched and the li
     expect read_file_bytes("archive/x") == samples(4, 100)
   })
 }
+
+test "where several files of one size rotate, each new one gets one guess" {
+  with_station(() => {
+    for at, name in file_names { write_file("logs/{name}", samples(at, 1000)) }
+    expect fetch_with().exit_code == 0
+    write_file("logs/a", samples(3, 10))
+    write_file("logs/b", samples(0, 1000) + samples(4, 100))
+    write_file("logs/c", samples(1, 1000) + samples(5, 100))
+
+    // The tie goes to the later name, which is right for c and wrong for b.
+    expect totals(fetch_with()) == (0, 10 + 1100 + 100, 1000)
+  })
+}

@@ -139,6 +139,7 @@ fn Recovery.see(edit self, station: Map<Text, StationFile>, name: Str) {
 // The contents that a file's start has to be asked about, before any more of it is read.
 pub fn Recovery.question(self, name: Str) -> List<u8>? {
   file = @files[name]
+  if file.first_listing == @listings_ended { return none }
   shorter = @replacements.filter(other => {
     other.listing == file.first_listing
       and other.name != name
@@ -163,11 +164,7 @@ pub fn Recovery.stat(edit self, station: Map<Text, StationFile>, name: Str, base
   if @changed.has(name) {
     @look_into_change(station, name)
     @share()
-    if station.has(name) {
-      @answer(name, base)
-      if @held_question.take() is some(size) { @answer(name, size) }
-    }
-
+    if @held_question.take() is some(size) { @answer(name, size) }
     return true
   }
 

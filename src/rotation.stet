@@ -43,7 +43,9 @@ spec fn is_no_better(one: Replaced, than: Replaced) -> Bool {
 // Of the other files that were replaced in the listing where this one began, and that are shorter,
 // picks the one with the most saved bytes, and then the later name.
 pub fn Rotations.guess(self, name: Name) -> Version? {
-  claim if @origins.get(name) is some(start) and @replaced.get(start.listing) is some(all) {
+  claim if @origins.get(name) is some(start)
+      and start.listing < @listing
+      and @replaced.get(start.listing) is some(all) {
     if result is some(version) {
       any chosen in all {
         chosen.version == version and is_eligible(chosen, name, start) and every rival in all {
@@ -58,6 +60,7 @@ pub fn Rotations.guess(self, name: Name) -> Version? {
   }
 
   origin = try @origins.get(name)
+  if origin.listing >= @listing { return none }  // A better guess may yet turn up.
   candidates = try @replaced.get(origin.listing)
   var best: read Replaced? = none
   for at, other in candidates {

@@ -11,6 +11,8 @@ test "the guess is the shorter file with the most saved bytes, and then the late
   rotations.replace_file("a", "aaaa", 3)
   rotations.replace_file("c", "cccc", 2)
   rotations.replace_file("d", "ddddd", 5)
+  expect rotations.guess("new") is none
+  rotations.move_to(2)
   expect rotations.guess("new") == Version.of("bbb")
   expect rotations.guess("b") == Version.of("aaaa")
 }
@@ -23,6 +25,7 @@ test "a file that was replaced in another listing is no guess" {
   rotations.replace_file("a", "aaaa", 4)
   rotations.move_to(3)
   rotations.note_start("after", 5)
+  rotations.move_to(4)
   expect rotations.guess("before") is none and rotations.guess("after") is none
 }
 
@@ -30,5 +33,6 @@ test "a journal from before listings were numbered gives no guess" {
   var rotations = Rotations.new()
   rotations.note_start("new", 5)
   rotations.replace_file("a", "aaaa", 4)
+  rotations.move_to(1)
   expect rotations.guess("new") is none
 }
