@@ -3,9 +3,9 @@
 ## Open questions
 - **Should the guess at a renamed file reach further?** The ticket ties it to a file that was
   *replaced*, in the *same listing*. So a file that grew and was renamed is read again in full if
-  nothing took its old name, or if it was renamed in mid-listing and its two names show in different
-  listings. That's likeliest where a listing takes several calls. And where `log` became `log.1`
-  and a read of `log.1` shows that first, it's read over the line until the next listing is due.
+  nothing took its old name, or if its two names show in different listings, as when it's renamed in
+  mid-listing or one is unreadable for a while. And where `log` became `log.1` and a read of `log.1`
+  shows that first, it's read over the line until the next listing is due.
 - **May a file that never stops growing take its start on weaker evidence?** An answer comes with
   the file's digest at that moment. If that differs at every command, no digest ties the answer to
   the pieces that are already saved. Rule 10 then wins over rule 11, and the start is read over the

@@ -1367,9 +1367,14 @@ test "whatever fails while bytes are reused, the archive is untouched and the li
     write_file("archive/b", samples(3, 310)[..300])
     write_file("archive/x", samples(4, 100))
 
-    _ = simulate(() => fetch_with("{have} --max-calls 2"))
+    first = simulate(() => fetch_with("{have} --max-calls 2"))
     run = fetch_with(have)
-    expect run.exit_code == 0 and reads(run).all(((_, offset, _)) => offset == 300)
+    expect run.exit_code == 0
+
+    // There's no guess if the station couldn't read both names for the same listing.
+    has_guess =
+      not ["a", "cur"].any(name => first.stderr.contains(": {name} is left for the next run"))
+    expect reads(run).all(((name, offset, _)) => offset == 300 or (name == "a" and not has_guess))
 
     power_loss()
     expect ["a", "b", "cur"].all(name => is_delivered(name))

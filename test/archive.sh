@@ -46,7 +46,7 @@ ln -s links named
   || fail "the fetch didn't finish"
 [ "$(saves)" = 3000 ] || fail "a link was followed"
 
-# Hashing 100 GB of sparse copies keeps neither the call up past its time, nor the run past a signal.
+# Hashing 100 GB of sparse copies holds up neither the hang-up nor a signal.
 mkdir years
 head -c 10000000 /dev/urandom > station/a
 truncate -s 10000000 $(seq -f years/%g 10000)
