@@ -1,5 +1,6 @@
 // These tests run the real fetcher against the real station, on a simulated machine.
 import io
+import json
 import random
 import tasks
 import unix
@@ -494,18 +495,47 @@ const longest_listing = 700  // the bytes of three pages, each with one file
 
 fn number_in(word: Str) -> Int { word.to_int() else panic("the command has a number there") }
 
+// Noise can change a command's count, and the station then sends a true page of another length.
+// Where it ended shows in what the fetcher asked next, or else in its bookmark.
+fn noisy_page_size(names: [Text], after: Str, later_lines: [Str]) -> Int {
+  last: Text? = match later_lines.first_where(text => not text.starts_with("fieldfetch:")) {
+    some(next) => if next.cut(':').0.words().list() is ["ls", _, name] { name } else { none }
+    none => {
+      saved = read_file("out/fieldfetch.bookmark") else panic("each call saves a bookmark")
+      (json.try_decode<Bookmark>(saved) else panic("the bookmark is intact")).listing.after
+    }
+  }
+
+  end = last else return names.size
+  names.count(name => after < name <= end)
+}
+
 // Takes the model through the commands that a run had answered.
-fn fetch_and_compare(edit model: Recovery, logger: Logger, calls: Int, line: Str) {
-  run = fetch_with("-v --max-calls {calls}", line)
+fn fetch_and_compare(
+  edit model: Recovery,
+  logger: Logger,
+  calls: Int,
+  errors: ErrorsIn10000,
+  line: Str,
+) {
+  run = fetch_with("-v --max-calls {calls}", "--noise {F64(errors) / 10_000.0} {line}")
   model.begin_run()
   var has_begun_listing = false
-  for command in run.stderr.lines().filter_map(text => text.strip_suffix(": ok")) {
+  lines = run.stderr.lines()
+  for at, text in lines {
+    command = text.strip_suffix(": ok") else continue
     match command.words().list() {
-      ["ls", count] => {
-        model.list(logger.files, number_in(count), "")
-        has_begun_listing = true
+      ["ls", count, ..] => {
+        after = command.words().get(2) else ""
+        size = if errors == 0 {
+          number_in(count)
+        } else {
+          noisy_page_size(logger.files.keys(), after, lines[at + 1..])
+        }
+
+        model.list(logger.files, size, after)
+        if after == "" { has_begun_listing = true }
       }
-      ["ls", count, after] => model.list(logger.files, number_in(count), after)
       ["stat", name, base] => expect model.stat(logger.files, name, number_in(base))
       ["read", name, offset_word, length_word, _] => {
         // An earlier run's listing serves only for the data that's due before the next one.
@@ -550,12 +580,18 @@ fn check_history(rounds: [Round]) {
         if round.pause { logger.pause() }
       }
 
-      line = "--noise {F64(round.errors) / 10_000.0} --hang-up-after {round.call_bytes}"
-      fetch_and_compare(edit model, logger, if round.second_call { 2 } else { 1 }, line)
+      line = "--hang-up-after {round.call_bytes}"
+      fetch_and_compare(
+        edit model,
+        logger,
+        if round.second_call { 2 } else { 1 },
+        round.errors,
+        line,
+      )
       logger.pause()
     }
 
-    fetch_and_compare(edit model, logger, 1, "")
+    fetch_and_compare(edit model, logger, 1, 0, "")
     for name, file in logger.files { expect read_file_bytes("out/files/{name}") == file.contents }
   })
 }
