@@ -196,6 +196,9 @@ fn Recovery.look_into_change(edit self, station: Map<Text, StationFile>, name: S
   had = copy @files[name].current().contents
   if station.get(name) is some(now) and (now.contents == had or not now.contents.starts_with(had)) {
     @files[name].restarts += 1
+  } else if station.has(name) and not @files[name].is_gone {
+    // It has only grown, so what others have of its old contents is its own.
+    @take_saved(name, had)
   }
 
   @see(station, name)
