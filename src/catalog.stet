@@ -106,10 +106,12 @@ fn History.see(edit self, status: Status) {
 // Has to come before the status is applied.
 fn Catalog.note_rotation(edit self, status: Status) {
   name = status.entry.name
-  if @files.get(name)?.current is some(last) {
+  if @files.get(name) is some(history) {
+    last = history.current
+    position = history.earlier.size
     if last.compare(status) is not :replaced { return }
     saved_bytes = last.version.size - last.gaps.missing_bytes()
-    @rotations.note_replaced(Replaced { name, version: last.version, saved_bytes })
+    @rotations.note_replaced(Replaced { name, position, version: last.version, saved_bytes })
   }
 
   @rotations.note_start(name, status.entry.version.size)

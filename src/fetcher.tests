@@ -280,3 +280,16 @@ test "a kill between a rotated file's two names doesn't lose the guess" {
   _ = next.call_station(100)
   expect next.has_everything() and next.bytes_saved == 1
 }
+
+test "a confirmed guess isn't asked about again when the old contents come back" {
+  long = "tremor".repeat(200)
+  Fs.write_file("logs/z", long)
+  var work = Fetcher.open("out")
+  _ = work.call_station(2)
+  Fs.write_file("logs/z", "")
+  expect work.call_changing_station(3, _ => long + "s")[2] == "stat a 1200"
+
+  Fs.write_file("logs/z", long)
+  expect not work.call_changing_station(100, _ => long + "s").has("stat a 1200")
+  expect work.has_everything()
+}

@@ -148,8 +148,9 @@ pub fn Recovery.question(self, name: Str) -> List<u8>? {
 
   ranked =
     shorter.sorted_by(other => (other.generation.is_saved.count(saved => saved), other.name[..]))
-  guess = (try ranked.last()).generation.contents
-  if file.was_asked_about or @supply(name, guess).is_empty() { none } else { guess }
+  guess = (try ranked.last()).generation
+  would_fill = @supply(name, guess.contents).any(at => guess.is_saved[at])
+  if would_fill and not file.was_asked_about { guess.contents } else { none }
 }
 
 fn Recovery.answer(edit self, name: Str, size: Int) {

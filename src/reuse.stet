@@ -149,8 +149,12 @@ fn Reuse.possible_starts(self, known: Catalog, name: Name) -> List<Version> {
     version.size < history.current.version.size and history.current.has_gap_before(version.size)
   })
 
-  if known.rotations.guess(name) is some(guess) and find_source(known, name, guess) is not none {
-    starts.push(guess)
+  if known.rotations.guess(name) is some(guess) {
+    // A replaced generation gains no bytes, so after a yes it has none left to ask about.
+    replaced = known.files[guess.name].earlier[guess.position]
+    if useful_span(replaced, guess.version, history.current) is not none {
+      starts.push(guess.version)
+    }
   }
 
   starts.filter(version => not history.ruled_out.has(version))

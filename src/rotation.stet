@@ -2,8 +2,8 @@
 // after it has grown, and starts another under the old name.
 import /share/protocol { Name, Version }
 
-// A generation as it was when it was replaced.
-pub data Replaced { name: Name, version: Version, saved_bytes: Size }
+// A generation as it was when it was replaced. `position` is its place among those of its name.
+pub data Replaced { name: Name, position: Size, version: Version, saved_bytes: Size }
 
 // The listing in which a file's current generation began, and its size then.
 data Origin { listing: Size, size: Size }
@@ -42,15 +42,13 @@ spec fn is_no_better(one: Replaced, than: Replaced) -> Bool {
 
 // Of the other files that were replaced in the listing where this one began, and that are shorter,
 // picks the one with the most saved bytes, and then the later name.
-pub fn Rotations.guess(self, name: Name) -> Version? {
+pub fn Rotations.guess(self, name: Name) -> Replaced? {
   claim if @origins.get(name) is some(start)
       and start.listing < @listing
       and @replaced.get(start.listing) is some(all) {
-    if result is some(version) {
-      any chosen in all {
-        chosen.version == version and is_eligible(chosen, name, start) and every rival in all {
-          if is_eligible(rival, name, start) { is_no_better(rival, chosen) }
-        }
+    if result is some(chosen) {
+      all.has(chosen) and is_eligible(chosen, name, start) and every rival in all {
+        if is_eligible(rival, name, start) { is_no_better(rival, chosen) }
       }
     } else {
       every rival in all { not is_eligible(rival, name, start) }
@@ -81,5 +79,5 @@ pub fn Rotations.guess(self, name: Name) -> Version? {
     best = other
   }
 
-  best?.version
+  copy try best
 }

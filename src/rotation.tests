@@ -1,5 +1,5 @@
 fn Rotations.replace_file(edit self, name: Name, contents: Str, saved_bytes: Size) {
-  @note_replaced(Replaced { name, version: Version.of(contents), saved_bytes })
+  @note_replaced(Replaced { name, position: 0, version: Version.of(contents), saved_bytes })
   @note_start(name, 5)
 }
 
@@ -13,8 +13,8 @@ test "the guess is the shorter file with the most saved bytes, and then the late
   rotations.replace_file("d", "ddddd", 5)
   expect rotations.guess("new") is none
   rotations.move_to(2)
-  expect rotations.guess("new") == Version.of("bbb")
-  expect rotations.guess("b") == Version.of("aaaa")
+  expect rotations.guess("new")?.version == Version.of("bbb")
+  expect rotations.guess("b")?.version == Version.of("aaaa")
 }
 
 test "a file that was replaced in another listing is no guess" {
