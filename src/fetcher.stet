@@ -159,10 +159,15 @@ pub fn Fetcher.reuse_some(edit self, name: Name) -> Bool {
 
   if not @may_reuse(name) { return false }
   if @hash_next(name) { return true }
-  @reuse.take_whole(edit @log, name)
-  @finish(name)
+  @take_whole(name)
   @list_again_if_due()
   true
+}
+
+fn Fetcher.take_whole(edit self, name: Name) {
+  before = @reuse.bytes_filled
+  @reuse.take_whole(edit @log, name)
+  if @reuse.bytes_filled > before { @finish(name) }
 }
 
 fn Fetcher.take_from_map(edit self, name: Name) {
@@ -387,7 +392,7 @@ fn is_outgrown(answer: Status, current: Generation, latest: Status) -> Bool {
 fn Fetcher.follow_change(edit self, status: Status) {
   name = status.entry.name
   if @log.catalog.files[name].current.compare(status) is :grown {
-    @reuse.take_whole(edit @log, name)  // Its old digest is about to leave the map.
+    @take_whole(name)  // Its old digest is about to leave the map.
   } else {
     @note_restart(name)
     @outgrown.swap_remove(name)

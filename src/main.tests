@@ -1293,6 +1293,7 @@ test "the stat that shows that a file has grown also settles a copy of its old s
     run = fetch_with(have)
     expect totals(run) == if is_true { (0, 100, offset) } else { (0, offset + 100, 0) }
     expect answered(run, "stat") == ["stat a 5000"]
+    expect run.stdout.contains("delivered a (5,000 bytes)") == is_true
   })
 }
 
