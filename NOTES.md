@@ -1,15 +1,11 @@
 # Notes
 
 ## Open questions
-- **Should the guess at a renamed file reach further?** The ticket ties it to a file that was
-  *replaced*, in the *same listing*. So a file that grew and was renamed is read again in full if
-  nothing took its old name, or if its two names show in different listings, as when it's renamed in
-  mid-listing or one is unreadable for a while. And where `log` became `log.1` and a read of `log.1`
-  shows that first, it's read over the line until the next listing is due.
-- **May a file that never stops growing take its start on weaker evidence?** An answer comes with
-  the file's digest at that moment. If that differs at every command, no digest ties the answer to
-  the pieces that are already saved. Rule 10 then wins over rule 11, and the start is read over the
-  line. A file with no saved pieces isn't affected.
+- **Is one `stat` worth it for a file that isn't chosen, and that's listed as longer than it was?**
+  Only that can tell whether it has grown or been replaced, and the ticket says that it isn't asked
+  about. So it keeps its saved bytes until a run chooses it, and the map says that it has `changed`,
+  for the sake of rule 5. Till then it doesn't count as replaced, so a chosen file that it was
+  renamed to is read in full.
 
 ## Rules that must always hold
 1. A piece is kept only if it has the position and the length that were asked for, and its checksum
@@ -18,9 +14,10 @@
 3. A file gets its final name only when it has no gaps, and is byte for byte what the station had.
 4. A hang-up never discards saved progress. Nor does a kill, a power cut or a replaced file.
 5. The map shows exactly the bytes that are still missing.
-6. The newest missing data is asked for first.
+6. The newest missing data of the chosen files is asked for first. Without `--only`, all are chosen.
 7. Stopping between calls costs no progress: one-call runs get about as much as one run of as many.
-8. Exit 0 means that this run listed every file, and all that the station still has are delivered.
+8. Exit 0 means that this run listed every file, and every chosen one that the station still has is
+   delivered.
 9. No call stays up without a good reply for longer than `--max-idle-time`, plus the time to hang
    up.
 10. A byte is reused only if the station's SHA-256 shows that its source belongs at that place in
@@ -28,6 +25,7 @@
 11. No byte that the rules for the archive and for renamed files can supply is read over the line,
     however the work is split into calls and runs.
 12. The archive is never changed.
+13. No data of a file that isn't chosen is read over the line.
 
 ## Other rules
 - Generations go by contents. A file has *grown* if it still begins with all the bytes that it had,
@@ -43,7 +41,15 @@
   changes that it showed, and fetches the data that's due. Until then, "newest" goes by that
   listing. A listing of its own always follows, and the last run's doesn't count among the two cut
   in a row.
-- A run ends when it has all that its own last listing showed. It doesn't follow a growing file.
+- A run ends when it has all the chosen files that its own last listing showed. It doesn't follow a
+  growing file.
+- A file that isn't chosen gets no `stat`, even if it has changed. It has been replaced if it's
+  listed as no longer than it was, and has grown if it was empty. Otherwise its change waits for a
+  run that chooses it, or for a call that ends with all of its listed contents at hand.
+- A file that isn't chosen gets no warning for being unreadable or replaced, and the run leaves its
+  count of replacements as it was.
+- `no file matches` goes by the run's last whole listing, even if a later one was cut off, unless
+  that showed a match. A pattern that's given twice gets one line.
 - The bookmark is saved as each call ends, so after a kill the next run goes by the call before. If
   the killed call had found a new or replaced file, the listing starts over. If the bookmark is
   missing, or with a warning if it's damaged, the listing and the piece size start over.
@@ -59,8 +65,8 @@
   so it includes the time to save it. A read that it cuts off makes the pieces smaller.
 - A file is left for the next run if the station can't read it, if it's replaced four times in one
   run without being delivered, or if it fails its final check. In that last case all of its pieces
-  are fetched again. The exit code is then 1, as long as the file is still there and is unreadable
-  or has gaps.
+  are fetched again. The exit code is then 1, as long as the file is chosen, is still there, and is
+  unreadable or has gaps.
 - A file that's replaced four times over several runs without being delivered waits until no other
   has data to fetch. The count starts again once a run has nothing left to ask for.
 - A file that has failed its final check waits in the same way in later runs, and reuses nothing,
