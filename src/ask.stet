@@ -2,6 +2,7 @@
 import crc
 import /share/protocol { Name, Piece, Reply, Request, Version }
 import ./catalog { Catalog, History }
+import ./choice { Choice }
 import ./gaps { Gap, Span }
 
 pub data Ask { name: Name, version: Version, span: Span }
@@ -9,10 +10,13 @@ pub data Ask { name: Name, version: Version, span: Span }
 // A piece that's exactly what was asked for. Only `Ask.check` makes one.
 pub check Checked { pub piece: read Piece }
 
-// Whether nothing is missing from the files that the station has, apart from those to be skipped.
-pub spec fn is_nothing_left(catalog: Catalog, skipped: Set<Name>) -> Bool {
+// Whether nothing is missing from the station's chosen files, apart from those to be skipped.
+pub spec fn is_nothing_left(catalog: Catalog, chosen: Choice, skipped: Set<Name>) -> Bool {
   every name, history in catalog.files {
-    history.is_gone or skipped.has(name) or history.current.gaps.list.is_empty()
+    history.is_gone
+      or not chosen.has(name)
+      or skipped.has(name)
+      or history.current.gaps.list.is_empty()
   }
 }
 
@@ -23,9 +27,10 @@ spec fn is_no_newer(name: Name, gap: Gap, than_name: Name, than: Gap) -> Bool {
 }
 
 // Whether this is the end of a gap that can be fetched, and no other such gap is newer.
-pub spec fn Ask.is_newest(self, catalog: Catalog, skipped: Set<Name>) -> Bool {
+pub spec fn Ask.is_newest(self, catalog: Catalog, chosen: Choice, skipped: Set<Name>) -> Bool {
   catalog.files.get(@name) is some(history)
     and not history.is_gone
+    and chosen.has(@name)
     and not skipped.has(@name)
     and @version == history.current.version
     and any gap in history.current.gaps.list {
@@ -33,39 +38,44 @@ pub spec fn Ask.is_newest(self, catalog: Catalog, skipped: Set<Name>) -> Bool {
         and gap.span.end == @span.end
         and every name, file in catalog.files {
           file.is_gone
+            or not chosen.has(name)
             or skipped.has(name)
             or every other in file.current.gaps.list { is_no_newer(name, other, @name, gap) }
         }
     }
 }
 
-// Returns a file's newest gap, unless the station no longer has the file or it's to be skipped.
-fn wanted_gap(name: Name, history: History, skipped: Set<Name>) -> Gap? {
+// Returns a chosen file's newest gap, unless the station no longer has it or it's to be skipped.
+fn wanted_gap(name: Name, history: History, chosen: Choice, skipped: Set<Name>) -> Gap? {
   claim (result is none)
-    == (history.is_gone or skipped.has(name) or history.current.gaps.is_empty())
+    == (history.is_gone
+      or not chosen.has(name)
+      or skipped.has(name)
+      or history.current.gaps.is_empty())
   claim if result is some(gap) {
     history.current.gaps.list.has(gap) and every other in history.current.gaps.list {
       other.modified <= gap.modified and other.span.end <= gap.span.end
     }
   }
 
-  if history.is_gone or skipped.has(name) { none } else { copy history.current.gaps.list.last() }
+  gap = try history.current.gaps.list.last()
+  if history.is_gone or skipped.has(name) or not chosen.has(name) { none } else { gap }
 }
 
-fn newest_gap(catalog: Catalog, skipped: Set<Name>) -> (Name, Gap)? {
+fn newest_gap(catalog: Catalog, chosen: Choice, skipped: Set<Name>) -> (Name, Gap)? {
   claim if result is some((name, gap)) {
-    catalog.files.get(name) is some(history) and wanted_gap(name, history, skipped) == gap
+    catalog.files.get(name) is some(history) and wanted_gap(name, history, chosen, skipped) == gap
   }
 
   claim every name, history in catalog.files {
-    if wanted_gap(name, history, skipped) is some(other) {
+    if wanted_gap(name, history, chosen, skipped) is some(other) {
       result is some((best_name, gap)) and is_no_newer(name, other, best_name, gap)
     }
   }
 
   var best: (Name, Gap)? = none
   for name, history in catalog.files {
-    gap = wanted_gap(name, history, skipped) else continue
+    gap = wanted_gap(name, history, chosen, skipped) else continue
 
     // Loggers number their files or name them by date, so a tie goes to the later name.
     if best is some((best_name, best_gap)) {
@@ -80,23 +90,23 @@ fn newest_gap(catalog: Catalog, skipped: Set<Name>) -> (Name, Gap)? {
 }
 
 // Asks for the end of the newest gap. Returns none if there's nothing left to ask for.
-pub fn newest(catalog: Catalog, skipped: Set<Name>, max_bytes: Size) -> Ask? {
+pub fn newest(catalog: Catalog, chosen: Choice, skipped: Set<Name>, max_bytes: Size) -> Ask? {
   require max_bytes >= 1
   claim if result is some(ask) {
-    ask.is_newest(catalog, skipped)
+    ask.is_newest(catalog, chosen, skipped)
   } else {
-    is_nothing_left(catalog, skipped)
+    is_nothing_left(catalog, chosen, skipped)
   }
 
-  claim (result is none) == (newest_gap(catalog, skipped) is none)
-  claim if result is some(ask) and newest_gap(catalog, skipped) is some((name, gap)) {
+  claim (result is none) == (newest_gap(catalog, chosen, skipped) is none)
+  claim if result is some(ask) and newest_gap(catalog, chosen, skipped) is some((name, gap)) {
     ask.name == name
       and ask.version == catalog.files[name].current.version
       and ask.span.end == gap.span.end
       and ask.span.size() == min(max_bytes, gap.span.size())
   }
 
-  (name, gap) = try newest_gap(catalog, skipped)
+  (name, gap) = try newest_gap(catalog, chosen, skipped)
   span = Span { start: max(gap.span.start, gap.span.end - max_bytes), end: gap.span.end }
   Ask { name, version: catalog.files[name].current.version, span }
 }

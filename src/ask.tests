@@ -8,7 +8,7 @@ fn order_of(events: [Event], files: [(Name, Text)], skipped: [Name] = []) -> Tex
   var known = Catalog.new(), order = List<Text>()
   for event in events { known.apply(event, record) }
   contents = Map.of_pairs(files)
-  while newest(known, Set.of(skipped), 3) is some(next) {
+  while newest(known, Choice {}, Set.of(skipped), 3) is some(next) {
     order.push("{next.name} {next.span.start}..{next.span.end}")
     piece = piece_of(next.name, contents[next.name], next.span.start, next.span.end)
     known.apply(:piece(piece), record)

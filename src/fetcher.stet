@@ -3,6 +3,7 @@ import /share/protocol { Name, Reply, Request, Status }
 import ./archive { Archive }
 import ./ask { Ask }
 import ./bookmark { Bookmark }
+import ./choice { Choice }
 import ./delivery
 import ./generation { Generation }
 import ./journal { Journal }
@@ -30,7 +31,7 @@ pub type Step =
 // run. `set_aside` has the files that this run has given up on.
 // `listing_debt` is the bytes of pages that no saved data has made up for yet.
 // `is_listing_open` holds from a listing's first page until its changes have been looked into.
-// `has_unreadable` says that the station has failed to read a file since the listing began.
+// `has_unreadable` says that the station has failed to read a chosen file in this listing.
 // `held_answer` is one that showed a change, and waits for that to be looked into. `outgrown`
 // counts such answers in a row that have been of no use.
 pub unique type Fetcher {
@@ -38,6 +39,7 @@ pub unique type Fetcher {
   log: Journal,
   sizer: Sizer,
   listing: Listing,
+  pub readonly chosen: Choice,
   pub readonly reuse: Reuse,
   listing_debt: Size = 0,
   is_listing_due: Bool = false,
@@ -54,7 +56,11 @@ pub unique type Fetcher {
 }
 
 // Carries on where the last run's last call left off.
-pub fn Fetcher.open(folder: Path, take copies: Archive = Archive.empty()) -> Fetcher {
+pub fn Fetcher.open(
+  folder: Path,
+  take copies: Archive = Archive.empty(),
+  take chosen: Choice = Choice {},
+) -> Fetcher {
   // No page that an earlier run had counts as this one's.
   claim if succeeds {
     result.listing.is_inherited or result.listing.place == Place {}
@@ -76,6 +82,7 @@ pub fn Fetcher.open(folder: Path, take copies: Archive = Archive.empty()) -> Fet
     log,
     sizer: last.sizer,
     listing: Listing.resume(last.listing),
+    chosen,
     reuse: Reuse.new(copies),
     listing_debt: last.listing_debt,
     is_listing_open: last.is_listing_open,
@@ -93,20 +100,28 @@ pub fn Fetcher.open(folder: Path, take copies: Archive = Archive.empty()) -> Fet
 spec fn Fetcher.is_sure_to_list(self) -> Bool {
   has_step = not @listing.place.is_finished
     or not @changed.is_empty()
-    or not ask.is_nothing_left(@log.catalog, @set_aside)
+    or not ask.is_nothing_left(@log.catalog, @chosen, @set_aside)
   not @listing.is_inherited or (@is_listing_due and has_step)
+}
+
+// Once there's nothing left to ask, no chosen file can hold up another, so their counts start
+// again.
+fn Fetcher.to_carry_over(self, counts: Map<Name, Int>) -> List<(Name, Int)> {
+  is_done = @next_step() is none
+  counts
+    .map((name, count) => (name, count))
+    .filter(((name, _)) => not (is_done and @chosen.has(name)))
 }
 
 pub fn Fetcher.end_call(edit self) {
   output.update(@folder, edit @log)
-  is_done = @next_step() is none  // There's then no other file to hold up.
   Bookmark {
     sizer: @sizer,
     listing: @listing.place,
     listing_debt: @listing_debt,
     changed: @changed.keys(),
-    restarts: if is_done { [] } else { @restarts.map((name, count) => (name, count)) },
-    outgrown: if is_done { [] } else { @outgrown.map((name, count) => (name, count)) },
+    restarts: @to_carry_over(@restarts),
+    outgrown: @to_carry_over(@outgrown),
     is_listing_open: @is_listing_open,
     generations: @log.catalog.generation_count(),
   }.save(@folder)
@@ -176,21 +191,25 @@ fn Fetcher.take_from_map(edit self, name: Name) {
   if @reuse.bytes_filled > before { @finish(name) }
 }
 
-// Whether this run has listed every file, and all that the station had then have been delivered.
+// Whether this run has listed every file, and the chosen ones among them have been delivered.
 pub fn Fetcher.has_everything(self) -> Bool {
   claim if result {
-    @listing.is_own_and_whole() and @log.catalog.unreadable.is_empty()
+    @listing.is_own_and_whole() and every name in @log.catalog.unreadable { not @chosen.has(name) }
   }
 
   claim if result {
-    every _, history in @log.catalog.files { history.is_gone or history.current.is_complete() }
+    every name, history in @log.catalog.files {
+      not @chosen.has(name) or history.is_gone or history.current.is_complete()
+    }
   }
 
   @listing.is_own_and_whole()
     and @next_step() is none
     and not @has_unreadable
-    and @log.catalog.unreadable.is_empty()
-    and @log.catalog.files.all((_, history) => history.is_gone or history.current.is_complete())
+    and not @log.catalog.unreadable.any(name => @chosen.has(name))
+    and @log.catalog.files.all(
+      (name, history) => not @chosen.has(name) or history.is_gone or history.current.is_complete()
+    )
 }
 
 pub fn Step.request(self) -> Request {
@@ -231,7 +250,7 @@ fn Fetcher.skipped(self) -> Set<Name> {
     if @log.catalog.has_failed(name) { skipped.add(name) }
   }
 
-  if skipped.size > @set_aside.size and ask.newest(@log.catalog, skipped, 1) is not none {
+  if skipped.size > @set_aside.size and ask.newest(@log.catalog, @chosen, skipped, 1) is not none {
     skipped
   } else {
     @set_aside
@@ -249,23 +268,24 @@ pub fn Fetcher.next_step(self) -> Step? {
   claim (result is some(:list(_) | :stat(_, _)))
     == (not @listing.place.is_finished or not @changed.is_empty())
   claim if result is some(step) and step.request() is :read(_, _, _, _) {
-    step is :read(asked) and asked.is_newest(@log.catalog, @skipped())
+    step is :read(asked) and asked.is_newest(@log.catalog, @chosen, @skipped())
   }
 
   // A question comes before any more of its file is read, and never holds up newer data.
   claim if result is some(:read(next)) { @question(next.name) is none }
   claim if result is some(:question(file, _)) {
-    ask.newest(@log.catalog, @skipped(), @sizer.piece_bytes()) is some(next) and next.name == file
+    ask.newest(@log.catalog, @chosen, @skipped(), @sizer.piece_bytes()) is some(next)
+      and next.name == file
   }
 
-  claim if result is none { ask.is_nothing_left(@log.catalog, @set_aside) }
+  claim if result is none { ask.is_nothing_left(@log.catalog, @chosen, @set_aside) }
 
   if not @listing.place.is_finished { return :list(@listing.request(@sizer.page_files())) }
   for name in @changed {
     return :stat(name, @log.catalog.files[name].current.version.size)
   }
 
-  asked = try ask.newest(@log.catalog, @skipped(), @sizer.piece_bytes())
+  asked = try ask.newest(@log.catalog, @chosen, @skipped(), @sizer.piece_bytes())
   if @question(asked.name) is some(size) { return :question(asked.name, size) }
   :read(asked)
 }
@@ -450,7 +470,7 @@ fn Fetcher.take_answer(edit self, name: Name, size: Size, reply: Reply) -> Bool 
 }
 
 fn Fetcher.take_piece(edit self, asked: Ask, reply: Reply) -> Bool {
-  proved require asked.is_newest(@log.catalog, @skipped())
+  proved require asked.is_newest(@log.catalog, @chosen, @skipped())
   claim if succeeds and reply is :piece(piece) and asked.check(piece) is not none {
     Journal.keep returned _
   }
@@ -485,12 +505,14 @@ fn Fetcher.finish(edit self, name: Name) {
 }
 
 fn Fetcher.note_restart(edit self, name: Name) {
+  if not @chosen.has(name) { return }
   @restarts.increment(name)
   @own_restarts.increment(name)
   if @own_restarts[name] > max_restarts { @give_up_on(name, "it keeps being replaced") }
 }
 
 fn Fetcher.note_unreadable(edit self, name: Name) {
+  if not @chosen.has(name) { return }
   @has_unreadable = true
   @give_up_on(name, "the station can't read it")
 }

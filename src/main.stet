@@ -7,6 +7,7 @@ import sockets
 import ./archive { Archive }
 import ./bookmark { Bookmark }
 import ./calls { CallCount, Plan }
+import ./choice { Choice, Pattern }
 import ./delivery
 import ./fetcher { Fetcher }
 import ./gap_map
@@ -64,6 +65,7 @@ type Action =
 
 data FetchOptions {
   have: cli.File?,                 // a folder of copies. What they have right isn't fetched
+  only: List<Pattern>,             // fetch just the files that match. * is any run of characters
   user: Text = "field",            // the name to log in with. Its password is in STATION_PASSWORD
   timeout: Timeout = 5s,           // how long the line may be quiet before a reply counts as lost
   max_idle_time: Timeout = 10m,    // hang up once this long has passed with no good reply
@@ -74,7 +76,10 @@ data FetchOptions {
 }
 
 Action is cli.Cli
-FetchOptions is cli.Cli { have as "--have ARCHIVE", verbose as "-v --verbose" }
+
+FetchOptions is cli.Cli {
+  have as "--have ARCHIVE", only as "--only PATTERN", verbose as "-v --verbose"
+}
 
 // The archive and the output folder are the same, or one is inside the other.
 type Nested {}
@@ -113,7 +118,8 @@ fn fetch(folder: Path, command: Command, options: FetchOptions) -> u8 {
     }
   }
 
-  var work = Fetcher.open(folder, copies) catch io.Error { reason: :busy, .. } {
+  chosen = Choice { patterns: options.only }
+  var work = Fetcher.open(folder, copies, chosen) catch io.Error { reason: :busy, .. } {
     return io.report(exit_cannot_start, "fieldfetch: another fetch is using that folder")
   }
 

@@ -1432,3 +1432,143 @@ test "where several files of one size rotate, each new one gets one guess" {
     expect totals(fetch_with()) == (0, 10 + 1100 + 100, 1000)
   })
 }
+
+// The names in out/files, in order.
+fn delivered_names() -> List<Text> {
+  output_folder().keys().filter_map(path => copy try path.strip_prefix("files/")).sorted()
+}
+
+// The map's lines for one file.
+fn map_of(name: Str) -> List<Text> {
+  run_command("map out").stdout
+    .lines()
+    .filter(row => row.starts_with("{name} "))
+    .map(row => copy row)
+}
+
+// Whether a verbose run sent a `read` or a `stat` of the file.
+fn asks_about(run: CommandResult, name: Str) -> Bool {
+  run.stderr.contains("read {name} ") or run.stderr.contains("stat {name} ")
+}
+
+test "--only fetches the chosen files, newest first, and isn't remembered" {
+  set_time_limit(120s)
+  with_station(() => {
+    names = List.filled_by(24, hour => "h{hour.zero_pad(2)}.dat")
+    for hour, name in names {
+      write_file("logs/{name}", samples(hour, 20_000))
+      wait(1h)
+    }
+
+    write_file("logs/cam.jpg", samples(99, 2_000_000))
+    run = fetch_with("-v --only '*.dat'")
+    expect totals(run) == (0, 480_000, 0) and not asks_about(run, "cam.jpg")
+    expect run.stdout == names.reversed().map(name => "delivered {name} (20,000 bytes)\n").join("")
+    expect names.all(name => is_delivered(name))
+    expect map_of("cam.jpg") == ["cam.jpg 1 partial 0/2000000 0-2000000"]
+    expect totals(fetch_with()) == (0, 2_000_000, 0)
+  })
+}
+
+test "a file is chosen if any pattern matches its whole name, as the station has it" {
+  with_station(() => {
+    for at, name in [
+      "a.dat", "a.b.dat", "A.dat", "a.dat.bak", "axdat", "tilt log", "w?nd", "wind",
+    ] {
+      write_file("logs/{name}", samples(at, 100))
+    }
+
+    expect totals(fetch_with("--only 'a*.dat' --only 'tilt log' --only 'w?nd'")) == (0, 400, 0)
+    expect delivered_names() == ["a.b.dat", "a.dat", "tilt log", "w?nd"]
+  })
+}
+
+test "a file that's passed over keeps what was saved of it" {
+  with_station(() => {
+    write_file("logs/b", samples(2, 3000))
+    wait(1m)
+    write_file("logs/a", samples(1, 50_000))
+    saved = saves(one_call(10_000))
+    rest = 50_000 - saved
+
+    expect totals(fetch_with("--only b")) == (0, 3000, 0)
+    expect map_of("a") == ["a 1 partial {saved}/50000 0-{rest}"]
+    expect read_file_bytes("out/partial/a/gen1.{rest}-50000") == samples(1, 50_000)[rest..]
+    expect totals(fetch_with("--only a")) == (0, rest, 0) and is_delivered("a")
+  })
+}
+
+test "an unreadable file counts only if it's chosen" {
+  with_station(() => {
+    write_file("logs/a", "tremor")
+    write_file("logs/b", "tilt")
+    main_host().edit_disk(disk => disk.denied = ["logs/b"])
+    other = fetch_with("--only a")
+    expect other.exit_code == 0 and not other.stderr.contains("left for the next run")
+    expect read_file("out/gaps.txt") == map_header + "a 1 complete 6/6\nb 0 unreadable 0/?\n"
+
+    chosen = fetch_with("--only b")
+    expect chosen.exit_code == 1 and not chosen.stderr.contains("no file matches")
+  })
+}
+
+test "an empty pattern is refused before the dial" {
+  scenarios.run(main, autostart: false, other_programs: _ => panic("it dialed"), () => {
+    run = fetch_with(each("--only ''", "--only a --only="))
+    expect run.exit_code == 2 and run.stderr.contains("can't be empty")
+  })
+}
+
+test "a file that isn't chosen is delivered if that takes nothing from the line" {
+  with_station(() => {
+    for at, name in file_names { write_file("logs/{name}", samples(at, 3000)) }
+    write_file("archive/b", samples(1, 3000))
+    write_file("archive/c", samples(2, 3000)[..1000])
+    run = fetch_with("{have} --only a")
+    expect totals(run) == (0, 3000, 3000) and not run.stderr.contains("stat ")
+    expect delivered_names() == ["a", "b"] and map_of("c") == ["c 1 partial 0/3000 0-3000"]
+
+    write_file("logs/empty", "")
+    write_file("logs/twin", samples(0, 3000))
+    expect totals(fetch_with("--only a")) == (0, 0, 3000)
+    expect delivered_names() == ["a", "b", "empty", "twin"]
+  })
+}
+
+test "runs of one short call get the chosen files, and nothing of a newer one" {
+  with_station(() => {
+    names = List.filled_by(20, number => "f{number.zero_pad(2)}.dat")
+    for at, name in names { write_file("logs/{name}", samples(at, 2000)) }
+    wait(1m)
+    write_file("logs/cam.jpg", samples(99, 200_000))
+    var runs = List<CommandResult>()
+    while not names.all(name => is_delivered(name)) {
+      expect runs.size < 40
+      runs.push(fetch_with("--only '*.dat' --max-calls 1", "--hang-up-after 6000"))
+    }
+
+    expect runs.sum(saves) == 40_000
+  })
+}
+
+test "a chosen file that has failed its check doesn't wait for those that aren't chosen" {
+  with_sometimes_faulty_station(() => {
+    write_file("logs/a", samples(1, 500))
+    fail_the_check()
+    write_file("logs/b", samples(2, 500))
+    expect totals(fetch_with("--only a")) == (0, 500, 0) and delivered_names() == ["a"]
+  })
+}
+
+test "a run that passes over a busy file doesn't let it hold up the others again" {
+  with_station(() => {
+    write_file("logs/a", samples(1, 3000))
+    wait(1m)
+    for round in 2..12 {
+      write_file("logs/status", samples(round, 5000))
+      expect one_call(2500).exit_code == 1 and fetch_with("--only other").exit_code == 0
+    }
+
+    expect is_delivered("a")
+  })
+}
