@@ -52,3 +52,18 @@ test "every short pattern matches just the names that a plain search says" {
     }
   }
 }
+
+test "a pattern is unmatched by the last whole listing, until a later page matches it" {
+  chosen = Choice { patterns: ["a", "b", "c", "b"] }
+  var found = Unmatched.new()
+  found.take_page(chosen, Page { after: "a", files: [], has_more: false })  // an earlier run's
+  found.take_page(chosen, Page { after: none, files: [:unreadable("a")], has_more: true })
+  expect found.in_whole.is_empty()
+
+  found.take_page(chosen, Page { after: "a", files: [], has_more: false })
+  expect found.in_whole == ["b", "c"]
+  found.take_page(chosen, Page { after: none, files: [:unreadable("b")], has_more: true })
+  expect found.in_whole == ["c"]
+  found.take_page(chosen, Page { after: "b", files: [], has_more: false })
+  expect found.in_whole == ["a", "c"]
+}

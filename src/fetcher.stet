@@ -3,7 +3,7 @@ import /share/protocol { Name, Reply, Request, Status }
 import ./archive { Archive }
 import ./ask { Ask }
 import ./bookmark { Bookmark }
-import ./choice { Choice }
+import ./choice { Choice, Unmatched }
 import ./delivery
 import ./generation { Generation }
 import ./journal { Journal }
@@ -40,6 +40,7 @@ pub unique type Fetcher {
   sizer: Sizer,
   listing: Listing,
   pub readonly chosen: Choice,
+  pub readonly unmatched: Unmatched,
   pub readonly reuse: Reuse,
   listing_debt: Size = 0,
   is_listing_due: Bool = false,
@@ -83,6 +84,7 @@ pub fn Fetcher.open(
     sizer: last.sizer,
     listing: Listing.resume(last.listing),
     chosen,
+    unmatched: Unmatched.new(),
     reuse: Reuse.new(copies),
     listing_debt: last.listing_debt,
     is_listing_open: last.is_listing_open,
@@ -351,6 +353,7 @@ fn Fetcher.take_page(edit self, reply: Reply) -> Bool {
   :page(page) = reply else return false
   if not @listing.advance(page) { return false }
   @held_answer = none  // It may be older than what this page shows, which the run has to fetch.
+  @unmatched.take_page(@chosen, page)
 
   var seen = List<Status>(), unreadable = List<Name>()
   for file in page.files {

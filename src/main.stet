@@ -4,6 +4,7 @@ import exec
 import io
 import settings
 import sockets
+import system
 import ./archive { Archive }
 import ./bookmark { Bookmark }
 import ./calls { CallCount, Plan }
@@ -90,9 +91,13 @@ fn open_archive(have: cli.File?, folder: Path) -> Archive {
   Archive.open(path)
 }
 
-fn report_reuse(work: Fetcher) {
+fn report_ending(work: Fetcher) {
   if work.reuse.bytes_filled > 0 {
     Log.line("fieldfetch: reused {work.reuse.bytes_filled} bytes")
+  }
+
+  for pattern in work.unmatched.in_whole {
+    Log.line("fieldfetch: no file matches {system.unquoted_line(pattern)}")
   }
 }
 
@@ -134,11 +139,11 @@ fn fetch(folder: Path, command: Command, options: FetchOptions) -> u8 {
       io.Error(failure) => io.report(exit_disk_failed, "fieldfetch: {failure}")
     }
 
-    report_reuse(work)
+    report_ending(work)
     return code
   }
 
-  report_reuse(work)
+  report_ending(work)
   if signal is some(received) { Signals.exit_with_signal(received) }
   if work.has_everything() { 0 } else { exit_unfinished }
 }

@@ -1572,3 +1572,38 @@ test "a run that passes over a busy file doesn't let it hold up the others again
     expect is_delivered("a")
   })
 }
+
+test "a run ends by naming each pattern that matched nothing, and still exits with 0" {
+  with_station(() => {
+    write_file("logs/a", samples(1, 3000))
+    ending = "bytes, and nothing was left to ask for\nfieldfetch: no file matches x*\n"
+    expect fetch_with("--only 'x*'")
+      == CommandResult { stderr: "fieldfetch: call 1 saved 0 {ending}" }
+    expect fetch_with("--only a --only 'x*'") == CommandResult {
+      stdout: "delivered a (3,000 bytes)\n",
+      stderr: "fieldfetch: call 1 saved 3000 {ending}",
+    }
+
+    // The map has a, but the station no longer does.
+    remove_file("logs/a")
+    write_file("logs/b", samples(1, 3000))
+    expect fetch_with("--only a --only 'x y'").stderr.ends_with(
+      "reused 3000 bytes\nfieldfetch: no file matches a\nfieldfetch: no file matches x y\n"
+    )
+  })
+}
+
+test "only a whole listing of the run's own shows that a pattern matches nothing" {
+  with_station(() => {
+    write_numbered_files(12, 100)
+    for _ in 0..6 {
+      run = fetch_with("--only x --max-calls 1", "--hang-up-after 1000")
+      expect run.exit_code == 1 and not run.stderr.contains("no file matches")
+    }
+
+    // The chosen files needn't have arrived.
+    write_file("logs/a", samples(1, 50_000))
+    cut = fetch_with("--only x --only a --max-calls 1", "--hang-up-after 10000")
+    expect cut.exit_code == 1 and cut.stderr.ends_with("fieldfetch: no file matches x\n")
+  })
+}
