@@ -17,6 +17,7 @@ pub type Event =
   | unreadable(Name)    // The station listed the file, and has never been able to read it.
   | ruled_out(Start)    // The station has said that the file doesn't begin that way.
   | next_listing(Size)  // A listing has ended, and its changes have been looked into.
+  | longer(Entry)       // The file was listed with more bytes, and wasn't chosen.
 
 pub Event is Json { is_saved = true }
 
@@ -24,6 +25,7 @@ pub Event is Json { is_saved = true }
 // `needs_time` says that the current one's time was in a record that the disk has damaged.
 // `has_failed` says that it has failed its final check, and is being fetched again.
 // `ruled_out` has the contents that it's known not to begin with.
+// `longer` is how it was last listed, while it isn't known whether that's growth or a replacement.
 pub data History {
   current: Generation,
   earlier: List<Generation> = [],
@@ -31,6 +33,7 @@ pub data History {
   needs_time: Bool = false,
   has_failed: Bool = false,
   ruled_out: Set<Version> = Set(),
+  longer: Entry? = none,
 }
 
 // `unreadable` has the station's files that have no generation, since it has never read them.
@@ -50,6 +53,7 @@ pub fn Catalog.new() -> Catalog { Catalog { rotations: Rotations.new() } }
 pub fn Event.name(self) -> Name? {
   match self {
     :seen(status) => status.entry.name
+    :longer(entry) => entry.name
     :piece(piece) => piece.name
     :ruled_out(start) => start.name
     :gone(name) | :failed_check(name) | :unreadable(name) => name
@@ -80,7 +84,7 @@ fn first_sight(entry: Entry) -> Generation { Generation.new(entry.version, entry
 
 fn History.start_over(edit self, take next: Generation) {
   @earlier.push(replace(edit @current, next))
-  (@has_failed, @ruled_out) = (false, Set())
+  (@has_failed, @ruled_out, @longer) = (false, Set(), none)
 }
 
 fn History.see(edit self, status: Status) {
@@ -92,7 +96,7 @@ fn History.see(edit self, status: Status) {
     @current.pieces.is_empty()
   }
 
-  @is_gone = false
+  (@is_gone, @longer) = (false, none)
   if @current.is_complete() { @has_failed = false }  // Another failure would have emptied it.
   if @current.follow(status) is :replaced {
     @start_over(first_sight(status.entry))
@@ -147,7 +151,8 @@ pub fn Catalog.apply(edit self, event: Event, record: Span) {
 
   match event {
     :seen(status) => history.see(status)
-    :gone(_) => history.is_gone = true
+    :gone(_) => (history.is_gone, history.longer) = (true, none)
+    :longer(entry) => (history.is_gone, history.longer) = (false, entry)
     :piece(piece) => _ = history.current.keep(piece, record)
     :failed_check(_) => {
       history.current = Generation.new(history.current.version, history.current.modified)
@@ -177,6 +182,13 @@ pub fn Catalog.generation_count(self) -> Size {
 
 pub fn Catalog.has_failed(self, name: Name) -> Bool {
   @files.get(name) is some(history) and history.has_failed
+}
+
+pub fn Catalog.longer(self, name: Name) -> read Entry? { (try @files.get(name)).longer }
+
+// The files that have been listed as longer, and not looked into.
+pub fn Catalog.longer_names(self) -> List<Name> {
+  @files.keys().filter(name => @longer(name) is not none)
 }
 
 // After a failed check, there's no telling whether the wrong bytes were reused ones.

@@ -1,5 +1,5 @@
 // Decides what to ask the station next, and saves what it answers.
-import /share/protocol { Name, Reply, Request, Status }
+import /share/protocol { Entry, Name, Reply, Request, Status }
 import ./archive { Archive }
 import ./ask { Ask }
 import ./bookmark { Bookmark }
@@ -26,9 +26,9 @@ pub type Step =
   | question(name: Name, size: Size)
   | read(Ask)
 
-// `changed` has the files that are no longer as the catalog has them. `restarts` counts the times
-// that each has had to start over since it was last delivered, and `own_restarts` those in this
-// run. `set_aside` has the files that this run has given up on.
+// `changed` has the chosen files that are no longer as the catalog has them. `restarts` counts the
+// times that each has had to start over since it was last delivered, and `own_restarts` those in
+// this run. `set_aside` has the files that this run has given up on.
 // `listing_debt` is the bytes of pages that no saved data has made up for yet.
 // `is_listing_open` holds from a listing's first page until its changes have been looked into.
 // `has_unreadable` says that the station has failed to read a chosen file in this listing.
@@ -77,7 +77,8 @@ pub fn Fetcher.open(
   }
 
   // The journal may have lost a file's records since.
-  changed = Set.of(last.changed.filter(name => log.catalog.files.has(name)))
+  unsettled = last.changed.filter(name => log.catalog.files.has(name)) + log.catalog.longer_names()
+  changed = Set.of(unsettled.filter(name => chosen.has(name)))
   var fetcher = Fetcher {
     folder,
     log,
@@ -165,7 +166,9 @@ pub fn Fetcher.hash_next(edit self, name: Name) -> Bool { @reuse.hash_next(@log.
 
 // A copy of a file that has changed may be a stale one, so the change is looked into first.
 pub fn Fetcher.may_reuse(self, name: Name) -> Bool {
-  not @changed.has(name) and @reuse.has_work_for(@log.catalog, name)
+  not @changed.has(name)
+    and @log.catalog.longer(name) is none
+    and @reuse.has_work_for(@log.catalog, name)
 }
 
 // Does the next part of what can be done for a file without the station. Returns false if there was
@@ -201,7 +204,9 @@ pub fn Fetcher.has_everything(self) -> Bool {
 
   claim if result {
     every name, history in @log.catalog.files {
-      not @chosen.has(name) or history.is_gone or history.current.is_complete()
+      not @chosen.has(name)
+        or history.is_gone
+        or (history.current.is_complete() and history.longer is none)
     }
   }
 
@@ -210,7 +215,9 @@ pub fn Fetcher.has_everything(self) -> Bool {
     and not @has_unreadable
     and not @log.catalog.unreadable.any(name => @chosen.has(name))
     and @log.catalog.files.all(
-      (name, history) => not @chosen.has(name) or history.is_gone or history.current.is_complete()
+      (name, history) => not @chosen.has(name)
+        or history.is_gone
+        or (history.current.is_complete() and history.longer is none)
     )
 }
 
@@ -355,7 +362,7 @@ fn Fetcher.take_page(edit self, reply: Reply) -> Bool {
   @held_answer = none  // It may be older than what this page shows, which the run has to fetch.
   @unmatched.take_page(@chosen, page)
 
-  var seen = List<Status>(), unreadable = List<Name>()
+  var seen = List<Status>(), unreadable = List<Name>(), passed_over = List<Entry>()
   for file in page.files {
     :file(entry) = file else {
       @note_unreadable(file.name())
@@ -365,8 +372,12 @@ fn Fetcher.take_page(edit self, reply: Reply) -> Bool {
 
     // A page can't tell a file that has grown from one that's been replaced, so that takes a stat.
     match @log.catalog.files.get(entry.name) {
-      some(known) if known.current.version != entry.version => _ = @changed.add(entry.name)
-      some(known) if not known.is_gone and not known.needs_time =>
+      some(known) if known.current.version != entry.version => if @chosen.has(entry.name) {
+        _ = @changed.add(entry.name)
+      } else {
+        passed_over.push(entry)
+      }
+      some(known) if not known.is_gone and not known.needs_time and known.longer is none =>
         _ = @outgrown.swap_remove(entry.name)
       else => seen.push(Status { entry, prefix: entry.version })
     }
@@ -380,7 +391,20 @@ fn Fetcher.take_page(edit self, reply: Reply) -> Bool {
   @log.note_seen(seen)
   for status in seen { @finish(status.entry.name) }  // An empty file is complete already.
   for file in page.files { @take_from_map(file.name()) }
+  for entry in passed_over { @pass_over(entry) }
   true
+}
+
+// Follows a change to a file that isn't chosen, as far as the listing says what a stat would.
+fn Fetcher.pass_over(edit self, entry: Entry) {
+  known = @log.catalog.files[entry.name].current.version
+  if entry.version.size <= known.size {
+    @follow_change(Status { entry, prefix: entry.version })
+  } else if known.size == 0 {
+    @follow_change(Status { entry, prefix: known })
+  } else {
+    @log.note_longer(entry)
+  }
 }
 
 // The digest of some other prefix would make a file that has grown look replaced, or a true copy

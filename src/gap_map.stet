@@ -1,5 +1,6 @@
-// The map of what has been recovered, with a line for each generation of each file, and one
-// for each file that the station has never been able to read.
+// The map of what has been recovered, with a line for each generation of each file. There's also
+// one for each file that the station has never been able to read, and for each that was listed as
+// longer while it wasn't chosen.
 import /share/protocol { Name }
 import ./catalog { Catalog, History }
 import ./gaps { Span }
@@ -55,16 +56,29 @@ fn lines(name: Name, history: History) -> Text {
   rows
 }
 
+// Only the station can say whether any of the saved bytes are still part of such a file.
+fn change_line(name: Name, history: History) -> Text {
+  claim result
+    == if history.longer is some(listed) {
+      "{protocol.name_word(name)} 0 changed ?/{listed.version.size}\n"
+    } else {
+      ""
+    }
+
+  entry = history.longer else return ""
+  "{protocol.name_word(name)} 0 changed ?/{entry.version.size}\n"
+}
+
 fn file_lines(name: Name, known: Catalog) -> Text {
   claim result
     == if known.files.get(name) is some(history) {
-      lines(name, history)
+      lines(name, history).bytes + change_line(name, history).bytes
     } else {
-      "{protocol.name_word(name)} 0 unreadable 0/?\n"
+      "{protocol.name_word(name)} 0 unreadable 0/?\n".bytes
     }
 
   history = known.files.get(name) else return "{protocol.name_word(name)} 0 unreadable 0/?\n"
-  lines(name, history)
+  lines(name, history) + change_line(name, history)
 }
 
 pub fn text(known: Catalog) -> Text {

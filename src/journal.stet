@@ -4,7 +4,7 @@ import crc
 import io
 import json
 import system
-import /share/protocol { Name, Piece, Status, Version }
+import /share/protocol { Entry, Name, Piece, Status, Version }
 import ./ask { Checked }
 import ./catalog { Catalog, Event, Start }
 import ./gaps { Span }
@@ -183,6 +183,10 @@ pub fn Journal.note_seen(edit self, files: [Status]) {
 }
 
 pub fn Journal.note_gone(edit self, names: [Name]) { @record(names.map(name => Event.gone(name))) }
+
+pub fn Journal.note_longer(edit self, entry: Entry) {
+  if @catalog.longer(entry.name)?.version != entry.version { @record([:longer(entry)]) }
+}
 
 // Only a file that the catalog has never heard of needs a record.
 pub fn Journal.note_unreadable(edit self, names: [Name]) {

@@ -1607,3 +1607,71 @@ test "only a whole listing of the run's own shows that a pattern matches nothing
     expect cut.exit_code == 1 and cut.stderr.ends_with("fieldfetch: no file matches x\n")
   })
 }
+
+test "a longer file that isn't chosen keeps its bytes, and is looked into once it's chosen" {
+  with_station(() => {
+    write_file("logs/a", samples(1, 5000))
+    offset = fetch_part_of_a()
+    has_grown = each(true, false)
+    for size in [5500, 6000] {
+      write_file("logs/a", samples(if has_grown { 1 } else { 2 }, 5000) + samples(3, size - 5000))
+      run = fetch_with("-v --only b")
+      expect run.exit_code == 0 and not asks_about(run, "a")
+      expect map_of("a") == ["a 1 partial {5000 - offset}/5000 0-{offset}", "a 0 changed ?/{size}"]
+    }
+
+    expect totals(fetch_with(each("", "--only a")))
+      == (0, if has_grown { offset + 1000 } else { 6000 }, 0)
+    expect is_delivered("a")
+      and map_of("a").last() == "a {if has_grown { 1 } else { 2 }} complete 6000/6000"
+  })
+}
+
+test "a longer file that isn't chosen may go, or change back" {
+  with_station(() => {
+    write_file("logs/a", "tremor")
+    expect fetch_with().exit_code == 0
+    write_file("logs/a", "tremors")
+    expect fetch_with("--only b").exit_code == 0 and map_of("a").size == 2
+
+    if each(true, false) { remove_file("logs/a") } else { write_file("logs/a", "tremor") }
+    expect totals(fetch_with(each("", "--only b"))) == (0, 0, 0)
+    expect map_of("a") == ["a 1 complete 6/6"]
+  })
+}
+
+test "a chosen file that was passed over as longer isn't taken for delivered while it's unreadable" {
+  with_station(() => {
+    write_file("logs/a", "tremor")
+    expect fetch_with().exit_code == 0
+    write_file("logs/a", "tremors")
+    expect fetch_with("--only b").exit_code == 0
+    main_host().edit_disk(disk => disk.denied = ["logs/a"])
+    expect fetch_with("--only b").exit_code == 0 and fetch_with("--only a").exit_code == 1
+  })
+}
+
+test "the listing alone shows that a file which isn't chosen is replaced, emptied or no longer empty" {
+  with_station(() => {
+    write_file("logs/a", "tremor")
+    expect fetch_with().exit_code == 0
+    for contents in ["tilted", "", "ash"] {
+      write_file("logs/a", contents)
+      run = fetch_with("-v --only b")
+      expect run.exit_code == 0 and not asks_about(run, "a")
+      expect is_delivered("a") == contents.is_empty()
+    }
+
+    expect map_of("a") == ["a 1 replaced 6/6", "a 2 replaced 0/6 0-6", "a 3 partial 0/3 0-3"]
+    expect read_file("out/earlier/a/1") == "tremor"
+  })
+}
+
+test "a chosen file takes what was saved under an old name that isn't chosen" {
+  with_station(() => {
+    name = each("archived", "day1")
+    fetch_and_rotate(name)
+    run = fetch_with("-v --only {name}")
+    expect totals(run) == (0, 3000, 50_000) and is_delivered(name) and not asks_about(run, "cur")
+  })
+}
