@@ -113,7 +113,10 @@ fn hash_copies(edit work: Fetcher) {
 
 // The files whose turn hasn't come needn't wait for another call.
 fn reuse_the_rest(edit work: Fetcher) {
-  for name in work.unfinished() { work_in_parts(() => work.reuse_some(name)) }
+  for name in work.unfinished() {
+    work_in_parts(() => work.settle_some(name))
+    work_in_parts(() => work.reuse_some(name))
+  }
 }
 
 // Calls until there's nothing left to ask for, or the plan says to stop. A cancel ends the waits on

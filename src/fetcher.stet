@@ -1,5 +1,6 @@
 // Decides what to ask the station next, and saves what it answers.
-import /share/protocol { Entry, Name, Reply, Request, Status }
+import sha256
+import /share/protocol { Entry, Name, Reply, Request, Status, Version }
 import ./archive { Archive }
 import ./ask { Ask }
 import ./bookmark { Bookmark }
@@ -155,7 +156,8 @@ fn Fetcher.list_again_if_due(edit self) {
 
 // The files whose gaps may be filled with bytes that we already have.
 pub fn Fetcher.unfinished(self) -> List<Name> {
-  @log.catalog.files.keys().filter(name => @log.catalog.can_reuse(name))
+  @log.catalog.files.keys()
+    .filter(name => @log.catalog.can_reuse(name) or @log.catalog.longer(name) is not none)
 }
 
 // A run can last for days, and a copy may be mended meanwhile.
@@ -182,6 +184,16 @@ pub fn Fetcher.reuse_some(edit self, name: Name) -> Bool {
   @take_whole(name)
   @list_again_if_due()
   true
+}
+
+// Does the next part of looking for the contents of a longer file that isn't chosen. Returns false
+// once that's done.
+pub fn Fetcher.settle_some(edit self, name: Name) -> Bool {
+  entry = copy @log.catalog.longer(name) else return false
+  if @chosen.has(name) { return false }
+  if @hash_next(name) { return true }
+  @settle_longer(entry)
+  false
 }
 
 fn Fetcher.take_whole(edit self, name: Name) {
@@ -404,7 +416,22 @@ fn Fetcher.pass_over(edit self, entry: Entry) {
     @follow_change(Status { entry, prefix: known })
   } else {
     @log.note_longer(entry)
+    @settle_longer(entry)
   }
+}
+
+// A longer file that isn't chosen needs no stat either, if we have all that it was listed with.
+fn Fetcher.settle_longer(edit self, entry: Entry) {
+  // Saved pieces carry over only if bytes with the station's digest begin with their file.
+  claim before Fetcher.follow_change(_, status) {
+    last Reuse.contents_of(_, _, version) returned some(found)
+      and version == status.entry.version
+      and status.prefix.digest == sha256.sha256(found.first_items(status.prefix.size))
+  }
+
+  contents = @reuse.contents_of(@log, entry.version) else return
+  start = contents.first_items(@log.catalog.files[entry.name].current.version.size)
+  @follow_change(Status { entry, prefix: Version.of(start) })
 }
 
 // The digest of some other prefix would make a file that has grown look replaced, or a true copy

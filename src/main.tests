@@ -1675,3 +1675,36 @@ test "a chosen file takes what was saved under an old name that isn't chosen" {
     expect totals(run) == (0, 3000, 50_000) and is_delivered(name) and not asks_about(run, "cur")
   })
 }
+
+test "a longer file that isn't chosen is delivered if we have all of it, whatever became of it" {
+  with_station(() => {
+    write_file("logs/a", samples(1, 5000))
+    is_whole = each(true, false)
+    saved = if is_whole { saves(fetch_with()) } else { 5000 - fetch_part_of_a() }
+    has_grown = each(true, false)
+    now = samples(if has_grown { 1 } else { 2 }, 5000) + samples(3, 1000)
+    write_file("logs/a", now)
+    if each(true, false) { expect fetch_with("--only b").exit_code == 0 }
+
+    source = each("archive/x", "logs/b")
+    write_file("logs/b", "")
+    write_file("archive/other", samples(4, 6000))
+    write_file(source, now)
+    run = fetch_with("{have} --only b")
+    expect totals(run)
+      == (0, if source == "logs/b" { 6000 } else { 0 }, if has_grown { 6000 - saved } else { 6000 })
+    expect is_delivered("a") and not asks_about(run, "a")
+    expect map_of("a")[if has_grown { 0 } else { 1 }..]
+      == ["a {if has_grown { 1 } else { 2 }} complete 6000/6000"]
+  })
+}
+
+test "a copy of what a longer file used to be gives nothing, though the file isn't chosen" {
+  with_station(() => {
+    write_file("logs/a", samples(1, 5000))
+    _ = fetch_part_of_a()
+    write_file("archive/a", samples(1, 5000))
+    write_file("logs/a", samples(2, 6000))
+    expect totals(fetch_with("{have} --only b")) == (0, 0, 0) and delivered_names().is_empty()
+  })
+}
