@@ -2,11 +2,12 @@
 // journal has all the data, so losing this only costs time on the line.
 import io
 import json { Json }
-import /share/protocol { Name }
+import /share/protocol { Entry, Name, Version }
 import ./listing { Place }
 import ./sizer { Sizer }
 
-// `generations` counts those that the journal had. The others are as in `Fetcher`.
+// `generations` counts those that the journal had. `listed` has the changes that a page showed,
+// each with the version that the journal had. The others are as in `Fetcher`.
 pub data Bookmark {
   sizer: Sizer,
   listing: Place,
@@ -16,6 +17,7 @@ pub data Bookmark {
   outgrown: List<(Name, Int)> = [],
   is_listing_open: Bool = false,
   generations: Size? = none,
+  listed: List<(Version, Entry)> = [],
 }
 
 Bookmark is Json { is_saved = true }

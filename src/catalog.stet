@@ -115,15 +115,22 @@ fn History.see(edit self, status: Status) {
 // Has to come before the status is applied.
 fn Catalog.note_rotation(edit self, status: Status) {
   name = status.entry.name
+
+  // A change that was passed over counts in the listing that showed these contents.
+  was_passed_over = @longer(name)?.version == status.entry.version
+  listing = if was_passed_over { @rotations.last_longer[name] } else { @rotations.listing }
   if @files.get(name) is some(history) {
     last = history.current
     position = history.earlier.size
     if last.compare(status) is not :replaced { return }
     saved_bytes = last.version.size - last.gaps.missing_bytes()
-    @rotations.note_replaced(Replaced { name, position, version: last.version, saved_bytes })
+    @rotations.note_replaced(
+      Replaced { name, position, version: last.version, saved_bytes },
+      listing,
+    )
   }
 
-  @rotations.note_start(name, status.entry.version.size)
+  @rotations.note_start(name, status.entry.version.size, listing)
 }
 
 // `record` is the event's place in the journal. An event that doesn't fit what's known changes
@@ -138,6 +145,7 @@ pub fn Catalog.apply(edit self, event: Event, record: Span) {
   }
 
   if event is :next_listing(number) { @rotations.move_to(number) }
+  if event is :longer(entry) { @rotations.note_longer(entry.name) }
   if event is :seen(status) { @note_rotation(status) }
   subject = event.name() else return
   edit history = @files.get(subject) else {

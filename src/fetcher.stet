@@ -27,9 +27,10 @@ pub type Step =
   | question(name: Name, size: Size)
   | read(Ask)
 
-// `changed` has the chosen files that are no longer as the catalog has them. `restarts` counts the
-// times that each has had to start over since it was last delivered, and `own_restarts` those in
-// this run. `set_aside` has the files that this run has given up on.
+// `changed` has the chosen files that are no longer as the catalog has them, each with its entry if
+// a page showed that. `restarts` counts the times that each has had to start over since it was last
+// delivered, and `own_restarts` those in this run. `set_aside` has the files that this run has
+// given up on.
 // `listing_debt` is the bytes of pages that no saved data has made up for yet.
 // `is_listing_open` holds from a listing's first page until its changes have been looked into.
 // `has_unreadable` says that the station has failed to read a chosen file in this listing.
@@ -47,7 +48,7 @@ pub unique type Fetcher {
   is_listing_due: Bool = false,
   is_listing_open: Bool = false,
   has_unreadable: Bool = false,
-  changed: Set<Name> = Set(),
+  changed: Map<Name, Entry?> = Map(),
   restarts: Map<Name, Int> = Map(),
   own_restarts: Map<Name, Int> = Map(),
   set_aside: Set<Name> = Set(),
@@ -78,8 +79,11 @@ pub fn Fetcher.open(
   }
 
   // The journal may have lost a file's records since.
-  unsettled = last.changed.filter(name => log.catalog.files.has(name)) + log.catalog.longer_names()
-  changed = Set.of(unsettled.filter(name => chosen.has(name)))
+  var changed = Map<Name, Entry?>()
+  for name in last.changed + log.catalog.longer_names() {
+    if log.catalog.files.has(name) and chosen.has(name) { changed[name] = none }
+  }
+
   var fetcher = Fetcher {
     folder,
     log,
@@ -97,6 +101,15 @@ pub fn Fetcher.open(
 
   delivery.sync_earlier_renames(folder)
   output.update(folder, edit fetcher.log)  // The last run may have ended before it could.
+
+  // A run that was killed since may have dealt with these.
+  for (known, entry) in last.listed {
+    if fetcher.log.catalog.files.get(entry.name)?.current.version == known {
+      fetcher.note_listed_change(entry)
+    }
+  }
+
+  fetcher.end_listing_if_settled()
   fetcher
 }
 
@@ -128,6 +141,9 @@ pub fn Fetcher.end_call(edit self) {
     outgrown: @to_carry_over(@outgrown),
     is_listing_open: @is_listing_open,
     generations: @log.catalog.generation_count(),
+    listed: @changed.filter_map(
+      (name, entry) => (@log.catalog.files[name].current.version, copy try entry)
+    ),
   }.save(@folder)
 }
 
@@ -302,7 +318,7 @@ pub fn Fetcher.next_step(self) -> Step? {
   claim if result is none { ask.is_nothing_left(@log.catalog, @chosen, @set_aside) }
 
   if not @listing.place.is_finished { return :list(@listing.request(@sizer.page_files())) }
-  for name in @changed {
+  for name, _ in @changed {
     return :stat(name, @log.catalog.files[name].current.version.size)
   }
 
@@ -357,13 +373,16 @@ pub fn Fetcher.take_reply(edit self, step: Step, reply: Reply?, bytes_heard: Siz
     @is_listing_open = true
   }
 
+  @end_listing_if_settled()
+  @list_again_if_due()
+  true
+}
+
+fn Fetcher.end_listing_if_settled(edit self) {
   if @is_listing_open and @listing.place.is_finished and @changed.is_empty() {
     @log.end_listing()
     @is_listing_open = false
   }
-
-  @list_again_if_due()
-  true
 }
 
 fn Fetcher.take_page(edit self, reply: Reply) -> Bool {
@@ -374,7 +393,7 @@ fn Fetcher.take_page(edit self, reply: Reply) -> Bool {
   @held_answer = none  // It may be older than what this page shows, which the run has to fetch.
   @unmatched.take_page(@chosen, page)
 
-  var seen = List<Status>(), unreadable = List<Name>(), passed_over = List<Entry>()
+  var seen = List<Status>(), unreadable = List<Name>(), differing = List<Entry>()
   for file in page.files {
     :file(entry) = file else {
       @note_unreadable(file.name())
@@ -384,11 +403,7 @@ fn Fetcher.take_page(edit self, reply: Reply) -> Bool {
 
     // A page can't tell a file that has grown from one that's been replaced, so that takes a stat.
     match @log.catalog.files.get(entry.name) {
-      some(known) if known.current.version != entry.version => if @chosen.has(entry.name) {
-        _ = @changed.add(entry.name)
-      } else {
-        passed_over.push(entry)
-      }
+      some(known) if known.current.version != entry.version => differing.push(entry)
       some(known) if not known.is_gone and not known.needs_time and known.longer is none =>
         _ = @outgrown.swap_remove(entry.name)
       else => seen.push(Status { entry, prefix: entry.version })
@@ -403,14 +418,17 @@ fn Fetcher.take_page(edit self, reply: Reply) -> Bool {
   @log.note_seen(seen)
   for status in seen { @finish(status.entry.name) }  // An empty file is complete already.
   for file in page.files { @take_from_map(file.name()) }
-  for entry in passed_over { @pass_over(entry) }
+  for entry in differing { @note_listed_change(entry) }
   true
 }
 
-// Follows a change to a file that isn't chosen, as far as the listing says what a stat would.
-fn Fetcher.pass_over(edit self, entry: Entry) {
+// A file that isn't chosen gets no stat, so it's followed as far as the listing says what one
+// would.
+fn Fetcher.note_listed_change(edit self, entry: Entry) {
   known = @log.catalog.files[entry.name].current.version
-  if entry.version.size <= known.size {
+  if @chosen.has(entry.name) {
+    @changed[entry.name] = entry
+  } else if entry.version.size <= known.size {
     @follow_change(Status { entry, prefix: entry.version })
   } else if known.size == 0 {
     @follow_change(Status { entry, prefix: known })
@@ -511,11 +529,11 @@ fn Fetcher.take_answer(edit self, name: Name, size: Size, reply: Reply) -> Bool 
       @finish(name)
     }
     :status(answer) => {
-      @changed.add(name)
+      @changed[name] = none
       @held_answer = answer
       @outgrown.increment(name)
     }
-    :missing(missing) if missing == name => _ = @changed.add(name)
+    :missing(missing) if missing == name => @changed[name] = none
     :unreadable(unreadable) if unreadable == name => @note_unreadable(name)
     else => return false
   }
@@ -530,7 +548,7 @@ fn Fetcher.take_piece(edit self, asked: Ask, reply: Reply) -> Bool {
   }
 
   match reply {
-    _ if asked.is_outdated_by(reply) => _ = @changed.add(asked.name)
+    _ if asked.is_outdated_by(reply) => @changed[asked.name] = none
     :piece(piece) => {
       @log.keep(asked.check(piece) else return false)
       @bytes_saved += piece.bytes.size

@@ -293,3 +293,18 @@ test "a confirmed guess isn't asked about again when the old contents come back"
   expect not work.call_changing_station(100, _ => long + "s").has("stat a 1200")
   expect work.has_everything()
 }
+
+test "a bookmark's change to a file that isn't chosen is dropped if a killed run has got past it" {
+  Fs.write_file("logs/a", "tre")
+  var work = Fetcher.open("out")
+  _ = work.call_station(100)
+  Fs.write_file("logs/a", "tremor")
+  _ = work.call_station(1)
+  work.end_call()
+  Fs.write_file("logs/a", "tremors")
+  _ = work.call_station(100)
+  _ = take work
+
+  next = Fetcher.open("out", chosen: Choice { patterns: ["b"] })
+  expect next.log.catalog.is_complete("a") and next.log.catalog.generation_count() == 1
+}

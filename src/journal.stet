@@ -200,7 +200,7 @@ pub fn Journal.note_ruled_out(edit self, name: Name, versions: [Version]) {
   @record(versions.map(version => Event.ruled_out(Start { name, version })))
 }
 
-// Only a listing in which a generation began needs a record.
+// Only a listing in which a generation began, or may have, needs a record.
 pub fn Journal.end_listing(edit self) {
   if @catalog.rotations.has_news { @record([:next_listing(@catalog.rotations.listing + 1)]) }
 }

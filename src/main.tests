@@ -1708,3 +1708,31 @@ test "a copy of what a longer file used to be gives nothing, though the file isn
     expect totals(fetch_with("{have} --only b")) == (0, 0, 0) and delivered_names().is_empty()
   })
 }
+
+test "a rotation that was half passed over still gives its guess to the run that chooses the rest" {
+  with_station(() => {
+    write_file("logs/log", samples(1, 3000))
+    write_file("logs/log.1", samples(2, 1000))
+    expect fetch_with().exit_code == 0
+    write_file("logs/log.1", samples(1, 3000) + samples(3, 100))
+    write_file("logs/log", samples(4, each(500, 4000)))
+
+    var runs = List<CommandResult>()
+    for options in [each("--only log", "--only none"), "--only none", ""] {
+      runs.push(fetch_with(options))
+    }
+
+    expect is_delivered("log") and is_delivered("log.1") and runs.sum(reused) == 3000
+  })
+}
+
+test "a change that a cut call left to look into isn't lost on a run that passes it over" {
+  with_station(() => {
+    fetch_and_rotate("day1")
+    cut = fetch_with("-v --max-calls 1", "--hang-up-after 450")
+    expect answered(cut, "ls").size == 1 and answered(cut, "").size == 1
+
+    run = fetch_with("-v --only day1")
+    expect totals(run) == (0, 3000, 50_000) and not asks_about(run, "cur")
+  })
+}

@@ -9,24 +9,31 @@ pub data Replaced { name: Name, position: Size, version: Version, saved_bytes: S
 data Origin { listing: Size, size: Size }
 
 // `listing` numbers the one that's under way, or else the next. `replaced` goes by those numbers.
-// `has_news` says that a generation has begun since the last one ended.
+// `has_news` says that a generation has begun since the last one ended, or may have.
+// `last_longer` has the listing in which each file last got longer without being chosen.
 pub type Rotations {
   pub readonly listing: Size = 0,
   pub readonly has_news: Bool = false,
+  pub readonly last_longer: Map<Name, Size> = Map(),
   origins: Map<Name, Origin> = Map(),
   replaced: Map<Size, List<Replaced>> = Map(),
 }
 
 pub fn Rotations.new() -> Rotations { Rotations {} }
 
-pub fn Rotations.note_start(edit self, name: Name, size: Size) {
-  @origins[name] = Origin { listing: @listing, size }
+pub fn Rotations.note_longer(edit self, name: Name) {
+  @last_longer[name] = @listing
   @has_news = true
 }
 
-pub fn Rotations.note_replaced(edit self, take generation: Replaced) {
+pub fn Rotations.note_start(edit self, name: Name, size: Size, listing: Size) {
+  @origins[name] = Origin { listing, size }
+  @has_news = true
+}
+
+pub fn Rotations.note_replaced(edit self, take generation: Replaced, listing: Size) {
   // In a journal from before listings were numbered, all of them would count as the first.
-  if @listing > 0 { @replaced.get_or_insert(@listing, []).push(generation) }
+  if listing > 0 { @replaced.get_or_insert(listing, []).push(generation) }
 }
 
 pub fn Rotations.move_to(edit self, listing: Size) { (@listing, @has_news) = (listing, false) }
