@@ -46,6 +46,8 @@
 - A file that isn't chosen gets no `stat`, even if it has changed. It has been replaced if it's
   listed as no longer than it was, and has grown if it was empty. Otherwise its change waits for a
   run that chooses it, or for a call that ends with all of its listed contents at hand.
+- A change that has waited counts in the listing that showed the file's present contents, if one
+  did. So it can be a better guess than one that was made meanwhile, and is then asked about too.
 - A file that isn't chosen gets no warning for being unreadable or replaced, and the run leaves its
   count of replacements as it was.
 - `no file matches` goes by the run's last whole listing, even if a later one was cut off, unless

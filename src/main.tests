@@ -52,10 +52,11 @@ fn saves(run: CommandResult) -> Int {
   })
 }
 
-// The count in a run's last line. One that reused nothing has no such line.
+// The count in a run's last line, but for those about patterns. One that reused nothing has none.
 fn reused(run: CommandResult) -> Int {
   if not run.stderr.contains("reused") { return 0 }
-  last = run.stderr.trim_end().cut_last('\n').1 else ""
+  last = run.stderr.lines().last_where(text => not text.starts_with("fieldfetch: no file matches "))
+    else ""
   count = number_in(last.trim_prefix("fieldfetch: reused ").trim_suffix(" bytes"))
   expect count > 0
   count
@@ -517,12 +518,23 @@ fn fetch_and_compare(
   calls: Int,
   errors: ErrorsIn10000,
   line: Str,
+  not_chosen: [Text] = [],
 ) {
-  run = fetch_with("-v --max-calls {calls}", "--noise {F64(errors) / 10_000.0} {line}")
-  model.begin_run()
+  // The pattern `none` lets a run choose no file at all.
+  chosen = file_names.filter(name => not not_chosen.has(name))
+  only: Text = if not_chosen.is_empty() {
+    ""
+  } else {
+    "--only none" + chosen.map(name => " --only {name}").join("")
+  }
+
+  run = fetch_with("-v --max-calls {calls} {only}", "--noise {F64(errors) / 10_000.0} {line}")
+  expect not not_chosen.any(name => asks_about(run, name))
+  model.begin_run(not_chosen)
   var has_begun_listing = false
   lines = run.stderr.lines()
   for at, text in lines {
+    if text.starts_with("fieldfetch: call ") { model.end_call() }
     command = text.strip_suffix(": ok") else continue
     match command.words().list() {
       ["ls", count, ..] => {
@@ -564,16 +576,17 @@ fn fetch_and_compare(
   }
 
   if is_finished {
-    expect logger.files.all((name, _) => is_delivered(name))
+    expect logger.files.all((name, _) => not_chosen.has(name) or is_delivered(name))
     model.finish()
   }
 }
 
-fn check_history(rounds: [Round]) {
+// `not_chosen` has the files that each round's run passes over, if any does.
+fn check_history(rounds: [Round], not_chosen: [List<Text>] = []) {
   with_station(() => {
     var logger = Logger { rng: random.new(1) }, model = Recovery.new()
     for name in file_names { logger.change(name, :replace(1200)) }
-    for round in rounds {
+    for number, round in rounds {
       logger.at_round_start = logger.files
       for at, change in round.changes {
         logger.change(file_names[at], change)
@@ -587,6 +600,7 @@ fn check_history(rounds: [Round]) {
         if round.second_call { 2 } else { 1 },
         round.errors,
         line,
+        not_chosen.get(number) else [],
       )
       logger.pause()
     }
@@ -616,16 +630,33 @@ test "a file that's replaced in every round waits for the others, as the model s
   check_history(List.filled(each(4..9), round))
 }
 
+fn rotating(round: Round) -> Round {
+  Round { ..round, changes: [:replace(700), :copy_of(0, true), :copy_of(1, true)] }
+}
+
 // Drawn histories seldom line up a rename with a new file under the old name.
 test "files that grow and rotate between runs are recovered as the model says" (
   rounds: [Round; 4],
   rotates: [Bool; 4],
 ) {
   set_time_limit(120s)
-  rotation: [Change; 3] = [:replace(700), :copy_of(0, true), :copy_of(1, true)]
-  check_history(List.filled_by(4, at => {
-    if rotates[at] { Round { ..rounds[at], changes: rotation } } else { rounds[at] }
+  check_history(List.filled_by(4, at => if rotates[at] {
+    rotating(rounds[at])
+  } else {
+    rounds[at]
   }))
+}
+
+test "whichever files each run chooses, the output is what the model says" (
+  rounds: [Round; 5],
+  rotates: [Bool; 5],
+  not_chosen: [Set<FileNumber>; 5],
+) {
+  set_time_limit(120s)
+  check_history(
+    List.filled_by(5, at => if rotates[at] { rotating(rounds[at]) } else { rounds[at] }),
+    not_chosen.map(numbers => numbers.map(number => file_names[number])),
+  )
 }
 
 test "a signal ends the run with an up-to-date map" {
@@ -1734,5 +1765,35 @@ test "a change that a cut call left to look into isn't lost on a run that passes
 
     run = fetch_with("-v --only day1")
     expect totals(run) == (0, 3000, 50_000) and not asks_about(run, "cur")
+  })
+}
+
+test "the stat that looks into a change which was passed over also settles a guess of its old size" {
+  with_station(() => {
+    for at, name in ["a", "b"] { write_file("logs/{name}", samples(at, 1000)) }
+    expect fetch_with().exit_code == 0
+    write_file("logs/b", samples(0, 1000) + samples(2, 100))
+    write_file("logs/a", "")
+    expect fetch_with("--only a").exit_code == 0
+
+    run = fetch_with("-v")
+    expect totals(run) == (0, 100, 1000) and answered(run, "stat") == ["stat b 1000"]
+  })
+}
+
+test "a file that was passed over gives its bytes, though a worse guess was tried meanwhile" {
+  with_station(() => {
+    write_file("logs/cur", samples(1, 3000))
+    write_file("logs/status", samples(2, 100))
+    expect fetch_with().exit_code == 0
+    write_file("logs/day1", samples(1, 3000) + samples(3, 20_000))
+    write_file("logs/cur", samples(4, 4000))
+    write_file("logs/status", "")
+    first = fetch_with("-v --only day1 --max-calls 1", "--hang-up-after 4000")
+    expect answered(first, "stat") == ["stat day1 100"]
+
+    run = fetch_with("-v")
+    expect answered(run, "stat") == ["stat cur 3000", "stat day1 3000", "stat cur 100"]
+    expect run.exit_code == 0 and reused(run) == 3000 and is_delivered("day1")
   })
 }

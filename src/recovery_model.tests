@@ -8,7 +8,8 @@ pub data StationFile { contents: List<u8>, time: Int }
 type Generation { contents: List<u8> = [], is_saved: List<Bool> = [], times: List<Int> = [] }
 
 // `restarts` counts the times that it has started over since it was last whole, or a run finished.
-// Its current generation began in `first_listing` with `first_size` bytes.
+// Its current generation began in `first_listing` with `first_size` bytes. `longer` is what a
+// listing last showed of it, with that listing's number, while its change has been passed over.
 type File {
   generations: List<Generation> = [],
   is_gone: Bool = false,
@@ -17,15 +18,19 @@ type File {
   restarts: Int = 0,
   first_listing: Int = 0,
   first_size: Int = 0,
-  was_asked_about: Bool = false,
+  asked_about: List<List<u8>> = [],
+  longer: (StationFile, Int)? = none,
 }
 
 data Replacement { listing: Int, name: Text, generation: Generation }
 
 // `changed` has the files that a page or a read has shown to differ, until they're asked about.
+// `listed` has what the page showed, if it was one. `not_chosen` is for the run that's under way.
 pub type Recovery {
   files: Map<Text, File> = Map(),
   changed: Set<Text> = Set(),
+  listed: Map<Text, StationFile> = Map(),
+  not_chosen: Set<Text> = Set(),
   is_listing: Bool = false,
   has_new_pages: Bool = false,
   listings_ended: Int = 0,
@@ -97,7 +102,7 @@ fn Recovery.supply(self, name: Str, contents: [u8]) -> List<Int> {
 // Each file takes at once what any generation with the same contents has.
 fn Recovery.share(edit self) {
   for name in @files.keys() {
-    if @files[name].is_gone or @changed.has(name) { continue }
+    if @files[name].is_gone or @changed.has(name) or @files[name].longer is not none { continue }
     @take_saved(name, copy @files[name].current().contents)
   }
 }
@@ -107,33 +112,76 @@ pub fn Recovery.list(edit self, station: Map<Text, StationFile>, count: Int, aft
   rest = station.keys().sorted().filter(name => name > after)
   (@is_listing, @saved_since_listing) = (rest.size > count, 0)
   (@has_new_pages, @held_question) = (true, none)
-  for name in Set.of(station.keys() + @files.keys()) {
+  var differing = List<Text>()
+  for name in Set.of(station.keys() + @files.keys()).keys().sorted() {
     if name <= after or (@is_listing and name > rest[count - 1]) { continue }
+
+    // What others have of its old contents is due to it, whatever has become of it.
+    if @files.get(name)?.longer is not none {
+      @take_saved(name, copy @files[name].current().contents)
+    }
+
     if station.get(name) is some(now)
         and @files.get(name) is some(file)
         and file.current().contents != now.contents {
-      @changed.add(name)
+      differing.push(name)
     } else {
       @see(station, name)
     }
   }
+
+  for name in differing {
+    if @not_chosen.has(name) {
+      @pass_over(name, station[name])
+    } else {
+      @changed.add(name)
+      @listed[name] = station[name]
+    }
+  }
+}
+
+// A file that isn't chosen has changed. That's followed if it can be without asking.
+fn Recovery.pass_over(edit self, name: Str, now: StationFile) {
+  edit file = @files[name]
+  had = file.current().contents.size
+  if 0 < had < now.contents.size {
+    if file.longer?.0.contents != now.contents { file.longer = (now, @listings_ended) }
+    file.is_gone = false
+    if not @has_all_of(now.contents) { return }
+  }
+
+  var station = Map<Text, StationFile>()
+  station[name] = now
+  @look_into_change(station, name)
+}
+
+fn Recovery.has_all_of(self, contents: [u8]) -> Bool {
+  @files.values()
+    .flat_map(file => file.generations)
+    .any(saved => saved.contents == contents and saved.is_whole())
 }
 
 fn Recovery.see(edit self, station: Map<Text, StationFile>, name: Str) {
   if station.get(name) is some(now) {
     edit file = @files.get_or_insert(name, File {})
     count = file.generations.size
+    listing = match file.longer {
+      some((shown, number)) if shown.contents == now.contents => number
+      else => @listings_ended
+    }
+
     file.see(now)
     if file.generations.size > count {
-      (file.first_listing, file.first_size) = (@listings_ended, now.contents.size)
-      file.was_asked_about = false
+      (file.first_listing, file.first_size) = (listing, now.contents.size)
+      file.asked_about = []
       if file.generations.get(count - 1) is some(generation) {
-        @replacements.push(Replacement { listing: @listings_ended, name, generation })
+        @replacements.push(Replacement { listing, name, generation })
       }
     }
   }
 
   @files[name].is_gone = not station.has(name)
+  @files[name].longer = none
 }
 
 // The contents that a file's start has to be asked about, before any more of it is read.
@@ -150,13 +198,13 @@ pub fn Recovery.question(self, name: Str) -> List<u8>? {
     shorter.sorted_by(other => (other.generation.is_saved.count(saved => saved), other.name[..]))
   guess = (try ranked.last()).generation
   would_fill = @supply(name, guess.contents).any(at => guess.is_saved[at])
-  if would_fill and not file.was_asked_about { guess.contents } else { none }
+  if would_fill and not file.asked_about.has(guess.contents) { guess.contents } else { none }
 }
 
 fn Recovery.answer(edit self, name: Str, size: Int) {
   guess = @question(name) else return
   if guess.size != size { return }
-  @files[name].was_asked_about = true
+  @files[name].asked_about.push(guess)
   if @files[name].current().contents.starts_with(guess) { @take_saved(name, guess) }
 }
 
@@ -165,6 +213,7 @@ pub fn Recovery.stat(edit self, station: Map<Text, StationFile>, name: Str, base
   if @changed.has(name) {
     @look_into_change(station, name)
     @share()
+    if station.has(name) { @answer(name, base) }  // The reply has the digest of that much of it.
     if @held_question.take() is some(size) { @answer(name, size) }
     return true
   }
@@ -191,12 +240,33 @@ pub fn Recovery.settle(edit self) {
   }
 }
 
-pub fn Recovery.begin_run(edit self) { (@reused, @held_question) = (0, none) }
+pub fn Recovery.begin_run(edit self, not_chosen: [Text]) {
+  (@reused, @held_question, @not_chosen) = (0, none, Set.of(not_chosen))
+  for name in @files.keys().sorted() {
+    if not not_chosen.has(name) {
+      if @files[name].longer is not none { @changed.add(name) }
+    } else if @changed.swap_remove(name) and @listed.swap_remove(name) is some(shown) {
+      @pass_over(name, shown)
+    }
+  }
+
+  @settle()
+}
+
+pub fn Recovery.end_call(edit self) {
+  for name in @files.keys() {
+    if @not_chosen.has(name) and copy @files[name].longer is some((shown, _)) {
+      @pass_over(name, shown)
+    }
+  }
+
+  @share()
+}
 
 fn Recovery.look_into_change(edit self, station: Map<Text, StationFile>, name: Str) {
   had = copy @files[name].current().contents
   if station.get(name) is some(now) and (now.contents == had or not now.contents.starts_with(had)) {
-    @files[name].restarts += 1
+    if not @not_chosen.has(name) { @files[name].restarts += 1 }
   } else if station.has(name) and not @files[name].is_gone {
     // It has only grown, so what others have of its old contents is its own.
     @take_saved(name, had)
@@ -204,11 +274,14 @@ fn Recovery.look_into_change(edit self, station: Map<Text, StationFile>, name: S
 
   @see(station, name)
   @changed.swap_remove(name)
+  @listed.swap_remove(name)
 }
 
 // A run has ended with nothing left to ask for.
 pub fn Recovery.finish(edit self) {
-  for name in @files.keys() { @files[name].restarts = 0 }
+  for name in @files.keys() {
+    if not @not_chosen.has(name) { @files[name].restarts = 0 }
+  }
 }
 
 // Whether the fetcher has finished its listing, and looked into each change that it has seen.
@@ -220,6 +293,7 @@ pub fn Recovery.newest_missing(self) -> (Text, Int)? {
   var missing = List<(Bool, Int, Text, Int)>()
   for name, file in @files {
     if not file.is_gone
+        and not @not_chosen.has(name)
         and file.current().is_saved.find_last_where(saved => not saved) is some(at) {
       missing.push((file.restarts < 4, file.current().times[at], name, at))
     }
@@ -263,6 +337,10 @@ pub fn Recovery.map(self) -> Text {
       map.add("{name} {at + 1} {@files[name].state(at + 1)} {saved}/{generation.contents.size}")
       for (start, end) in generation.runs(false) { map.add(" {start}-{end}") }
       map.add("\n")
+    }
+
+    if @files[name].longer is some((shown, _)) {
+      map.add("{name} 0 changed ?/{shown.contents.size}\n")
     }
   }
 
