@@ -43,6 +43,11 @@ fn converse(edit work: Fetcher, edit console: Session, plan: Plan) {
     last Fetcher.next_step returned some(step) and request == step.request()
   }
 
+  // Only a chosen file is read or asked about.
+  claim before Session.exchange(_, request) {
+    if request is :stat(file, _) | :read(file, _, _, _) { (old work).chosen.has(file) }
+  }
+
   // Nothing is read of a file while it may yet get bytes that we already have.
   claim before Session.exchange(_, request) {
     if request is :read(file, _, _, _) {
@@ -56,6 +61,8 @@ fn converse(edit work: Fetcher, edit console: Session, plan: Plan) {
   console.log_in(plan.login)
   var errors = 0
   while work.next_step() is some(step) {
+    invariant work.chosen == (old work).chosen
+
     if step.turn() is some(name) and work.may_reuse(name) {
       reuse_in_call(edit work, console, name)
       continue

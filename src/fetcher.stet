@@ -57,6 +57,7 @@ pub unique type Fetcher {
   pub readonly bytes_saved: Size = 0,
   pub readonly answers: Size = 0,
 }
+  claim every name, _ in @changed { @chosen.has(name) }
 
 // Carries on where the last run's last call left off.
 pub fn Fetcher.open(
@@ -308,6 +309,11 @@ pub fn Fetcher.next_step(self) -> Step? {
     step is :read(asked) and asked.is_newest(@log.catalog, @chosen, @skipped())
   }
 
+  // No command names a file that isn't chosen.
+  claim if result is some(step) and step.request() is :stat(file, _) | :read(file, _, _, _) {
+    @chosen.has(file)
+  }
+
   // A question comes before any more of its file is read, and never holds up newer data.
   claim if result is some(:read(next)) { @question(next.name) is none }
   claim if result is some(:question(file, _)) {
@@ -519,6 +525,7 @@ fn Fetcher.settle_answer(edit self, answer: Status, latest: Status) {
 }
 
 fn Fetcher.take_answer(edit self, name: Name, size: Size, reply: Reply) -> Bool {
+  proved require @chosen.has(name)
   claim if succeeds and not result { identical(self, old self) }
 
   match reply {
