@@ -1797,3 +1797,23 @@ test "a file that was passed over gives its bytes, though a worse guess was trie
     expect run.exit_code == 0 and reused(run) == 3000 and is_delivered("day1")
   })
 }
+
+test "whatever fails, files that aren't chosen stay off the line and lose nothing" {
+  set_time_limit(120s)
+  with_station(() => {
+    for at, name in file_names { write_file("logs/{name}", samples(at, 300)) }
+    expect fetch_with().exit_code == 0
+    for at, name in file_names { write_file("logs/{name}", samples(at, 300) + samples(9, 10)) }
+    write_file("archive/x", samples(2, 300) + samples(9, 10))
+
+    first = simulate(() => fetch_with("{have} --only a --max-calls 2"))
+    if first.exit_code == 0 { expect is_delivered("a") }
+    again = fetch_with("{have} --only a")
+    expect again.exit_code == 0 and is_delivered("a") and is_delivered("c")
+    expect not [first, again].any(run => asks_about(run, "b") or asks_about(run, "c"))
+    expect map_of("b") == ["b 1 complete 300/300", "b 0 changed ?/310"]
+
+    power_loss()
+    expect totals(fetch_with()) == (0, 10, 0) and is_delivered("b")
+  })
+}
