@@ -70,7 +70,7 @@
   are fetched again. The exit code is then 1, as long as the file is chosen, is still there, and is
   unreadable or has gaps.
 - A file that's replaced four times over several runs without being delivered waits until no other
-  has data to fetch. The count starts again once a run has nothing left to ask for.
+  has data to fetch. The count starts again once a run that chose it has nothing left to ask for.
 - A file that has failed its final check waits in the same way in later runs, and reuses nothing,
   until it has been delivered or replaced. An unreadable file is still tried in its turn.
 - A whole copy is taken when its file's turn comes, or else as the call ends. A generation that's

@@ -31,14 +31,33 @@ A call is hung up once `--max-idle-time` (10m by default) has passed since the d
 reply, whatever bytes arrive. So a line that's so slow that one reply takes longer is cut too. On a
 clean line a reply can grow to 45 KB, which takes 47 s at 9600 baud, and over 10m below 750 baud.
 
-`fetch` exits with 0 if every file that the station has is delivered, with 1 if some aren't yet,
-with 2 if it couldn't start, and with 3 if the output folder couldn't be read or written. Run it
-again to resume. It carries on where it stopped, so runs of one short call each do add up.
+`fetch` exits with 0 if every file that the station has is delivered, or with `--only` every chosen
+one. It exits with 1 if some aren't yet, with 2 if it couldn't start, and with 3 if the output
+folder couldn't be read or written. Run it again to resume. It carries on where it stopped, so runs
+of one short call each do add up.
 
 A run exits with 0 only if it has itself listed all of the station's files, from the first to the
 last. So runs that are too short for a whole listing still exit with 1 after everything has arrived.
 A listing takes about 100 bytes a file, and comes after the rest of any that the last run began, so
 runs that are only just long enough for one may keep exiting with 1 too. Allow one run more calls.
+
+## Fetching only some files
+
+    tmp/fieldfetch fetch data/urgent --only '*.dat' --only 'tilt log' -- \
+      tmp/station data/logger --password lava
+
+A file is *chosen* if any pattern matches its whole name, as the station has it and not
+percent-encoded. `*` matches any run of characters, or none. Every other character matches only
+itself, and case counts. An empty pattern exits with 2 before dialing. Write one that starts with a
+dash as `--only=-x*`. The choice isn't remembered.
+
+Other files are listed and are on the map, but get no `read` or `stat`, and don't affect the exit
+code. One that's empty, or that bytes we already have complete, is still delivered. A run that has
+made a whole listing ends with `fieldfetch: no file matches PATTERN` for each pattern that matched
+no name in it. That doesn't affect the exit code either.
+
+A listing can't tell whether a longer file has grown or been replaced. So one that isn't chosen
+keeps its lines and its saved bytes, and the map adds that it has `changed`, until a run chooses it.
 
 ## What it doesn't fetch
 
@@ -59,13 +78,32 @@ Renamed files are recognized with or without an archive:
 - A file with the size and SHA-256 of a generation on the map takes that one's saved bytes.
 - When a listing shows that a file was replaced, each other file that's new or replaced in that
   listing is asked whether it begins with the old one, and takes its saved bytes if so.
-- **That's one guess for each file.** Of the replaced files that are shorter than it, the guess is
-  the one with the most saved bytes, and then the later name. So where several files grew and were
-  renamed at once, some may be read again in full. So is one whose old name no new file took.
+
+That second rule is a guess. Where it doesn't reach, a file that grew and was renamed is read again:
+
+- **There's one guess for each file.** Of the replaced files that are shorter than it was when first
+  seen, the guess is the one with the most saved bytes, and then the later name. So where several
+  files grew and were renamed at once, some may be read again in full.
+- There's none if no new file took the old name, or if the one that did begins with all of the old
+  contents, and so counts as grown. Nor is there one for a name whose own contents only grew, as
+  when it held an empty file.
+- One listing has to show both names. It doesn't if the file is renamed in mid-listing, if a listing
+  comes before the old name is taken, or if one of the two is unreadable for a while.
+- If a read or a question shows the replacement first, the guess waits for the end of the next
+  listing, and the file is read over the line until then.
+- A start is taken only on a digest that ties it to the file's saved pieces. So one that has pieces,
+  and grows between every two commands, is read over the line after three tries. This goes for a
+  shorter copy too.
+- A file that has failed its final check gets no guess. One can also be lost with a damaged record
+  or a lost bookmark, and there's none for a rotation that a version without `--have` recorded.
+- With `--only`, a file that isn't chosen and is listed as longer isn't known to be replaced, so
+  it's nobody's guess for now. Once a run looks into it, it counts in the listing that showed its
+  present contents, or else in the next. If it's then a better guess, it's asked about as well.
 
 Reused bytes fill only gaps, and are saved progress like any other, so they outlast the archive.
-`call N saved X bytes` doesn't count them: a run that reused any ends with `reused X bytes`. A file
-that fails its final check is fetched again from the line alone, after the others.
+`call N saved X bytes` doesn't count them: a run that reused any ends with `reused X bytes`, before
+any `no file matches`. A file that fails its final check is fetched again from the line alone, after
+the others.
 
 Each run hashes anew the copies that fit. If years of files have the same size as one that's
 missing, that's all of them: 60,000 copies of 20 KB took 2 s from the disk's cache. A call that
@@ -86,12 +124,15 @@ this keeps past `--max-idle-time` is hung up, and the work goes on without it.
     quake.dat 1 replaced 1200/5000 0-3800
     quake.dat 2 partial 13500/40000 0-26500
     tilt%20log 1 complete 4096/4096
+    tilt%20log 0 changed ?/4500
     wind.dat 0 unreadable 0/?
 
 A range leaves out its end, and names are percent-encoded. The gaps of a generation that's
 `replaced`, or `gone` from the station, can't be filled. A file that the station lists but has never
-been able to read is `unreadable`, until it has been read or has gone. The journal takes a third
-more room than the data, and checking a file takes up to twice its size in memory.
+been able to read is `unreadable`, until it has been read or has gone. A `changed` line gives the
+size that a file was last listed with, while `--only` leaves it unknown how much of that is saved.
+The journal takes a third more room than the data, and checking a file takes up to twice its size in
+memory.
 
 ## The console
 
@@ -117,7 +158,8 @@ Proved, for every input:
   for, and the right checksum. A reply is kept if it passes and the disk takes it, and not
   otherwise. It counts as saved only after its record has been written and synced.
 - A piece joins only the generation whose digest it carries. A file keeps its pieces only if the
-  station says that it still begins with the same contents. Noticing a change is only tested.
+  station says that it still begins with the same contents, or, if it isn't chosen, bytes with its
+  listed SHA-256 do. Noticing a change, and what a listing alone shows of one, is only tested.
 - No record in the journal drops an earlier piece, except one that says a file failed its final
   check. That's written only after the file, with no gaps, has been read back and hasn't matched.
 - Opening the journal cuts off nothing but what follows its last newline, as long as nothing else
@@ -125,24 +167,28 @@ Proved, for every input:
   and decoding the intact records is only tested.
 - The map has a line for each generation. Its ranges are exactly the bytes that no saved piece has,
   its count is of the others, and the current generation is `complete` exactly if it has no gaps.
-  It has one for each file that's recorded as never read. Making and clearing that record, the
-  other states, and the spelling of names, are only tested.
-- Each read that's sent is for the end of the newest gap, among the files that haven't gone, been
-  left for the next run, or been put behind the others for starting over four times or failing
+  It has one for each file that's recorded as never read, or as `changed`. Making and clearing those
+  records, the other states, and the spelling of names, are only tested.
+- No `read` or `stat` is sent for a file that isn't chosen. Which names the command line's patterns
+  choose, and which patterns are reported as matching nothing, is only tested.
+- Each read that's sent is for the end of the newest gap, among the chosen files that haven't gone,
+  been left for the next run, or been put behind the others for starting over four times or failing
   their check. A tie goes to the later name, and then to the later gap. Which time a gap gets, and
   which files are left or put behind, is only tested.
 - A question about a file's start is only for the file that would be read next, and no read is sent
   while one is due. Which are due, and that no byte that could be reused is read, is only tested.
 - Bytes are reused only from a source with the file's own size and SHA-256, or with those that a
-  reply about that very version gives for its start. They keep their positions, and never go to a
-  file that's marked as gone or as having failed its check. Setting those marks is only tested.
+  reply about that very version, or a whole copy of it, gives for its start. They keep their
+  positions, and never go to a file that's marked as gone or as having failed its check. Setting
+  those marks is only tested.
 - The guess at a renamed file follows the rule above, among the files that are recorded as replaced
   in its listing. Which those are is only tested.
 - An error never makes pieces larger, and a success never makes them smaller. That they do shrink
   and grow is only tested.
-- `fetch` exits with 0 only if it has finished a listing of its own, every file that it knows of has
-  no gaps or has gone, and none is `unreadable` on the map. While its listing is an earlier run's, a
-  call always has something to ask. That a listing shows it every file is only tested.
+- `fetch` exits with 0 only if it has finished a listing of its own, every chosen file that it knows
+  of has no gaps or has gone, and none that's still there is `unreadable` or `changed` on the map.
+  While its listing is an earlier run's, a call always has something to ask. That a listing shows it
+  every file, and that a file with no gaps has reached `files/` by then, is only tested.
 - Only a reply that's taken as an answer restarts `--max-idle-time`. That the call then ends in time
   is only tested.
 
@@ -166,5 +212,5 @@ progress outlasts hang-ups, kills, power cuts, a failing disk and a damaged reco
 the real fetcher against the real station, on a simulated machine and through a real
 pseudo-terminal. One draws histories in which files grow, shrink, are replaced or renamed, go and
 come back, over a line with noise and hang-ups, and compares the order of the reads and questions
-and the whole output folder with a plain model. Another draws archives, and counts the bytes that
-cross the line. No real modem or logger has been tried.
+and the whole output folder with a plain model, with and without `--only`. Another draws archives,
+and counts the bytes that cross the line. No real modem or logger has been tried.
