@@ -153,13 +153,16 @@ between `begin #7` and `end #7`, with a CRC-32 of the whole.
 
 ## What's proved, and what's tested
 
+The proofs go by what the fetcher has on record for each file: its size, SHA-256 and time, what it
+begins with, and whether it has changed, gone or been unreadable. That this record follows what the
+station says is only tested. It can be stale, as when a run begins with the last run's listing.
+
 Proved, for every input:
 - A piece passes the check exactly if it has the name, digest, position and length that were asked
   for, and the right checksum. A reply is kept if it passes and the disk takes it, and not
   otherwise. It counts as saved only after its record has been written and synced.
-- A piece joins only the generation whose digest it carries. A file keeps its pieces only if the
-  station says that it still begins with the same contents, or, if it isn't chosen, bytes with its
-  listed SHA-256 do. Noticing a change, and what a listing alone shows of one, is only tested.
+- A piece joins only the generation whose digest it carries. A file that has changed keeps its
+  pieces only if it's recorded as still beginning with all of its old contents.
 - No record in the journal drops an earlier piece, except one that says a file failed its final
   check. That's written only after the file, with no gaps, has been read back and hasn't matched.
 - Opening the journal cuts off nothing but what follows its last newline, as long as nothing else
@@ -167,28 +170,32 @@ Proved, for every input:
   and decoding the intact records is only tested.
 - The map has a line for each generation. Its ranges are exactly the bytes that no saved piece has,
   its count is of the others, and the current generation is `complete` exactly if it has no gaps.
-  It has one for each file that's recorded as never read, or as `changed`. Making and clearing those
-  records, the other states, and the spelling of names, are only tested.
+  It also has a line for each file that's recorded as `unreadable` or `changed`. The other states,
+  and the spelling of names, are only tested. `complete` doesn't prove that the station had no more:
+  a `changed` line can be lost if its file goes or is replaced before a run chooses it (REVIEWS.md).
 - No `read` or `stat` is sent for a file that isn't chosen. Which names the command line's patterns
-  choose, and which patterns are reported as matching nothing, is only tested.
+  choose, and which patterns are reported as matching nothing, is only tested. Noise can still
+  change a name on its way, so that the station sends a piece of another file. That isn't kept.
 - Each read that's sent is for the end of the newest gap, among the chosen files that haven't gone,
   been left for the next run, or been put behind the others for starting over four times or failing
   their check. A tie goes to the later name, and then to the later gap. Which time a gap gets, and
   which files are left or put behind, is only tested.
-- A question about a file's start is only for the file that would be read next, and no read is sent
-  while one is due. Which are due, and that no byte that could be reused is read, is only tested.
-- Bytes are reused only from a source with the file's own size and SHA-256, or with those that a
-  reply about that very version, or a whole copy of it, gives for its start. They keep their
-  positions, and never go to a file that's marked as gone or as having failed its check. Setting
-  those marks is only tested.
-- The guess at a renamed file follows the rule above, among the files that are recorded as replaced
-  in its listing. Which those are is only tested.
+- The station is asked whether a file begins with bytes that we have only when that file is next to
+  be read, and the file isn't read while such a question is due. Which questions are due, and that
+  no byte that could be reused is read, is only tested.
+- Bytes are reused only from a copy or a generation with the size and SHA-256 that are given for the
+  file's present contents, or for their start. They keep their positions, and never go to a file
+  that's marked as gone or as having failed its check. Setting those marks is only tested.
+- The guess at a renamed file picks, of the shorter files that were replaced in its listing, the one
+  with the most saved bytes, and then the later name. Finding those files, and the guess's other
+  limits above, are only tested.
 - An error never makes pieces larger, and a success never makes them smaller. That they do shrink
   and grow is only tested.
-- `fetch` exits with 0 only if it has finished a listing of its own, every chosen file that it knows
-  of has no gaps or has gone, and none that's still there is `unreadable` or `changed` on the map.
-  While its listing is an earlier run's, a call always has something to ask. That a listing shows it
-  every file, and that a file with no gaps has reached `files/` by then, is only tested.
+- `fetch` exits with 0 only if it has finished a listing of its own, and every chosen file on record
+  has gone, or has no gaps and no `unreadable` or `changed` line. A call never runs out of things to
+  ask before that listing is done. Three parts are only tested: that the listing covers every file,
+  that a file with no gaps has reached `files/`, and the exit code when a delivered file has become
+  unreadable.
 - Only a reply that's taken as an answer restarts `--max-idle-time`. That the call then ends in time
   is only tested.
 
@@ -204,7 +211,8 @@ Checked as it runs, with a proof that the check can't be skipped:
   removed unless the same bytes have just been read from the journal.
 
 The limits in package.stet let the program only read the archive, and are enforced as it runs.
-Refusing an archive that overlaps the output folder is only tested.
+They don't bind the dialing program. Refusing an archive that overlaps the output folder is only
+tested.
 
 Only tested: the console's and the journal's text formats, logging in, redialing, that one-call runs
 get about as much as one long run, which files are in `partial/` and `earlier/`, and that saved
