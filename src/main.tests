@@ -1817,3 +1817,15 @@ test "whatever fails, files that aren't chosen stay off the line and lose nothin
     expect totals(fetch_with()) == (0, 10, 0) and is_delivered("b")
   })
 }
+
+test "a renamed file isn't read again when a longer one that isn't chosen has taken its name" {
+  with_station(() => {
+    fetch_and_rotate("day1.dat")
+    write_file("logs/cur", samples(3, 50_001))
+    run = fetch_with("-v --only '*.dat'")
+    expect totals(run) == (0, 3000, 50_000)
+    expect answered(run, "stat cur") == ["stat cur 50000"] and not run.stderr.contains("read cur")
+    expect map_of("cur") == ["cur 1 replaced 50000/50000", "cur 2 partial 0/50001 0-50001"]
+    expect map_of("day1.dat") == ["day1.dat 1 complete 53000/53000"]
+  })
+}
