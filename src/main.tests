@@ -1829,3 +1829,28 @@ test "a renamed file isn't read again when a longer one that isn't chosen has ta
     expect map_of("day1.dat") == ["day1.dat 1 complete 53000/53000"]
   })
 }
+
+test "however a file is rotated, the line carries only what's new of it, whichever names are chosen" (
+  successor_size: FileSize,
+  is_old_name_chosen: Bool,
+  is_new_name_first: Bool,
+  call_bytes: CallBytes,
+) {
+  with_station(() => {
+    write_file("logs/cur", samples(1, 700))
+    expect fetch_with().exit_code == 0
+    name = if is_new_name_first { "archived" } else { "day1" }
+    write_file("logs/{name}", samples(1, 700) + samples(2, 100))
+    write_file("logs/cur", samples(3, successor_size))
+
+    options = "-v --max-calls 1 --only {name} {if is_old_name_chosen { "--only cur" } else { "" }}"
+    var read_bytes = Map<Text, Int>()
+    while not is_delivered(name) {
+      for (file, _, length) in reads(fetch_with(options, "--hang-up-after {call_bytes}")) {
+        read_bytes.get_or_insert(file, 0) += length
+      }
+    }
+
+    expect read_bytes[name] == 100 and (is_old_name_chosen or not read_bytes.has("cur"))
+  })
+}
