@@ -1,11 +1,7 @@
 # Notes
 
 ## Open questions
-- **Is one `stat` worth it for a file that isn't chosen, and that's listed as longer than it was?**
-  Only that can tell whether it has grown or been replaced, and the ticket says that it isn't asked
-  about. So it keeps its saved bytes until a run chooses it, and the map says that it has `changed`,
-  for the sake of rule 5. Till then it doesn't count as replaced, so a chosen file that it was
-  renamed to is read in full.
+None.
 
 ## Rules that must always hold
 1. A piece is kept only if it has the position and the length that were asked for, and its checksum
@@ -43,9 +39,8 @@
   in a row.
 - A run ends when it has all the chosen files that its own last listing showed. It doesn't follow a
   growing file.
-- A file that isn't chosen gets no `stat`, even if it has changed. It has been replaced if it's
-  listed as no longer than it was, and has grown if it was empty. Otherwise its change waits for a
-  run that chooses it, or for a call that ends with all of its listed contents at hand.
+- A file that isn't chosen gets one `stat` each time it's listed as longer than it was, even if it
+  was empty. With any other change it has been replaced, and gets none.
 - A change that has waited counts in the listing that showed the file's present contents, if one
   did. So it can be a better guess than one that was made meanwhile, and is then asked about too.
 - A file that isn't chosen gets no warning for being unreadable or replaced, and the run leaves its

@@ -51,13 +51,12 @@ percent-encoded. `*` matches any run of characters, or none. Every other charact
 itself, and case counts. An empty pattern exits with 2 before dialing. Write one that starts with a
 dash as `--only=-x*`. The choice isn't remembered.
 
-Other files are listed and are on the map, but get no `read` or `stat`, and don't affect the exit
-code. One that's empty, or that bytes we already have complete, is still delivered. A run that has
-made a whole listing ends with `fieldfetch: no file matches PATTERN` for each pattern that matched
-no name in it. That doesn't affect the exit code either.
+Other files are listed and are on the map, but get no `read` and no question about their start, and
+don't affect the exit code. One that's listed as longer gets one `stat`, to tell whether it has grown
+or been replaced. One that's empty, or that bytes we already have complete, is still delivered.
 
-A listing can't tell whether a longer file has grown or been replaced. So one that isn't chosen
-keeps its lines and its saved bytes, and the map adds that it has `changed`, until a run chooses it.
+A run that has made a whole listing ends with `fieldfetch: no file matches PATTERN` for each pattern
+that matched no name in it. That doesn't affect the exit code either.
 
 ## What it doesn't fetch
 
@@ -96,9 +95,6 @@ That second rule is a guess. Where it doesn't reach, a file that grew and was re
   shorter copy too.
 - A file that has failed its final check gets no guess. One can also be lost with a damaged record
   or a lost bookmark, and there's none for a rotation that a version without `--have` recorded.
-- With `--only`, a file that isn't chosen and is listed as longer isn't known to be replaced, so
-  it's nobody's guess for now. Once a run looks into it, it counts in the listing that showed its
-  present contents, or else in the next. If it's then a better guess, it's asked about as well.
 
 Reused bytes fill only gaps, and are saved progress like any other, so they outlast the archive.
 `call N saved X bytes` doesn't count them: a run that reused any ends with `reused X bytes`, before
@@ -173,9 +169,10 @@ Proved, for every input:
   It also has a line for each file that's recorded as `unreadable` or `changed`. The other states,
   and the spelling of names, are only tested. `complete` doesn't prove that the station had no more:
   a `changed` line can be lost if its file goes or is replaced before a run chooses it (REVIEWS.md).
-- No `read` or `stat` is sent for a file that isn't chosen. Which names the command line's patterns
-  choose, and which patterns are reported as matching nothing, is only tested. Noise can still
-  change a name on its way, so that the station sends a piece of another file. That isn't kept.
+- A file that isn't chosen gets no `read`, and no question about its start. That it gets a `stat`
+  only when it's listed as longer, which names the command line's patterns choose, and which
+  patterns are reported as matching nothing, is only tested. Noise can still change a name on its
+  way, so that the station sends a piece of another file. That isn't kept.
 - Each read that's sent is for the end of the newest gap, among the chosen files that haven't gone,
   been left for the next run, or been put behind the others for starting over four times or failing
   their check. A tie goes to the later name, and then to the later gap. Which time a gap gets, and

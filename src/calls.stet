@@ -43,9 +43,11 @@ fn converse(edit work: Fetcher, edit console: Session, plan: Plan) {
     last Fetcher.next_step returned some(step) and request == step.request()
   }
 
-  // Only a chosen file is read or asked about.
+  // Only a chosen file is read, or gets a stat that isn't to look into a change.
   claim before Session.exchange(_, request) {
-    if request is :stat(file, _) | :read(file, _, _, _) { (old work).chosen.has(file) }
+    if request is :stat(file, _) | :read(file, _, _, _) {
+      (old work).chosen.has(file) or last Fetcher.next_step returned some(:stat(_, _))
+    }
   }
 
   // Nothing is read of a file while it may yet get bytes that we already have.
@@ -120,10 +122,7 @@ fn hash_copies(edit work: Fetcher) {
 
 // The files whose turn hasn't come needn't wait for another call.
 fn reuse_the_rest(edit work: Fetcher) {
-  for name in work.unfinished() {
-    work_in_parts(() => work.settle_some(name))
-    work_in_parts(() => work.reuse_some(name))
-  }
+  for name in work.unfinished() { work_in_parts(() => work.reuse_some(name)) }
 }
 
 // Calls until there's nothing left to ask for, or the plan says to stop. A cancel ends the waits on

@@ -80,11 +80,6 @@ pub spec fn Catalog.has_just_saved(self, piece: Piece, record: Span) -> Bool {
   @files.get(piece.name) is some(history) and history.current.ends_with(piece, record)
 }
 
-pub fn History.whole_generation(self, version: Version) -> read Generation? {
-  if @current.version == version and @current.is_complete() { return @current }
-  @earlier.first_where(saved => saved.version == version and saved.is_complete())
-}
-
 fn first_sight(entry: Entry) -> Generation { Generation.new(entry.version, entry.modified) }
 
 fn History.start_over(edit self, take next: Generation) {

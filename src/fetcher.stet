@@ -1,5 +1,4 @@
 // Decides what to ask the station next, and saves what it answers.
-import sha256
 import /share/protocol { Entry, Name, Reply, Request, Status, Version }
 import ./archive { Archive }
 import ./ask { Ask }
@@ -27,8 +26,8 @@ pub type Step =
   | question(name: Name, size: Size)
   | read(Ask)
 
-// `changed` has the chosen files that are no longer as the catalog has them, each with its entry if
-// a page showed that. `restarts` counts the times that each has had to start over since it was last
+// `changed` has the files whose changes wait for a stat, each with its entry if a page showed the
+// change. `restarts` counts the times that each has had to start over since it was last
 // delivered, and `own_restarts` those in this run. `set_aside` has the files that this run has
 // given up on.
 // `listing_debt` is the bytes of pages that no saved data has made up for yet.
@@ -57,7 +56,6 @@ pub unique type Fetcher {
   pub readonly bytes_saved: Size = 0,
   pub readonly answers: Size = 0,
 }
-  claim every name, _ in @changed { @chosen.has(name) }
 
 // Carries on where the last run's last call left off.
 pub fn Fetcher.open(
@@ -81,9 +79,11 @@ pub fn Fetcher.open(
 
   // The journal may have lost a file's records since.
   var changed = Map<Name, Entry?>()
-  for name in last.changed + log.catalog.longer_names() {
+  for name in last.changed {
     if log.catalog.files.has(name) and chosen.has(name) { changed[name] = none }
   }
+
+  for name in log.catalog.longer_names() { changed[name] = none }
 
   var fetcher = Fetcher {
     folder,
@@ -173,8 +173,7 @@ fn Fetcher.list_again_if_due(edit self) {
 
 // The files whose gaps may be filled with bytes that we already have.
 pub fn Fetcher.unfinished(self) -> List<Name> {
-  @log.catalog.files.keys()
-    .filter(name => @log.catalog.can_reuse(name) or @log.catalog.longer(name) is not none)
+  @log.catalog.files.keys().filter(name => @log.catalog.can_reuse(name))
 }
 
 // A run can last for days, and a copy may be mended meanwhile.
@@ -201,16 +200,6 @@ pub fn Fetcher.reuse_some(edit self, name: Name) -> Bool {
   @take_whole(name)
   @list_again_if_due()
   true
-}
-
-// Does the next part of looking for the contents of a longer file that isn't chosen. Returns false
-// once that's done.
-pub fn Fetcher.settle_some(edit self, name: Name) -> Bool {
-  entry = copy @log.catalog.longer(name) else return false
-  if @chosen.has(name) { return false }
-  if @hash_next(name) { return true }
-  @settle_longer(entry)
-  false
 }
 
 fn Fetcher.take_whole(edit self, name: Name) {
@@ -309,10 +298,8 @@ pub fn Fetcher.next_step(self) -> Step? {
     step is :read(asked) and asked.is_newest(@log.catalog, @chosen, @skipped())
   }
 
-  // No command names a file that isn't chosen.
-  claim if result is some(step) and step.request() is :stat(file, _) | :read(file, _, _, _) {
-    @chosen.has(file)
-  }
+  // A file that isn't chosen is never read, or asked about its start.
+  claim if result is some(step) and step.turn() is some(file) { @chosen.has(file) }
 
   // A question comes before any more of its file is read, and never holds up newer data.
   claim if result is some(:read(next)) { @question(next.name) is none }
@@ -428,34 +415,17 @@ fn Fetcher.take_page(edit self, reply: Reply) -> Bool {
   true
 }
 
-// A file that isn't chosen gets no stat, so it's followed as far as the listing says what one
-// would.
+// A file that's no longer than it was has been replaced, so one that isn't chosen needs no stat.
 fn Fetcher.note_listed_change(edit self, entry: Entry) {
   known = @log.catalog.files[entry.name].current.version
   if @chosen.has(entry.name) {
     @changed[entry.name] = entry
-  } else if entry.version.size <= known.size {
-    @follow_change(Status { entry, prefix: entry.version })
-  } else if known.size == 0 {
-    @follow_change(Status { entry, prefix: known })
-  } else {
+  } else if entry.version.size > known.size {
     @log.note_longer(entry)
-    @settle_longer(entry)
+    @changed[entry.name] = entry
+  } else {
+    @follow_change(Status { entry, prefix: entry.version })
   }
-}
-
-// A longer file that isn't chosen needs no stat either, if we have all that it was listed with.
-fn Fetcher.settle_longer(edit self, entry: Entry) {
-  // Saved pieces carry over only if bytes with the station's digest begin with their file.
-  claim before Fetcher.follow_change(_, status) {
-    last Reuse.contents_of(_, _, version) returned some(found)
-      and version == status.entry.version
-      and status.prefix.digest == sha256.sha256(found.first_items(status.prefix.size))
-  }
-
-  contents = @reuse.contents_of(@log, entry.version) else return
-  start = contents.first_items(@log.catalog.files[entry.name].current.version.size)
-  @follow_change(Status { entry, prefix: Version.of(start) })
 }
 
 // The digest of some other prefix would make a file that has grown look replaced, or a true copy
@@ -525,7 +495,6 @@ fn Fetcher.settle_answer(edit self, answer: Status, latest: Status) {
 }
 
 fn Fetcher.take_answer(edit self, name: Name, size: Size, reply: Reply) -> Bool {
-  proved require @chosen.has(name)
   claim if succeeds and not result { identical(self, old self) }
 
   match reply {

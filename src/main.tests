@@ -529,12 +529,11 @@ fn fetch_and_compare(
   }
 
   run = fetch_with("-v --max-calls {calls} {only}", "--noise {F64(errors) / 10_000.0} {line}")
-  expect not not_chosen.any(name => asks_about(run, name))
+  expect not not_chosen.any(name => run.stderr.contains("read {name} "))
   model.begin_run(not_chosen)
   var has_begun_listing = false
   lines = run.stderr.lines()
   for at, text in lines {
-    if text.starts_with("fieldfetch: call ") { model.end_call() }
     command = text.strip_suffix(": ok") else continue
     match command.words().list() {
       ["ls", count, ..] => {
@@ -1639,16 +1638,24 @@ test "only a whole listing of the run's own shows that a pattern matches nothing
   })
 }
 
-test "a longer file that isn't chosen keeps its bytes, and is looked into once it's chosen" {
+test "a longer file that isn't chosen gets one stat, and keeps its bytes if it has grown" {
   with_station(() => {
     write_file("logs/a", samples(1, 5000))
     offset = fetch_part_of_a()
     has_grown = each(true, false)
     for size in [5500, 6000] {
-      write_file("logs/a", samples(if has_grown { 1 } else { 2 }, 5000) + samples(3, size - 5000))
+      write_file(
+        "logs/a",
+        samples(if has_grown { 1 } else { 2 }, 5000) + samples(3, 1000)[..size - 5000],
+      )
       run = fetch_with("-v --only b")
-      expect run.exit_code == 0 and not asks_about(run, "a")
-      expect map_of("a") == ["a 1 partial {5000 - offset}/5000 0-{offset}", "a 0 changed ?/{size}"]
+      expect totals(run) == (0, 0, 0) and answered(run, "stat") == ["stat a {size - 500}"]
+      expect map_of("a")
+        == if has_grown {
+          ["a 1 partial {5000 - offset}/{size} 0-{offset} 5000-{size}"]
+        } else {
+          ["a 1 replaced {5000 - offset}/5000 0-{offset}", "a 2 partial 0/{size} 0-{size}"]
+        }
     }
 
     expect totals(fetch_with(each("", "--only a")))
@@ -1658,16 +1665,25 @@ test "a longer file that isn't chosen keeps its bytes, and is looked into once i
   })
 }
 
-test "a longer file that isn't chosen may go, or change back" {
+test "a longer file that isn't chosen keeps its gap on the map if it goes, or changes back" {
   with_station(() => {
-    write_file("logs/a", "tremor")
+    write_file("logs/cam", samples(1, 1000))
+    write_file("logs/a.dat", samples(2, 10))
     expect fetch_with().exit_code == 0
-    write_file("logs/a", "tremors")
-    expect fetch_with("--only b").exit_code == 0 and map_of("a").size == 2
+    write_file("logs/cam", samples(1, 1000) + samples(3, 4000))
+    expect totals(fetch_with("--only '*.dat'")) == (0, 0, 0)
+    expect map_of("cam") == ["cam 1 partial 1000/5000 1000-5000"]
 
-    if each(true, false) { remove_file("logs/a") } else { write_file("logs/a", "tremor") }
-    expect totals(fetch_with(each("", "--only b"))) == (0, 0, 0)
-    expect map_of("a") == ["a 1 complete 6/6"]
+    is_removed = each(true, false)
+    if is_removed { remove_file("logs/cam") } else { write_file("logs/cam", samples(1, 1000)) }
+    expect totals(fetch_with(if is_removed { each("", "--only a.dat") } else { "--only a.dat" }))
+      == (0, 0, 0)
+    expect map_of("cam")
+      == if is_removed {
+        ["cam 1 gone 1000/5000 1000-5000"]
+      } else {
+        ["cam 1 replaced 1000/5000 1000-5000", "cam 2 partial 0/1000 0-1000"]
+      }
   })
 }
 
@@ -1682,14 +1698,14 @@ test "a chosen file that was passed over as longer isn't taken for delivered whi
   })
 }
 
-test "the listing alone shows that a file which isn't chosen is replaced, emptied or no longer empty" {
+test "a file that isn't chosen gets no stat unless it's longer" {
   with_station(() => {
     write_file("logs/a", "tremor")
     expect fetch_with().exit_code == 0
     for contents in ["tilted", "", "ash"] {
       write_file("logs/a", contents)
       run = fetch_with("-v --only b")
-      expect run.exit_code == 0 and not asks_about(run, "a")
+      expect totals(run) == (0, 0, 0) and asks_about(run, "a") == (contents == "ash")
       expect is_delivered("a") == contents.is_empty()
     }
 
@@ -1722,9 +1738,9 @@ test "a longer file that isn't chosen is delivered if we have all of it, whateve
     write_file("archive/other", samples(4, 6000))
     write_file(source, now)
     run = fetch_with("{have} --only b")
-    expect totals(run)
-      == (0, if source == "logs/b" { 6000 } else { 0 }, if has_grown { 6000 - saved } else { 6000 })
-    expect is_delivered("a") and not asks_about(run, "a")
+    lacking = if has_grown { 6000 - saved } else { 6000 }
+    expect totals(run) == if source == "logs/b" { (0, lacking, 6000) } else { (0, 0, lacking) }
+    expect is_delivered("a") and not run.stderr.contains("read a ")
     expect map_of("a")[if has_grown { 0 } else { 1 }..]
       == ["a {if has_grown { 1 } else { 2 }} complete 6000/6000"]
   })
@@ -1768,7 +1784,7 @@ test "a change that a cut call left to look into isn't lost on a run that passes
   })
 }
 
-test "the stat that looks into a change which was passed over also settles a guess of its old size" {
+test "the guess for a file that isn't chosen waits for the run that chooses it" {
   with_station(() => {
     for at, name in ["a", "b"] { write_file("logs/{name}", samples(at, 1000)) }
     expect fetch_with().exit_code == 0
@@ -1781,7 +1797,7 @@ test "the stat that looks into a change which was passed over also settles a gue
   })
 }
 
-test "a file that was passed over gives its bytes, though a worse guess was tried meanwhile" {
+test "a longer file that isn't chosen is looked into before a worse guess is tried" {
   with_station(() => {
     write_file("logs/cur", samples(1, 3000))
     write_file("logs/status", samples(2, 100))
@@ -1789,12 +1805,9 @@ test "a file that was passed over gives its bytes, though a worse guess was trie
     write_file("logs/day1", samples(1, 3000) + samples(3, 20_000))
     write_file("logs/cur", samples(4, 4000))
     write_file("logs/status", "")
-    first = fetch_with("-v --only day1 --max-calls 1", "--hang-up-after 4000")
-    expect answered(first, "stat") == ["stat day1 100"]
-
-    run = fetch_with("-v")
-    expect answered(run, "stat") == ["stat cur 3000", "stat day1 3000", "stat cur 100"]
-    expect run.exit_code == 0 and reused(run) == 3000 and is_delivered("day1")
+    run = fetch_with("-v --only day1")
+    expect answered(run, "stat") == ["stat cur 3000", "stat day1 3000"]
+    expect totals(run) == (0, 20_000, 3000) and is_delivered("day1")
   })
 }
 
@@ -1810,8 +1823,8 @@ test "whatever fails, files that aren't chosen stay off the line and lose nothin
     if first.exit_code == 0 { expect is_delivered("a") }
     again = fetch_with("{have} --only a")
     expect again.exit_code == 0 and is_delivered("a") and is_delivered("c")
-    expect not [first, again].any(run => asks_about(run, "b") or asks_about(run, "c"))
-    expect map_of("b") == ["b 1 complete 300/300", "b 0 changed ?/310"]
+    expect not [first, again].any(run => reads(run).any(((name, _, _)) => name != "a"))
+    expect map_of("b") == ["b 1 partial 300/310 300-310"]
 
     power_loss()
     expect totals(fetch_with()) == (0, 10, 0) and is_delivered("b")

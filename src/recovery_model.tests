@@ -140,25 +140,19 @@ pub fn Recovery.list(edit self, station: Map<Text, StationFile>, count: Int, aft
   }
 }
 
-// A file that isn't chosen has changed. That's followed if it can be without asking.
+// A file that isn't chosen has changed. It's asked about only if it's longer.
 fn Recovery.pass_over(edit self, name: Str, now: StationFile) {
   edit file = @files[name]
-  had = file.current().contents.size
-  if 0 < had < now.contents.size {
+  if file.current().contents.size < now.contents.size {
     if file.longer?.0.contents != now.contents { file.longer = (now, @listings_ended) }
     file.is_gone = false
-    if not @has_all_of(now.contents) { return }
+    @changed.add(name)
+    return
   }
 
   var station = Map<Text, StationFile>()
   station[name] = now
   @look_into_change(station, name)
-}
-
-fn Recovery.has_all_of(self, contents: [u8]) -> Bool {
-  @files.values()
-    .flat_map(file => file.generations)
-    .any(saved => saved.contents == contents and saved.is_whole())
 }
 
 fn Recovery.see(edit self, station: Map<Text, StationFile>, name: Str) {
@@ -243,24 +237,16 @@ pub fn Recovery.settle(edit self) {
 pub fn Recovery.begin_run(edit self, not_chosen: [Text]) {
   (@reused, @held_question, @not_chosen) = (0, none, Set.of(not_chosen))
   for name in @files.keys().sorted() {
-    if not not_chosen.has(name) {
-      if @files[name].longer is not none { @changed.add(name) }
-    } else if @changed.swap_remove(name) and @listed.swap_remove(name) is some(shown) {
+    if not_chosen.has(name)
+        and @changed.swap_remove(name)
+        and @listed.swap_remove(name) is some(shown) {
       @pass_over(name, shown)
     }
+
+    if @files[name].longer is not none { @changed.add(name) }
   }
 
   @settle()
-}
-
-pub fn Recovery.end_call(edit self) {
-  for name in @files.keys() {
-    if @not_chosen.has(name) and copy @files[name].longer is some((shown, _)) {
-      @pass_over(name, shown)
-    }
-  }
-
-  @share()
 }
 
 fn Recovery.look_into_change(edit self, station: Map<Text, StationFile>, name: Str) {

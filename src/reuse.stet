@@ -111,25 +111,7 @@ pub fn Reuse.has_work_for(self, known: Catalog, name: Name) -> Bool {
 
 // Hashes one more of the copies that fit the file. Returns false if none is left.
 pub fn Reuse.hash_next(edit self, known: Catalog, name: Name) -> Bool {
-  if known.longer(name) is some(entry) { return @archive.hash_next(name, entry.version.size) }
   known.can_reuse(name) and @archive.hash_next(name, known.files[name].current.version.size)
-}
-
-// Returns a version's bytes, if a copy that has been hashed or a generation has all of them.
-pub fn Reuse.contents_of(edit self, log: Journal, version: Version) -> List<u8>? {
-  require version.size > 0
-  claim if succeeds and result is some(found) {
-    found.size == version.size and sha256.sha256(found) == version.digest
-  }
-
-  if @archive.read(version) is some(contents) { return contents }
-  for holder in try log.catalog.holders.get(version) {
-    saved = log.catalog.files[holder].whole_generation(version) else continue
-    contents = log.read(saved, Span { start: 0, end: version.size })
-    if Version.of(contents) == version { return contents }
-  }
-
-  none
 }
 
 // The file has to begin with `version`.

@@ -18,8 +18,9 @@ fetch --only '*.dat' || fail "the fetch didn't finish"
 
 for file in logs/*.log logs/h23.dat; do echo more >> "$file"; done
 fetch --only '*.dat' --only 'x*' || fail "the fetch didn't finish"
-[ "$(saves)" = 5 ] && [ -z "$(others)" ] || fail "other files were looked into"
-[ "$(grep -c ' 0 changed ' out/gaps.txt)" = 2000 ] || fail "the map doesn't show the changes"
+[ "$(saves)" = 5 ] || fail "other files crossed the line"
+[ "$(others | wc -l) $(others | grep -c ^stat)" = "2000 2000" ] || fail "each didn't get one stat"
+[ "$(grep -c 'log 1 partial ' out/gaps.txt)" = 2000 ] || fail "the map doesn't show the changes"
 [ "$(tail -n 1 log)" = "fieldfetch: no file matches x*" ] || fail "the last line is wrong"
 
 # A pattern is matched against the name's own bytes, even if they aren't UTF-8.
