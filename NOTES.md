@@ -40,7 +40,8 @@ None.
 - A run ends when it has all the chosen files that its own last listing showed. It doesn't follow a
   growing file.
 - A file that isn't chosen gets one `stat` each time it's listed as longer than it was, even if it
-  was empty. With any other change it has been replaced, and gets none.
+  was empty. With any other change it has been replaced, and gets none. Those stats count as part of
+  the listing, both in what it took and in whether it was cut.
 - A change that has waited counts in the listing that showed the file's present contents, if one
   did. So it can be a better guess than one that was made meanwhile, and is then asked about too.
 - A file that isn't chosen gets no warning for being unreadable or replaced, and the run leaves its

@@ -148,13 +148,17 @@ pub fn Fetcher.end_call(edit self) {
   }.save(@folder)
 }
 
+// The stat of a file that won't be read leads to no data, and a busy file needs one after every
+// listing. So it counts as part of the listing.
+fn Fetcher.is_only_listed(self, name: Name) -> Bool { not @chosen.has(name) }
+
 // Files may have changed since the last call, so they're listed again. A listing that was cut off
 // is finished first.
 pub fn Fetcher.begin_call(edit self) {
   claim @is_sure_to_list()
   claim if old @listing.is_inherited and not @listing.is_inherited { @listing.place == Place {} }
 
-  @is_listing_due = @listing.begin_call()
+  @is_listing_due = @listing.begin_call(@changed.any((name, _) => @is_only_listed(name)))
   @list_again_if_due()
 }
 
@@ -361,9 +365,9 @@ pub fn Fetcher.take_reply(edit self, step: Step, reply: Reply?, bytes_heard: Siz
 
   @sizer.note_success(bytes_heard)
   @answers += 1
-  if step is :list(_) {
+  if step is :list(_) { @is_listing_open = true }
+  if step is :list(_) or (step is :stat(name, _) and @is_only_listed(name)) {
     @listing_debt += bytes_heard
-    @is_listing_open = true
   }
 
   @end_listing_if_settled()

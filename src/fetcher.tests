@@ -308,3 +308,16 @@ test "a bookmark's change to a file that isn't chosen is dropped if a killed run
   next = Fetcher.open("out", chosen: Choice { patterns: ["b"] })
   expect next.log.catalog.is_complete("a") and next.log.catalog.generation_count() == 1
 }
+
+test "files that aren't chosen and keep growing neither crowd out the data nor keep a run going" {
+  for number in 0..20 { Fs.write_file("logs/{number}", "x") }
+  var work = Fetcher.open("out", chosen: Choice { patterns: ["a"] }), calls = 0
+  _ = work.call_station(100)
+  Fs.write_file("logs/a", "tremor".repeat(5000))
+  while calls == 0 or not work.has_everything() {
+    calls += 1
+    expect calls <= 20
+    for number in 0..20 { Fs.write_file("logs/{number}", "x".repeat(1 + calls)) }
+    _ = work.call_station(10)
+  }
+}

@@ -27,8 +27,9 @@ pub fn Listing.next(self) -> Listing { Listing { follows_cut: @was_cut } }
 
 // Returns whether another listing should follow, as what earlier calls listed may have changed.
 // After two in a row are cut off it shouldn't, or a run of short calls would never end.
-pub fn Listing.begin_call(edit self) -> Bool {
-  if @place.is_finished or @is_inherited { return true }
+// `has_stats_left` says that the last call was cut among stats that count as part of this listing.
+pub fn Listing.begin_call(edit self, has_stats_left: Bool) -> Bool {
+  if (@place.is_finished and not has_stats_left) or @is_inherited { return true }
   @was_cut = @place.after is not none
   @was_cut and not @follows_cut
 }

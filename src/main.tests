@@ -493,6 +493,7 @@ fn output_folder() -> Map<Text, List<u8>> {
 }
 
 const longest_listing = 700  // the bytes of three pages, each with one file
+const longest_stat = 250
 
 fn number_in(word: Str) -> Int { word.to_int() else panic("the command has a number there") }
 
@@ -550,7 +551,8 @@ fn fetch_and_compare(
       ["stat", name, base] => expect model.stat(logger.files, name, number_in(base))
       ["read", name, offset_word, length_word, _] => {
         // An earlier run's listing serves only for the data that's due before the next one.
-        expect has_begun_listing or model.saved_since_listing < longest_listing
+        expect has_begun_listing
+          or model.saved_since_listing < longest_listing + model.stats_not_chosen * longest_stat
         (offset, length) = (number_in(offset_word), number_in(length_word))
         expect model.has_looked() and model.newest_missing() == (name, offset + length - 1)
         expect model.question(name) is none

@@ -37,6 +37,7 @@ pub type Recovery {
   replacements: List<Replacement> = [],
   held_question: Int? = none,  // the size in one whose answer showed a change
   pub readonly saved_since_listing: Int = 0,
+  pub readonly stats_not_chosen: Int = 0,  // since the last listing began
   pub readonly reused: Int = 0,
 }
 
@@ -112,6 +113,7 @@ pub fn Recovery.list(edit self, station: Map<Text, StationFile>, count: Int, aft
   rest = station.keys().sorted().filter(name => name > after)
   (@is_listing, @saved_since_listing) = (rest.size > count, 0)
   (@has_new_pages, @held_question) = (true, none)
+  if after == "" { @stats_not_chosen = 0 }
   var differing = List<Text>()
   for name in Set.of(station.keys() + @files.keys()).keys().sorted() {
     if name <= after or (@is_listing and name > rest[count - 1]) { continue }
@@ -205,6 +207,7 @@ fn Recovery.answer(edit self, name: Str, size: Int) {
 // The fetcher has sent a `stat`. Returns false if it had no reason to.
 pub fn Recovery.stat(edit self, station: Map<Text, StationFile>, name: Str, base: Int) -> Bool {
   if @changed.has(name) {
+    if @not_chosen.has(name) { @stats_not_chosen += 1 }
     @look_into_change(station, name)
     @share()
     if station.has(name) { @answer(name, base) }  // The reply has the digest of that much of it.
