@@ -1869,3 +1869,54 @@ test "however a file is rotated, the line carries only what's new of it, whichev
     expect read_bytes[name] == 100 and (is_old_name_chosen or not read_bytes.has("cur"))
   })
 }
+
+fn grown_a() -> List<u8> { samples(1, 1000) + samples(2, 4000) }
+
+// Delivers a.dat at 1,000 bytes, and then has it listed at 5,000 by a call that's cut.
+fn list_a_as_longer() {
+  write_file("logs/a.dat", samples(1, 1000))
+  for number in 1..=100 {
+    write_file("logs/h{number.zero_pad(3)}.dat", samples(number, 10))
+  }
+
+  expect fetch_with().exit_code == 0
+  write_file("logs/a.dat", grown_a())
+  expect one_call(6000).exit_code == 1
+  expect map_of("a.dat") == ["a.dat 1 complete 1000/1000", "a.dat 0 changed ?/5000"]
+  expect read_file("out/gaps.txt") == run_command("map out").stdout
+}
+
+test "contents that were listed and then went are on the map as missed, until they come back" {
+  with_station(() => {
+    list_a_as_longer()
+    remove_file("logs/a.dat")
+    options = each("", "--only 'h*'")
+    for _ in 0..2 {
+      expect fetch_with(options).exit_code == 0
+      expect map_of("a.dat") == ["a.dat 1 complete 1000/1000", "a.dat 0 missed ?/5000"]
+    }
+
+    write_file("logs/a.dat", grown_a())
+    expect totals(fetch_with()) == (0, 4000, 0)
+    expect map_of("a.dat") == ["a.dat 1 complete 5000/5000"]
+  })
+}
+
+test "listed contents are missed if the file is next seen shorter" {
+  with_station(() => {
+    list_a_as_longer()
+    write_file("logs/a.dat", samples(300, 10))
+    expect fetch_with().exit_code == 0
+    expect map_of("a.dat")
+      == ["a.dat 1 replaced 1000/1000", "a.dat 2 complete 10/10", "a.dat 0 missed ?/5000"]
+  })
+}
+
+test "listed contents leave no line of their own if the file is next seen longer" {
+  with_station(() => {
+    list_a_as_longer()
+    write_file("logs/a.dat", grown_a() + samples(3, 1000))
+    expect totals(fetch_with()) == (0, 5000, 0)
+    expect map_of("a.dat") == ["a.dat 1 complete 6000/6000"]
+  })
+}
