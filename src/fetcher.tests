@@ -1,6 +1,7 @@
 import io
 import system { FakeDisk }
 import /share/protocol { Page }
+import ./gap_map
 import ./samples { piece_of, status_of }
 import ./station/folder { Folder }
 
@@ -319,5 +320,42 @@ test "files that aren't chosen and keep growing neither crowd out the data nor k
     expect calls <= 20
     for number in 0..20 { Fs.write_file("logs/{number}", "x".repeat(1 + calls)) }
     _ = work.call_station(10)
+  }
+}
+
+type Break = no_break | new_call | new_run | kill
+
+// What logs/a holds at one command, and what comes before it. A new run may not choose that file.
+data Turn { shape: Shape?, before: Break, is_chosen: Bool }
+
+test "whatever becomes of a file or a run, the map shows as much of it as was ever listed" (
+  turns: [Turn; 12],
+) {
+  io.make_folders("logs")
+  var work = Fetcher.open("out"), most_listed = 0
+  for turn in turns {
+    io.remove("logs/a")
+    if turn.shape is some(shape) { Fs.write_file("logs/a", shape.contents) }
+    if turn.before is :new_call | :new_run { work.end_call() }
+    if turn.before is :new_run | :kill {
+      _ = take work
+      work =
+        Fetcher.open("out", chosen: Choice { patterns: [if turn.is_chosen { "a" } else { "b" }] })
+    }
+
+    if turn.before is not :no_break { work.begin_call() }
+    step = work.next_step() else continue
+    var station = Folder.new("logs")
+    expect work.take_reply(step, station.answer(step.request()), 100)
+
+    sizes = gap_map.text(journal.read_catalog("out"))
+      .words()
+      .filter_map(word => word.cut('/').1?.to_int())
+    if step is :list(_) and turn.shape is some(shape) {
+      expect sizes.has(shape.contents.size)
+      most_listed = max(most_listed, shape.contents.size)
+    }
+
+    expect (sizes.max() else 0) >= most_listed
   }
 }

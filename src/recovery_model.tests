@@ -8,8 +8,8 @@ pub data StationFile { contents: List<u8>, time: Int }
 type Generation { contents: List<u8> = [], is_saved: List<Bool> = [], times: List<Int> = [] }
 
 // `restarts` counts the times that it has started over since it was last whole, or a run finished.
-// Its current generation began in `first_listing` with `first_size` bytes. `longer` is what a
-// listing last showed of it, with that listing's number, while its change has been passed over.
+// Its current generation began in `first_listing` with `first_size` bytes. `listed` is what a
+// listing last showed of it, with that listing's number, until that change has been looked into.
 type File {
   generations: List<Generation> = [],
   is_gone: Bool = false,
@@ -19,17 +19,17 @@ type File {
   first_listing: Int = 0,
   first_size: Int = 0,
   asked_about: List<List<u8>> = [],
-  longer: (StationFile, Int)? = none,
+  listed: (StationFile, Int)? = none,
+  missed: List<List<u8>> = [],
 }
 
 data Replacement { listing: Int, name: Text, generation: Generation }
 
 // `changed` has the files that a page or a read has shown to differ, until they're asked about.
-// `listed` has what the page showed, if it was one. `not_chosen` is for the run that's under way.
+// `not_chosen` is for the run that's under way.
 pub type Recovery {
   files: Map<Text, File> = Map(),
   changed: Set<Text> = Set(),
-  listed: Map<Text, StationFile> = Map(),
   not_chosen: Set<Text> = Set(),
   is_listing: Bool = false,
   has_new_pages: Bool = false,
@@ -78,6 +78,15 @@ fn File.see(edit self, now: StationFile) {
   @deliver_if_whole()
 }
 
+// The station has shown the file with these contents, or that it has gone.
+fn File.drop_listed(edit self, now: StationFile?) {
+  if @listed.take() is some((shown, _)) and (now?.contents.size else -1) < shown.contents.size {
+    @missed.push(shown.contents)
+  }
+
+  @missed.retain(contents => now?.contents != contents)
+}
+
 // Gives a file the saved bytes of every generation that has these contents.
 fn Recovery.take_saved(edit self, name: Str, contents: [u8]) {
   positions = @supply(name, contents)
@@ -103,7 +112,7 @@ fn Recovery.supply(self, name: Str, contents: [u8]) -> List<Int> {
 // Each file takes at once what any generation with the same contents has.
 fn Recovery.share(edit self) {
   for name in @files.keys() {
-    if @files[name].is_gone or @changed.has(name) or @files[name].longer is not none { continue }
+    if @files[name].is_gone or @changed.has(name) or @files[name].listed is not none { continue }
     @take_saved(name, copy @files[name].current().contents)
   }
 }
@@ -119,7 +128,7 @@ pub fn Recovery.list(edit self, station: Map<Text, StationFile>, count: Int, aft
     if name <= after or (@is_listing and name > rest[count - 1]) { continue }
 
     // What others have of its old contents is due to it, whatever has become of it.
-    if @files.get(name)?.longer is not none {
+    if @files.get(name)?.listed is not none {
       @take_saved(name, copy @files[name].current().contents)
     }
 
@@ -133,21 +142,20 @@ pub fn Recovery.list(edit self, station: Map<Text, StationFile>, count: Int, aft
   }
 
   for name in differing {
-    if @not_chosen.has(name) {
-      @pass_over(name, station[name])
-    } else {
-      @changed.add(name)
-      @listed[name] = station[name]
+    edit file = @files[name]
+    if file.listed?.0.contents != station[name].contents {
+      file.drop_listed(station[name])
+      file.listed = (station[name], @listings_ended)
     }
+
+    file.is_gone = false
+    @follow_listed(name, station[name])
   }
 }
 
-// A file that isn't chosen has changed. It's asked about only if it's longer.
-fn Recovery.pass_over(edit self, name: Str, now: StationFile) {
-  edit file = @files[name]
-  if file.current().contents.size < now.contents.size {
-    if file.longer?.0.contents != now.contents { file.longer = (now, @listings_ended) }
-    file.is_gone = false
+// A file that isn't chosen is asked about only if it's longer.
+fn Recovery.follow_listed(edit self, name: Str, now: StationFile) {
+  if not @not_chosen.has(name) or @files[name].current().contents.size < now.contents.size {
     @changed.add(name)
     return
   }
@@ -161,7 +169,7 @@ fn Recovery.see(edit self, station: Map<Text, StationFile>, name: Str) {
   if station.get(name) is some(now) {
     edit file = @files.get_or_insert(name, File {})
     count = file.generations.size
-    listing = match file.longer {
+    listing = match file.listed {
       some((shown, number)) if shown.contents == now.contents => number
       else => @listings_ended
     }
@@ -177,7 +185,7 @@ fn Recovery.see(edit self, station: Map<Text, StationFile>, name: Str) {
   }
 
   @files[name].is_gone = not station.has(name)
-  @files[name].longer = none
+  @files[name].drop_listed(station.get(name))
 }
 
 // The contents that a file's start has to be asked about, before any more of it is read.
@@ -240,13 +248,8 @@ pub fn Recovery.settle(edit self) {
 pub fn Recovery.begin_run(edit self, not_chosen: [Text]) {
   (@reused, @held_question, @not_chosen) = (0, none, Set.of(not_chosen))
   for name in @files.keys().sorted() {
-    if not_chosen.has(name)
-        and @changed.swap_remove(name)
-        and @listed.swap_remove(name) is some(shown) {
-      @pass_over(name, shown)
-    }
-
-    if @files[name].longer is not none { @changed.add(name) }
+    if not_chosen.has(name) { @changed.swap_remove(name) }
+    if copy @files[name].listed is some((shown, _)) { @follow_listed(name, shown) }
   }
 
   @settle()
@@ -263,7 +266,6 @@ fn Recovery.look_into_change(edit self, station: Map<Text, StationFile>, name: S
 
   @see(station, name)
   @changed.swap_remove(name)
-  @listed.swap_remove(name)
 }
 
 // A run has ended with nothing left to ask for.
@@ -328,7 +330,8 @@ pub fn Recovery.map(self) -> Text {
       map.add("\n")
     }
 
-    if @files[name].longer is some((shown, _)) {
+    for contents in @files[name].missed { map.add("{name} 0 missed ?/{contents.size}\n") }
+    if @files[name].listed is some((shown, _)) {
       map.add("{name} 0 changed ?/{shown.contents.size}\n")
     }
   }
