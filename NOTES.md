@@ -9,7 +9,8 @@ None.
 2. Pieces from different generations of a file are never combined.
 3. A file gets its final name only when it has no gaps, and is byte for byte what the station had.
 4. A hang-up never discards saved progress. Nor does a kill, a power cut or a replaced file.
-5. The map shows exactly the bytes that are still missing.
+5. The map shows exactly the bytes that are still missing. It never shows a file as wholly recovered,
+   with no other line, when more of it was listed than is saved.
 6. The newest missing data of the chosen files is asked for first. Without `--only`, all are chosen.
 7. Stopping between calls costs no progress: one-call runs get about as much as one run of as many.
 8. Exit 0 means that this run listed every file, and every chosen one that the station still has is
@@ -42,8 +43,11 @@ None.
 - A file that isn't chosen gets one `stat` each time it's listed as longer than it was, even if it
   was empty. With any other change it has been replaced, and gets none. Those stats count as part of
   the listing, both in what it took and in whether it was cut.
-- A change that has waited counts in the listing that showed the file's present contents, if one
-  did. So it can be a better guess than one that was made meanwhile, and is then asked about too.
+- A change that has waited, as while its file was unreadable, counts in the listing that showed the
+  file's present contents, if one did. So it can be a better guess than one that was made meanwhile,
+  and is then asked about too.
+- A `missed` line goes as soon as a page or a `stat` shows its contents again under that name. It
+  stays if they only turn up under another name, or as the start of a longer file.
 - A file that isn't chosen gets no warning for being unreadable or replaced, and the run leaves its
   count of replacements as it was.
 - `no file matches` goes by the run's last whole listing, even if a later one was cut off, unless

@@ -120,13 +120,20 @@ this keeps past `--max-idle-time` is hung up, and the work goes on without it.
     quake.dat 1 replaced 1200/5000 0-3800
     quake.dat 2 partial 13500/40000 0-26500
     tilt%20log 1 complete 4096/4096
+    tilt%20log 0 missed ?/6000
     tilt%20log 0 changed ?/4500
     wind.dat 0 unreadable 0/?
 
 A range leaves out its end, and names are percent-encoded. The gaps of a generation that's
 `replaced`, or `gone` from the station, can't be filled. A file that the station lists but has never
-been able to read is `unreadable`, until it has been read or has gone. A `changed` line gives the
-size that a file was last listed with, while `--only` leaves it unknown how much of that is saved.
+been able to read is `unreadable`, until it has been read or has gone.
+
+A `changed` line gives the size of new contents that a listing has shown, until a `stat` tells how
+much of them is saved. If the file is next seen to be gone, or shorter than that, the line becomes
+`missed`, and stays unless those very contents come back under that name. It doesn't affect the exit
+code. **A file that's next seen at that size or more leaves no `missed` line,** even if it was
+replaced in between, and what was listed is lost.
+
 The journal takes a third more room than the data, and checking a file takes up to twice its size in
 memory.
 
@@ -166,9 +173,11 @@ Proved, for every input:
   and decoding the intact records is only tested.
 - The map has a line for each generation. Its ranges are exactly the bytes that no saved piece has,
   its count is of the others, and the current generation is `complete` exactly if it has no gaps.
-  It also has a line for each file that's recorded as `unreadable` or `changed`. The other states,
-  and the spelling of names, are only tested. `complete` doesn't prove that the station had no more:
-  a `changed` line can be lost if its file goes or is replaced before a run chooses it (REVIEWS.md).
+  It also has a line for whatever is recorded as `unreadable`, `changed` or `missed`. The other
+  states, and the spelling of names, are only tested.
+- Once a listed change is recorded, the map has a line for the file with at least that size,
+  whatever is recorded later. That each page's changes are recorded, and the order of the `missed`
+  lines, is only tested.
 - A file that isn't chosen gets no `read`, and no question about its start. That it gets a `stat`
   only when it's listed as longer, which names the command line's patterns choose, and which
   patterns are reported as matching nothing, is only tested. Noise can still change a name on its

@@ -6,8 +6,9 @@ import /share/protocol { Entry, Name, Version }
 import ./listing { Place }
 import ./sizer { Sizer }
 
-// `generations` counts those that the journal had. `listed` has the changes that a page showed,
-// each with the version that the journal had. The others are as in `Fetcher`.
+// `generations` counts those that the journal had. `listed` comes only from older versions, which
+// kept a page's changes here, each with the version that the journal had. The others are as in
+// `Fetcher`.
 pub data Bookmark {
   sizer: Sizer,
   listing: Place,

@@ -17,15 +17,19 @@ pub type Event =
   | unreadable(Name)    // The station listed the file, and has never been able to read it.
   | ruled_out(Start)    // The station has said that the file doesn't begin that way.
   | next_listing(Size)  // A listing has ended, and its changes have been looked into.
-  | longer(Entry)       // The file was listed with more bytes, and wasn't chosen.
+  | listed(Entry)       // A page showed the file with other contents than its generation has.
 
-pub Event is Json { is_saved = true }
+pub Event is Json {
+  is_saved = true
+  listed as "longer"
+}
 
 // The generations that a name has had. `earlier` has the replaced ones, oldest first.
 // `needs_time` says that the current one's time was in a record that the disk has damaged.
 // `has_failed` says that it has failed its final check, and is being fetched again.
 // `ruled_out` has the contents that it's known not to begin with.
-// `longer` is how it was last listed, while it isn't known whether that's growth or a replacement.
+// `listed` is what a page last showed of it, until that change has been looked into. `missed` has
+// the listed contents that were lost before then, oldest first.
 pub data History {
   current: Generation,
   earlier: List<Generation> = [],
@@ -33,7 +37,8 @@ pub data History {
   needs_time: Bool = false,
   has_failed: Bool = false,
   ruled_out: Set<Version> = Set(),
-  longer: Entry? = none,
+  listed: Entry? = none,
+  missed: List<Version> = [],
 }
 
 // `unreadable` has the station's files that have no generation, since it has never read them.
@@ -53,7 +58,7 @@ pub fn Catalog.new() -> Catalog { Catalog { rotations: Rotations.new() } }
 pub fn Event.name(self) -> Name? {
   match self {
     :seen(status) => status.entry.name
-    :longer(entry) => entry.name
+    :listed(entry) => entry.name
     :piece(piece) => piece.name
     :ruled_out(start) => start.name
     :gone(name) | :failed_check(name) | :unreadable(name) => name
@@ -70,6 +75,14 @@ pub spec fn History.has_pieces_of(self, before: History) -> Bool {
   }
 }
 
+// Whether one of the file's lines on the map has at least this size.
+pub spec fn History.shows(self, size: Int) -> Bool {
+  @current.version.size >= size
+    or (any replaced in @earlier { replaced.version.size >= size })
+    or (any version in @missed { version.size >= size })
+    or (@listed is some(entry) and entry.version.size >= size)
+}
+
 // Whether the piece could be right for some file.
 pub spec fn is_sound(piece: Piece) -> Bool {
   piece.checksum == crc.crc32(0, piece.bytes)
@@ -84,19 +97,40 @@ fn first_sight(entry: Entry) -> Generation { Generation.new(entry.version, entry
 
 fn History.start_over(edit self, take next: Generation) {
   @earlier.push(replace(edit @current, next))
-  (@has_failed, @ruled_out, @longer) = (false, Set(), none)
+  (@has_failed, @ruled_out) = (false, Set())
+}
+
+// The station has shown what the file holds now, or with none that it has gone.
+fn History.note_sighting(edit self, now: Version?) {
+  claim identical(self, History { ..old self, is_gone: now is none, listed: none, missed: @missed })
+  claim every version: Version {
+    @missed.has(version)
+      == (now != version
+        and ((old @missed).has(version)
+          or (old @listed?.version == version and (now?.size else -1) < version.size)))
+  }
+
+  @is_gone = now is none
+  if @listed.take() is some(entry) and not (now is some(seen) and seen.size >= entry.version.size) {
+    @missed.push(entry.version)
+  }
+
+  @missed.retain(version => now != version)
 }
 
 fn History.see(edit self, status: Status) {
   claim @has_pieces_of(old self)
   claim @current.version == status.entry.version
+  claim every size: Int {
+    if (old self).shows(size) { @shows(size) }
+  }
 
   // Pieces carry over only if the station says that the file still has the contents they came from.
   claim if status.entry.version != old @current.version and status.prefix != old @current.version {
     @current.pieces.is_empty()
   }
 
-  (@is_gone, @longer) = (false, none)
+  @note_sighting(status.entry.version)
   if @current.is_complete() { @has_failed = false }  // Another failure would have emptied it.
   if @current.follow(status) is :replaced {
     @start_over(first_sight(status.entry))
@@ -111,9 +145,9 @@ fn History.see(edit self, status: Status) {
 fn Catalog.note_rotation(edit self, status: Status) {
   name = status.entry.name
 
-  // A change that was passed over counts in the listing that showed these contents.
-  was_passed_over = @longer(name)?.version == status.entry.version
-  listing = if was_passed_over { @rotations.last_longer[name] } else { @rotations.listing }
+  // A change that has had to wait counts in the listing that showed these contents.
+  was_listed = @listed(name)?.version == status.entry.version
+  listing = if was_listed { @rotations.last_changed[name] } else { @rotations.listing }
   if @files.get(name) is some(history) {
     last = history.current
     position = history.earlier.size
@@ -139,8 +173,16 @@ pub fn Catalog.apply(edit self, event: Event, record: Span) {
     @has_just_saved(piece, record)
   }
 
+  // The map shows as much of a file as is listed, and no later event makes it show less.
+  claim if event is :listed(entry) and @files.get(entry.name) is some(now) { now.listed == entry }
+  claim every name, before in old @files {
+    every size: Int {
+      if before.shows(size) { @files.get(name) is some(now) and now.shows(size) }
+    }
+  }
+
   if event is :next_listing(number) { @rotations.move_to(number) }
-  if event is :longer(entry) { @rotations.note_longer(entry.name) }
+  if event is :listed(entry) { @rotations.note_changed(entry.name) }
   if event is :seen(status) { @note_rotation(status) }
   subject = event.name() else return
   edit history = @files.get(subject) else {
@@ -159,8 +201,11 @@ pub fn Catalog.apply(edit self, event: Event, record: Span) {
 
   match event {
     :seen(status) => history.see(status)
-    :gone(_) => (history.is_gone, history.longer) = (true, none)
-    :longer(entry) => (history.is_gone, history.longer) = (false, entry)
+    :gone(_) => history.note_sighting(none)
+    :listed(entry) => {
+      history.note_sighting(entry.version)
+      history.listed = entry
+    }
     :piece(piece) => _ = history.current.keep(piece, record)
     :failed_check(_) => {
       history.current = Generation.new(history.current.version, history.current.modified)
@@ -192,12 +237,7 @@ pub fn Catalog.has_failed(self, name: Name) -> Bool {
   @files.get(name) is some(history) and history.has_failed
 }
 
-pub fn Catalog.longer(self, name: Name) -> read Entry? { (try @files.get(name)).longer }
-
-// The files that have been listed as longer, and not looked into.
-pub fn Catalog.longer_names(self) -> List<Name> {
-  @files.keys().filter(name => @longer(name) is not none)
-}
+pub fn Catalog.listed(self, name: Name) -> read Entry? { (try @files.get(name)).listed }
 
 // After a failed check, there's no telling whether the wrong bytes were reused ones.
 pub fn Catalog.can_reuse(self, name: Name) -> Bool {
@@ -217,8 +257,9 @@ fn Catalog.start_generation(edit self, piece: Piece) {
     return
   }
 
+  history.note_sighting(piece.version)
   history.start_over(current)
-  (history.is_gone, history.needs_time) = (false, true)
+  history.needs_time = true
 }
 
 // Applies an event that's read back from the journal, where earlier records may have been lost. A

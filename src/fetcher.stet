@@ -26,8 +26,8 @@ pub type Step =
   | question(name: Name, size: Size)
   | read(Ask)
 
-// `changed` has the files whose changes wait for a stat, each with its entry if a page showed the
-// change. `restarts` counts the times that each has had to start over since it was last
+// `changed` has the files whose changes wait for a stat.
+// `restarts` counts the times that each has had to start over since it was last
 // delivered, and `own_restarts` those in this run. `set_aside` has the files that this run has
 // given up on.
 // `listing_debt` is the bytes of pages that no saved data has made up for yet.
@@ -47,7 +47,7 @@ pub unique type Fetcher {
   is_listing_due: Bool = false,
   is_listing_open: Bool = false,
   has_unreadable: Bool = false,
-  changed: Map<Name, Entry?> = Map(),
+  changed: Set<Name> = Set(),
   restarts: Map<Name, Int> = Map(),
   own_restarts: Map<Name, Int> = Map(),
   set_aside: Set<Name> = Set(),
@@ -77,13 +77,13 @@ pub fn Fetcher.open(
     (last.listing, last.listing_debt) = (Place {}, 0)
   }
 
-  // The journal may have lost a file's records since.
-  var changed = Map<Name, Entry?>()
-  for name in last.changed {
-    if log.catalog.files.has(name) and chosen.has(name) { changed[name] = none }
+  // A run that was killed since may have dealt with these.
+  for (known, entry) in last.listed {
+    if log.catalog.files.get(entry.name)?.current.version == known { log.note_listed([entry]) }
   }
 
-  for name in log.catalog.longer_names() { changed[name] = none }
+  // The journal may have lost a file's records since.
+  changed = Set.of(last.changed.filter(name => log.catalog.files.has(name) and chosen.has(name)))
 
   var fetcher = Fetcher {
     folder,
@@ -103,11 +103,8 @@ pub fn Fetcher.open(
   delivery.sync_earlier_renames(folder)
   output.update(folder, edit fetcher.log)  // The last run may have ended before it could.
 
-  // A run that was killed since may have dealt with these.
-  for (known, entry) in last.listed {
-    if fetcher.log.catalog.files.get(entry.name)?.current.version == known {
-      fetcher.note_listed_change(entry)
-    }
+  for name in fetcher.log.catalog.files.keys().sorted() {
+    if copy fetcher.log.catalog.listed(name) is some(entry) { fetcher.follow_listed(entry) }
   }
 
   fetcher.end_listing_if_settled()
@@ -142,9 +139,6 @@ pub fn Fetcher.end_call(edit self) {
     outgrown: @to_carry_over(@outgrown),
     is_listing_open: @is_listing_open,
     generations: @log.catalog.generation_count(),
-    listed: @changed.filter_map(
-      (name, entry) => (@log.catalog.files[name].current.version, copy try entry)
-    ),
   }.save(@folder)
 }
 
@@ -158,7 +152,7 @@ pub fn Fetcher.begin_call(edit self) {
   claim @is_sure_to_list()
   claim if old @listing.is_inherited and not @listing.is_inherited { @listing.place == Place {} }
 
-  @is_listing_due = @listing.begin_call(@changed.any((name, _) => @is_only_listed(name)))
+  @is_listing_due = @listing.begin_call(@changed.any(name => @is_only_listed(name)))
   @list_again_if_due()
 }
 
@@ -189,7 +183,7 @@ pub fn Fetcher.hash_next(edit self, name: Name) -> Bool { @reuse.hash_next(@log.
 // A copy of a file that has changed may be a stale one, so the change is looked into first.
 pub fn Fetcher.may_reuse(self, name: Name) -> Bool {
   not @changed.has(name)
-    and @log.catalog.longer(name) is none
+    and @log.catalog.listed(name) is none
     and @reuse.has_work_for(@log.catalog, name)
 }
 
@@ -228,7 +222,7 @@ pub fn Fetcher.has_everything(self) -> Bool {
     every name, history in @log.catalog.files {
       not @chosen.has(name)
         or history.is_gone
-        or (history.current.is_complete() and history.longer is none)
+        or (history.current.is_complete() and history.listed is none)
     }
   }
 
@@ -239,7 +233,7 @@ pub fn Fetcher.has_everything(self) -> Bool {
     and @log.catalog.files.all(
       (name, history) => not @chosen.has(name)
         or history.is_gone
-        or (history.current.is_complete() and history.longer is none)
+        or (history.current.is_complete() and history.listed is none)
     )
 }
 
@@ -315,7 +309,7 @@ pub fn Fetcher.next_step(self) -> Step? {
   claim if result is none { ask.is_nothing_left(@log.catalog, @chosen, @set_aside) }
 
   if not @listing.place.is_finished { return :list(@listing.request(@sizer.page_files())) }
-  for name, _ in @changed {
+  for name in @changed {
     return :stat(name, @log.catalog.files[name].current.version.size)
   }
 
@@ -401,7 +395,7 @@ fn Fetcher.take_page(edit self, reply: Reply) -> Bool {
     // A page can't tell a file that has grown from one that's been replaced, so that takes a stat.
     match @log.catalog.files.get(entry.name) {
       some(known) if known.current.version != entry.version => differing.push(entry)
-      some(known) if not known.is_gone and not known.needs_time and known.longer is none =>
+      some(known) if not known.is_gone and not known.needs_time and known.listed is none =>
         _ = @outgrown.swap_remove(entry.name)
       else => seen.push(Status { entry, prefix: entry.version })
     }
@@ -409,26 +403,28 @@ fn Fetcher.take_page(edit self, reply: Reply) -> Bool {
 
   // A file that has gone or changed gets what was due to it, whether or not its turn had come.
   vanished = listing.vanished(page, @log.catalog)
-  for name in vanished { @take_from_map(name) }
+  for name in vanished + differing.map(entry => entry.name) { @take_from_map(name) }
   @log.note_gone(vanished)
+  @log.note_listed(differing)
   @log.note_unreadable(unreadable)
   @log.note_seen(seen)
   for status in seen { @finish(status.entry.name) }  // An empty file is complete already.
-  for file in page.files { @take_from_map(file.name()) }
-  for entry in differing { @note_listed_change(entry) }
+  for file in page.files {
+    if @log.catalog.listed(file.name()) is none { @take_from_map(file.name()) }
+  }
+
+  for entry in differing { @follow_listed(entry) }
   true
 }
 
 // A file that's no longer than it was has been replaced, so one that isn't chosen needs no stat.
-fn Fetcher.note_listed_change(edit self, entry: Entry) {
+fn Fetcher.follow_listed(edit self, entry: Entry) {
   known = @log.catalog.files[entry.name].current.version
-  if @chosen.has(entry.name) {
-    @changed[entry.name] = entry
-  } else if entry.version.size > known.size {
-    @log.note_longer(entry)
-    @changed[entry.name] = entry
+  if @chosen.has(entry.name) or entry.version.size > known.size {
+    @changed.add(entry.name)
   } else {
     @follow_change(Status { entry, prefix: entry.version })
+    @changed.swap_remove(entry.name)
   }
 }
 
@@ -509,11 +505,11 @@ fn Fetcher.take_answer(edit self, name: Name, size: Size, reply: Reply) -> Bool 
       @finish(name)
     }
     :status(answer) => {
-      @changed[name] = none
+      @changed.add(name)
       @held_answer = answer
       @outgrown.increment(name)
     }
-    :missing(missing) if missing == name => @changed[name] = none
+    :missing(missing) if missing == name => _ = @changed.add(name)
     :unreadable(unreadable) if unreadable == name => @note_unreadable(name)
     else => return false
   }
@@ -528,7 +524,7 @@ fn Fetcher.take_piece(edit self, asked: Ask, reply: Reply) -> Bool {
   }
 
   match reply {
-    _ if asked.is_outdated_by(reply) => @changed[asked.name] = none
+    _ if asked.is_outdated_by(reply) => _ = @changed.add(asked.name)
     :piece(piece) => {
       @log.keep(asked.check(piece) else return false)
       @bytes_saved += piece.bytes.size

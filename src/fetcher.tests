@@ -359,3 +359,16 @@ test "whatever becomes of a file or a run, the map shows as much of it as was ev
     expect (sizes.max() else 0) >= most_listed
   }
 }
+
+test "a change that an older version kept in its bookmark goes on the map, unless it's out of date" {
+  Fs.write_file("logs/a", "tre")
+  var work = Fetcher.open("out")
+  _ = work.call_station(100)
+  _ = take work
+  known = each("tre", "t")
+  listed = [(protocol.Version.of(known), status_of("a", "tremor").entry)]
+  Bookmark { sizer: Sizer.new(), listing: Place {}, listed }.save("out")
+
+  _ = Fetcher.open("out")
+  expect io.read_text("out/gaps.txt").contains("a 0 changed ?/6\n") == (known == "tre")
+}

@@ -1,7 +1,7 @@
 // The map of what has been recovered, with a line for each generation of each file. There's also
-// one for each file that the station has never been able to read, and for each that was listed as
-// longer while it wasn't chosen.
-import /share/protocol { Name }
+// one for each file that the station has never been able to read, and for each change that was
+// listed and hasn't been looked into.
+import /share/protocol { Name, Version }
 import ./catalog { Catalog, History }
 import ./gaps { Span }
 import ./generation { Generation }
@@ -56,29 +56,36 @@ fn lines(name: Name, history: History) -> Text {
   rows
 }
 
-// Only the station can say whether any of the saved bytes are still part of such a file.
-fn change_line(name: Name, history: History) -> Text {
-  claim result
-    == if history.longer is some(listed) {
-      "{protocol.name_word(name)} 0 changed ?/{listed.version.size}\n"
-    } else {
-      ""
-    }
+// Only the station could say whether any of the saved bytes are part of such contents.
+fn change_line(name: Name, state: Str, listed: Version) -> Text {
+  "{protocol.name_word(name)} 0 {state} ?/{listed.size}\n"
+}
 
-  entry = history.longer else return ""
-  "{protocol.name_word(name)} 0 changed ?/{entry.version.size}\n"
+fn change_lines(name: Name, history: History) -> Text {
+  claim result
+    == history.missed.flat_map(version => change_line(name, "missed", version).bytes)
+      + if history.listed is some(entry) {
+        change_line(name, "changed", entry.version).bytes
+      } else {
+        []
+      }
+
+  var rows = ""
+  for version in history.missed { rows.add(change_line(name, "missed", version)) }
+  if history.listed is some(entry) { rows.add(change_line(name, "changed", entry.version)) }
+  rows
 }
 
 fn file_lines(name: Name, known: Catalog) -> Text {
   claim result
     == if known.files.get(name) is some(history) {
-      lines(name, history).bytes + change_line(name, history).bytes
+      lines(name, history).bytes + change_lines(name, history).bytes
     } else {
       "{protocol.name_word(name)} 0 unreadable 0/?\n".bytes
     }
 
   history = known.files.get(name) else return "{protocol.name_word(name)} 0 unreadable 0/?\n"
-  lines(name, history) + change_line(name, history)
+  lines(name, history) + change_lines(name, history)
 }
 
 pub fn text(known: Catalog) -> Text {

@@ -30,3 +30,27 @@ test "each generation has a line with its state and its gaps" {
 
     """
 }
+
+test "missed contents follow a file's other lines, oldest first, until those very ones come back" {
+  var known = Catalog.new()
+  events: List<Event> = [
+    :seen(status_of("a", "")),
+    :listed(status_of("a", "tremors").entry),
+    :listed(status_of("a", "tremor").entry),
+    :gone("a"),
+    :listed(status_of("a", "ash").entry),
+    :listed(status_of("a", "eruption").entry),
+    :seen(status_of("a", "tilted!")),
+    :listed(status_of("a", "tremor").entry),
+  ]
+
+  for event in events { known.apply(event, Span { start: 0, end: 1 }) }
+  expect text(known) == """
+    # name generation state saved/size gaps
+    a 1 partial 0/7 0-7
+    a 0 missed ?/7
+    a 0 missed ?/8
+    a 0 changed ?/6
+
+    """
+}

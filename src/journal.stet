@@ -184,8 +184,9 @@ pub fn Journal.note_seen(edit self, files: [Status]) {
 
 pub fn Journal.note_gone(edit self, names: [Name]) { @record(names.map(name => Event.gone(name))) }
 
-pub fn Journal.note_longer(edit self, entry: Entry) {
-  if @catalog.longer(entry.name)?.version != entry.version { @record([:longer(entry)]) }
+pub fn Journal.note_listed(edit self, changes: [Entry]) {
+  news = changes.filter(entry => @catalog.listed(entry.name)?.version != entry.version)
+  @record(news.map(entry => Event.listed(entry)))
 }
 
 // Only a file that the catalog has never heard of needs a record.

@@ -10,19 +10,19 @@ data Origin { listing: Size, size: Size }
 
 // `listing` numbers the one that's under way, or else the next. `replaced` goes by those numbers.
 // `has_news` says that a generation has begun since the last one ended, or may have.
-// `last_longer` has the listing in which each file last got longer without being chosen.
+// `last_changed` has the listing that last showed new contents for each file.
 pub type Rotations {
   pub readonly listing: Size = 0,
   pub readonly has_news: Bool = false,
-  pub readonly last_longer: Map<Name, Size> = Map(),
+  pub readonly last_changed: Map<Name, Size> = Map(),
   origins: Map<Name, Origin> = Map(),
   replaced: Map<Size, List<Replaced>> = Map(),
 }
 
 pub fn Rotations.new() -> Rotations { Rotations {} }
 
-pub fn Rotations.note_longer(edit self, name: Name) {
-  @last_longer[name] = @listing
+pub fn Rotations.note_changed(edit self, name: Name) {
+  @last_changed[name] = @listing
   @has_news = true
 }
 
