@@ -740,15 +740,15 @@ fn Fault.spoil(self, piece: Piece) -> Piece {
   spoiled
 }
 
-// A station that spoils every piece, and sends it in an intact frame.
-fn faulty_station(fault: Fault) -> u8 {
+// A station that passes each piece through `on_piece` before it sends it.
+fn watched_station(on_piece: fn(Piece) -> Piece fails io.Error) -> u8 {
   var logs = Folder.new("logs"), input = io.stdin()
   {
     io.write_stdout(frame.shell_prompt)
     while input.read_until('\r') is some(keys) {
       (command, tag) = frame.split_tag(keys[1..].utf8() else panic("commands are text"))
       var reply = logs.answer(Request.parse(command) else panic("the line is clean"))
-      if reply is :piece(piece) { reply = :piece(fault.spoil(piece)) }
+      if reply is :piece(piece) { reply = :piece(on_piece(piece)) }
       io.write_stdout(frame.encode(tag, reply.lines()))
     }
   } catch _ {
@@ -757,6 +757,9 @@ fn faulty_station(fault: Fault) -> u8 {
 
   0
 }
+
+// A station that spoils every piece, and sends it in an intact frame.
+fn faulty_station(fault: Fault) -> u8 { watched_station(piece => fault.spoil(piece)) }
 
 test "nothing is kept from a station whose pieces are wrong" {
   fault = each(Fault.all)
@@ -1919,4 +1922,37 @@ test "listed contents leave no line of their own if the file is next seen longer
     expect totals(fetch_with()) == (0, 5000, 0)
     expect map_of("a.dat") == ["a.dat 1 complete 6000/6000"]
   })
+}
+
+// Renames cur.dat to day1.dat after two reads, and may start a new one.
+fn rotating_station(has_successor: Bool) -> u8 {
+  var pieces = 0
+  watched_station(piece => {
+    pieces += 1
+    if pieces == 2 {
+      io.rename("logs/cur.dat", "logs/day1.dat")
+      if has_successor { io.save("logs/cur.dat", samples(2, 500)) }
+    }
+
+    piece
+  })
+}
+
+test "a file that's renamed in mid-call is fetched under its new name by that call" {
+  has_successor = each(false, true)
+  scenarios.run(
+    main,
+    autostart: false,
+    other_programs: _ => rotating_station(has_successor),
+    () => {
+      write_file("logs/cur.dat", samples(1, 20_000))
+      run = fetch_with("-v --max-calls 1")
+      saved = reads(run)[..2].sum(((_, _, length)) => length)
+      expect totals(run) == (0, if has_successor { 20_500 } else { 20_000 }, saved)
+      expect is_delivered("day1.dat") and is_delivered("cur.dat")
+      expect map_of("day1.dat") == ["day1.dat 1 complete 20000/20000"]
+      state = if has_successor { "replaced" } else { "gone" }
+      expect map_of("cur.dat")[0] == "cur.dat 1 {state} {saved}/20000 0-{20_000 - saved}"
+    },
+  )
 }
