@@ -372,3 +372,104 @@ test "a change that an older version kept in its bookmark goes on the map, unles
   _ = Fetcher.open("out")
   expect io.read_text("out/gaps.txt").contains("a 0 changed ?/6\n") == (known == "tre")
 }
+
+type CallReplies = Int where 1 <= it <= 12
+
+// Makes calls until the run ends. `change` gets the numbers of the call and of the command, just
+// before that's sent.
+fn Fetcher.run_to_end(edit self, replies: Int, change: fn(Int, Int) fails io.Error) {
+  var calls = 0, commands = 0
+  while calls == 0 or @next_step() is not none {
+    @begin_call()
+    for _ in 0..replies {
+      step = @next_step() else break
+      change(calls, commands)
+      var station = Folder.new("logs")
+      expect @take_reply(step, station.answer(step.request()), 100)
+      commands += 1
+      expect commands < 1000
+    }
+
+    calls += 1
+  }
+}
+
+// A name's first letter decides which page of a listing it's on.
+table Initial | letter: Str {
+  first_page  | "a"
+  middle_page | "m"
+  last_page   | "z"
+}
+
+fn write_empty_files() {
+  for number in 0..file_count {
+    Fs.write_file("logs/{if number < 7 { "b" } else { "n" }}{number}", "")
+  }
+}
+
+type Past = unlisted | delivered | grown
+type CommandNumber = Int where 0 <= it <= 5
+type ByteCount = Int where 0 <= it <= 2000
+
+// A file is renamed just before a command, and another may take its name.
+data Rotation {
+  from: Initial,
+  to: Initial,
+  past: Past,
+  command: CommandNumber,
+  successor_size: ByteCount?,
+  is_old_name_chosen: Bool,
+}
+
+test "a run that finds a file gone or replaced has what it was renamed to, whenever that was" (
+  rotation: Rotation,
+  replies: CallReplies,
+) {
+  write_empty_files()
+  (from, to) = ("{rotation.from.letter}-cur", "{rotation.to.letter}-day1")
+  if rotation.past is not :unlisted {
+    Fs.write_file("logs/{from}", "x".repeat(if rotation.past is :grown { 100 } else { 1000 }))
+    var earlier = Fetcher.open("out")
+    _ = earlier.call_station(100)
+    earlier.end_call()
+  }
+
+  Fs.write_file("logs/{from}", "x".repeat(1000))
+  chosen = Choice { patterns: if rotation.is_old_name_chosen { [] } else { [to] } }
+  var work = Fetcher.open("out", chosen: chosen)
+  work.run_to_end(replies, (_, command) => if command == rotation.command {
+    io.rename("logs/{from}", "logs/{to}")
+    if rotation.successor_size is some(size) { Fs.write_file("logs/{from}", "y".repeat(size)) }
+  })
+
+  expect work.has_everything()
+  if work.log.catalog.files.get(from) is some(found) and (found.is_gone or found.earlier.size > 0) {
+    expect Fs.files.get("out/files/{to}") == "x".repeat(1000).bytes
+  }
+}
+
+// A file that's replaced, or takes a new name, before each call or else every few commands.
+data Churn {
+  initial: Initial,
+  is_renamed: Bool,
+  period: CallReplies?,
+  size: ByteCount,
+  is_chosen: Bool,
+}
+
+test "a run ends however often a file is replaced or renamed, and however short its calls" (
+  churn: Churn,
+  has_several_pages: Bool,
+  replies: CallReplies?,
+) {
+  if has_several_pages { write_empty_files() }
+  var work =
+    Fetcher.open("out", chosen: Choice { patterns: [if churn.is_chosen { "*" } else { "b*" }] })
+  var name = "{churn.initial.letter}"
+  work.run_to_end(replies else 1000, (call, command) => {
+    round = if churn.period is some(period) { command / period } else { call }
+    io.remove("logs/{name}")
+    if churn.is_renamed { name = "{churn.initial.letter}{round}" }
+    Fs.write_file("logs/{name}", "{round}" + "x".repeat(churn.size + round))
+  })
+}
