@@ -1,7 +1,11 @@
 # Notes
 
 ## Open questions
-None.
+- **Should a file that's replaced all the time keep every run from exit 0, even if it isn't chosen?**
+  If a page after the first shows a file gone or replaced, that may have happened in mid-listing,
+  with its new name on an earlier page. So rule 14 calls for another listing, even if the change was
+  really made between runs. A status file that's rewritten during every listing then ends each run
+  with exit 1, after four extra listings.
 
 ## Rules that must always hold
 1. A piece is kept only if it has the position and the length that were asked for, and its checksum
@@ -23,6 +27,10 @@ None.
     however the work is split into calls and runs.
 12. The archive is never changed.
 13. No data of a file that isn't chosen is read over the line.
+14. A run that finds a listed file gone or replaced doesn't exit with 0 on a listing from before that
+    change.
+15. A run ends even on short calls, or where a file keeps being replaced. Only growth or new files
+    that outpace its calls can keep it going.
 
 ## Other rules
 - Generations go by contents. A file has *grown* if it still begins with all the bytes that it had,
@@ -40,9 +48,15 @@ None.
   in a row.
 - A run ends when it has all the chosen files that its own last listing showed. It doesn't follow a
   growing file.
+- A listing is outdated once any reply but its first page shows a file gone or replaced, chosen or
+  not. A `stat` that finds just what that page showed doesn't count. Unless a new call lists the
+  files again anyway, that's done when nothing else is left.
+- A run that has nothing left but to list again, and has found a file gone or replaced since it last
+  got that far, does so four times at most. The fifth time, it ends with exit 1.
 - A file that isn't chosen gets one `stat` each time it's listed as longer than it was, even if it
   was empty. With any other change it has been replaced, and gets none. Those stats count as part of
-  the listing, both in what it took and in whether it was cut.
+  the listing, both in what it took and in whether it was cut. So do those of a file that's left for
+  the next run.
 - A change that has waited, as while its file was unreadable, counts in the listing that showed the
   file's present contents, if one did. So it can be a better guess than one that was made meanwhile,
   and is then asked about too.

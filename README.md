@@ -41,6 +41,10 @@ last. So runs that are too short for a whole listing still exit with 1 after eve
 A listing takes about 100 bytes a file, and comes after the rest of any that the last run began, so
 runs that are only just long enough for one may keep exiting with 1 too. Allow one run more calls.
 
+A file that has gone or been replaced may have a new name. So a run that finds one lists the files
+again before it ends, unless its listing's first page already showed the change. If four such
+listings aren't enough, as when a file is rewritten all the time, it says so and exits with 1.
+
 ## Fetching only some files
 
     tmp/fieldfetch fetch data/urgent --only '*.dat' --only 'tilt log' -- \

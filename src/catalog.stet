@@ -93,6 +93,14 @@ pub spec fn Catalog.has_just_saved(self, piece: Piece, record: Span) -> Bool {
   @files.get(piece.name) is some(history) and history.current.ends_with(piece, record)
 }
 
+// What the station last showed of the file.
+pub fn History.last_shown(self) -> Version { @listed?.version else @current.version }
+
+// Whether the file, if it now has this version, can't just have grown since it was last shown.
+pub fn History.is_replaced_by(self, now: Version) -> Bool {
+  now != @last_shown() and now.size <= @last_shown().size
+}
+
 fn first_sight(entry: Entry) -> Generation { Generation.new(entry.version, entry.modified) }
 
 fn History.start_over(edit self, take next: Generation) {

@@ -144,7 +144,9 @@ pub fn Fetcher.end_call(edit self) {
 
 // The stat of a file that won't be read leads to no data, and a busy file needs one after every
 // listing. So it counts as part of the listing.
-fn Fetcher.is_only_listed(self, name: Name) -> Bool { not @chosen.has(name) }
+fn Fetcher.is_only_listed(self, name: Name) -> Bool {
+  not @chosen.has(name) or @set_aside.has(name)
+}
 
 // Files may have changed since the last call, so they're listed again. A listing that was cut off
 // is finished first.
@@ -158,16 +160,22 @@ pub fn Fetcher.begin_call(edit self) {
 
 // A listing can take most of a call, and short calls would then never get to the data. So the next
 // one waits until as much data has been saved as the last one took, or there's nothing else to do.
+// An outdated listing is made again even if no new call has begun, but only at the end.
 fn Fetcher.list_again_if_due(edit self) {
   claim if old @is_listing_due { @is_sure_to_list() }
 
-  if @is_listing_due
-      and @listing.place.is_finished
-      and (@listing_debt == 0 or @next_step() is none) {
-    (@listing, @listing_debt, @is_listing_due) = (@listing.next(), 0, false)
-    @has_unreadable = false
+  if not (@listing.place.is_finished and (@is_listing_due or @listing.is_outdated)) { return }
+  if @next_step() is none {
+    if not @listing.allow_another() { return }
+  } else if not @is_listing_due or @listing_debt > 0 {
+    return
   }
+
+  (@listing, @listing_debt, @is_listing_due) = (@listing.next(), 0, false)
+  @has_unreadable = false
 }
+
+pub fn Fetcher.has_given_up_listing(self) -> Bool { @listing.has_given_up() }
 
 // The files whose gaps may be filled with bytes that we already have.
 pub fn Fetcher.unfinished(self) -> List<Name> {
@@ -212,8 +220,10 @@ fn Fetcher.take_from_map(edit self, name: Name) {
   if @reuse.bytes_filled > before { @finish(name) }
 }
 
-// Whether this run has listed every file, and the chosen ones among them have been delivered.
+// Whether this run has listed every file since it last found one gone or replaced, and the chosen
+// ones among them have been delivered.
 pub fn Fetcher.has_everything(self) -> Bool {
+  claim if result { not @listing.is_outdated }
   claim if result {
     @listing.is_own_and_whole() and every name in @log.catalog.unreadable { not @chosen.has(name) }
   }
@@ -227,6 +237,7 @@ pub fn Fetcher.has_everything(self) -> Bool {
   }
 
   @listing.is_own_and_whole()
+    and not @listing.is_outdated
     and @next_step() is none
     and not @has_unreadable
     and not @log.catalog.unreadable.any(name => @chosen.has(name))
@@ -392,6 +403,10 @@ fn Fetcher.take_page(edit self, reply: Reply) -> Bool {
       continue
     }
 
+    if @log.catalog.files.get(entry.name) is some(known) and known.is_replaced_by(entry.version) {
+      @listing.note_listed_loss(entry.name)
+    }
+
     // A page can't tell a file that has grown from one that's been replaced, so that takes a stat.
     match @log.catalog.files.get(entry.name) {
       some(known) if known.current.version != entry.version => differing.push(entry)
@@ -401,8 +416,10 @@ fn Fetcher.take_page(edit self, reply: Reply) -> Bool {
     }
   }
 
-  // A file that has gone or changed gets what was due to it, whether or not its turn had come.
   vanished = listing.vanished(page, @log.catalog)
+  for name in vanished { @listing.note_listed_loss(name) }
+
+  // A file that has gone or changed gets what was due to it, whether or not its turn had come.
   for name in vanished + differing.map(entry => entry.name) { @take_from_map(name) }
   @log.note_gone(vanished)
   @log.note_listed(differing)
@@ -440,15 +457,30 @@ fn Fetcher.take_status(edit self, name: Name, base: Size, reply: Reply) -> Bool 
   match reply {
     :status(status) => {
       if not is_about(status, name, base) { return false }
+      @outdate_if_replaced(status)
       @follow_change(status)
     }
-    :missing(missing) if missing == name => @log.note_gone([name])
+    :missing(missing) if missing == name => {
+      if not @log.catalog.files[name].is_gone { @listing.outdate() }
+      @log.note_gone([name])
+    }
     :unreadable(unreadable) if unreadable == name => @note_unreadable(name)
     else => return false
   }
 
   @changed.swap_remove(name)
   true
+}
+
+fn Fetcher.outdate_if_replaced(edit self, status: Status) {
+  known = @log.catalog.files[status.entry.name]
+  now = status.entry.version
+  is_replaced = known.current.compare(status) is :replaced
+  if now == known.last_shown() {
+    if is_replaced { @listing.note_listed_loss(status.entry.name) }
+  } else if is_replaced or known.is_replaced_by(now) {
+    @listing.outdate()
+  }
 }
 
 // Whether the file, on its way from `current` to `latest`, may have grown past the answer.
@@ -505,11 +537,12 @@ fn Fetcher.take_answer(edit self, name: Name, size: Size, reply: Reply) -> Bool 
       @finish(name)
     }
     :status(answer) => {
+      if @log.catalog.files[name].is_replaced_by(answer.entry.version) { @listing.outdate() }
       @changed.add(name)
       @held_answer = answer
       @outgrown.increment(name)
     }
-    :missing(missing) if missing == name => _ = @changed.add(name)
+    :missing(missing) if missing == name => @note_loss(name)
     :unreadable(unreadable) if unreadable == name => @note_unreadable(name)
     else => return false
   }
@@ -524,7 +557,7 @@ fn Fetcher.take_piece(edit self, asked: Ask, reply: Reply) -> Bool {
   }
 
   match reply {
-    _ if asked.is_outdated_by(reply) => _ = @changed.add(asked.name)
+    _ if asked.is_outdated_by(reply) => @note_loss(asked.name)
     :piece(piece) => {
       @log.keep(asked.check(piece) else return false)
       @bytes_saved += piece.bytes.size
@@ -536,6 +569,12 @@ fn Fetcher.take_piece(edit self, asked: Ask, reply: Reply) -> Bool {
   }
 
   true
+}
+
+// A reply has shown that the file has gone or been replaced since it was listed.
+fn Fetcher.note_loss(edit self, name: Name) {
+  @changed.add(name)
+  @listing.outdate()
 }
 
 fn Fetcher.finish(edit self, name: Name) {

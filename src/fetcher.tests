@@ -448,20 +448,13 @@ test "a run that finds a file gone or replaced has what it was renamed to, whene
   }
 }
 
-// A file that's replaced, or takes a new name, before each call or else every few commands.
-data Churn {
-  initial: Initial,
-  is_renamed: Bool,
-  period: CallReplies?,
-  size: ByteCount,
-  is_chosen: Bool,
-}
+// A file that's `short_lived` gives way to one of a few bytes, with another name.
+type Upheaval = replaced(ByteCount) | renamed(ByteCount) | short_lived
 
-test "a run ends however often a file is replaced or renamed, and however short its calls" (
-  churn: Churn,
-  has_several_pages: Bool,
-  replies: CallReplies?,
-) {
+// What happens to a file every few commands, or else before each call.
+data Churn { initial: Initial, upheaval: Upheaval, period: CallReplies?, is_chosen: Bool }
+
+fn run_with_churn(churn: Churn, has_several_pages: Bool, replies: CallReplies?) {
   if has_several_pages { write_empty_files() }
   var work =
     Fetcher.open("out", chosen: Choice { patterns: [if churn.is_chosen { "*" } else { "b*" }] })
@@ -469,7 +462,28 @@ test "a run ends however often a file is replaced or renamed, and however short 
   work.run_to_end(replies else 1000, (call, command) => {
     round = if churn.period is some(period) { command / period } else { call }
     io.remove("logs/{name}")
-    if churn.is_renamed { name = "{churn.initial.letter}{round}" }
-    Fs.write_file("logs/{name}", "{round}" + "x".repeat(churn.size + round))
+    if churn.upheaval is not :replaced(_) { name = "{churn.initial.letter}{round}" }
+    contents = match churn.upheaval {
+      :replaced(size) => "{round}" + "x".repeat(size + round)
+      :renamed(size) => "x".repeat(size)
+      :short_lived => "{round}"
+    }
+
+    Fs.write_file("logs/{name}", contents)
   })
+}
+
+test "a run ends however often a file is replaced or renamed, and however short its calls" (
+  churn: Churn,
+  has_several_pages: Bool,
+  replies: CallReplies?,
+) {
+  run_with_churn(churn, has_several_pages, replies)
+}
+
+// Drawn cases seldom have the file change just as often as it's delivered.
+test "a run ends though each listing's first page has a new file for it to deliver" {
+  upheaval = each(Upheaval.short_lived, :replaced(0), :replaced(1000))
+  churn = Churn { initial: :first_page, upheaval, period: each(2, 3, 4, 5), is_chosen: true }
+  run_with_churn(churn, has_several_pages: false, replies: 1)
 }

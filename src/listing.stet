@@ -4,16 +4,27 @@ import json { Json }
 import /share/protocol { Name, Page, Request }
 import ./catalog { Catalog }
 
+// Files that keep going or being replaced mustn't have a run list them forever.
+const max_extra_listings = 4
+
 // How far a listing has got. `after` is the last name so far.
 pub data Place is Json { after: Name? = none, is_finished: Bool = false }
 
 // `was_cut` says that a call ended partway through, and `follows_cut` the same of the one before.
 // `is_inherited` says that an earlier run got some of its pages, which may be days old.
+// `is_outdated` says that a file has gone or been replaced, perhaps since the first page. It may
+// then have a new name that no page has shown. `first_page` is the place where that page ended.
+// `extras` counts the times that the run has had nothing left but to list again, after finding a
+// file gone or replaced. `has_loss` says that it has found one since the last of those.
 pub type Listing {
   pub readonly place: Place = Place {},
   pub readonly is_inherited: Bool = false,
+  pub readonly is_outdated: Bool = false,
+  first_page: Place = Place {},
   was_cut: Bool = false,
   follows_cut: Bool = false,
+  extras: Int = 0,
+  has_loss: Bool = false,
 }
 
 pub fn Listing.resume(place: Place) -> Listing {
@@ -23,7 +34,27 @@ pub fn Listing.resume(place: Place) -> Listing {
 // Whether this run has had every page, from the first to the last.
 pub fn Listing.is_own_and_whole(self) -> Bool { @place.is_finished and not @is_inherited }
 
-pub fn Listing.next(self) -> Listing { Listing { follows_cut: @was_cut } }
+pub fn Listing.next(self) -> Listing {
+  Listing { follows_cut: @was_cut, extras: @extras, has_loss: @has_loss }
+}
+
+pub fn Listing.outdate(edit self) { (@is_outdated, @has_loss) = (true, true) }
+
+// A page has shown that the file went or was replaced, at some time before that page.
+pub fn Listing.note_listed_loss(edit self, name: Name) {
+  is_on_first_page = @first_page.is_finished or (@first_page.after is some(last) and name <= last)
+  if is_on_first_page { @has_loss = true } else { @outdate() }
+}
+
+pub fn Listing.has_given_up(self) -> Bool { @extras > max_extra_listings }
+
+// All that's left is to list again. Returns false if the run has to end unfinished instead.
+pub fn Listing.allow_another(edit self) -> Bool {
+  if @is_inherited { return true }
+  if replace(edit @has_loss, false) { @extras += 1 }
+  if @has_given_up() { @is_outdated = true }
+  not @has_given_up()
+}
 
 // Returns whether another listing should follow, as what earlier calls listed may have changed.
 // After two in a row are cut off it shouldn't, or a run of short calls would never end.
@@ -46,6 +77,7 @@ pub fn Listing.advance(edit self, page: Page) -> Bool {
   }
 
   @place = Place { after: last, is_finished: not page.has_more }
+  if page.after is none { @first_page = @place }
   true
 }
 

@@ -92,6 +92,10 @@ fn open_archive(have: cli.File?, folder: Path) -> Archive {
 }
 
 fn report_ending(work: Fetcher) {
+  if work.has_given_up_listing() {
+    Log.line("fieldfetch: files keep going or being replaced, so some may not have been listed")
+  }
+
   if work.reuse.bytes_filled > 0 {
     Log.line("fieldfetch: reused {work.reuse.bytes_filled} bytes")
   }

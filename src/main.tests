@@ -573,7 +573,10 @@ fn fetch_and_compare(
   expect run.exit_code == if is_finished { 0 } else { 1 }
   if is_finished or calls == 1 {
     expect is_finished
-      == (has_begun_listing and model.has_looked() and model.newest_missing() is none)
+      == (has_begun_listing
+        and not model.is_outdated
+        and model.has_looked()
+        and model.newest_missing() is none)
   }
 
   if is_finished {
@@ -1955,4 +1958,45 @@ test "a file that's renamed in mid-call is fetched under its new name by that ca
       expect map_of("cur.dat")[0] == "cur.dat 1 {state} {saved}/20000 0-{20_000 - saved}"
     },
   )
+}
+
+// How many listings a verbose run began.
+fn listings(run: CommandResult) -> Int {
+  answered(run, "ls").count(text => text.words().count() == 2)
+}
+
+test "a change between runs costs a second listing only if it may have hidden a file from the first" {
+  with_station(() => {
+    write_numbered_files(30, 10)
+    expect fetch_with().exit_code == 0
+    (number, change) = (each(0, 29), each("grown", "shorter", "longer", "removed"))
+    path = "logs/{numbered_name(number)}"
+    match change {
+      "grown" => write_file(path, samples(number, 10) + samples(99, 5))
+      "shorter" => write_file(path, samples(99, 5))
+      "longer" => write_file(path, samples(99, 15))
+      else => remove_file(path)
+    }
+
+    run = fetch_with("-v")
+    expect run.exit_code == 0
+    expect listings(run) == if number == 0 or change == "grown" { 1 } else { 2 }
+  })
+}
+
+// Gives a file a new name after each read.
+fn renaming_station() -> u8 {
+  watched_station(piece => {
+    io.rename("logs/{piece.name}", "logs/{piece.name}x")
+    piece
+  })
+}
+
+test "a run whose listings keep being outdated says so, and exits with 1" {
+  scenarios.run(main, autostart: false, other_programs: _ => renaming_station(), () => {
+    write_file("logs/a", samples(1, 20_000))
+    run = fetch_with("-v")
+    expect run.exit_code == 1 and listings(run) == 5
+    expect run.stderr.contains("so some may not have been listed\n")
+  })
 }

@@ -26,12 +26,15 @@ type File {
 data Replacement { listing: Int, name: Text, generation: Generation }
 
 // `changed` has the files that a page or a read has shown to differ, until they're asked about.
-// `not_chosen` is for the run that's under way.
+// `not_chosen` is for the run that's under way. `is_outdated` says that a file has gone or been
+// replaced, and the listing's first page, which covered the names in `first_page`, didn't show it.
 pub type Recovery {
   files: Map<Text, File> = Map(),
   changed: Set<Text> = Set(),
   not_chosen: Set<Text> = Set(),
   is_listing: Bool = false,
+  first_page: Set<Text> = Set(),
+  pub readonly is_outdated: Bool = false,
   has_new_pages: Bool = false,
   listings_ended: Int = 0,
   replacements: List<Replacement> = [],
@@ -122,10 +125,14 @@ pub fn Recovery.list(edit self, station: Map<Text, StationFile>, count: Int, aft
   rest = station.keys().sorted().filter(name => name > after)
   (@is_listing, @saved_since_listing) = (rest.size > count, 0)
   (@has_new_pages, @held_question) = (true, none)
-  if after == "" { @stats_not_chosen = 0 }
+  if after == "" {
+    (@stats_not_chosen, @first_page, @is_outdated) = (0, Set(), false)
+  }
+
   var differing = List<Text>()
   for name in Set.of(station.keys() + @files.keys()).keys().sorted() {
     if name <= after or (@is_listing and name > rest[count - 1]) { continue }
+    if after == "" { @first_page.add(name) }
 
     // What others have of its old contents is due to it, whatever has become of it.
     if @files.get(name)?.listed is not none {
@@ -142,6 +149,7 @@ pub fn Recovery.list(edit self, station: Map<Text, StationFile>, count: Int, aft
   }
 
   for name in differing {
+    @note_any_loss(name, station[name])
     edit file = @files[name]
     if file.listed?.0.contents != station[name].contents {
       file.drop_listed(station[name])
@@ -165,7 +173,22 @@ fn Recovery.follow_listed(edit self, name: Str, now: StationFile) {
   @look_into_change(station, name)
 }
 
+fn Recovery.note_any_loss(edit self, name: Str, now: StationFile?) {
+  file = @files.get(name) else return
+  is_lost = if now?.contents is some(contents) {
+    not contents.starts_with(file.current().contents)
+      or (file.listed?.0.contents is some(shown)
+        and shown != contents
+        and shown.size >= contents.size)
+  } else {
+    not file.is_gone
+  }
+
+  if is_lost and not @first_page.has(name) { @is_outdated = true }
+}
+
 fn Recovery.see(edit self, station: Map<Text, StationFile>, name: Str) {
+  @note_any_loss(name, station.get(name))
   if station.get(name) is some(now) {
     edit file = @files.get_or_insert(name, File {})
     count = file.generations.size
