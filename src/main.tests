@@ -2000,3 +2000,18 @@ test "a run whose listings keep being outdated says so, and exits with 1" {
     expect run.stderr.contains("so some may not have been listed\n")
   })
 }
+
+test "after a good spell, short calls get data by the third" {
+  set_time_limit(120s)
+  with_station(() => {
+    write_file("logs/big", samples(1, 2_000_000))
+    expect fetch_with().exit_code == 0
+    write_file("logs/new.dat", samples(2, 20_000))
+    if each(true, false) {
+      run = fetch_with("", "--hang-up-after 2000")
+      expect totals(run) == (0, 20_000, 0) and not run.stderr.contains("call 3 saved 0 ")
+    } else {
+      expect List.filled_by(3, _ => saves(one_call(2000))).sum() > 0
+    }
+  })
+}
