@@ -10,7 +10,9 @@ import server/scenarios {
 }
 import /share/frame
 import /share/protocol { Piece, Reply, Request, Version }
+import ./listing { Place }
 import ./recovery_model { Recovery, StationFile }
+import ./sizer { Sizer }
 import ./station/folder { Folder }
 import ./station/main as station
 import ./station/shell { Account, Shell }
@@ -2014,4 +2016,41 @@ test "after a good spell, short calls get data by the third" {
       expect List.filled_by(3, _ => saves(one_call(2000))).sum() > 0
     }
   })
+}
+
+type Doublings = Int where 0 <= it <= 15
+type CallScale = Int where 1 <= it <= 5
+
+// A short call that's scaled up may have room for a listing, and still not for a large piece.
+data ShortCalls { files: FileCount, call_bytes: ShortCallBytes, scale: CallScale, is_one_run: Bool }
+
+// Counts the calls before the first that saves data, on a line that has carried `clean_bytes`.
+fn calls_before_data(calls: ShortCalls, clean_bytes: Size) -> Int {
+  var count = 0
+  with_station(() => {
+    var sizer = Sizer.new()
+    sizer.note_success(clean_bytes)
+    write_file("out/fieldfetch.bookmark", json.encode(Bookmark { sizer, listing: Place {} }))
+    write_numbered_files(calls.files, 1)
+    write_file("logs/new", samples(99, 20_000))
+
+    line = "--hang-up-after {calls.call_bytes * calls.scale}"
+    loop {
+      run = fetch_with("--max-calls {if calls.is_one_run { 8 } else { 1 }}", line)
+      for text in run.stderr.lines().filter(text => text.starts_with("fieldfetch: call ")) {
+        if not text.contains(" saved 0 ") { return }
+        count += 1
+      }
+    }
+  })
+
+  count
+}
+
+test "however long a good spell was, it wastes two calls at most, in reads or in listings" (
+  calls: ShortCalls,
+  doublings: Doublings,
+) {
+  set_time_limit(120s)
+  expect calls_before_data(calls, 1000 << doublings) <= calls_before_data(calls, 0) + 2
 }
