@@ -71,6 +71,8 @@
   missing, or with a warning if it's damaged, the listing and the piece size start over.
 - Pieces are from 32 bytes to 32 KB, apart from the last of a gap. A folder's first run starts at
   600 bytes, and each later one at the size that the last ended with, even if the line has changed.
+- A call is short if it's cut before its answers add up to two pieces. After a second one, the size
+  is no more than a new folder's, unless it had grown back since the first. Pages go by that size.
 - While it waits for a prompt, it presses Enter each time the line is quiet for `--timeout`, even
   during the dialing. A prompt that comes out of turn is answered only after the same quiet.
 - A call ends after 3 refused logins, 30 turns of logging in, 3 commands in a row that get no

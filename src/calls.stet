@@ -61,7 +61,7 @@ fn converse(edit work: Fetcher, edit console: Session, plan: Plan) {
   claim before Session.note_good_reply(_, _) { last Fetcher.take_reply returned true }
 
   console.log_in(plan.login)
-  var errors = 0
+  var errors = 0, bytes_answered: Size = 0
   while work.next_step() is some(step) {
     invariant work.chosen == (old work).chosen
 
@@ -72,14 +72,17 @@ fn converse(edit work: Fetcher, edit console: Session, plan: Plan) {
 
     heard_before = console.bytes_heard
     reply = console.exchange(step.request()) catch end {
-      // Pieces have to shrink for this too, or they might never fit in a short call.
-      _ = work.take_reply(step, none, 0)
+      work.note_cut(bytes_answered)
       fail end
     }
 
     (heard, heard_at) = (console.bytes_heard - heard_before, Clock.monotonic())
     is_answer = tasks.uncanceled(forever, () => work.take_reply(step, reply, heard))
-    if is_answer { console.note_good_reply(heard_at) }
+    if is_answer {
+      console.note_good_reply(heard_at)
+      bytes_answered += heard
+    }
+
     if plan.is_verbose { log_exchange(step.request(), reply, is_answer) }
     errors = if is_answer { 0 } else { errors + 1 }
     if errors == max_errors_in_a_row { fail CallEnd.too_many_errors }

@@ -380,6 +380,9 @@ pub fn Fetcher.take_reply(edit self, step: Step, reply: Reply?, bytes_heard: Siz
   true
 }
 
+// The call has ended before a reply, and the answers that it did get took this many bytes.
+pub fn Fetcher.note_cut(edit self, bytes_answered: Size) { @sizer.note_cut(bytes_answered) }
+
 fn Fetcher.end_listing_if_settled(edit self) {
   if @is_listing_open and @listing.place.is_finished and @changed.is_empty() {
     @log.end_listing()

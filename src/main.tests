@@ -2054,3 +2054,8 @@ test "however long a good spell was, it wastes two calls at most, in reads or in
   set_time_limit(120s)
   expect calls_before_data(calls, 1000 << doublings) <= calls_before_data(calls, 0) + 2
 }
+
+test "after two wasted calls, pages are no smaller than a new folder's" {
+  calls = ShortCalls { files: 13, call_bytes: 1294, scale: 1, is_one_run: false }
+  expect calls_before_data(calls, 64_000) == calls_before_data(calls, 0) + 2
+}

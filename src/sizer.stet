@@ -15,10 +15,13 @@ const bytes_per_listed_file = 96
 const min_clean_run = 32
 const max_clean_run = 10_000_000
 
+const first_clean_run = 4000
+
 type CleanRun = Int where min_clean_run <= it <= max_clean_run
 
-// `clean_run` estimates the bytes between one error and the next.
-pub type Sizer { clean_run: CleanRun = 4000 }
+// `clean_run` estimates the bytes between one error and the next. `doubted` is what it was when a
+// call was last too short for it, until it has grown back to that.
+pub type Sizer { clean_run: CleanRun = first_clean_run, doubted: CleanRun? = none }
 
 pub Sizer is Json
 
@@ -48,10 +51,27 @@ pub fn Sizer.note_success(edit self, bytes_heard: Size) {
   claim @piece_bytes() >= (old self).piece_bytes()
 
   @clean_run = min(@clean_run + bytes_heard / 2, max_clean_run)
+  if @doubted is some(before) and @clean_run >= before { @doubted = none }
 }
 
 pub fn Sizer.note_failure(edit self) {
   claim @piece_bytes() <= (old self).piece_bytes()
 
   @clean_run = max(@clean_run * 2 / 3, min_clean_run)
+}
+
+// A call has ended in mid-command, after answers of this many bytes. Pieces have to shrink for that
+// too, but after a good spell it would take many calls to get them down to size. So the second call
+// that's too short for two of them has the estimate start over. The first may be bad luck.
+pub fn Sizer.note_cut(edit self, bytes_answered: Size) {
+  claim @piece_bytes() <= (old self).piece_bytes()
+
+  before = @clean_run
+  @note_failure()
+  if bytes_answered >= 2 * best_text_size(before) { return }
+  if @doubted is none {
+    @doubted = before
+  } else {
+    (@clean_run, @doubted) = (min(@clean_run, first_clean_run), none)
+  }
 }

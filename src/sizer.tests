@@ -54,3 +54,27 @@ test "it ends at the smallest size on a hopeless line" {
   _ = sizer.useful_share(1.0, 30)
   expect sizer.piece_bytes() == 32 and sizer.page_files() == 1
 }
+
+test "a long call that's cut counts as one error, and so does one short call after each good spell" {
+  var cut = Sizer.new(), failed = Sizer.new()
+  for _ in 0..2 {
+    cut.note_success(20_000_000)
+    failed.note_success(20_000_000)
+    for bytes_answered in [100_000, 100_000, 0, 100_000, 100_000] {
+      cut.note_cut(bytes_answered)
+      failed.note_failure()
+      expect cut.piece_bytes() == failed.piece_bytes()
+    }
+  }
+}
+
+test "a second short call ends a good spell, though a longer one came between" {
+  var sizer = Sizer.new()
+  sizer.note_success(20_000_000)
+  for bytes_answered in [300, 100_000, 300] {
+    sizer.note_success(bytes_answered)
+    sizer.note_cut(bytes_answered)
+  }
+
+  expect sizer.piece_bytes() <= Sizer.new().piece_bytes()
+}
