@@ -20,7 +20,7 @@
 8. Exit 0 means that this run listed every file, and every chosen one that the station still has is
    delivered.
 9. No call stays up without a good reply for longer than `--max-idle-time`, plus the time to hang
-   up.
+   up, even if nobody reads the output.
 10. A byte is reused only if the station's SHA-256 shows that its source belongs at that place in
     that very generation, even if the copy or the station's file changes during the run.
 11. No byte that the rules for the archive and for renamed files can supply is read over the line,
@@ -126,4 +126,5 @@
 - A second fetch into the same folder exits with 2.
 - At a hang-up, the dialing program gets SIGHUP. It and all that it started have 2 s to exit, and
   are then killed.
-- SIGINT, SIGTERM and SIGHUP hang up and write the map before they end the run.
+- SIGINT, SIGTERM and SIGHUP hang up and write the map before they end the run. Output that's still
+  unread 30 s after the signal is lost.

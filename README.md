@@ -31,6 +31,10 @@ A call is hung up once `--max-idle-time` (10m by default) has passed since the d
 reply, whatever bytes arrive. So a line that's so slow that one reply takes longer is cut too. On a
 clean line a reply can grow to 45 KB, which takes 47 s at 9600 baud, and over 10m below 750 baud.
 
+Output that isn't being read, as under a pager, waits in memory while the calls go on, and the run
+ends once it has been read. The dialing program writes to standard error directly. If that holds it
+up, its call is hung up like any other that has gone quiet.
+
 `fetch` exits with 0 if every file that the station has is delivered, or with `--only` every chosen
 one. It exits with 1 if some aren't yet, with 2 if it couldn't start, and with 3 if the output
 folder couldn't be read or written. Run it again to resume. It carries on where it stopped, so runs

@@ -17,6 +17,7 @@ import ./line { CannotDial }
 import ./output
 import ./reuse { Reuse }
 import ./session { Login }
+import ./spool
 import ./stretches
 
 const exit_unfinished: u8 = 1
@@ -105,6 +106,16 @@ fn report_ending(work: Fetcher) {
   }
 }
 
+fn run_spooled(edit work: Fetcher, command: Command, plan: Plan) {
+  with spool.Backlog = spool.new_backlog() {
+    spool.print_during(() => {
+      with Console = spool.Output {}, Log, Stderr = spool.Errors {} {
+        calls.run(edit work, command, plan)
+      }
+    })
+  }
+}
+
 fn fetch(folder: Path, command: Command, options: FetchOptions) -> u8 {
   claim if succeeds and result == 0 { last Fetcher.has_everything returned true }
 
@@ -135,7 +146,7 @@ fn fetch(folder: Path, command: Command, options: FetchOptions) -> u8 {
   (_, signal) = sockets.until_signal(
     [:int, :term, :hup],
     signal_grace,
-    () => calls.run(edit work, command, plan),
+    () => run_spooled(edit work, command, plan),
   ) catch e {
     code = match e {
       CannotDial { reason } =>

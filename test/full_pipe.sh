@@ -12,14 +12,15 @@ await() {
 # The station stops answering after some files, unless the fetch is to finish.
 cat > dialer <<'END'
 trap : HUP
+exec 2> /dev/null  # The shell may report the hang-up.
 if [ "$1" = finished ]; then
   "$BIN/station" logs
 else
   "$BIN/station" logs --hang-up-after 3000
   touch silent
-  cat > /dev/null 2>&1
+  cat > /dev/null
 fi
-touch hung_up
+: > hung_up
 END
 
 # Starts a fetch that sends the streams to $1, and takes it as far as the end of its call.
@@ -60,3 +61,10 @@ for streams in output error both; do
     diff expected found || fail "the output differs"
   done
 done
+
+# Output that can't be written at all ends the run as it does any program.
+rm -rf out
+"$PROGRAM" fetch out -- "$BIN/station" logs > /dev/full 2> log || echo $? > codes
+rm -rf out
+{ "$PROGRAM" fetch out -- "$BIN/station" logs --baud 9600 2> log || echo $? >> codes; } | true
+[ "$(echo $(cat codes))" = "101 141" ] && grep -q interrupted log || { cat codes log; exit 1; }

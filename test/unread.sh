@@ -5,7 +5,7 @@ set -eu
 fail() { echo "$stream: $1"; kill -s KILL "$fetcher"; exit 1; }
 fetch() { exec "$PROGRAM" fetch out --max-idle-time 2s --max-calls 1 "$@" -- sh dialer; }
 
-echo 'trap : HUP; "$BIN/station" logs; touch hung_up' > dialer
+echo 'trap : HUP; exec 2> /dev/null; "$BIN/station" logs; : > hung_up' > dialer
 mkdir logs
 for number in $(seq 3000); do printf %05d "$number" > "logs/h$number.dat"; done
 mkfifo pipe
