@@ -281,6 +281,13 @@ pub fn Catalog.restore(edit self, event: Event, record: Span) {
       or (@files.get(name) is some(now) and now.has_pieces_of(before))
   }
 
+  // Nor does a lost record let a later one make the map show less.
+  claim every name, before in old @files {
+    every size: Int {
+      if before.shows(size) { @files.get(name) is some(now) and now.shows(size) }
+    }
+  }
+
   if event is :piece(piece) and not @has_room_for(piece) { @start_generation(piece) }
   if event is :failed_check(name) and not @is_complete(name) { return }
   @apply(event, record)

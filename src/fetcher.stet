@@ -26,11 +26,10 @@ pub type Step =
   | question(name: Name, size: Size)
   | read(Ask)
 
-// `changed` has the files whose changes wait for a stat.
-// `restarts` counts the times that each has had to start over since it was last
-// delivered, and `own_restarts` those in this run. `set_aside` has the files that this run has
-// given up on.
-// `listing_debt` is the bytes of pages that no saved data has made up for yet.
+// `changed` has the files whose changes wait for a stat. `restarts` counts the times that each has
+// had to start over since it was last delivered, and `own_restarts` those in this run. `set_aside`
+// has the files that this run has given up on.
+// `listing_debt` is the bytes of the last listing that no saved data has made up for yet.
 // `is_listing_open` holds from a listing's first page until its changes have been looked into.
 // `has_unreadable` says that the station has failed to read a chosen file in this listing.
 // `held_answer` is one that showed a change, and waits for that to be looked into. `outgrown`
@@ -163,6 +162,7 @@ pub fn Fetcher.begin_call(edit self) {
 // An outdated listing is made again even if no new call has begun, but only at the end.
 fn Fetcher.list_again_if_due(edit self) {
   claim if old @is_listing_due { @is_sure_to_list() }
+  claim if old @listing.is_outdated and not @listing.is_outdated { @listing.place == Place {} }
 
   if not (@listing.place.is_finished and (@is_listing_due or @listing.is_outdated)) { return }
   if @next_step() is none {
@@ -308,7 +308,9 @@ pub fn Fetcher.next_step(self) -> Step? {
   }
 
   // A file that isn't chosen is never read, or asked about its start.
-  claim if result is some(step) and step.turn() is some(file) { @chosen.has(file) }
+  claim if result is some(step) and step.request() is :stat(file, _) | :read(file, _, _, _) {
+    @chosen.has(file) or step is :stat(_, _)
+  }
 
   // A question comes before any more of its file is read, and never holds up newer data.
   claim if result is some(:read(next)) { @question(next.name) is none }
@@ -355,6 +357,9 @@ pub fn Fetcher.take_reply(edit self, step: Step, reply: Reply?, bytes_heard: Siz
   // An earlier run's listing gives way only to one from the start, and the run doesn't end before.
   claim if old @listing.is_inherited and not @listing.is_inherited { @listing.place == Place {} }
   claim if succeeds and (old self).is_sure_to_list() { @is_sure_to_list() }
+
+  // An outdated listing, too, gives way only to one from the start.
+  claim if old @listing.is_outdated and not @listing.is_outdated { @listing.place == Place {} }
 
   is_answer = reply is some(intact) and match step {
     :list(_) => @take_page(intact)
@@ -475,6 +480,7 @@ fn Fetcher.take_status(edit self, name: Name, base: Size, reply: Reply) -> Bool 
   true
 }
 
+// A replacement came before the file's page only if the stat finds just what that page showed.
 fn Fetcher.outdate_if_replaced(edit self, status: Status) {
   known = @log.catalog.files[status.entry.name]
   now = status.entry.version
