@@ -35,6 +35,20 @@ test "a file that fails its check has to be fetched again" {
   expect history.current.gaps.missing_bytes() == 4
 }
 
+test "a replacement that's looked into late is a guess for the listing that showed it" {
+  catalog = catalog_of(
+    half_fetched() + [
+      :next_listing(1),
+      :seen(status_of("b", "abcde")),
+      :listed(status_of("a", "uvwxyz").entry),
+      :next_listing(2),
+      :seen(status_of("a", "uvwxyz", 4)),
+    ]
+  )
+
+  expect catalog.rotations.guess("b")?.version == Version.of("abcd")
+}
+
 table Contents | text: Str {
   short        | "ab"
   long         | "abcd"

@@ -176,3 +176,14 @@ test "an unreadable file is recorded once, and a piece of it outlasts a lost fir
   expect missing_spans() == [Span { start: 0, end: 2 }]
     and read_catalog("out").unreadable.is_empty()
 }
+
+test "a longer file that an older version passed over, and then saw go, counts as missed" {
+  save_two_pieces()
+  entry = status_of("a", "abcdefgh").entry
+  record = `{"longer":` + json.encode(entry) + "}"
+  io.append_lines(
+    "out/fieldfetch.journal",
+    "{checksum_word(record)} {record}\n{encode(:gone("a"))}\n",
+  )
+  expect read_catalog("out").files["a"].missed == [entry.version]
+}
