@@ -1,11 +1,11 @@
 # Notes
 
 ## Open questions
-- **Should a file that's replaced all the time keep every run from exit 0, even if it isn't chosen?**
-  If a page after the first shows a file gone or replaced, that may have happened in mid-listing,
-  with its new name on an earlier page. So rule 14 calls for another listing, even if the change was
-  really made between runs. A status file that's rewritten during every listing then ends each run
-  with exit 1, after four extra listings.
+- **Should a file that's replaced all the time keep every run from exit 0, even if it isn't
+  chosen?** If a page after the first shows a file gone or replaced, that may have happened in
+  mid-listing, with its new name on an earlier page. So rule 14 calls for another listing, even if
+  the change was really made between runs. A status file that's rewritten during every listing then
+  ends each run with exit 1, after four extra listings.
 
 ## Rules that must always hold
 1. A piece is kept only if it has the position and the length that were asked for, and its checksum
@@ -13,8 +13,8 @@
 2. Pieces from different generations of a file are never combined.
 3. A file gets its final name only when it has no gaps, and is byte for byte what the station had.
 4. A hang-up never discards saved progress. Nor does a kill, a power cut or a replaced file.
-5. The map shows exactly the bytes that are still missing. It never shows a file as wholly recovered,
-   with no other line, when more of it was listed than is saved.
+5. The map shows exactly the bytes that are still missing. It never shows a file as wholly
+   recovered, with no other line, when more of it was listed than is saved.
 6. The newest missing data of the chosen files is asked for first. Without `--only`, all are chosen.
 7. Stopping between calls costs no progress: one-call runs get about as much as one run of as many.
 8. Exit 0 means that this run listed every file, and every chosen one that the station still has is
@@ -27,8 +27,8 @@
     however the work is split into calls and runs.
 12. The archive is never changed.
 13. No data of a file that isn't chosen is read over the line.
-14. A run that finds a listed file gone or replaced doesn't exit with 0 on a listing from before that
-    change.
+14. A run that finds a listed file gone or replaced doesn't exit with 0 on a listing from before
+    that change.
 15. A run ends even on short calls, or where a file keeps being replaced. Only growth or new files
     that outpace its calls can keep it going.
 

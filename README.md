@@ -35,10 +35,11 @@ Output that isn't being read, as under a pager, waits in memory while the calls 
 ends once it has been read. The dialing program writes to standard error directly. If that holds it
 up, its call is hung up like any other that has gone quiet.
 
-`fetch` exits with 0 if every file that the station has is delivered, or with `--only` every chosen
-one. It exits with 1 if some aren't yet, with 2 if it couldn't start, and with 3 if the output
-folder couldn't be read or written. Run it again to resume. It carries on where it stopped, so runs
-of one short call each do add up.
+`fetch` exits with 0 if every file that the station listed is delivered, or with `--only` every
+chosen one (but see Limits). It exits with 1 if some aren't yet, with 2 if it couldn't start, and
+with 3 if the output folder couldn't be read or written. Run it again to resume. It carries on where
+it stopped, so runs of one short call each do add up. If calls turn short after a good spell, the
+large pieces that it was using cost two calls at most.
 
 A run exits with 0 only if it has itself listed all of the station's files, from the first to the
 last. So runs that are too short for a whole listing still exit with 1 after everything has arrived.
@@ -60,8 +61,9 @@ itself, and case counts. An empty pattern exits with 2 before dialing. Write one
 dash as `--only=-x*`. The choice isn't remembered.
 
 Other files are listed and are on the map, but get no `read` and no question about their start, and
-don't affect the exit code. One that's listed as longer gets one `stat`, to tell whether it has grown
-or been replaced. One that's empty, or that bytes we already have complete, is still delivered.
+don't affect the exit code. One that's listed as longer gets one `stat`, to tell whether it has
+grown or been replaced. One that's empty, or that bytes we already have complete, is still
+delivered.
 
 A run that has made a whole listing ends with `fieldfetch: no file matches PATTERN` for each pattern
 that matched no name in it. That doesn't affect the exit code either.
@@ -145,6 +147,38 @@ replaced in between, and what was listed is lost.
 The journal takes a third more room than the data, and checking a file takes up to twice its size in
 memory.
 
+## Limits
+
+**What exit 0 can still miss.** It goes by the run's last listing, so run it again to be sure of:
+
+- A file that was added, grew or was replaced after its page was listed, unless a reply showed that.
+  The last call lists the files again, unless it finishes the second cut listing in a row. Then even
+  a file that was added before that call can be missed, and isn't on the map.
+- A file that's renamed in mid-listing, to a name that the listing has passed, if it was never
+  listed under its old name. Or any that's renamed while the station is making the first page.
+- Whatever the station doesn't list. An empty folder, as when a card isn't mounted, or data in a
+  subfolder gives exit 0 with no warning, and unfinished files are marked `gone`.
+
+**Time on the line:**
+
+- A file that grows faster than the calls carry it holds up older ones, and the run doesn't end. So
+  do new files that come as fast. Use `--max-calls` or `--only`.
+- A file that the station can't hash within `--timeout` blocks the listing, even if it isn't chosen.
+- A run first finishes the last one's listing and some of its data, which can delay a new file.
+- On a console that prints status lines, one damaged reply can stall a call for `--max-idle-time`.
+- Each size of shorter copy under a file's name costs a `stat`. Hundreds of old copies of a rotated
+  file can cost more than they save.
+
+**Real equipment and files:**
+
+- It never logs out, so a console that misses the hang-up stays open to the next caller.
+- A wrong password is tried 30 times by default, which could lock the account. Enter is pressed
+  during a silent dial, which stops some modems.
+- A journal that's been cut short gives no warning. An older copy may then be delivered again, with
+  the newer one moved to `earlier/`.
+- A full or closed standard output turns exit 0 into 101. If its reader goes, as with `| head`, the
+  run hangs up and ends with 141.
+
 ## The console
 
 Run `tmp/station data/logger` to try it by hand, as the user `field` with an empty password. The
@@ -203,15 +237,16 @@ Proved, for every input:
 - The guess at a renamed file picks, of the shorter files that were replaced in its listing, the one
   with the most saved bytes, and then the later name. Finding those files, and the guess's other
   limits above, are only tested.
-- An error never makes pieces larger, and a success never makes them smaller. That they do shrink
-  and grow is only tested.
-- `fetch` exits with 0 only if it has finished a listing of its own, and every chosen file on record
-  has gone, or has no gaps and no `unreadable` or `changed` line. A call never runs out of things to
-  ask before that listing is done. Three parts are only tested: that the listing covers every file,
-  that a file with no gaps has reached `files/`, and the exit code when a delivered file has become
+- An error or a cut call never makes pieces larger, and a success never makes them smaller. That
+  they do shrink and grow, and that a good spell costs two calls at most, is only tested.
+- `fetch` exits with 0 only if it has finished a listing of its own that isn't marked as outdated,
+  and every chosen file on record has gone, or has no gaps and no `unreadable` or `changed` line. A
+  call never runs out of things to ask before it has a listing of its own. Four parts are only
+  tested: that the listing covers every file, that it's marked when a file goes or is replaced, that
+  a file with no gaps has reached `files/`, and the exit code when a delivered file has become
   unreadable.
-- Only a reply that's taken as an answer restarts `--max-idle-time`. That the call then ends in time
-  is only tested.
+- Only a reply that's taken as an answer restarts `--max-idle-time`. That the call then ends in
+  time, even if nobody reads the output, is only tested.
 
 Checked as it runs, with a proof that the check can't be skipped:
 - A file that's delivered has no gaps, and its bytes match the station's size and SHA-256. That they
@@ -228,10 +263,10 @@ The limits in package.stet let the program only read the archive, and are enforc
 They don't bind the dialing program. Refusing an archive that overlaps the output folder is only
 tested.
 
-Only tested: the console's and the journal's text formats, logging in, redialing, that one-call runs
-get about as much as one long run, which files are in `partial/` and `earlier/`, and that saved
-progress outlasts hang-ups, kills, power cuts, a failing disk and a damaged record. The tests run
-the real fetcher against the real station, on a simulated machine and through a real
+Only tested: the console's and the journal's text formats, logging in, redialing, that runs end,
+that one-call runs get about as much as one long run, which files are in `partial/` and `earlier/`,
+and that saved progress outlasts hang-ups, kills, power cuts, a failing disk and a damaged record.
+The tests run the real fetcher against the real station, on a simulated machine and through a real
 pseudo-terminal. One draws histories in which files grow, shrink, are replaced or renamed, go and
 come back, over a line with noise and hang-ups, and compares the order of the reads and questions
 and the whole output folder with a plain model, with and without `--only`. Another draws archives,

@@ -1,5 +1,9 @@
 # Reviews
 
+The bugs below have since been fixed, as have the rotation in mid-call, the good spell and the
+renamed file that was read again. The owner has settled the rest as they stand, and README.md gives
+them as limits.
+
 ## 2027-01-08, at 689424e
 
 Tried, with the built fetcher and station:
