@@ -1,7 +1,9 @@
 import io
+import random
 import system { FakeDisk }
 import /share/protocol { Page }
 import ./gap_map
+import ./relisting_model { Files, Relisting }
 import ./samples { piece_of, status_of }
 import ./station/folder { Folder }
 
@@ -375,15 +377,15 @@ test "a change that an older version kept in its bookmark goes on the map, unles
 
 type CallReplies = Int where 1 <= it <= 12
 
-// Makes calls until the run ends. `change` gets the numbers of the call and of the command, just
-// before that's sent.
-fn Fetcher.run_to_end(edit self, replies: Int, change: fn(Int, Int) fails io.Error) {
+// Makes calls until the run ends. `change` gets the numbers of the call and of the command, and its
+// step, just before that's sent.
+fn Fetcher.run_to_end(edit self, replies: Int, change: fn(Int, Int, Step) fails io.Error) {
   var calls = 0, commands = 0
   while calls == 0 or @next_step() is not none {
     @begin_call()
     for _ in 0..replies {
       step = @next_step() else break
-      change(calls, commands)
+      change(calls, commands, step)
       var station = Folder.new("logs")
       expect @take_reply(step, station.answer(step.request()), 100)
       commands += 1
@@ -437,7 +439,7 @@ test "a run that finds a file gone or replaced has what it was renamed to, whene
   Fs.write_file("logs/{from}", "x".repeat(1000))
   chosen = Choice { patterns: if rotation.is_old_name_chosen { [] } else { [to] } }
   var work = Fetcher.open("out", chosen: chosen)
-  work.run_to_end(replies, (_, command) => if command == rotation.command {
+  work.run_to_end(replies, (_, command, _) => if command == rotation.command {
     io.rename("logs/{from}", "logs/{to}")
     if rotation.successor_size is some(size) { Fs.write_file("logs/{from}", "y".repeat(size)) }
   })
@@ -459,7 +461,7 @@ fn run_with_churn(churn: Churn, has_several_pages: Bool, replies: CallReplies?) 
   var work =
     Fetcher.open("out", chosen: Choice { patterns: [if churn.is_chosen { "*" } else { "b*" }] })
   var name = "{churn.initial.letter}"
-  work.run_to_end(replies else 1000, (call, command) => {
+  work.run_to_end(replies else 1000, (call, command, _) => {
     round = if churn.period is some(period) { command / period } else { call }
     io.remove("logs/{name}")
     if churn.upheaval is not :replaced(_) { name = "{churn.initial.letter}{round}" }
@@ -486,4 +488,154 @@ test "a run ends though each listing's first page has a new file for it to deliv
   upheaval = each(Upheaval.short_lived, :replaced(0), :replaced(1000))
   churn = Churn { initial: :first_page, upheaval, period: each(2, 3, 4, 5), is_chosen: true }
   run_with_churn(churn, has_several_pages: false, replies: 1)
+}
+
+type StatusSize = Int where 1 <= it <= 3  // Whatever follows an empty file counts as growth.
+type GrowingCalls = Int where 0 <= it <= 60
+
+// A file that's rewritten before each page, or else before every command, with each size in turn.
+data StatusFile { initial: Initial, sizes: [StatusSize; 5], is_at_every_command: Bool }
+
+// While a chosen file grows before each call, short calls keep bringing listings of their own.
+test "files that aren't chosen, and are only rewritten, never keep a run from having everything" (
+  files: [StatusFile; 2],
+  replies: CallReplies,
+  earlier_replies: ReplyCount,
+  growing_calls: GrowingCalls,
+) {
+  write_empty_files()
+  Fs.write_file("logs/b", "")
+  for file in files { Fs.write_file("logs/{file.initial.letter}", "at rest") }
+  var earlier = Fetcher.open("out")
+  _ = earlier.call_station(earlier_replies)
+  earlier.end_call()
+  _ = take earlier
+
+  var work = Fetcher.open("out", chosen: Choice { patterns: ["b*"] }), rng = random.new(1)
+  work.run_to_end(replies, (call, command, step) => {
+    if call < growing_calls { Fs.write_file("logs/b", "x".repeat(call)) }
+    for file in files {
+      if file.is_at_every_command or step is :list(_) {
+        Fs.write_file("logs/{file.initial.letter}", rng.bytes(10 * file.sizes[command % 5]))
+      }
+    }
+  })
+
+  expect work.has_everything() and not work.has_given_up_listing()
+}
+
+type Resize = Int where -1 <= it <= 1
+type Edit = leave | grow | rewrite(Resize) | rotate(Initial) | remove
+
+// A file that has gone comes back with the next edit that writes it.
+fn Edit.apply(self, edit station: Files, name: Str, edit rng: random.Rng) {
+  had: List<u8> = station.get(name) else rng.bytes(100)
+  match self {
+    :leave => {}
+    :grow => station[name] = had + rng.bytes(5)
+    :rewrite(resize) => station[name] = rng.bytes(had.size + resize)
+    :rotate(initial) => {
+      station["{initial.letter}-{rng.below(1_000_000)}"] = had + rng.bytes(5)
+      station[name] = rng.bytes(100)
+    }
+    :remove => _ = station.swap_remove(name)
+  }
+}
+
+fn write_station(station: Files) {
+  for name in io.list_names("logs") {
+    if not station.has(name) { io.remove("logs/{name}") }
+  }
+
+  for name, contents in station { Fs.write_file("logs/{name}", contents) }
+}
+
+type ListingNumber = Int where 0 <= it <= 2
+type CommandInListing = Int where 0 <= it <= 5
+
+// Before one command, a file gets this edit in place of any that it usually gets then.
+data Surprise { listing: ListingNumber, command: CommandInListing, file: Initial, change: Edit }
+
+// A file that has a `resize` is usually rewritten as each listing starts.
+data BusyFile { resize: Resize?, is_chosen: Bool }
+
+fn check_relisting(files: [BusyFile; 3], surprises: [Surprise]) {
+  write_empty_files()
+  var rng = random.new(1), station: Files = Map()
+  for name in io.list_names("logs") { station[name] = [] }
+  for initial in Initial.all { station[initial.letter] = rng.bytes(100) }
+  write_station(station)
+  var earlier = Fetcher.open("out")
+  _ = earlier.call_station(100)
+  _ = take earlier
+
+  not_chosen: List<Text> =
+    Initial.all.filter(at => not files[Int(at)].is_chosen).map(at => copy at.letter)
+  var chosen = Choice { patterns: ["*-*"] }
+  for initial in Initial.all {
+    if files[Int(initial)].is_chosen { chosen.patterns.push(initial.letter) }
+  }
+
+  var work = Fetcher.open("out", chosen: chosen), model = Relisting.new(station)
+  var listings = 0, command = 0
+  work.run_to_end(1000, (_, _, step) => {
+    if step is :list(:list(_, none)) {
+      expect listings == 0 or model.needs_another()
+      (listings, command) = (listings + 1, 0)
+    }
+
+    for initial in Initial.all {
+      surprise = surprises.first_where(
+        it => (it.listing, it.command, it.file) == (listings - 1, command, initial)
+      )
+      if surprise is some(found) {
+        found.change.apply(edit station, initial.letter, edit rng)
+      } else if command == 0 and files[Int(initial)].resize is some(resize) {
+        Edit.rewrite(resize).apply(edit station, initial.letter, edit rng)
+      }
+    }
+
+    write_station(station)
+    command += 1
+    match step {
+      :list(:list(count, after)) => model.list(station, count, after else "", not_chosen)
+      :list(_) => panic("a listing's command is ls")
+      :stat(name, _) => model.stat(station, name)
+      :question(name, _) => model.question(station, name)
+      :read(asked) => model.read(station, asked.name)
+    }
+  })
+
+  expect work.has_given_up_listing() == model.needs_another()
+  if model.needs_another() { expect listings == 5 and not work.has_everything() }
+}
+
+test "a run lists the files again just when a plain model says" (
+  files: [BusyFile; 3],
+  surprises: [Surprise; 4],
+) {
+  check_relisting(files, surprises)
+}
+
+// Drawn cases seldom line up two edits of one file.
+test "a status file may turn out to be a log, at any command, as the model says" {
+  file = BusyFile { resize: each(0, 1), is_chosen: each(true, false) }
+  quiet = BusyFile { resize: none, is_chosen: true }
+  check_relisting(
+    [quiet, quiet, file],
+    [
+      Surprise {
+        listing: 1,
+        command: 0,
+        file: :last_page,
+        change: each(Edit.leave, :grow, :rewrite(0), :rewrite(1)),
+      },
+      Surprise {
+        listing: 1,
+        command: each(1..=4),
+        file: :last_page,
+        change: each(Edit.rotate(:first_page), :rotate(:last_page), :remove),
+      },
+    ],
+  )
 }
