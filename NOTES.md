@@ -1,11 +1,12 @@
 # Notes
 
 ## Open questions
-- **Should a file that's replaced all the time keep every run from exit 0, even if it isn't
-  chosen?** If a page after the first shows a file gone or replaced, that may have happened in
-  mid-listing, with its new name on an earlier page. So rule 14 calls for another listing, even if
-  the change was really made between runs. A status file that's rewritten during every listing then
-  ends each run with exit 1, after four extra listings.
+- **Should a chosen file that's rewritten in place count toward the limit of four listings?** It
+  calls for none, but each new call does. If every call is cut between the listing and that file's
+  delivery, the run would never end. So it still counts, for rule 15, and such a run exits with 1.
+- **Is a file rewritten in place if its listed contents prove to be growth, and a later reply shows
+  it replaced?** I took it that it isn't, since that's just how a rotated log looks. So it calls for
+  another listing.
 
 ## Rules that must always hold
 1. A piece is kept only if it has the position and the length that were asked for, and its checksum
@@ -28,9 +29,11 @@
 12. The archive is never changed.
 13. No data of a file that isn't chosen is read over the line.
 14. A run that finds a listed file gone or replaced doesn't exit with 0 on a listing from before
-    that change.
+    that change, unless it's the replacement of a file that's *rewritten in place* (see README.md).
 15. A run ends even on short calls, or where a file keeps being replaced. Only growth or new files
     that outpace its calls can keep it going.
+16. A file that isn't chosen, and is only rewritten during every listing, doesn't keep a run from
+    exit 0.
 
 ## Other rules
 - Generations go by contents. A file has *grown* if it still begins with all the bytes that it had,
@@ -49,10 +52,15 @@
 - A run ends when it has all the chosen files that its own last listing showed. It doesn't follow a
   growing file.
 - A listing is outdated once any reply but its first page shows a file gone or replaced, chosen or
-  not. A `stat` that finds just what that page showed doesn't count. Unless a new call lists the
-  files again anyway, that's done when nothing else is left.
+  not. A `stat` that finds just what that page showed doesn't count, and nor does any replacement of
+  a file that's rewritten in place. Unless a new call lists the files again anyway, that's done when
+  nothing else is left.
+- For a file to be rewritten in place, its listed contents have to differ from those last shown,
+  even if that change is still waiting. Any name can be a new one, even if it's unreadable or isn't
+  chosen. Whatever follows an empty file counts as growth, and not as a rewrite.
 - A run that has nothing left but to list again, and has found a file gone or replaced since it last
-  got that far, does so four times at most. The fifth time, it ends with exit 1.
+  got that far, does so four times at most. The fifth time, it ends with exit 1. A file that's
+  rewritten in place counts here only if it's chosen.
 - A file that isn't chosen gets one `stat` each time it's listed as longer than it was, even if it
   was empty. With any other change it has been replaced, and gets none. Those stats count as part of
   the listing, both in what it took and in whether it was cut. So do those of a file that's left for

@@ -48,7 +48,18 @@ runs that are only just long enough for one may keep exiting with 1 too. Allow o
 
 A file that has gone or been replaced may have a new name. So a run that finds one lists the files
 again before it ends, unless its listing's first page already showed the change. If four such
-listings aren't enough, as when a file is rewritten all the time, it says so and exits with 1.
+listings aren't enough, as when a file is rotated all the time, it says so and exits with 1.
+
+The exception is a file that's *rewritten in place*, like a status file. Chosen or not, it counts as
+that until the next listing begins, if all of these hold:
+
+- This listing shows new contents for it, and they prove to be a replacement, whatever their size.
+- The run also found it replaced between the starts of its previous listing and of this one.
+- This whole listing shows no name that the previous one lacked.
+
+Replacements of such a file call for no further listing, though it does call for one if it goes. If
+it's chosen, it still has to be delivered for exit 0. Only the run's own listings count, so a status
+file that isn't on the first page costs each run a second listing.
 
 ## Fetching only some files
 
@@ -61,9 +72,14 @@ itself, and case counts. An empty pattern exits with 2 before dialing. Write one
 dash as `--only=-x*`. The choice isn't remembered.
 
 Other files are listed and are on the map, but get no `read` and no question about their start, and
-don't affect the exit code. One that's listed as longer gets one `stat`, to tell whether it has
+needn't be delivered for exit 0. One that's listed as longer gets one `stat`, to tell whether it has
 grown or been replaced. One that's empty, or that bytes we already have complete, is still
 delivered.
+
+They can still affect the exit code through the listing. One that goes, or is replaced without
+counting as rewritten in place, calls for another listing as a chosen file does. The run then exits
+with 1 if its calls run out first, or if four extra listings aren't enough. It also does if they run
+out before those `stat`s are answered, or if a file that's slow to hash blocks the listing.
 
 A run that has made a whole listing ends with `fieldfetch: no file matches PATTERN` for each pattern
 that matched no name in it. That doesn't affect the exit code either.
@@ -154,6 +170,8 @@ memory.
 - A file that was added, grew or was replaced after its page was listed, unless a reply showed that.
   The last call lists the files again, unless it finishes the second cut listing in a row. Then even
   a file that was added before that call can be missed, and isn't on the map.
+- The new name of a file that counts as rewritten in place, if it was really renamed just then.
+  Exit 0 can miss that until the next run.
 - A file that's renamed in mid-listing, to a name that the listing has passed, if it was never
   listed under its old name. Or any that's renamed while the station is making the first page.
 - Whatever the station doesn't list. An empty folder, as when a card isn't mounted, or data in a
@@ -163,6 +181,8 @@ memory.
 
 - A file that grows faster than the calls carry it holds up older ones, and the run doesn't end. So
   do new files that come as fast. Use `--max-calls` or `--only`.
+- A status file can still use up the four extra listings, and give exit 1, if each of them shows a
+  new name. So can a chosen one, if every call is cut between a listing and that file's delivery.
 - A file that the station can't hash within `--timeout` blocks the listing, even if it isn't chosen.
 - A run first finishes the last one's listing and some of its data, which can delay a new file.
 - On a console that prints status lines, one damaged reply can stall a call for `--max-idle-time`.
@@ -241,10 +261,10 @@ Proved, for every input:
   they do shrink and grow, and that a good spell costs two calls at most, is only tested.
 - `fetch` exits with 0 only if it has finished a listing of its own that isn't marked as outdated,
   and every chosen file on record has gone, or has no gaps and no `unreadable` or `changed` line. A
-  call never runs out of things to ask before it has a listing of its own. Four parts are only
-  tested: that the listing covers every file, that it's marked when a file goes or is replaced, that
-  a file with no gaps has reached `files/`, and the exit code when a delivered file has become
-  unreadable.
+  call never runs out of things to ask before it has a listing of its own. Five parts are only
+  tested: that the listing covers every file, that it's marked when a file goes or is replaced,
+  which files are let off as rewritten in place, that a file with no gaps has reached `files/`, and
+  the exit code when a delivered file has become unreadable.
 - Only a reply that's taken as an answer restarts `--max-idle-time`. That the call then ends in
   time, even if nobody reads the output, is only tested.
 
@@ -270,4 +290,5 @@ The tests run the real fetcher against the real station, on a simulated machine 
 pseudo-terminal. One draws histories in which files grow, shrink, are replaced or renamed, go and
 come back, over a line with noise and hang-ups, and compares the order of the reads and questions
 and the whole output folder with a plain model, with and without `--only`. Another draws archives,
-and counts the bytes that cross the line. No real modem or logger has been tried.
+and counts the bytes that cross the line. A third rewrites, rotates and removes files in mid-call,
+and has a model say when they're to be listed again. No real modem or logger has been tried.

@@ -7,7 +7,7 @@ import ./choice { Choice, Unmatched }
 import ./delivery
 import ./generation { Generation }
 import ./journal { Journal }
-import ./listing { Listing, Place }
+import ./listing { Listing, Place, Timing }
 import ./output
 import ./reuse { Reuse }
 import ./sizer { Sizer }
@@ -220,8 +220,8 @@ fn Fetcher.take_from_map(edit self, name: Name) {
   if @reuse.bytes_filled > before { @finish(name) }
 }
 
-// Whether this run has listed every file since it last found one gone or replaced, and the chosen
-// ones among them have been delivered.
+// Whether this run has listed every file since it last found one gone, or replaced and not just
+// rewritten in place, and the chosen ones among them have been delivered.
 pub fn Fetcher.has_everything(self) -> Bool {
   claim if result { not @listing.is_outdated }
   claim if result {
@@ -411,8 +411,9 @@ fn Fetcher.take_page(edit self, reply: Reply) -> Bool {
       continue
     }
 
-    if @log.catalog.files.get(entry.name) is some(known) and known.is_replaced_by(entry.version) {
-      @listing.note_listed_loss(entry.name)
+    if @log.catalog.files.get(entry.name) is some(known) and known.last_shown() != entry.version {
+      @listing.note_changed(entry.name)
+      if known.is_replaced_by(entry.version) { @note_replaced(entry.name, :before_page) }
     }
 
     // A page can't tell a file that has grown from one that's been replaced, so that takes a stat.
@@ -465,7 +466,7 @@ fn Fetcher.take_status(edit self, name: Name, base: Size, reply: Reply) -> Bool 
   match reply {
     :status(status) => {
       if not is_about(status, name, base) { return false }
-      @outdate_if_replaced(status)
+      @note_grown_or_replaced(status)
       @follow_change(status)
     }
     :missing(missing) if missing == name => {
@@ -481,15 +482,18 @@ fn Fetcher.take_status(edit self, name: Name, base: Size, reply: Reply) -> Bool 
 }
 
 // A replacement came before the file's page only if the stat finds just what that page showed.
-fn Fetcher.outdate_if_replaced(edit self, status: Status) {
-  known = @log.catalog.files[status.entry.name]
-  now = status.entry.version
-  is_replaced = known.current.compare(status) is :replaced
-  if now == known.last_shown() {
-    if is_replaced { @listing.note_listed_loss(status.entry.name) }
-  } else if is_replaced or known.is_replaced_by(now) {
-    @listing.outdate()
+fn Fetcher.note_grown_or_replaced(edit self, status: Status) {
+  (name, now) = (status.entry.name, status.entry.version)
+  known = @log.catalog.files[name]
+  if known.current.compare(status) is :replaced or known.is_replaced_by(now) {
+    @note_replaced(name, if now == known.last_shown() { :before_page } else { :any_time })
+  } else {
+    @listing.note_grown(name)
   }
+}
+
+fn Fetcher.note_replaced(edit self, name: Name, timing: Timing) {
+  @listing.note_replaced(name, timing, @chosen.has(name))
 }
 
 // Whether the file, on its way from `current` to `latest`, may have grown past the answer.
@@ -546,12 +550,15 @@ fn Fetcher.take_answer(edit self, name: Name, size: Size, reply: Reply) -> Bool 
       @finish(name)
     }
     :status(answer) => {
-      if @log.catalog.files[name].is_replaced_by(answer.entry.version) { @listing.outdate() }
+      if @log.catalog.files[name].is_replaced_by(answer.entry.version) {
+        @note_replaced(name, :any_time)
+      }
+
       @changed.add(name)
       @held_answer = answer
       @outgrown.increment(name)
     }
-    :missing(missing) if missing == name => @note_loss(name)
+    :missing(missing) if missing == name => @note_loss(name, reply)
     :unreadable(unreadable) if unreadable == name => @note_unreadable(name)
     else => return false
   }
@@ -566,7 +573,7 @@ fn Fetcher.take_piece(edit self, asked: Ask, reply: Reply) -> Bool {
   }
 
   match reply {
-    _ if asked.is_outdated_by(reply) => @note_loss(asked.name)
+    _ if asked.is_outdated_by(reply) => @note_loss(asked.name, reply)
     :piece(piece) => {
       @log.keep(asked.check(piece) else return false)
       @bytes_saved += piece.bytes.size
@@ -581,9 +588,9 @@ fn Fetcher.take_piece(edit self, asked: Ask, reply: Reply) -> Bool {
 }
 
 // A reply has shown that the file has gone or been replaced since it was listed.
-fn Fetcher.note_loss(edit self, name: Name) {
+fn Fetcher.note_loss(edit self, name: Name, reply: Reply) {
   @changed.add(name)
-  @listing.outdate()
+  if reply is :missing(_) { @listing.outdate() } else { @note_replaced(name, :any_time) }
 }
 
 fn Fetcher.finish(edit self, name: Name) {

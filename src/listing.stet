@@ -3,12 +3,16 @@
 import json { Json }
 import /share/protocol { Name, Page, Request }
 import ./catalog { Catalog }
+import ./rewrites { Rewrites }
 
 // Files that keep going or being replaced mustn't have a run list them forever.
 const max_extra_listings = 4
 
 // How far a listing has got. `after` is the last name so far.
 pub data Place is Json { after: Name? = none, is_finished: Bool = false }
+
+// Whether a change is known to have come before the file's page was listed.
+pub type Timing = before_page | any_time
 
 // `was_cut` says that a call ended partway through, and `follows_cut` the same of the one before.
 // `is_inherited` says that an earlier run got some of its pages, which may be days old.
@@ -25,6 +29,7 @@ pub type Listing {
   follows_cut: Bool = false,
   extras: Int = 0,
   has_loss: Bool = false,
+  rewrites: Rewrites = Rewrites.new(),
 }
 
 pub fn Listing.resume(place: Place) -> Listing {
@@ -35,7 +40,8 @@ pub fn Listing.resume(place: Place) -> Listing {
 pub fn Listing.is_own_and_whole(self) -> Bool { @place.is_finished and not @is_inherited }
 
 pub fn Listing.next(self) -> Listing {
-  Listing { follows_cut: @was_cut, extras: @extras, has_loss: @has_loss }
+  rewrites = if @is_inherited { Rewrites.new() } else { @rewrites.next() }
+  Listing { follows_cut: @was_cut, extras: @extras, has_loss: @has_loss, rewrites }
 }
 
 pub fn Listing.outdate(edit self) { (@is_outdated, @has_loss) = (true, true) }
@@ -44,6 +50,26 @@ pub fn Listing.outdate(edit self) { (@is_outdated, @has_loss) = (true, true) }
 pub fn Listing.note_listed_loss(edit self, name: Name) {
   is_on_first_page = @first_page.is_finished or (@first_page.after is some(last) and name <= last)
   if is_on_first_page { @has_loss = true } else { @outdate() }
+}
+
+// A page has shown new contents for the file.
+pub fn Listing.note_changed(edit self, name: Name) { @rewrites.note_changed(name) }
+
+pub fn Listing.note_grown(edit self, name: Name) { @rewrites.note_grown(name) }
+
+// A file that's rewritten in place has no new name to look for. A chosen one still counts toward
+// the limit, since short calls could take turns at listing it and fetching it forever.
+pub fn Listing.note_replaced(edit self, name: Name, timing: Timing, is_chosen: Bool) {
+  @rewrites.note_replaced(name)
+  if @rewrites.has(name) {
+    if is_chosen { @has_loss = true }
+    return
+  }
+
+  match timing {
+    :before_page => @note_listed_loss(name)
+    :any_time => @outdate()
+  }
 }
 
 pub fn Listing.has_given_up(self) -> Bool { @extras > max_extra_listings }
@@ -78,6 +104,10 @@ pub fn Listing.advance(edit self, page: Page) -> Bool {
 
   @place = Place { after: last, is_finished: not page.has_more }
   if page.after is none { @first_page = @place }
+  for file in page.files {
+    for name in @rewrites.note_listed(file.name()) { @note_listed_loss(name) }
+  }
+
   true
 }
 

@@ -28,6 +28,7 @@ data Replacement { listing: Int, name: Text, generation: Generation }
 // `changed` has the files that a page or a read has shown to differ, until they're asked about.
 // `not_chosen` is for the run that's under way. `is_outdated` says that a file has gone or been
 // replaced, and the listing's first page, which covered the names in `first_page`, didn't show it.
+// None is rewritten in place, since files don't change during a run here. See relisting_model.
 pub type Recovery {
   files: Map<Text, File> = Map(),
   changed: Set<Text> = Set(),
