@@ -45,26 +45,25 @@ type Change = grow | replace | remove | deny
 // A call that's cut off after some replies, and what then happens to one file.
 data CutCall { replies: ReplyCount, file: FileNumber, change: Change }
 
-// Returns whether the call began a listing that it didn't finish.
+// Returns whether the call began a listing that it didn't finish. The stats of files that won't be
+// read are part of one.
 fn Fetcher.call_station(edit self, max_replies: Int) -> Bool {
-  var station = Folder.new("logs"), is_listing = false
+  var station = Folder.new("logs"), has_begun = false, has_more = false
   @begin_call()
   for _ in 0..max_replies {
     step = @next_step() else break
     reply = station.answer(step.request())
     if reply is :page(page) {
-      is_listing = page.has_more and (is_listing or page.after is none)
+      (has_begun, has_more) = (has_begun or page.after is none, page.has_more)
     }
 
     expect @take_reply(step, reply, reply.lines().sum(line => line.size))
   }
 
-  is_listing
+  has_begun and (has_more or @changed.any(name => @set_aside.has(name) or not @chosen.has(name)))
 }
 
-test "a call that lasts leaves every file up to date, wherever the earlier ones were cut" (
-  calls: [CutCall; 4],
-) {
+fn check_cut_calls(calls: [CutCall]) {
   for number in 0..file_count { Fs.write_file("logs/{number}", "") }
   var work = Fetcher.open("out"), cut_listings = 0
   for round, call in calls {
@@ -85,6 +84,21 @@ test "a call that lasts leaves every file up to date, wherever the earlier ones 
     .filter(name => Fs.files.get("out/files/{name}") != Fs.files.get("logs/{name}"))
   expect left.all(name => calls.any(call => call.change is :deny and "{call.file}" == name))
   expect work.has_everything() == (left.is_empty() and Fs.denied.is_empty())
+}
+
+test "a call that lasts leaves every file up to date, wherever the earlier ones were cut" (
+  calls: [CutCall; 4],
+) {
+  check_cut_calls(calls)
+}
+
+test "a listing counts as cut if the stat of a file that's left for the next run is still due" {
+  check_cut_calls([
+    CutCall { replies: 3, file: 0, change: :deny },
+    CutCall { replies: 2, file: 0, change: :deny },
+    CutCall { replies: 1, file: 0, change: :replace },
+    CutCall { replies: 2, file: 1, change: :replace },
+  ])
 }
 
 test "a run ends though no call has room for a listing, and a file keeps growing" {
