@@ -653,3 +653,89 @@ test "a status file may turn out to be a log, at any command, as the model says"
     ],
   )
 }
+
+// Delivers some pages of files, of which logs/z is the last.
+fn fetch_with_status_file() {
+  write_empty_files()
+  Fs.write_file("logs/z", "round -")
+  var work = Fetcher.open("out")
+  _ = work.call_station(100)
+}
+
+// Makes calls until the run ends, and counts its listings. `change` gets the number of the one
+// that's under way, and each step just before it's sent.
+fn Fetcher.count_listings(edit self, replies: Int, change: fn(Int, Step) fails io.Error) -> Int {
+  var listings = 0
+  @run_to_end(replies, (_, _, step) => {
+    if step is :list(:list(_, none)) { listings += 1 }
+    change(listings, step)
+  })
+
+  listings
+}
+
+test "the rest of an earlier run's listing doesn't make a file count as rewritten in place" {
+  fetch_with_status_file()
+
+  // This place is before every name, so the run's own listing shows no new one.
+  Bookmark { sizer: Sizer.new(), listing: Place { after: "a" } }.save("out")
+  var work = Fetcher.open("out")
+  listings = work.count_listings(1000, (number, _) => Fs.write_file("logs/z", "round {number}"))
+  expect listings == 2 and work.has_everything()
+}
+
+test "a new name on any page counts against a status file, even if it's unreadable or not chosen" {
+  fetch_with_status_file()
+  var work = Fetcher.open("out", chosen: Choice { patterns: ["b*"] })
+  path = "logs/{each("a", "y")}"
+  if each(false, true) { Fs.denied = [path] }
+  listings = work.count_listings(1000, (number, _) => {
+    if number == 1 { Fs.write_file("logs/z", "round 1") }  // This calls for the second listing.
+    Fs.write_file("logs/m", "round {number}")
+    if number == 3 { Fs.write_file(path, "round 2") }
+  })
+
+  expect listings == 4 and work.has_everything()
+}
+
+test "a new name doesn't make a file that has only grown call for another listing" {
+  Fs.write_file("logs/m", "at rest")
+  fetch_with_status_file()
+  var work = Fetcher.open("out")
+  listings = work.count_listings(1000, (number, _) => {
+    Fs.write_file("logs/m", "x".repeat(number))
+    if number == 2 { Fs.write_file("logs/y", "") }
+  })
+
+  expect listings == 2 and work.has_everything()
+}
+
+test "a change that has waited since the previous listing isn't new contents in this one" {
+  fetch_with_status_file()
+  var work = Fetcher.open("out")
+  listings = work.count_listings(1000, (number, step) => {
+    is_stat = step is :stat(_, _)
+    Fs.denied = []
+    if number == 1 or is_stat { Fs.write_file("logs/z", "round {number}") }
+    if number == 1 and is_stat { Fs.denied = ["logs/z"] }
+  })
+
+  expect listings == 3
+}
+
+test "a question's answer may show that a status file has been rewritten again" {
+  var work = open_with_copy("tre")
+  changes = [1, 4, 6]  // at each question, and at the second listing
+  commands = work.call_changing_station(100, number => "tilt {changes.count(at => at <= number)}")
+  expect commands[1] == "stat a 3" and commands[6] == "stat a 3"
+  expect commands.count(command => command.starts_with("ls")) == 2
+  expect work.has_everything() and io.read_text("out/files/a") == "tilt 3"
+}
+
+test "a run ends unfinished if every call is cut between a listing and a chosen status file" {
+  var work = Fetcher.open("out")
+  listings = work.count_listings(1, (number, _) => Fs.write_file("logs/z", "round {number}"))
+
+  // The first listing finds nothing replaced, so the second isn't one of the four.
+  expect listings == 6 and work.has_given_up_listing() and not work.has_everything()
+}
