@@ -397,6 +397,7 @@ fn Fetcher.end_listing_if_settled(edit self) {
 
 fn Fetcher.take_page(edit self, reply: Reply) -> Bool {
   claim if succeeds and not result { identical(self, old self) }
+  claim if old @listing.is_outdated { @listing.is_outdated }
 
   :page(page) = reply else return false
   if not @listing.advance(page) { return false }
@@ -405,6 +406,8 @@ fn Fetcher.take_page(edit self, reply: Reply) -> Bool {
 
   var seen = List<Status>(), unreadable = List<Name>(), differing = List<Entry>()
   for file in page.files {
+    invariant if old @listing.is_outdated { @listing.is_outdated }
+
     :file(entry) = file else {
       @note_unreadable(file.name())
       unreadable.push(file.name())
@@ -462,6 +465,7 @@ fn is_about(status: Status, name: Name, base: Size) -> Bool {
 
 fn Fetcher.take_status(edit self, name: Name, base: Size, reply: Reply) -> Bool {
   claim if succeeds and not result { identical(self, old self) }
+  claim if old @listing.is_outdated { @listing.is_outdated }
 
   match reply {
     :status(status) => {
@@ -541,6 +545,7 @@ fn Fetcher.settle_answer(edit self, answer: Status, latest: Status) {
 
 fn Fetcher.take_answer(edit self, name: Name, size: Size, reply: Reply) -> Bool {
   claim if succeeds and not result { identical(self, old self) }
+  claim if old @listing.is_outdated { @listing.is_outdated }
 
   match reply {
     :status(answer) if not is_about(answer, name, size) => return false
@@ -568,6 +573,7 @@ fn Fetcher.take_answer(edit self, name: Name, size: Size, reply: Reply) -> Bool 
 
 fn Fetcher.take_piece(edit self, asked: Ask, reply: Reply) -> Bool {
   proved require asked.is_newest(@log.catalog, @chosen, @skipped())
+  claim if old @listing.is_outdated { @listing.is_outdated }
   claim if succeeds and reply is :piece(piece) and asked.check(piece) is not none {
     Journal.keep returned _
   }
