@@ -1,13 +1,5 @@
 # Notes
 
-## Open questions
-- **Should a chosen file that's rewritten in place count toward the limit of four listings?** It
-  calls for none, but each new call does. If every call is cut between the listing and that file's
-  delivery, the run would never end. So it still counts, for rule 15, and such a run exits with 1.
-- **Is a file rewritten in place if its listed contents prove to be growth, and a later reply shows
-  it replaced?** I took it that it isn't, since that's just how a rotated log looks. So it calls for
-  another listing.
-
 ## Rules that must always hold
 1. A piece is kept only if it has the position and the length that were asked for, and its checksum
    is right.
@@ -36,103 +28,117 @@
     exit 0.
 
 ## Other rules
-- Generations go by contents. A file has *grown* if it still begins with all the bytes that it had,
-  and has been *replaced* otherwise, even if only its header was rewritten.
-- Data is as new as its file's time when it was first listed, and the end of a file is newer than
-  its start. Of two files with the same time, the later name goes first. A file whose time was in a
-  damaged record takes the one in the next listing.
-- Each call lists the files again, after finishing any listing that was cut off. If less data has
-  been saved than the last listing took, the next one waits until it has, or until nothing else is
-  left. A call that finishes the second cut listing in a row starts no other, so a run can then end
-  without seeing a change to a file on that listing's earlier pages. The next run sees it.
-- A run's first call carries on from the last run's last: it finishes that listing, looks into the
-  changes that it showed, and fetches the data that's due. Until then, "newest" goes by that
-  listing. A listing of its own always follows, and the last run's doesn't count among the two cut
-  in a row.
-- A run ends when it has all the chosen files that its own last listing showed. It doesn't follow a
-  growing file.
-- A listing is outdated once any reply but its first page shows a file gone or replaced, chosen or
-  not. A `stat` that finds just what that page showed doesn't count, and nor does any replacement of
-  a file that's rewritten in place. Unless a new call lists the files again anyway, that's done when
-  nothing else is left.
-- For a file to be rewritten in place, its listed contents have to differ from those last shown,
-  even if that change is still waiting. Any name can be a new one, even if it's unreadable or isn't
-  chosen. Whatever follows an empty file counts as growth, and not as a rewrite.
-- A run that has nothing left but to list again, and has found a file gone or replaced since it last
-  got that far, does so four times at most. The fifth time, it ends with exit 1. A file that's
-  rewritten in place counts here only if it's chosen.
-- A file that isn't chosen gets one `stat` each time it's listed as longer than it was, even if it
-  was empty. With any other change it has been replaced, and gets none. Those stats count as part of
-  the listing, both in what it took and in whether it was cut. So do those of a file that's left for
-  the next run.
-- A change that has waited, as while its file was unreadable, counts in the listing that showed the
-  file's present contents, if one did. So it can be a better guess than one that was made meanwhile,
-  and is then asked about too.
-- A `missed` line goes as soon as a page or a `stat` shows its contents again under that name. It
-  stays if they only turn up under another name, or as the start of a longer file.
-- A file that isn't chosen gets no warning for being unreadable or replaced, and the run leaves its
-  count of replacements as it was.
-- `no file matches` goes by the run's last whole listing, even if a later one was cut off, unless
-  that showed a match. A pattern that's given twice gets one line.
-- The bookmark is saved as each call ends, so after a kill the next run goes by the call before. If
-  the killed call had found a new or replaced file, the listing starts over. If the bookmark is
-  missing, or with a warning if it's damaged, the listing and the piece size start over.
-- Pieces are from 32 bytes to 32 KB, apart from the last of a gap. A folder's first run starts at
-  600 bytes, and each later one at the size that the last ended with, even if the line has changed.
-- A call is short if it's cut before its answers add up to two pieces. After a second one, the size
-  is no more than a new folder's, unless it had grown back since the first. Pages go by that size.
-- While it waits for a prompt, it presses Enter each time the line is quiet for `--timeout`, even
-  during the dialing. A prompt that comes out of turn is answered only after the same quiet.
-- A call ends after 3 refused logins, 30 turns of logging in, 3 commands in a row that get no
-  answer, or 30 in a row that get a bad one. A wrong password looks like noise, so it's tried until
+These are the ones that neither SPEC.md nor README.md gives.
+
+### Calls
+- While the fetcher waits for a prompt, it presses Enter each time the line is quiet for
+  `--timeout`. A prompt that comes out of turn is answered only after the same quiet.
+- A call ends after 3 refused logins, 30 turns of logging in, 3 commands in a row that get no reply,
+  or 30 in a row that get a bad one. A wrong password looks like noise, so it's tried until
   `--max-idle-calls` is reached.
 - A good reply is one that's intact and answers the command that was sent. Prompts, the login and
-  the station's `error` replies don't restart `--max-idle-time`. It counts from a reply's arrival,
-  so it includes the time to save it. A read that it cuts off makes the pieces smaller.
+  the station's `error` replies aren't. `--max-idle-time` counts from a good reply's arrival, so it
+  includes the time to save it and to reuse bytes, which is checked after each file or page.
+- At a hang-up, the dialing program gets SIGHUP. It and all that it started have 2 s to exit, and
+  are then killed.
+- SIGINT, SIGTERM and SIGHUP hang up and write the map before they end the run. Bytes that could
+  still be reused wait for the next run. Output that's still unread 30 s after the signal is lost.
+
+### Piece sizes
+- Pieces are from 32 bytes to 32 KB, apart from the last of a gap. A folder's first run starts at
+  600 bytes, and each later one at the size that the last ended with, even if the line has changed.
+  Pages go by the same size.
+- A read that `--max-idle-time` cuts off makes the pieces smaller.
+- A call is short if it's cut before its good replies add up to two pieces. After a second one, the
+  size is no more than a new folder's, unless it had grown back since the first.
+
+### Files that change
+- Generations go by contents. A file has *grown* if it still begins with all the bytes that it had,
+  as whatever follows an empty file does. Otherwise it has been *replaced*, even if only its header
+  was rewritten.
+- A file that isn't chosen, and is listed with other contents but no longer, has been replaced.
+- The gaps of a generation that's been replaced or has gone don't affect the exit code.
+- A `missed` line goes as soon as a page or a `stat` shows its contents again under that name. It
+  stays if they only turn up as the start of a longer file.
+
+### Which file goes first, and which ones wait
+- Data is as new as its file's time when it was first listed, and the end of a file is newer than
+  its start.
 - A file is left for the next run if the station can't read it, if it's replaced four times in one
-  run without being delivered, or if it fails its final check. In that last case all of its pieces
-  are fetched again. The exit code is then 1, as long as the file is chosen, is still there, and is
-  unreadable or has gaps.
-- A file that's replaced four times over several runs without being delivered waits until no other
-  has data to fetch. The count starts again once a run that chose it has nothing left to ask for.
-- A file that has failed its final check waits in the same way in later runs, and reuses nothing,
-  until it has been delivered or replaced. An unreadable file is still tried in its turn.
-- A whole copy is taken when its file's turn comes, or else as the call ends. A generation that's
-  known to be replaced or gone takes nothing, though it still gives what it has. Until a listing
-  shows that, a copy of it can still complete and deliver it.
+  run without being delivered, or if it fails its final check. The exit code is then 1, as long as
+  the file is chosen, is still there, and is unreadable or has gaps.
+- In later runs, an unreadable file is tried in its turn. One that has failed its check waits until
+  no other has data to fetch, and reuses nothing, until it has been delivered or replaced.
+- A file that's replaced four times over several runs without being delivered also waits for the
+  others. The count starts again once a run that chose it has nothing left to ask for.
+- A file that isn't chosen gets no warning for being unreadable or replaced, and the run leaves its
+  count of replacements as it was.
+
+### Listing again
+- **For a new call.** Each call lists the files again, after finishing any listing that was cut off.
+  If less data has been saved than the last listing took, the next one waits until it has, or until
+  nothing else is left. The stats of files that aren't chosen, or are left for the next run, count
+  as part of a listing, both in what it took and in whether it was cut. A run ends when it has all
+  the chosen files as its own last listing showed them, so a call doesn't follow a growing file.
+- **For a new run.** Its first call carries on from the last run's last: it finishes that listing,
+  looks into the changes that it showed, and fetches the data that's due. Until then, "newest" goes
+  by that listing. A listing of its own always follows, and the last run's doesn't count among the
+  two cut in a row.
+- **For a file that has gone or been replaced.** A `stat` that finds just what the first page showed
+  calls for no other listing. Where one is called for, it's made when nothing else is left, unless
+  a new call brings it sooner.
+- **The limit of four.** A listing counts toward it if the run has nothing else left, and has found
+  a file gone or replaced since it last got that far. A file that's rewritten in place counts here
+  if it's chosen, for rule 15, and not otherwise, for rule 16.
+- **Rewritten in place.** The listed contents have to differ from those last shown, even if that
+  change is still waiting. If they prove to be growth, the file isn't rewritten in place, even if a
+  later reply shows it replaced, since that's how a rotated log looks. Any name can be a new one,
+  even if it's unreadable or isn't chosen.
+
+### Patterns
+- `no file matches` goes by the run's last whole listing, even if a later one was cut off, unless
+  that showed a match. A pattern that's given twice gets one line.
+
+### Reusing bytes
 - The archive is listed once, as a run starts, so a copy that's added later waits for the next run.
   Before each call, one with the name of a file with gaps is hashed again if its size or time has
   changed. One that no longer has the bytes that were hashed gets a warning, and is passed over. An
   unreadable copy gets its warning only if its name or size fits.
-- A file's start is asked about in its turn, before any more of it is read, and only if a yes would
-  fill a gap. Shorter copies and the guess at a renamed file go together, the longest first. A no is
-  kept in the journal, and holds for those contents until the file is replaced. A yes is asked for
-  again only if its bytes weren't all saved, as after a crash.
+- A whole copy is taken when its file's turn comes, or else as the call ends. A generation that's
+  known to be replaced or gone takes nothing, though it still gives what it has. Until a listing
+  shows that, a copy of it can still complete and deliver it.
+- A file's start is asked about only if a yes would fill a gap. Shorter copies and the guess at a
+  renamed file go together, the longest first. A no is kept in the journal, and holds for those
+  contents until the file is replaced. A yes is asked for again only if its bytes weren't all saved,
+  as after a crash.
 - An answer that shows that the file has changed counts only once the change has been looked into.
-  It's asked for again if the run ends or a listing comes first. After three in a row that the file
-  has outgrown, it's read over the line, until a listing shows it unchanged or it's replaced.
-- A replacement that a read or a question shows counts as part of the next listing. For the guess,
-  "shorter" goes by the size that the new generation was first seen with.
-- Reusing bytes during a call counts toward `--max-idle-time`, which is checked after each file or
-  page. What's left is done after the hang-up. After a signal, it's left for the next run.
-- A replaced file or one that has gone doesn't affect the exit code, whatever gaps it has.
+  It's asked for again if the run ends or a listing comes first. A file that has outgrown three in a
+  row gets no more questions until a listing shows it unchanged or it's replaced.
+- For the guess, "shorter" goes by the size that the new generation was first seen with. A change
+  that has waited, as while its file was unreadable, counts in the listing that showed the file's
+  present contents, if one did. So it can be a better guess than one that was made meanwhile, and is
+  then asked about too.
+
+### The output folder
+- A second fetch into the same folder exits with 2.
 - A file that has grown or been replaced keeps its old copy in `files/` until the new one is whole.
   A crash just as they change places leaves the old one in `earlier/`, and the next run delivers.
 - A delivered file that's removed or edited is written again by the next run, unless the station's
   has changed since. An edited one is first moved to `earlier/`, unless it was only cut short.
-- A damaged record in the journal is skipped with a warning from either command, and costs no piece
-  but its own. If it said that a file had grown or failed its check, the pieces after it start a new
-  generation, and the rest of that is fetched again. A last record with no newline is taken for one
-  that a crash tore, and is cut off with no warning. A journal from a newer version is refused.
-- A damaged journal isn't repaired, so its warning repeats on every run.
-- If every record of a file's latest generation is damaged, a whole one before it is delivered again
-  until the latest has been fetched again. The latest copy moves to `earlier/`.
 - A stretch leaves `partial/` only once the journal has the same bytes in a longer one or a whole
   file. So one that has the only copy of a damaged piece stays, though the map shows a gap there.
   If a stretch with other bytes needs its name, it gets the suffix `.old1`, `.old2`, …. Those, and
   any other files that aren't named as stretches, are left alone.
-- A second fetch into the same folder exits with 2.
-- At a hang-up, the dialing program gets SIGHUP. It and all that it started have 2 s to exit, and
-  are then killed.
-- SIGINT, SIGTERM and SIGHUP hang up and write the map before they end the run. Output that's still
-  unread 30 s after the signal is lost.
+
+### The journal and the bookmark
+- A damaged record in the journal is skipped, and costs no piece but its own. It isn't repaired, so
+  both commands warn of it on every run. If it had a file's time, the file takes the one in the next
+  listing. If it said that a file had grown or failed its check, the pieces after it start a new
+  generation, and the rest of that is fetched again. If every record of a file's latest generation
+  is damaged, a whole one before it is delivered again until the latest has been fetched again, and
+  the latest copy moves to `earlier/`.
+- A last record with no newline is taken for one that a crash tore, and is cut off with no warning.
+- A journal from a newer version is refused: both commands exit with 3, and leave it as it is.
+- The bookmark is saved as each call ends, so after a kill the next run goes by the call before. If
+  the killed call had found a new or replaced file, the listing starts over. If the bookmark is
+  missing, or with a warning if it's damaged, the listing and the piece size start over.
