@@ -10,6 +10,10 @@ import server/scenarios {
 }
 import /share/frame
 import /share/protocol { Piece, Reply, Request, Version }
+import ./end_to_end/run_log {
+  Exchange, answered, asks_about, bytes_asked, exchanges, listings, number_in, reads, reused, saves,
+  totals,
+}
 import ./listing { Place }
 import ./recovery_model { Recovery, StationFile }
 import ./sizer { Sizer }
@@ -34,39 +38,6 @@ fn fetch_with(options: Str = "", line: Str = "") -> CommandResult {
   run_command("fetch out {options} -- station logs {line}")
 }
 
-// The offset and the length of each read in a verbose run.
-fn reads(run: CommandResult) -> List<(Text, Int, Int)> {
-  run.stderr.lines().filter_map(text => {
-    ["read", name, offset, length, ..] = text.words().list() else return none
-    (copy name, try offset.to_int(), try length.to_int())
-  })
-}
-
-fn answered_reads(run: CommandResult) -> List<(Text, Int, Int)> {
-  answered = run.stderr.lines().filter(text => text.ends_with(": ok"))
-  reads(CommandResult { stderr: answered.join("\n") })
-}
-
-// The bytes that a run's calls saved from the line.
-fn saves(run: CommandResult) -> Int {
-  run.stderr.lines().sum(text => {
-    if text.words().list() is [_, "call", _, "saved", count, ..] { number_in(count) } else { 0 }
-  })
-}
-
-// The count in a run's last line, but for those about patterns. One that reused nothing has none.
-fn reused(run: CommandResult) -> Int {
-  if not run.stderr.contains("reused") { return 0 }
-  last = run.stderr.lines().last_where(text => not text.starts_with("fieldfetch: no file matches "))
-    else ""
-  count = number_in(last.trim_prefix("fieldfetch: reused ").trim_suffix(" bytes"))
-  expect count > 0
-  count
-}
-
-// The exit code, the bytes from the line and the bytes that were reused.
-fn totals(run: CommandResult) -> (Int, Int, Int) { (run.exit_code, saves(run), reused(run)) }
-
 test "every file is delivered, the newest first and from its end" {
   with_station(() => {
     write_file("logs/old", samples(1, 700))
@@ -78,7 +49,9 @@ test "every file is delivered, the newest first and from its end" {
     expect run.exit_code == 0
     expect run.stdout
       == "delivered empty (0 bytes)\ndelivered new%20%C3%A9%20%231 (3,000 bytes)\ndelivered old (700 bytes)\n"
-    expect reads(run)[0] is (_, offset, length) and offset > 0 and offset + length == 3000
+    expect reads(run).first() is some(first)
+      and first.offset > 0
+      and first.offset + first.length == 3000
     expect read_file_bytes("out/files/old") == samples(1, 700)
     expect read_file_bytes("out/files/new é #1") == samples(2, 3000)
     expect read_file("out/gaps.txt") == run_command("map out").stdout
@@ -91,12 +64,12 @@ test "every file is delivered, the newest first and from its end" {
 test "pieces grow on a clean line, and shrink on a noisy one" {
   with_station(() => {
     write_file("logs/a", samples(1, 20_000))
-    expect reads(fetch_with("-v")).any(((_, _, length)) => length > 1000)
+    expect reads(fetch_with("-v")).any(it => it.length > 1000)
 
     write_file("logs/b", samples(2, 5000))
     noisy = fetch_with("-v", "--noise 0.003 --seed 1")
     expect noisy.exit_code == 0 and read_file_bytes("out/files/b") == samples(2, 5000)
-    expect reads(noisy).last_items(20).all(((_, _, length)) => length < 300)
+    expect reads(noisy).last_items(20).all(it => it.length < 300)
   })
 }
 
@@ -177,8 +150,7 @@ test "mistakes have their own exit codes" {
 fn fetch_part_of_a() -> Int {
   run = fetch_with("-v --max-calls 1", "--hang-up-after 2000")
   expect run.exit_code == 1 and read_file("out/files/a") is none
-  (_, offset, _) = reads(run).last() else panic("a piece was read")
-  offset
+  reads(run).last()?.offset else panic("a piece was read")
 }
 
 test "a file that grows between calls keeps its pieces" {
@@ -190,7 +162,7 @@ test "a file that grows between calls keeps its pieces" {
 
     run = fetch_with("-v")
     expect run.exit_code == 0 and read_file_bytes("out/files/a") == grown
-    expect reads(run).sum(((_, _, length)) => length) == offset + 1000
+    expect bytes_asked(run) == offset + 1000
   })
 }
 
@@ -220,7 +192,7 @@ test "a file that has gone stays on the map, and is resumed if it comes back" {
     expect read_file("out/gaps.txt") == map_header + "a 1 gone {5000 - offset}/5000 0-{offset}\n"
 
     write_file("logs/a", samples(1, 5000))
-    expect reads(fetch_with("-v")).sum(((_, _, length)) => length) == offset
+    expect bytes_asked(fetch_with("-v")) == offset
     expect read_file_bytes("out/files/a") == samples(1, 5000)
   })
 }
@@ -275,7 +247,7 @@ test "a file whose first record is damaged is resumed, in its turn" {
     run = fetch_with("-v")
     expect run.stdout
       == "delivered c (100 bytes)\ndelivered a (5,000 bytes)\ndelivered b (100 bytes)\n"
-    expect reads(run).sum(((_, _, length)) => length) == offset + 200
+    expect bytes_asked(run) == offset + 200
     expect read_file_bytes("out/files/a") == samples(1, 5000)
   })
 }
@@ -335,7 +307,7 @@ test "hang-ups never make it ask again for a saved byte" {
     run = fetch_with("-v", "--hang-up-after {each(500, 1100, 2500)}")
     expect run.exit_code == 0 and read_file_bytes("out/files/a") == samples(1, 3000)
     expect run.stderr.contains("call 2 saved")
-    expect reads(run).sum(((_, _, length)) => length) == 3000
+    expect bytes_asked(run) == 3000
   })
 }
 
@@ -497,13 +469,11 @@ fn output_folder() -> Map<Text, List<u8>> {
 const longest_listing = 700  // the bytes of three pages, each with one file
 const longest_stat = 250
 
-fn number_in(word: Str) -> Int { word.to_int() else panic("the command has a number there") }
-
 // Noise can change a command's count, and the station then sends a true page of another length.
 // Where it ended shows in what the fetcher asked next, or else in its bookmark.
-fn noisy_page_size(names: [Text], after: Str, later_lines: [Str]) -> Int {
-  last: Text? = match later_lines.first_where(text => not text.starts_with("fieldfetch:")) {
-    some(next) => if next.cut(':').0.words().list() is ["ls", _, name] { name } else { none }
+fn noisy_page_size(names: [Text], after: Str, later: [Exchange]) -> Int {
+  last: Text? = match later.first() {
+    some(next) => if next.command.words().list() is ["ls", _, name] { name } else { none }
     none => {
       saved = read_file("out/fieldfetch.bookmark") else panic("each call saves a bookmark")
       (json.try_decode<Bookmark>(saved) else panic("the bookmark is intact")).listing.after
@@ -532,19 +502,19 @@ fn fetch_and_compare(
   }
 
   run = fetch_with("-v --max-calls {calls} {only}", "--noise {F64(errors) / 10_000.0} {line}")
-  expect not not_chosen.any(name => run.stderr.contains("read {name} "))
+  expect not reads(run).any(it => not_chosen.has(it.name))
   model.begin_run(not_chosen)
   var has_begun_listing = false
-  lines = run.stderr.lines()
-  for at, text in lines {
-    command = text.strip_suffix(": ok") else continue
-    match command.words().list() {
+  commands = exchanges(run)
+  for at, sent in commands {
+    if not sent.is_answered { continue }
+    match sent.command.words().list() {
       ["ls", count, ..] => {
-        after = command.words().get(2) else ""
+        after = sent.command.words().get(2) else ""
         size = if errors == 0 {
           number_in(count)
         } else {
-          noisy_page_size(logger.files.keys(), after, lines[at + 1..])
+          noisy_page_size(logger.files.keys(), after, commands[at + 1..])
         }
 
         model.list(logger.files, size, after)
@@ -726,7 +696,7 @@ test "of two fetches into one folder, one does the work" {
     })
 
     // A simulation can hold the station up past the timeout, and then a read has to be repeated.
-    expect runs.sum(run => answered_reads(run).sum(((_, _, length)) => length)) == 1500
+    expect runs.flat_map(reads).filter(it => it.is_answered).sum(it => it.length) == 1500
     expect read_file_bytes("out/files/a") == samples(1, 1500)
   })
 }
@@ -938,7 +908,7 @@ test "a folder whose bookmark is missing or damaged still resumes" {
 
     run = fetch_with("-v")
     expect run.exit_code == 0 and is_delivered("a")
-    expect reads(run).sum(((_, _, length)) => length) == offset
+    expect bytes_asked(run) == offset
     expect run.stderr.contains("the bookmark is damaged") == is_damaged
   })
 }
@@ -1120,7 +1090,7 @@ test "a file that has failed its check waits for the others, until it's delivere
     write_file("logs/new", samples(if since == "replaced" { 3 } else { 1 }, 500) + samples(4, 100))
     run = fetch_with("-v")
     expect run.exit_code == 0 and is_delivered("old") and is_delivered("new")
-    order = reads(run).map(((name, _, _)) => name)
+    order = reads(run).map(it => it.name)
     expect (order[0] == "new") == (since is "delivered" | "replaced")
   })
 }
@@ -1239,13 +1209,6 @@ test "an archive that's no readable folder, or overlaps the output folder, is re
     expect run_command("fetch top/out --have {path} -- station").exit_code == 2
     expect read_file("top/out/fieldfetch.journal") is none
   })
-}
-
-// The commands that a verbose run had answered, of those that start that way.
-fn answered(run: CommandResult, start: Str) -> List<Text> {
-  run.stderr.lines()
-    .filter(text => text.starts_with(start))
-    .filter_map(text => copy try text.strip_suffix(": ok"))
 }
 
 test "a shorter copy gives a file's start if the station confirms it, and the longest goes first" {
@@ -1462,7 +1425,7 @@ test "whatever fails while bytes are reused, the archive is untouched and the li
     // There's no guess if the station couldn't read both names for the same listing.
     has_guess =
       not ["a", "cur"].any(name => first.stderr.contains(": {name} is left for the next run"))
-    expect reads(run).all(((name, offset, _)) => offset == 300 or (name == "a" and not has_guess))
+    expect reads(run).all(it => it.offset == 300 or (it.name == "a" and not has_guess))
 
     power_loss()
     expect ["a", "b", "cur"].all(name => is_delivered(name))
@@ -1495,11 +1458,6 @@ fn map_of(name: Str) -> List<Text> {
     .lines()
     .filter(row => row.starts_with("{name} "))
     .map(row => copy row)
-}
-
-// Whether a verbose run sent a `read` or a `stat` of the file.
-fn asks_about(run: CommandResult, name: Str) -> Bool {
-  run.stderr.contains("read {name} ") or run.stderr.contains("stat {name} ")
 }
 
 test "--only fetches the chosen files, newest first, and isn't remembered" {
@@ -1844,7 +1802,7 @@ test "whatever fails, files that aren't chosen stay off the line and lose nothin
     if first.exit_code == 0 { expect is_delivered("a") }
     again = fetch_with("{have} --only a")
     expect again.exit_code == 0 and is_delivered("a") and is_delivered("c")
-    expect not [first, again].any(run => reads(run).any(((name, _, _)) => name != "a"))
+    expect not [first, again].any(run => reads(run).any(it => it.name != "a"))
     expect map_of("b") == ["b 1 partial 300/310 300-310"]
 
     power_loss()
@@ -1880,8 +1838,8 @@ test "however a file is rotated, the line carries only what's new of it, whichev
     options = "-v --max-calls 1 --only {name} {if is_old_name_chosen { "--only cur" } else { "" }}"
     var read_bytes = Map<Text, Int>()
     while not is_delivered(name) {
-      for (file, _, length) in reads(fetch_with(options, "--hang-up-after {call_bytes}")) {
-        read_bytes.get_or_insert(file, 0) += length
+      for asked in reads(fetch_with(options, "--hang-up-after {call_bytes}")) {
+        read_bytes.get_or_insert(asked.name, 0) += asked.length
       }
     }
 
@@ -1963,7 +1921,7 @@ test "a file that's renamed in mid-call is fetched under its new name by that ca
     () => {
       write_file("logs/cur.dat", samples(1, 20_000))
       run = fetch_with("-v --max-calls 1")
-      saved = reads(run)[..2].sum(((_, _, length)) => length)
+      saved = reads(run)[..2].sum(it => it.length)
       expect totals(run) == (0, if has_successor { 20_500 } else { 20_000 }, saved)
       expect is_delivered("day1.dat") and is_delivered("cur.dat")
       expect map_of("day1.dat") == ["day1.dat 1 complete 20000/20000"]
@@ -1971,11 +1929,6 @@ test "a file that's renamed in mid-call is fetched under its new name by that ca
       expect map_of("cur.dat")[0] == "cur.dat 1 {state} {saved}/20000 0-{20_000 - saved}"
     },
   )
-}
-
-// How many listings a verbose run began.
-fn listings(run: CommandResult) -> Int {
-  answered(run, "ls").count(text => text.words().count() == 2)
 }
 
 test "a change between runs costs a second listing only if it may have hidden a file from the first" {
@@ -2128,7 +2081,7 @@ test "a status file doesn't hide another file's rotation" {
     fetch_before_changes([("status.txt", 50)])
     write_file("logs/cur.dat", samples(0, 20_000))
     run = fetch_with("-v --only '*.dat'")
-    saved = reads(run)[..2].sum(((_, _, length)) => length)
+    saved = reads(run)[..2].sum(it => it.length)
     expect totals(run) == (0, 20_500, saved) and listings(run) == 3
     expect is_delivered("day1.dat") and is_delivered("cur.dat")
   })
