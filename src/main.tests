@@ -715,18 +715,24 @@ fn Fault.spoil(self, piece: Piece) -> Piece {
   spoiled
 }
 
-// A station whose replies come from `answer`. It hangs up once they'd pass `call_bytes`.
-fn scripted_station(call_bytes: Int?, answer: fn(Request) -> Reply fails io.Error) -> u8 {
-  var input = io.stdin(), bytes_sent = 0
+// A station whose replies come from `answer`. It returns when its caller hangs up, before its
+// replies would pass `max_bytes`, or once it has sent `max_replies`.
+fn scripted_station(
+  max_bytes: Int? = none,
+  max_replies: Int? = none,
+  answer: fn(Request) -> Reply fails io.Error,
+) -> u8 {
+  var input = io.stdin(), bytes_sent = 0, replies = 0
   {
     io.write_stdout(frame.shell_prompt)
-    while input.read_until('\r') is some(keys) {
+    while replies != max_replies and input.read_until('\r') is some(keys) {
       (command, tag) = frame.split_tag(keys[1..].utf8() else panic("commands are text"))
       reply = answer(Request.parse(command) else panic("the line is clean"))
       text = frame.encode(tag, reply.lines())
       bytes_sent += text.size
-      if call_bytes is some(limit) and bytes_sent > limit { break }
+      if max_bytes is some(limit) and bytes_sent > limit { break }
       io.write_stdout(text)
+      replies += 1
     }
   } catch _ {
     return 1
@@ -738,7 +744,7 @@ fn scripted_station(call_bytes: Int?, answer: fn(Request) -> Reply fails io.Erro
 // A station that passes each piece through `on_piece` before it sends it.
 fn watched_station(on_piece: fn(Piece) -> Piece fails io.Error) -> u8 {
   var logs = Folder.new("logs")
-  scripted_station(none, request => {
+  scripted_station(request => {
     reply = logs.answer(request)
     if reply is :piece(piece) { :piece(on_piece(piece)) } else { reply }
   })
@@ -965,21 +971,16 @@ data Death {
 }
 
 fn dying_station(death: Death) -> u8 {
-  var logs = Folder.new("logs"), input = io.stdin()
   interval = Duration.from_seconds(death.junk_seconds)
   if death.has_prompt {
-    io.write_stdout(frame.shell_prompt) catch _ { return 0 }
-    var replies = 0
-    while replies < death.good_replies or death.junk is :refusals {
-      keys = (input.read_until('\r') catch _ { none }) else return 0
-      (command, tag) = frame.split_tag(keys[1..].utf8() else panic("commands are text"))
-      is_good = replies < death.good_replies
-      request = Request.parse(command) else panic("the line is clean")
-      reply: Reply = if is_good { logs.answer(request) } else { :error("busy") }
-      _ = tasks.sleep(if is_good { Duration.from_seconds(death.reply_seconds) } else { interval })
-      io.write_stdout(frame.encode(tag, reply.lines())) catch _ { return 0 }
+    var logs = Folder.new("logs"), replies = 0
+    max_replies: Int? = if death.junk is :refusals { none } else { death.good_replies }
+    _ = scripted_station(max_replies: max_replies, request => {
       replies += 1
-    }
+      is_good = replies <= death.good_replies
+      _ = tasks.sleep(if is_good { Duration.from_seconds(death.reply_seconds) } else { interval })
+      if is_good { logs.answer(request) } else { :error("busy") }
+    })
   }
 
   match death.junk {
@@ -1987,7 +1988,7 @@ fn with_busy_station(change: fn(Cue) fails io.Error, scene: fn()) {
     other_programs: _ => {
       limit = io.read_text("busy") catch _ { return station.main() }
       var earlier = List<Request>()
-      scripted_station(limit.to_int(), request => {
+      scripted_station(max_bytes: limit.to_int(), request => {
         change(Cue { request, earlier })
         earlier.push(request)
         var logs = Folder.new("logs")
