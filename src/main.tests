@@ -1,4 +1,4 @@
-// These tests run the real fetcher against the real station, on a simulated machine.
+// The program as a whole. The tests of each subject are in a file of their own, in end_to_end/.
 import io
 import json
 import random
@@ -9,10 +9,20 @@ import server/scenarios {
   start_command, wait, write_file,
 }
 import /share/frame
-import /share/protocol { Piece, Reply, Request, Version }
+import /share/protocol { Request }
+import ./end_to_end/harness {
+  CallBytes, ErrorsIn10000, FileCount, FileNumber, FileSize, ShortCallBytes, delivered_names,
+  fetch_and_rotate, fetch_end_of_cur, fetch_part_of_a, fetch_with, file_names, have, is_delivered,
+  map_header, map_of, numbered_name, one_call, output_folder, samples, with_station,
+  write_numbered_files,
+}
 import ./end_to_end/run_log {
   Exchange, answered, asks_about, bytes_asked, exchanges, listings, number_in, reads, reused, saves,
   totals,
+}
+import ./end_to_end/stations {
+  Fault, fail_the_check, faulty_station, scripted_station, watched_station,
+  with_sometimes_faulty_station,
 }
 import ./listing { Place }
 import ./recovery_model { Recovery, StationFile }
@@ -22,21 +32,6 @@ import ./station/main as station
 import ./station/shell { Account, Shell }
 
 with scenarios
-
-const map_header: Str = "# name generation state saved/size gaps\n"
-
-fn with_station(scene: fn()) {
-  scenarios.run(main, autostart: false, other_programs: _ => station.main(), scene)
-}
-
-fn samples(seed: Int, size: Size) -> List<u8> {
-  var rng = random.new(seed)
-  rng.bytes(size)
-}
-
-fn fetch_with(options: Str = "", line: Str = "") -> CommandResult {
-  run_command("fetch out {options} -- station logs {line}")
-}
 
 test "every file is delivered, the newest first and from its end" {
   with_station(() => {
@@ -144,13 +139,6 @@ test "mistakes have their own exit codes" {
       stderr: "fieldfetch: the dialing program can't be run: no such file or folder\n",
     }
   })
-}
-
-// Leaves the end of logs/a fetched, and returns the offset at which that starts.
-fn fetch_part_of_a() -> Int {
-  run = fetch_with("-v --max-calls 1", "--hang-up-after 2000")
-  expect run.exit_code == 1 and read_file("out/files/a") is none
-  reads(run).last()?.offset else panic("a piece was read")
 }
 
 test "a file that grows between calls keeps its pieces" {
@@ -365,10 +353,6 @@ test "it gives up on a line that gets nowhere" {
   })
 }
 
-type FileSize = Int where 0 <= it <= 1500
-type CallBytes = Int where 1000 <= it <= 5000
-type ErrorsIn10000 = Int where 0 <= it <= 30
-
 test "any files get through a line that's noisy and keeps hanging up" (
   sizes: [FileSize; 3],
   call_bytes: CallBytes,
@@ -397,10 +381,6 @@ type Change =
   | remove
   | put_back
   | copy_of(file: FileNumber, has_grown: Bool)
-
-type FileNumber = Int where 0 <= it < 3
-
-const file_names: List<Text> = ["a", "b", "c"]
 
 // What happens to each file, and then to the calls of one run. Files that are changed with no
 // `pause` between them have the same time.
@@ -449,21 +429,6 @@ fn Logger.change(edit self, name: Str, change: Change) {
   } else if @files.swap_remove(name) is not none {
     remove_file("logs/{name}")
   }
-}
-
-// Every file in the output folder but the journal and the bookmark, by its path there.
-fn output_folder() -> Map<Text, List<u8>> {
-  var found = Map<Text, List<u8>>()
-  main_host().edit_disk(
-    disk => for path, contents in disk.files {
-      if path.strip_prefix("out/") is some(below)
-          and below is not "fieldfetch.journal" | "fieldfetch.bookmark" {
-        found[below] = contents
-      }
-    }
-  )
-
-  found
 }
 
 const longest_listing = 700  // the bytes of three pages, each with one file
@@ -701,58 +666,6 @@ test "of two fetches into one folder, one does the work" {
   })
 }
 
-type Fault = wrong_offset | short | wrong_checksum | wrong_bytes
-
-fn Fault.spoil(self, piece: Piece) -> Piece {
-  var spoiled = piece
-  match self {
-    :wrong_offset => spoiled.offset += 1
-    :short => _ = spoiled.bytes.pop()
-    :wrong_bytes | :wrong_checksum => spoiled.bytes[0] ^= 1
-  }
-
-  if self is not :wrong_checksum { spoiled.checksum = protocol.checksum(spoiled.bytes) }
-  spoiled
-}
-
-// A station whose replies come from `answer`. It returns when its caller hangs up, before its
-// replies would pass `max_bytes`, or once it has sent `max_replies`.
-fn scripted_station(
-  max_bytes: Int? = none,
-  max_replies: Int? = none,
-  answer: fn(Request) -> Reply fails io.Error,
-) -> u8 {
-  var input = io.stdin(), bytes_sent = 0, replies = 0
-  {
-    io.write_stdout(frame.shell_prompt)
-    while replies != max_replies and input.read_until('\r') is some(keys) {
-      (command, tag) = frame.split_tag(keys[1..].utf8() else panic("commands are text"))
-      reply = answer(Request.parse(command) else panic("the line is clean"))
-      text = frame.encode(tag, reply.lines())
-      bytes_sent += text.size
-      if max_bytes is some(limit) and bytes_sent > limit { break }
-      io.write_stdout(text)
-      replies += 1
-    }
-  } catch _ {
-    return 1
-  }
-
-  0
-}
-
-// A station that passes each piece through `on_piece` before it sends it.
-fn watched_station(on_piece: fn(Piece) -> Piece fails io.Error) -> u8 {
-  var logs = Folder.new("logs")
-  scripted_station(request => {
-    reply = logs.answer(request)
-    if reply is :piece(piece) { :piece(on_piece(piece)) } else { reply }
-  })
-}
-
-// A station that spoils every piece, and sends it in an intact frame.
-fn faulty_station(fault: Fault) -> u8 { watched_station(piece => fault.spoil(piece)) }
-
 test "nothing is kept from a station whose pieces are wrong" {
   fault = each(Fault.all)
   scenarios.run(main, autostart: false, other_programs: _ => faulty_station(fault), () => {
@@ -773,24 +686,6 @@ test "a file that the station can't read is reported, and the others are fetched
     expect run.exit_code == 1 and run.stdout == "delivered a (6 bytes)\n"
     expect run.stderr.contains("b is left for the next run: the station can't read it")
   })
-}
-
-fn numbered_name(number: Int) -> Text { "f{number.zero_pad(3)}.dat" }
-
-// The higher a file's number, the newer it is.
-fn write_numbered_files(count: Int, size: Size) {
-  for number in 0..count {
-    write_file("logs/{numbered_name(number)}", samples(number, size))
-    wait(1h)
-  }
-}
-
-fn is_delivered(name: Str) -> Bool {
-  read_file_bytes("out/files/{name}") == read_file_bytes("logs/{name}")
-}
-
-fn one_call(call_bytes: Int) -> CommandResult {
-  fetch_with("--max-calls 1", "--hang-up-after {call_bytes}")
 }
 
 test "runs of one call that's shorter than the listing get every file, the newest first" {
@@ -831,9 +726,6 @@ test "a run that finishes the last one's listing still sees what has changed bef
     for number in 0..300 { expect is_delivered(numbered_name(number)) }
   })
 }
-
-type FileCount = Int where 1 <= it <= 30
-type ShortCallBytes = Int where 600 <= it <= 4000
 
 // `has_grown` says that an earlier run fetched every file, and that each has grown since.
 // `has_busy_file` adds one that's too long for a call, and that's replaced before each.
@@ -1055,26 +947,6 @@ test "a file that the station has never read is on the map, until it's read or h
   })
 }
 
-// The station sends wrong bytes under right checksums while there's a file named `faulty`.
-fn with_sometimes_faulty_station(scene: fn()) {
-  scenarios.run(
-    main,
-    autostart: false,
-    other_programs: _ => {
-      is_faulty = io.exists("faulty") catch _ { panic("the disk works") }
-      if is_faulty { faulty_station(:wrong_bytes) } else { station.main() }
-    },
-    scene,
-  )
-}
-
-fn fail_the_check() {
-  write_file("faulty", "")
-  run = fetch_with()
-  expect run.exit_code == 1 and run.stderr.contains("doesn't match its digest")
-  remove_file("faulty")
-}
-
 test "a file that has failed its check waits for the others, until it's delivered or replaced" {
   with_sometimes_faulty_station(() => {
     write_file("logs/new", samples(1, 500))
@@ -1094,14 +966,6 @@ test "a file that has failed its check waits for the others, until it's delivere
     order = reads(run).map(it => it.name)
     expect (order[0] == "new") == (since is "delivered" | "replaced")
   })
-}
-
-// Returns how many of the last bytes of logs/cur are saved.
-fn fetch_end_of_cur() -> Int {
-  write_file("logs/cur", samples(1, 50_000))
-  saved = saves(one_call(50_000))
-  expect 25_000 < saved < 40_000
-  saved
 }
 
 test "a renamed file takes what was saved under its old name" {
@@ -1135,8 +999,6 @@ test "a file that has failed its check takes nothing from another with the same 
     expect totals(fetch_with()) == (0, 2000, 0)
   })
 }
-
-const have: Str = "-v --have archive"
 
 test "a true copy completes a file under any name, with no command but the listing" {
   with_station(() => {
@@ -1323,14 +1185,6 @@ test "nothing is asked about a copy that would fill no gap" {
   })
 }
 
-// Fetches logs/cur, which then grows, is renamed, and has a new file take its name.
-fn fetch_and_rotate(new_name: Str) {
-  write_file("logs/cur", samples(1, 50_000))
-  for _ in 0..each(1, 2) { expect fetch_with().exit_code == 0 }
-  write_file("logs/{new_name}", samples(1, 50_000) + samples(2, 3000))
-  write_file("logs/cur", samples(3, 500))
-}
-
 test "a file that grew before it was renamed takes what was saved under its old name" {
   with_station(() => {
     name = each("archived", "day1")
@@ -1446,19 +1300,6 @@ test "where several files of one size rotate, each new one gets one guess" {
     // The tie goes to the later name, which is right for c and wrong for b.
     expect totals(fetch_with()) == (0, 10 + 1100 + 100, 1000)
   })
-}
-
-// The names in out/files, in order.
-fn delivered_names() -> List<Text> {
-  output_folder().keys().filter_map(path => copy try path.strip_prefix("files/")).sorted()
-}
-
-// The map's lines for one file.
-fn map_of(name: Str) -> List<Text> {
-  run_command("map out").stdout
-    .lines()
-    .filter(row => row.starts_with("{name} "))
-    .map(row => copy row)
 }
 
 test "--only fetches the chosen files, newest first, and isn't remembered" {
