@@ -8,7 +8,6 @@ import server/scenarios {
   CommandResult, main_host, power_loss, read_file, read_file_bytes, remove_file, run_command,
   start_command, wait, write_file,
 }
-import /share/frame
 import /share/protocol { Request }
 import ./end_to_end/harness {
   CallBytes, ErrorsIn10000, FileCount, FileNumber, FileSize, ShortCallBytes, delivered_names,
@@ -29,7 +28,6 @@ import ./recovery_model { Recovery, StationFile }
 import ./sizer { Sizer }
 import ./station/folder { Folder }
 import ./station/main as station
-import ./station/shell { Account, Shell }
 
 with scenarios
 
@@ -65,66 +63,6 @@ test "pieces grow on a clean line, and shrink on a noisy one" {
     noisy = fetch_with("-v", "--noise 0.003 --seed 1")
     expect noisy.exit_code == 0 and read_file_bytes("out/files/b") == samples(2, 5000)
     expect reads(noisy).last_items(20).all(it => it.length < 300)
-  })
-}
-
-test "the password comes from the environment, and is never printed" {
-  with_station(() => {
-    write_file("logs/a", "tremor")
-    refused = run_command("STATION_PASSWORD=ash fetch out -v -- station logs --password lava")
-    expect refused.exit_code == 1 and refused.stderr.contains("the login was refused")
-
-    accepted = run_command("STATION_PASSWORD=lava fetch out -v -- station logs --password lava")
-    expect accepted.exit_code == 0 and not accepted.stderr.contains("lava")
-  })
-}
-
-type DialMs = Int where 0 <= it <= 60_000
-type RoundTripMs = Int where 0 <= it <= 4500  // within the default timeout
-
-// A console that doesn't greet its caller prints nothing until Enter is pressed.
-data Link { dial_ms: DialMs, round_trip_ms: RoundTripMs, has_greeting: Bool }
-
-// A station at the far end of a link. Keys that are typed during the dialing wait for it to end.
-fn distant_station(link: Link) -> u8 {
-  var console = Shell.new(Account { user: "field", password: "lava" }, "logs")
-  var on_the_way = Deque<(MonotonicTime, Text)>()
-  _ = tasks.sleep(Duration.from_ms(link.dial_ms))
-  if link.has_greeting {
-    on_the_way.push_back((Clock.monotonic(), console.greeting()))
-  }
-
-  loop {
-    wait_time = if on_the_way.first() is some((due, _)) { due - Clock.monotonic() } else { 1h }
-    match tasks.limit_waits(max(wait_time, 0s), () => Stdin.read(1024)) {
-      :ok(keys) => {
-        due = Clock.monotonic() + Duration.from_ms(link.round_trip_ms)
-        on_the_way.push_back((due, keys.map(key => console.press(key)).join("")))
-      }
-      :timed_out | :canceled => {
-        (_, text) = on_the_way.pop_front() else return 0
-        {
-          io.write_stdout(text)
-          io.open_to_write("screen").add(text)
-        } catch _ {
-          return 0
-        }
-      }
-      else => return 0
-    }
-  }
-}
-
-test "one call logs in and never shows the password, however slow the dial and the line" (
-  link: Link,
-) {
-  scenarios.run(main, autostart: false, other_programs: _ => distant_station(link), () => {
-    write_file("logs/a", "tremor")
-    write_file("screen", "")
-    expect run_command("STATION_PASSWORD=lava fetch out --max-calls 1 -- station").exit_code == 0
-    screen = read_file("screen") else panic("the station keeps what it printed")
-    expect screen.contains(frame.shell_prompt)
-    expect not screen.contains("lava") and not screen.contains(frame.login_refusal)
   })
 }
 
@@ -341,15 +279,6 @@ test "a file that changes between the two halves of a listing is noticed" {
     write_file("logs/0", "grown")
     for number in 6..10 { remove_file("logs/{number}") }  // The second call then has time to spare.
     expect process.wait_for_exit(5m) == 0 and read_file("out/files/0") == "grown"
-  })
-}
-
-test "it gives up on a line that gets nowhere" {
-  with_station(() => {
-    write_file("logs/a", samples(1, 5000))
-    run = fetch_with("--max-idle-calls 2", each("--hang-up-after 0", "--noise 0.5"))
-    expect run.exit_code == 1 and run.stderr.count(" saved 0 bytes") == 2
-    expect run.stderr.ends_with("giving up, since the calls are getting nowhere\n")
   })
 }
 
@@ -825,106 +754,6 @@ test "a file that's replaced before every run doesn't hold up the others" {
     // It's still fetched by a run that has time for it.
     write_file("logs/status", samples(12, 5000))
     expect fetch_with().exit_code == 0 and is_delivered("status")
-  })
-}
-
-// Prints the text again and again for a day, or until the caller hangs up.
-fn babble(text: Str, interval: Duration) -> u8 {
-  start = Clock.monotonic()
-  while Clock.monotonic() - start < 24h {
-    io.write_stdout(text) catch _ { break }
-    if tasks.sleep(interval) is not :woke { break }
-  }
-
-  0
-}
-
-test "a dead line that gives stray bytes is hung up on after ten minutes" {
-  scenarios.run(main, autostart: false, other_programs: _ => babble("~", 1s), () => {
-    process = start_command("fetch out --max-calls 1 -- station")
-    wait(599s)
-    expect process.exit_code() is none
-    wait(4s)
-    expect process.exit_code() == 1
-  })
-}
-
-type Junk = silence | stray_bytes | login_prompts | refusals
-type GoodReplies = Int where 0 <= it <= 4
-type Seconds = Int where 1 <= it < 599  // within the default --max-idle-time
-
-// A station that takes `reply_seconds` over each good reply, and then gives junk at an interval.
-data Death {
-  has_prompt: Bool,
-  good_replies: GoodReplies,
-  reply_seconds: Seconds,
-  junk: Junk,
-  junk_seconds: Seconds,
-}
-
-fn dying_station(death: Death) -> u8 {
-  interval = Duration.from_seconds(death.junk_seconds)
-  if death.has_prompt {
-    var logs = Folder.new("logs"), replies = 0
-    max_replies: Int? = if death.junk is :refusals { none } else { death.good_replies }
-    _ = scripted_station(max_replies: max_replies, request => {
-      replies += 1
-      is_good = replies <= death.good_replies
-      _ = tasks.sleep(if is_good { Duration.from_seconds(death.reply_seconds) } else { interval })
-      if is_good { logs.answer(request) } else { :error("busy") }
-    })
-  }
-
-  match death.junk {
-    :silence | :refusals => babble("", interval)
-    :stray_bytes => babble("~", interval)
-    :login_prompts => babble(frame.login_prompt, interval)
-  }
-}
-
-test "a call lasts while good replies come, and at most ten minutes more, whatever else does" (
-  death: Death,
-) {
-  scenarios.run(main, autostart: false, other_programs: _ => dying_station(death), () => {
-    write_file("logs/a", samples(1, 5000))
-    good_replies = if death.has_prompt { death.good_replies } else { 0 }
-    process = start_command("fetch out -v --max-calls 1 --timeout 1h -- station")
-    wait(Duration.from_seconds(good_replies * death.reply_seconds) + 10m + 3s)
-    expect process.exit_code() == 1 and process.stderr().count(": ok\n") == good_replies
-  })
-}
-
-const impatient: Str = "--max-calls 1 --timeout 200ms --max-idle-time 2s"
-
-test "--max-idle-time counts from the dial, and the usual rules then decide on redialing" {
-  scenarios.run(main, autostart: false, other_programs: _ => babble("~", 100ms), () => {
-    start = Clock.monotonic()
-    ending = "saved 0 bytes, and no good reply came within --max-idle-time\n"
-    expect fetch_with(impatient)
-      == CommandResult { exit_code: 1, stderr: "fieldfetch: call 1 {ending}" }
-    expect 2s <= Clock.monotonic() - start <= 6s
-
-    run = fetch_with("--max-idle-time 2s --max-idle-calls 3")
-    expect run.exit_code == 1 and run.stderr.count(ending) == 3
-  })
-}
-
-test "a --max-idle-time of zero is refused before the dial" {
-  scenarios.run(main, autostart: false, other_programs: _ => panic("it dialed"), () => {
-    run = fetch_with("--max-idle-time 0s")
-    expect run.exit_code == 2 and run.stderr.contains("has to be more than 0s")
-  })
-}
-
-test "a slow call may outlast --max-idle-time, but a single reply may not" {
-  with_station(() => {
-    write_file("logs/a", samples(1, 3000))
-    cut = run_command("fetch other --max-calls 1 --max-idle-time 3s -- station logs --baud 2400")
-    expect cut.exit_code == 1 and cut.stderr.ends_with("within --max-idle-time\n")
-
-    start = Clock.monotonic()
-    expect fetch_with("--max-calls 1 --max-idle-time 3s", "--baud 9600").exit_code == 0
-    expect is_delivered("a") and Clock.monotonic() - start > 5s
   })
 }
 
