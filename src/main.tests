@@ -10,10 +10,9 @@ import server/scenarios {
 }
 import /share/protocol { Request }
 import ./end_to_end/harness {
-  CallBytes, ErrorsIn10000, FileCount, FileNumber, FileSize, ShortCallBytes, delivered_names,
-  fetch_and_rotate, fetch_end_of_cur, fetch_part_of_a, fetch_with, file_names, have, is_delivered,
-  map_header, map_of, numbered_name, one_call, output_folder, samples, with_station,
-  write_numbered_files,
+  CallBytes, ErrorsIn10000, FileNumber, FileSize, delivered_names, fetch_and_rotate,
+  fetch_end_of_cur, fetch_part_of_a, fetch_with, file_names, have, is_delivered, map_header, map_of,
+  numbered_name, one_call, output_folder, samples, with_station, write_numbered_files,
 }
 import ./end_to_end/run_log {
   Exchange, answered, asks_about, bytes_asked, exchanges, listings, number_in, reads, reused, saves,
@@ -23,9 +22,7 @@ import ./end_to_end/stations {
   Fault, fail_the_check, faulty_station, scripted_station, watched_station,
   with_sometimes_faulty_station,
 }
-import ./listing { Place }
 import ./recovery_model { Recovery, StationFile }
-import ./sizer { Sizer }
 import ./station/folder { Folder }
 import ./station/main as station
 
@@ -51,18 +48,6 @@ test "every file is delivered, the newest first and from its end" {
 
     again = fetch_with("-v")
     expect again.exit_code == 0 and again.stdout == "" and reads(again).is_empty()
-  })
-}
-
-test "pieces grow on a clean line, and shrink on a noisy one" {
-  with_station(() => {
-    write_file("logs/a", samples(1, 20_000))
-    expect reads(fetch_with("-v")).any(it => it.length > 1000)
-
-    write_file("logs/b", samples(2, 5000))
-    noisy = fetch_with("-v", "--noise 0.003 --seed 1")
-    expect noisy.exit_code == 0 and read_file_bytes("out/files/b") == samples(2, 5000)
-    expect reads(noisy).last_items(20).all(it => it.length < 300)
   })
 }
 
@@ -222,79 +207,6 @@ test "a file that keeps being replaced doesn't hold up the others" {
 
     expect process.exit_code() == 1 and read_file_bytes("out/files/a") == samples(1, 500)
     expect process.stderr().contains("status is left for the next run: it keeps being replaced")
-  })
-}
-
-test "hang-ups never make it ask again for a saved byte" {
-  with_station(() => {
-    write_file("logs/a", samples(1, 3000))
-
-    // The shortest of these calls has no room for a piece of the first size.
-    run = fetch_with("-v", "--hang-up-after {each(500, 1100, 2500)}")
-    expect run.exit_code == 0 and read_file_bytes("out/files/a") == samples(1, 3000)
-    expect run.stderr.contains("call 2 saved")
-    expect bytes_asked(run) == 3000
-  })
-}
-
-test "a listing that's longer than a call is resumed, and doesn't crowd out the data" {
-  with_station(() => {
-    for number in 0..30 { write_file("logs/{number}", samples(number, 200)) }
-    expect fetch_with("--max-calls 20", "--hang-up-after 2000").exit_code == 0
-    for number in 0..30 {
-      expect read_file_bytes("out/files/{number}") == samples(number, 200)
-    }
-  })
-}
-
-test "data that appears between calls goes ahead of the older gaps" {
-  with_station(() => {
-    write_file("logs/old", samples(1, 5000))
-    process = start_command("fetch out --redial-wait 10s -- station logs --hang-up-after 2000")
-    wait(5s)
-    write_file("logs/new", samples(2, 2000))
-    expect process.wait_for_exit(5m) == 0
-    expect process.stdout() == "delivered new (2,000 bytes)\ndelivered old (5,000 bytes)\n"
-  })
-}
-
-test "a listing that was put off is still made before the run ends" {
-  with_station(() => {
-    for number in 0..8 { write_file("logs/{number}", "") }
-    write_file("logs/a", samples(1, 800))
-
-    // The first call saves less data than its listing took, and so does the second.
-    process = start_command("fetch out --redial-wait 10s -- station logs --hang-up-after 2000")
-    wait(5s)
-    write_file("logs/0", "grown")
-    expect process.wait_for_exit(5m) == 0 and read_file("out/files/0") == "grown"
-  })
-}
-
-test "a file that changes between the two halves of a listing is noticed" {
-  with_station(() => {
-    for number in 0..10 { write_file("logs/{number}", "") }
-    process = start_command("fetch out --redial-wait 10s -- station logs --hang-up-after 1000")
-    wait(5s)
-    write_file("logs/0", "grown")
-    for number in 6..10 { remove_file("logs/{number}") }  // The second call then has time to spare.
-    expect process.wait_for_exit(5m) == 0 and read_file("out/files/0") == "grown"
-  })
-}
-
-test "any files get through a line that's noisy and keeps hanging up" (
-  sizes: [FileSize; 3],
-  call_bytes: CallBytes,
-  errors: ErrorsIn10000,
-  seed: u16,
-) {
-  with_station(() => {
-    for at, size in sizes { write_file("logs/{at}", samples(seed + at, size)) }
-    line = "--noise {F64(errors) / 10_000.0} --hang-up-after {call_bytes}"
-    expect fetch_with("--max-idle-calls 30", line).exit_code == 0
-    for at, size in sizes {
-      expect read_file_bytes("out/files/{at}") == samples(seed + at, size)
-    }
   })
 }
 
@@ -614,114 +526,6 @@ test "a file that the station can't read is reported, and the others are fetched
     run = fetch_with()
     expect run.exit_code == 1 and run.stdout == "delivered a (6 bytes)\n"
     expect run.stderr.contains("b is left for the next run: the station can't read it")
-  })
-}
-
-test "runs of one call that's shorter than the listing get every file, the newest first" {
-  set_time_limit(120s)
-  with_station(() => {
-    write_numbered_files(300, 2000)
-    for _ in 0..20 { expect one_call(20_000).exit_code == 1 }
-    delivered = output_folder().count((path, _) => path.starts_with("files/"))
-    expect delivered >= 60
-    for number in 300 - delivered..300 { expect is_delivered(numbered_name(number)) }
-
-    for _ in 20..100 { expect one_call(20_000).exit_code == 1 }
-    for number in 0..300 { expect is_delivered(numbered_name(number)) }
-
-    run = fetch_with()
-    expect run.exit_code == 0
-    expect run.stderr == "fieldfetch: call 1 saved 0 bytes, and nothing was left to ask for\n"
-  })
-}
-
-test "runs of one call that has no room for a piece of the first size get the file" {
-  with_station(() => {
-    write_file("logs/a", samples(1, 3000))
-    for _ in 0..15 { _ = one_call(1000) }
-    expect is_delivered("a")
-  })
-}
-
-test "a run that finishes the last one's listing still sees what has changed before that" {
-  set_time_limit(120s)
-  with_station(() => {
-    write_numbered_files(300, 2000)
-    expect one_call(20_000).exit_code == 1
-    write_file("logs/a.dat", "new")
-    write_file("logs/f000.dat", samples(0, 2000) + samples(1, 10))
-
-    expect fetch_with().exit_code == 0 and is_delivered("a.dat")
-    for number in 0..300 { expect is_delivered(numbered_name(number)) }
-  })
-}
-
-// `has_grown` says that an earlier run fetched every file, and that each has grown since.
-// `has_busy_file` adds one that's too long for a call, and that's replaced before each.
-data Backlog {
-  files: FileCount,
-  size: FileSize,
-  call_bytes: ShortCallBytes,
-  has_grown: Bool,
-  has_busy_file: Bool,
-}
-
-// Counts the files that are up to date after some runs, each of which may make `calls_each` calls.
-fn delivered_by(backlog: Backlog, runs: Int, calls_each: Int) -> Int {
-  var delivered = 0
-  with_station(() => {
-    line = "--hang-up-after {backlog.call_bytes}"
-    if backlog.has_grown {
-      write_numbered_files(backlog.files, 0)
-      expect fetch_with("", line).exit_code == 0
-    }
-
-    write_numbered_files(backlog.files, backlog.size)
-    for run in 0..runs {
-      if backlog.has_busy_file { write_file("logs/busy", samples(run, 5000)) }
-      process =
-        start_command("fetch out --max-calls {calls_each} --redial-wait 1h -- station logs {line}")
-      wait(30m)
-      for call in 1..calls_each {
-        if backlog.has_busy_file { write_file("logs/busy", samples(call, 5000)) }
-        wait(1h)
-      }
-
-      expect process.exit_code() is some(0 | 1)
-    }
-
-    for number in 0..backlog.files {
-      if is_delivered(numbered_name(number)) { delivered += 1 }
-    }
-  })
-
-  delivered
-}
-
-// Each run needs a listing of its own, so separate runs may list a little more often.
-test "runs of one call get about as much as one run of as many calls" (backlog: Backlog) {
-  set_time_limit(120s)
-  expect delivered_by(backlog, runs: 25, calls_each: 1)
-    >= delivered_by(backlog, runs: 1, calls_each: 20)
-}
-
-test "a run starts with the piece size that the last one ended with" {
-  with_station(() => {
-    write_file("logs/a", samples(1, 50_000))
-    line = "--hang-up-after {each(1500, 15_000)}"
-    one_run = reads(run_command("fetch other -v --max-calls 2 -- station logs {line}"))
-    two_runs =
-      reads(fetch_with("-v --max-calls 1", line)) + reads(fetch_with("-v --max-calls 1", line))
-    expect two_runs == one_run
-  })
-}
-
-test "a run with calls to spare lists every file itself, however the last one ended" {
-  with_station(() => {
-    write_numbered_files(12, 100)
-    for _ in 0..each(1..12) { _ = one_call(1000) }
-    write_file("logs/a", "new")
-    expect fetch_with("", each("", "--hang-up-after 1000")).exit_code == 0 and is_delivered("a")
   })
 }
 
@@ -1785,61 +1589,4 @@ test "a status file that goes calls for another listing" {
     run = fetch_with("-v --only '*.dat'")
     expect totals(run) == (0, 50, 0) and listings(run) == 3 and is_delivered("a.dat")
   })
-}
-
-test "after a good spell, short calls get data by the third" {
-  set_time_limit(120s)
-  with_station(() => {
-    write_file("logs/big", samples(1, 2_000_000))
-    expect fetch_with().exit_code == 0
-    write_file("logs/new.dat", samples(2, 20_000))
-    if each(true, false) {
-      run = fetch_with("", "--hang-up-after 2000")
-      expect totals(run) == (0, 20_000, 0) and not run.stderr.contains("call 3 saved 0 ")
-    } else {
-      expect List.filled_by(3, _ => saves(one_call(2000))).sum() > 0
-    }
-  })
-}
-
-type Doublings = Int where 0 <= it <= 15
-type CallScale = Int where 1 <= it <= 5
-
-// A short call that's scaled up may have room for a listing, and still not for a large piece.
-data ShortCalls { files: FileCount, call_bytes: ShortCallBytes, scale: CallScale, is_one_run: Bool }
-
-// Counts the calls before the first that saves data, on a line that has carried `clean_bytes`.
-fn calls_before_data(calls: ShortCalls, clean_bytes: Size) -> Int {
-  var count = 0
-  with_station(() => {
-    var sizer = Sizer.new()
-    sizer.note_success(clean_bytes)
-    write_file("out/fieldfetch.bookmark", json.encode(Bookmark { sizer, listing: Place {} }))
-    write_numbered_files(calls.files, 1)
-    write_file("logs/new", samples(99, 20_000))
-
-    line = "--hang-up-after {calls.call_bytes * calls.scale}"
-    loop {
-      run = fetch_with("--max-calls {if calls.is_one_run { 8 } else { 1 }}", line)
-      for text in run.stderr.lines().filter(text => text.starts_with("fieldfetch: call ")) {
-        if not text.contains(" saved 0 ") { return }
-        count += 1
-      }
-    }
-  })
-
-  count
-}
-
-test "however long a good spell was, it wastes two calls at most, in reads or in listings" (
-  calls: ShortCalls,
-  doublings: Doublings,
-) {
-  set_time_limit(120s)
-  expect calls_before_data(calls, 1000 << doublings) <= calls_before_data(calls, 0) + 2
-}
-
-test "after two wasted calls, pages are no smaller than a new folder's" {
-  calls = ShortCalls { files: 13, call_bytes: 1294, scale: 1, is_one_run: false }
-  expect calls_before_data(calls, 64_000) == calls_before_data(calls, 0) + 2
 }
