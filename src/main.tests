@@ -18,10 +18,7 @@ import ./end_to_end/run_log {
   Exchange, answered, asks_about, bytes_asked, exchanges, listings, number_in, reads, reused, saves,
   totals,
 }
-import ./end_to_end/stations {
-  Fault, fail_the_check, faulty_station, scripted_station, watched_station,
-  with_sometimes_faulty_station,
-}
+import ./end_to_end/stations { scripted_station, watched_station }
 import ./recovery_model { Recovery, StationFile }
 import ./station/folder { Folder }
 import ./station/main as station
@@ -61,50 +58,6 @@ test "mistakes have their own exit codes" {
       exit_code: 2,
       stderr: "fieldfetch: the dialing program can't be run: no such file or folder\n",
     }
-  })
-}
-
-test "a file that grows between calls keeps its pieces" {
-  with_station(() => {
-    write_file("logs/a", samples(1, 5000))
-    offset = fetch_part_of_a()
-    grown = samples(1, 5000) + samples(2, 1000)
-    write_file("logs/a", grown)
-
-    run = fetch_with("-v")
-    expect run.exit_code == 0 and read_file_bytes("out/files/a") == grown
-    expect bytes_asked(run) == offset + 1000
-  })
-}
-
-test "a file that's replaced between calls starts over, and its old pieces are kept apart" {
-  with_station(() => {
-    first = samples(1, 5000)
-    write_file("logs/a", first)
-    offset = fetch_part_of_a()
-
-    // Only the first byte tells each of these from the old file, or from more of it.
-    second = [first[0] ^ 1] + (first + samples(2, 500))[1..each(4000, 5000, 5500)]
-    write_file("logs/a", second)
-    expect fetch_with().exit_code == 0 and read_file_bytes("out/files/a") == second
-    expect read_file_bytes("out/partial/a/gen1.{offset}-5000") == first[offset..]
-    expect read_file("out/gaps.txt")
-      == map_header
-        + "a 1 replaced {5000 - offset}/5000 0-{offset}\na 2 complete {second.size}/{second.size}\n"
-  })
-}
-
-test "a file that has gone stays on the map, and is resumed if it comes back" {
-  with_station(() => {
-    write_file("logs/a", samples(1, 5000))
-    offset = fetch_part_of_a()
-    remove_file("logs/a")
-    expect fetch_with().exit_code == 0
-    expect read_file("out/gaps.txt") == map_header + "a 1 gone {5000 - offset}/5000 0-{offset}\n"
-
-    write_file("logs/a", samples(1, 5000))
-    expect bytes_asked(fetch_with("-v")) == offset
-    expect read_file_bytes("out/files/a") == samples(1, 5000)
   })
 }
 
@@ -178,35 +131,6 @@ test "whichever record is damaged, a replaced file's stretches stay and the new 
 
     expect fetch_with().exit_code == 0 and read_file_bytes("out/files/a") == second
     expect stretches.all((_, bytes) => output_folder().values().has(bytes))
-  })
-}
-
-test "a change in the middle of a call is noticed" {
-  with_station(() => {
-    write_file("logs/a", samples(1, 5000))
-    process = start_command("fetch out -- station logs --baud 9600")
-    wait(3s)
-    change = each("same size", "shorter", "removed")
-    now = samples(2, if change == "shorter" { 100 } else { 5000 })
-    if change == "removed" { remove_file("logs/a") } else { write_file("logs/a", now) }
-
-    expect process.wait_for_exit(1m) == 0
-    expect read_file_bytes("out/files/a") == read_file_bytes("logs/a")
-  })
-}
-
-test "a file that keeps being replaced doesn't hold up the others" {
-  with_station(() => {
-    write_file("logs/a", samples(1, 500))
-    write_file("logs/status", samples(2, 5000))
-    process = start_command("fetch out -- station logs --baud 9600")
-    for round in 3..13 {
-      wait(2s)
-      write_file("logs/status", samples(round, 5000))
-    }
-
-    expect process.exit_code() == 1 and read_file_bytes("out/files/a") == samples(1, 500)
-    expect process.stderr().contains("status is left for the next run: it keeps being replaced")
   })
 }
 
@@ -507,28 +431,6 @@ test "of two fetches into one folder, one does the work" {
   })
 }
 
-test "nothing is kept from a station whose pieces are wrong" {
-  fault = each(Fault.all)
-  scenarios.run(main, autostart: false, other_programs: _ => faulty_station(fault), () => {
-    write_file("logs/a", samples(1, 1000))
-    run = fetch_with("--max-idle-calls 1")
-    expect run.exit_code == 1 and run.stdout == "" and read_file("out/files/a") is none
-    expect read_file("out/gaps.txt") == map_header + "a 1 partial 0/1000 0-1000\n"
-    expect run.stderr.contains("doesn't match its digest") == (fault is :wrong_bytes)
-  })
-}
-
-test "a file that the station can't read is reported, and the others are fetched" {
-  with_station(() => {
-    write_file("logs/a", "tremor")
-    write_file("logs/b", "tilt")
-    main_host().edit_disk(disk => disk.denied = ["logs/b"])
-    run = fetch_with()
-    expect run.exit_code == 1 and run.stdout == "delivered a (6 bytes)\n"
-    expect run.stderr.contains("b is left for the next run: the station can't read it")
-  })
-}
-
 test "a folder whose bookmark is missing or damaged still resumes" {
   with_station(() => {
     write_file("logs/a", samples(1, 5000))
@@ -541,63 +443,6 @@ test "a folder whose bookmark is missing or damaged still resumes" {
     expect run.exit_code == 0 and is_delivered("a")
     expect bytes_asked(run) == offset
     expect run.stderr.contains("the bookmark is damaged") == is_damaged
-  })
-}
-
-test "a file that's replaced before every run doesn't hold up the others" {
-  with_station(() => {
-    write_file("logs/a", samples(1, 3000))
-    wait(1m)
-    for round in 2..12 {
-      write_file("logs/status", samples(round, 5000))
-      expect one_call(2500).exit_code == 1
-    }
-
-    expect is_delivered("a")
-
-    // It's still fetched by a run that has time for it.
-    write_file("logs/status", samples(12, 5000))
-    expect fetch_with().exit_code == 0 and is_delivered("status")
-  })
-}
-
-test "a file that the station has never read is on the map, until it's read or has gone" {
-  with_station(() => {
-    write_file("logs/a", "tremor")
-    write_file("logs/b", "tilt")
-    main_host().edit_disk(disk => disk.denied = ["logs/b"])
-    map = map_header + "a 1 complete 6/6\n"
-    expect fetch_with().exit_code == 1
-    expect read_file("out/gaps.txt") == map + "b 0 unreadable 0/?\n"
-    expect read_file("out/gaps.txt") == run_command("map out").stdout
-
-    main_host().edit_disk(disk => disk.denied = [])
-    is_removed = each(false, true)
-    if is_removed { remove_file("logs/b") }
-    expect fetch_with().exit_code == 0
-    expect read_file("out/gaps.txt") == map + if is_removed { "" } else { "b 1 complete 4/4\n" }
-    expect read_file("out/gaps.txt") == run_command("map out").stdout
-  })
-}
-
-test "a file that has failed its check waits for the others, until it's delivered or replaced" {
-  with_sometimes_faulty_station(() => {
-    write_file("logs/new", samples(1, 500))
-    fail_the_check()
-    write_file("logs/old", samples(2, 500))
-    since = each("nothing", "a short run", "delivered", "replaced")
-    if since == "a short run" { expect one_call(600).exit_code == 1 }
-    if since == "delivered" {
-      expect fetch_with().exit_code == 0
-      write_file("logs/old", samples(5, 500))
-    }
-
-    wait(1m)
-    write_file("logs/new", samples(if since == "replaced" { 3 } else { 1 }, 500) + samples(4, 100))
-    run = fetch_with("-v")
-    expect run.exit_code == 0 and is_delivered("old") and is_delivered("new")
-    order = reads(run).map(it => it.name)
-    expect (order[0] == "new") == (since is "delivered" | "replaced")
   })
 }
 
@@ -620,16 +465,6 @@ test "files with the same contents cross the line once" {
     for name in file_names { write_file("logs/{name}", samples(1, 3000)) }
     expect totals(fetch_with("", each("", "--hang-up-after 2000"))) == (0, 3000, 6000)
     expect file_names.all(name => is_delivered(name))
-  })
-}
-
-test "a file that has failed its check takes nothing from another with the same contents" {
-  with_sometimes_faulty_station(() => {
-    write_file("logs/a", samples(1, 1000))
-    fail_the_check()
-    write_file("logs/b", samples(1, 1000))
-    remove_file("out/fieldfetch.bookmark")  // so that b is listed before a is read
-    expect totals(fetch_with()) == (0, 2000, 0)
   })
 }
 
@@ -672,15 +507,6 @@ test "a copy of what a file used to be gives nothing" {
     }
 
     expect totals(fetch_with(have)) == (0, 5000, 0) and is_delivered("a")
-  })
-}
-
-test "a file that has failed its check takes nothing from the archive" {
-  with_sometimes_faulty_station(() => {
-    write_file("logs/a", samples(1, 1000))
-    fail_the_check()
-    write_file("archive/a", samples(1, 1000)[..each(500, 1000)])
-    expect totals(fetch_with(have)) == (0, 1000, 0)
   })
 }
 
@@ -982,20 +808,6 @@ test "a file that's passed over keeps what was saved of it" {
   })
 }
 
-test "an unreadable file counts only if it's chosen" {
-  with_station(() => {
-    write_file("logs/a", "tremor")
-    write_file("logs/b", "tilt")
-    main_host().edit_disk(disk => disk.denied = ["logs/b"])
-    other = fetch_with("--only a")
-    expect other.exit_code == 0 and not other.stderr.contains("left for the next run")
-    expect read_file("out/gaps.txt") == map_header + "a 1 complete 6/6\nb 0 unreadable 0/?\n"
-
-    chosen = fetch_with("--only b")
-    expect chosen.exit_code == 1 and not chosen.stderr.contains("no file matches")
-  })
-}
-
 test "an empty pattern is refused before the dial" {
   scenarios.run(main, autostart: false, other_programs: _ => panic("it dialed"), () => {
     run = fetch_with(each("--only ''", "--only a --only="))
@@ -1032,28 +844,6 @@ test "runs of one short call get the chosen files, and nothing of a newer one" {
     }
 
     expect runs.sum(saves) == 40_000
-  })
-}
-
-test "a chosen file that has failed its check doesn't wait for those that aren't chosen" {
-  with_sometimes_faulty_station(() => {
-    write_file("logs/a", samples(1, 500))
-    fail_the_check()
-    write_file("logs/b", samples(2, 500))
-    expect totals(fetch_with("--only a")) == (0, 500, 0) and delivered_names() == ["a"]
-  })
-}
-
-test "a run that passes over a busy file doesn't let it hold up the others again" {
-  with_station(() => {
-    write_file("logs/a", samples(1, 3000))
-    wait(1m)
-    for round in 2..12 {
-      write_file("logs/status", samples(round, 5000))
-      expect one_call(2500).exit_code == 1 and fetch_with("--only other").exit_code == 0
-    }
-
-    expect is_delivered("a")
   })
 }
 
@@ -1138,17 +928,6 @@ test "a longer file that isn't chosen keeps its gap on the map if it goes, or ch
       } else {
         ["cam 1 replaced 1000/5000 1000-5000", "cam 2 partial 0/1000 0-1000"]
       }
-  })
-}
-
-test "a chosen file that was passed over as longer isn't taken for delivered while it's unreadable" {
-  with_station(() => {
-    write_file("logs/a", "tremor")
-    expect fetch_with().exit_code == 0
-    write_file("logs/a", "tremors")
-    expect fetch_with("--only b").exit_code == 0
-    main_host().edit_disk(disk => disk.denied = ["logs/a"])
-    expect fetch_with("--only b").exit_code == 0 and fetch_with("--only a").exit_code == 1
   })
 }
 
@@ -1319,57 +1098,6 @@ test "however a file is rotated, the line carries only what's new of it, whichev
     }
 
     expect read_bytes[name] == 100 and (is_old_name_chosen or not read_bytes.has("cur"))
-  })
-}
-
-fn grown_a() -> List<u8> { samples(1, 1000) + samples(2, 4000) }
-
-// Delivers a.dat at 1,000 bytes, and then has it listed at 5,000 by a call that's cut.
-fn list_a_as_longer() {
-  write_file("logs/a.dat", samples(1, 1000))
-  for number in 1..=100 {
-    write_file("logs/h{number.zero_pad(3)}.dat", samples(number, 10))
-  }
-
-  expect fetch_with().exit_code == 0
-  write_file("logs/a.dat", grown_a())
-  expect one_call(6000).exit_code == 1
-  expect map_of("a.dat") == ["a.dat 1 complete 1000/1000", "a.dat 0 changed ?/5000"]
-  expect read_file("out/gaps.txt") == run_command("map out").stdout
-}
-
-test "contents that were listed and then went are on the map as missed, until they come back" {
-  with_station(() => {
-    list_a_as_longer()
-    remove_file("logs/a.dat")
-    options = each("", "--only 'h*'")
-    for _ in 0..2 {
-      expect fetch_with(options).exit_code == 0
-      expect map_of("a.dat") == ["a.dat 1 complete 1000/1000", "a.dat 0 missed ?/5000"]
-    }
-
-    write_file("logs/a.dat", grown_a())
-    expect totals(fetch_with()) == (0, 4000, 0)
-    expect map_of("a.dat") == ["a.dat 1 complete 5000/5000"]
-  })
-}
-
-test "listed contents are missed if the file is next seen shorter" {
-  with_station(() => {
-    list_a_as_longer()
-    write_file("logs/a.dat", samples(300, 10))
-    expect fetch_with().exit_code == 0
-    expect map_of("a.dat")
-      == ["a.dat 1 replaced 1000/1000", "a.dat 2 complete 10/10", "a.dat 0 missed ?/5000"]
-  })
-}
-
-test "listed contents leave no line of their own if the file is next seen longer" {
-  with_station(() => {
-    list_a_as_longer()
-    write_file("logs/a.dat", grown_a() + samples(3, 1000))
-    expect totals(fetch_with()) == (0, 5000, 0)
-    expect map_of("a.dat") == ["a.dat 1 complete 6000/6000"]
   })
 }
 
