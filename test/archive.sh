@@ -1,9 +1,8 @@
 #!/bin/sh
 # Fetches a month of files, of which the archive lacks the last two days.
 set -eu
+. "$(dirname "$0")/common.sh"
 
-fail() { echo "$1"; tail log; exit 1; }
-saves() { awk '$2 == "call" { sum += $5 } END { print sum }' log; }
 snapshot() { find archive -printf '%p %s %T@ %C@\n' | sort; }
 
 mkdir logs

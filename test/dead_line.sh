@@ -1,8 +1,7 @@
 #!/bin/sh
 # A station that dies in mid-call, on a line that then gives stray bytes, doesn't hold the call.
 set -eu
-
-fail() { echo "$1"; cat log; exit 1; }
+. "$(dirname "$0")/common.sh"
 
 cat > dialer <<'END'
 "$BIN/station" logs --hang-up-after 2000

@@ -2,8 +2,8 @@
 # With a pipe that's full from the start, any line could hold a call up. However the call ends, it's
 # hung up and the map is written, and the pipe then gets just what a file would have.
 set -eu
+. "$(dirname "$0")/common.sh"
 
-fail() { echo "$streams, $ending: $1"; kill -s KILL "$fetcher"; exit 1; }
 await() {
   for _ in $(seq 200); do "$@" && return; sleep 0.1; done
   fail "it never came true that $*"
@@ -45,6 +45,7 @@ head -c 20000 /dev/urandom > logs/0
 for number in 1 2 3 4 5; do echo $number > logs/$number; done
 mkfifo pipe
 
+trap '[ $? = 0 ] || { echo "with $streams, $ending"; kill -s KILL "$fetcher"; }' EXIT
 for streams in output error both; do
   for ending in finished idle disk_failure signal; do
     : > expected
@@ -61,10 +62,11 @@ for streams in output error both; do
     diff expected found || fail "the output differs"
   done
 done
+trap - EXIT
 
 # Output that can't be written at all ends the run as it does any program.
 rm -rf out
 "$PROGRAM" fetch out -- "$BIN/station" logs > /dev/full 2> log || echo $? > codes
 rm -rf out
 { "$PROGRAM" fetch out -- "$BIN/station" logs --baud 9600 2> log || echo $? >> codes; } | true
-[ "$(echo $(cat codes))" = "101 141" ] && grep -q interrupted log || { cat codes log; exit 1; }
+[ "$(echo $(cat codes))" = "101 141" ] && grep -q interrupted log || fail "$(cat codes)"

@@ -1,9 +1,8 @@
 #!/bin/sh
 # Fetches a day of seismic files ahead of a newer picture, from among 2,000 files that keep growing.
 set -eu
+. "$(dirname "$0")/common.sh"
 
-fail() { echo "$1"; tail log; exit 1; }
-saves() { awk '$2 == "call" { sum += $5 } END { print sum }' log; }
 fetch() { "$PROGRAM" fetch out -v --timeout 60s "$@" -- "$BIN/station" logs > delivered 2> log; }
 others() { awk '($1 == "read" || $1 == "stat") && $2 !~ /\.dat$/' log; }
 

@@ -1,8 +1,8 @@
 #!/bin/sh
 # Runs the built fetcher against the built station, through a real pseudo-terminal.
 set -eu
+. "$(dirname "$0")/common.sh"
 
-fail() { echo "$1"; cat log; exit 1; }
 saved_bytes() { "$PROGRAM" map out | awk '$1 == "quake" { split($4, n, "/"); print n[1] }'; }
 wait_for_more_than() {
   for _ in $(seq 300); do

@@ -1,8 +1,8 @@
 #!/bin/sh
 # Lists a month of hourly files over a slow line, while a status file is rewritten all the time.
 set -eu
+. "$(dirname "$0")/common.sh"
 
-fail() { echo "$1"; tail log; exit 1; }
 listings() { grep -c '^ls [0-9]*: ok$' log; }
 
 mkdir logs

@@ -1,8 +1,8 @@
 #!/bin/sh
 # Output that nobody reads doesn't keep a call up, and none of it is lost.
 set -eu
+. "$(dirname "$0")/common.sh"
 
-fail() { echo "$stream: $1"; kill -s KILL "$fetcher"; exit 1; }
 fetch() { exec "$PROGRAM" fetch out --max-idle-time 2s --max-calls 1 "$@" -- sh dialer; }
 
 echo 'trap : HUP; exec 2> /dev/null; "$BIN/station" logs; : > hung_up' > dialer
@@ -10,6 +10,7 @@ mkdir logs
 for number in $(seq 3000); do printf %05d "$number" > "logs/h$number.dat"; done
 mkfifo pipe
 
+trap '[ $? = 0 ] || { echo "with $stream"; kill -s KILL "$fetcher"; }' EXIT
 for stream in output error; do
   rm -rf out hung_up
   case $stream in
