@@ -1,6 +1,5 @@
 import system { FakeDisk }
-import ./ask { Ask }
-import ./samples { piece_of, save_piece, status_of }
+import ./samples { save_forged_piece, save_piece, status_of }
 
 with Fs, Disk, FileInfo, FileControl = FakeDisk.new()
 
@@ -45,9 +44,7 @@ test "whatever had the name before is moved, and not overwritten" {
 test "wrong bytes under a right checksum are caught by the file's digest" {
   var log = Journal.open("out")
   log.note_seen([status_of("a", "abcd")])
-  forged = protocol.Piece { ..piece_of("a", "abcX", 0, 4), version: Version.of("abcd") }
-  asked = Ask { name: "a", version: forged.version, span: Span { start: 0, end: 4 } }
-  log.keep(asked.check(forged) else panic("the piece passes on its own"))
+  save_forged_piece(edit log, "a", "abcX", 0, 4)
   expect deliver("out", log, "a") is :failed_check and not io.exists("out/files/a")
 }
 

@@ -1,7 +1,5 @@
 import system { FakeDisk }
-import ./ask { Ask }
-import ./gaps { Span }
-import ./samples { piece_of, save_piece, status_of }
+import ./samples { save_forged_piece, save_piece, status_of }
 
 with Fs, Disk, FileInfo, FileControl = FakeDisk.new()
 
@@ -84,9 +82,7 @@ test "a stretch that the journal has forgotten isn't taken for part of the next 
 test "a file that fails its check leaves no stretch" {
   var log = Journal.open("out")
   log.note_seen([status_of("a", "abcd")])
-  forged = protocol.Piece { ..piece_of("a", "abcX", 2, 4), version: protocol.Version.of("abcd") }
-  asked = Ask { name: "a", version: forged.version, span: Span { start: 2, end: 4 } }
-  log.keep(asked.check(forged) else panic("the piece passes on its own"))
+  save_forged_piece(edit log, "a", "abcX", 2, 4)
   update("out", edit log)
   expect io.list_names("out/partial/a") == ["gen1.2-4"]
 

@@ -16,9 +16,19 @@ pub fn piece_of(name: Name, contents: Str, start: Size, end: Size) -> Piece {
   Piece { name, version: Version.of(contents), offset: start, bytes, checksum }
 }
 
-// Saves a range of a file, as a fetch would.
-pub fn save_piece(edit log: Journal, name: Name, contents: Str, start: Size, end: Size) {
-  asked = Ask { name, version: Version.of(contents), span: Span { start, end } }
-  piece = piece_of(name, contents, start, end)
+// Saves a piece as a fetch would, if it had asked for just that one.
+fn save(edit log: Journal, piece: Piece) {
+  span = Span { start: piece.offset, end: piece.offset + piece.bytes.size }
+  asked = Ask { name: piece.name, version: piece.version, span }
   log.keep(asked.check(piece) else panic("the piece is the one that was asked for"))
+}
+
+pub fn save_piece(edit log: Journal, name: Name, contents: Str, start: Size, end: Size) {
+  save(edit log, piece_of(name, contents, start, end))
+}
+
+// Saves wrong bytes under a right checksum, so that only the file's digest can catch them.
+pub fn save_forged_piece(edit log: Journal, name: Name, forged: Str, start: Size, end: Size) {
+  version = log.catalog.files[name].current.version
+  save(edit log, Piece { ..piece_of(name, forged, start, end), version })
 }
