@@ -1,11 +1,13 @@
 // The program as a whole. The tests of each subject are in a file of their own, in end_to_end/.
+import file_details
 import tasks
 import unix
 import server/scenarios {
-  CommandResult, read_file, read_file_bytes, run_command, start_command, wait, write_file,
+  CommandResult, main_host, read_file, read_file_bytes, run_command, start_command, wait,
+  write_file,
 }
-import ./end_to_end/harness { fetch_with, samples, with_station }
-import ./end_to_end/run_log { reads }
+import ./end_to_end/harness { fetch_with, map_header, samples, with_station }
+import ./end_to_end/run_log { reads, totals }
 
 with scenarios
 
@@ -29,6 +31,19 @@ test "every file is delivered, the newest first and from its end" {
 
     again = fetch_with("-v")
     expect again.exit_code == 0 and again.stdout == "" and reads(again).is_empty()
+  })
+}
+
+test "the station's links and subfolders aren't seen" {
+  with_station(() => {
+    write_file("logs/a", "tremor")
+    write_file("logs/folder/b", "tilt")
+    main_host().run_function(() => file_details.make_symlink("a", "logs/link") catch _ {
+      panic("the disk has links")
+    })
+
+    expect totals(fetch_with()) == (0, 6, 0)
+    expect read_file("out/gaps.txt") == map_header + "a 1 complete 6/6\n"
   })
 }
 

@@ -109,6 +109,17 @@ test "listed contents are missed if the file is next seen shorter" {
   })
 }
 
+test "listed contents stay missed if they only turn up under another name" {
+  with_station(() => {
+    list_a_as_longer()
+    remove_file("logs/a.dat")
+    write_file("logs/b.dat", grown_a())
+    expect totals(fetch_with()) == (0, 5000, 0)
+    expect run_command("map out").stdout.lines()[1..4]
+      == ["a.dat 1 complete 1000/1000", "a.dat 0 missed ?/5000", "b.dat 1 complete 5000/5000"]
+  })
+}
+
 test "listed contents leave no line of their own if the file is next seen longer" {
   with_station(() => {
     list_a_as_longer()

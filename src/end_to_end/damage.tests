@@ -1,9 +1,11 @@
-// A damaged journal or bookmark, kills, power cuts and a failing disk.
+// A damaged journal, bookmark or delivered file, kills, power cuts and a failing disk.
 import server/scenarios {
   power_loss, read_file, read_file_bytes, remove_file, run_command, wait, write_file,
 }
-import ./harness { fetch_part_of_a, fetch_with, is_delivered, output_folder, samples, with_station }
-import ./run_log { bytes_asked }
+import ./harness {
+  fetch_part_of_a, fetch_with, file_names, is_delivered, output_folder, samples, with_station,
+}
+import ./run_log { bytes_asked, totals }
 
 with scenarios
 
@@ -80,6 +82,21 @@ test "whichever record is damaged, a replaced file's stretches stay and the new 
   })
 }
 
+test "a journal from a newer version is refused before the dial, and is left as it is" {
+  with_station(() => {
+    write_file("logs/a", "tremor")
+    expect fetch_with().exit_code == 0
+    records = (read_file("out/fieldfetch.journal") else panic("there's a journal"))
+      + `1279b16f {"moved":"a"}`
+      + "\n"
+    write_file("out/fieldfetch.journal", records)
+
+    expect run_command("map out").exit_code == 3 and fetch_with().exit_code == 3
+    expect Exec.calls.size == 1  // the first run's
+    expect read_file("out/fieldfetch.journal") == records
+  })
+}
+
 test "a folder whose bookmark is missing or damaged still resumes" {
   with_station(() => {
     write_file("logs/a", samples(1, 5000))
@@ -92,6 +109,24 @@ test "a folder whose bookmark is missing or damaged still resumes" {
     expect run.exit_code == 0 and is_delivered("a")
     expect bytes_asked(run) == offset
     expect run.stderr.contains("the bookmark is damaged") == is_damaged
+  })
+}
+
+test "delivered files that are removed, cut or edited come back, and only the edited one is kept" {
+  with_station(() => {
+    for at, name in file_names { write_file("logs/{name}", samples(at, 100)) }
+    expect fetch_with().exit_code == 0
+    var edited = samples(2, 100)
+    edited[0] ^= 1
+    remove_file("out/files/a")
+    write_file("out/files/b", samples(1, 100)[..40])
+    write_file("out/files/c", edited)
+
+    run = fetch_with()
+    expect totals(run) == (0, 0, 0) and file_names.all(name => is_delivered(name))
+    expect run.stdout == file_names.map(name => "delivered {name} (100 bytes)\n").join("")
+    expect output_folder().keys().filter(path => path.starts_with("earlier/")) == ["earlier/c/1"]
+    expect read_file_bytes("out/earlier/c/1") == edited
   })
 }
 

@@ -1,11 +1,12 @@
 // Logging in at the console.
 import io
 import tasks
-import server/scenarios { read_file, run_command, write_file }
+import server/scenarios { CommandResult, read_file, run_command, write_file }
 import /share/frame
 import ../main as fieldfetch
 import ../station/shell { Account, Shell }
-import ./harness { with_station }
+import ./harness { fetch_with, map_header, with_station }
+import ./run_log { totals }
 
 with scenarios
 
@@ -17,6 +18,21 @@ test "the password comes from the environment, and is never printed" {
 
     accepted = run_command("STATION_PASSWORD=lava fetch out -v -- station logs --password lava")
     expect accepted.exit_code == 0 and not accepted.stderr.contains("lava")
+  })
+}
+
+test "a wrong user is refused until the run gives up, and --user gives the right one" {
+  with_station(() => {
+    write_file("logs/a", "tremor")
+    expect fetch_with("--max-idle-calls 2", "--user ops") == CommandResult {
+      exit_code: 1,
+      stderr: "fieldfetch: call 1 saved 0 bytes, and the login was refused\n"
+        + "fieldfetch: call 2 saved 0 bytes, and the login was refused\n"
+        + "fieldfetch: giving up, since the calls are getting nowhere\n",
+    }
+
+    expect read_file("out/gaps.txt") == map_header
+    expect totals(fetch_with("--user ops", "--user ops")) == (0, 6, 0)
   })
 }
 

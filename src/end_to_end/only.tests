@@ -4,8 +4,8 @@ import server/scenarios {
 }
 import ../main as fieldfetch
 import ./harness {
-  delivered_names, fetch_part_of_a, fetch_with, file_names, have, is_delivered, map_of, one_call,
-  samples, with_station, write_numbered_files,
+  delivered_names, fetch_part_of_a, fetch_with, file_names, have, is_delivered, map_header, map_of,
+  one_call, samples, with_station, write_numbered_files,
 }
 import ./run_log { answered, asks_about, reads, saves, totals }
 
@@ -40,6 +40,15 @@ test "a file is chosen if any pattern matches its whole name, as the station has
 
     expect totals(fetch_with("--only 'a*.dat' --only 'tilt log' --only 'w?nd'")) == (0, 400, 0)
     expect delivered_names() == ["a.b.dat", "a.dat", "tilt log", "w?nd"]
+  })
+}
+
+test "a pattern that starts with a dash can follow an equals sign" {
+  with_station(() => {
+    for at, name in ["-x1", "x1"] { write_file("logs/{name}", samples(at, 100)) }
+    expect totals(fetch_with("--only=-x*")) == (0, 100, 0)
+    expect read_file("out/gaps.txt")
+      == map_header + "-x1 1 complete 100/100\nx1 1 partial 0/100 0-100\n"
   })
 }
 

@@ -87,6 +87,12 @@ data Cue { request: Request, earlier: List<Request> }
 
 fn Cue.is_listing(self) -> Bool { @request is :list(_, _) }
 
+// The number of the listing whose first page is about to be sent, if one is.
+fn Cue.before_first_page(self) -> Int? {
+  if @request is not :list(_, none) { return none }
+  @earlier.count(request => request is :list(_, none)) + 1
+}
+
 // The number of the listing whose first page has just been sent, if one has.
 fn Cue.after_first_page(self) -> Int? {
   if @earlier.last() is not some(:list(_, none)) { return none }
@@ -228,5 +234,34 @@ test "a status file that goes calls for another listing" {
     fetch_before_changes([("status.txt", 50)])
     run = fetch_with("-v --only '*.dat'")
     expect totals(run) == (0, 50, 0) and listings(run) == 3 and is_delivered("a.dat")
+  })
+}
+
+fn add_file_beside_status(cue: Cue) {
+  if cue.before_first_page() is some(number) {
+    rewrite("status.txt")
+    rewrite("n{number}.dat", 10)
+  }
+}
+
+test "a status file gives exit 1 if every listing also shows a new name" {
+  with_busy_station(add_file_beside_status, () => {
+    fetch_before_changes([("status.txt", 50)])
+    run = fetch_with("-v --only '*.dat'")
+    expect totals(run) == (1, 50, 0) and listings(run) == 5
+    expect run.stderr.lines().last()
+      == "fieldfetch: files keep going or being replaced, so some may not have been listed"
+  })
+}
+
+fn rewrite_two_in_turn(cue: Cue) {
+  if cue.before_first_page() is some(number) { rewrite("status{number % 2}.txt") }
+}
+
+test "two status files that take turns give exit 1, though neither is chosen" {
+  with_busy_station(rewrite_two_in_turn, () => {
+    fetch_before_changes([("status0.txt", 50), ("status1.txt", 50)])
+    run = fetch_with("-v --only '*.dat'")
+    expect totals(run) == (1, 0, 0) and listings(run) == 5
   })
 }
