@@ -9,8 +9,82 @@ import ./station/folder { Folder }
 
 with Fs, Disk, FileInfo, FileControl = FakeDisk.new()
 
+data Exchange { step: Step, reply: Reply }
+
+fn change_nothing(_number: Int, _step: Step) {}
+
+// Takes the fetcher's steps to the station's folder as `calls.converse` does, but with no line
+// between them. `change` gets the number of each command and its step, just before it's sent.
+fn Fetcher.converse(
+  edit self,
+  max_replies: Int,
+  change: fn(Int, Step) fails io.Error = change_nothing,
+) -> List<Exchange> {
+  var exchanges = List<Exchange>()
+  while exchanges.size < max_replies and @next_step() is some(step) {
+    if step.turn() is some(name) and @reuse_some(name) { continue }
+    change(exchanges.size, step)
+
+    // No time passes here, so a station that remembered a file could miss a change to it.
+    var station = Folder.new("logs")
+    reply = station.answer(step.request())
+    expect @take_reply(step, reply, size_of(reply))
+    exchanges.push(Exchange { step, reply })
+  }
+
+  exchanges
+}
+
+// A reply's size decides how fast pieces grow, and how much data is due before the next listing.
+// This is its size on the line, apart from its frame and the command's echo.
+fn size_of(reply: Reply) -> Size { reply.lines().sum(line => line.size) }
+
+// Makes a call that's cut after `max_replies`.
+fn Fetcher.call_station(
+  edit self,
+  max_replies: Int,
+  change: fn(Int, Step) fails io.Error = change_nothing,
+) -> List<Exchange> {
+  @begin_call()
+  @converse(max_replies, change)
+}
+
+// Makes a call in which logs/a is given its contents before each command. Returns the commands.
+fn Fetcher.call_changing_station(
+  edit self,
+  max_replies: Int,
+  contents: fn(Int) -> Text,
+) -> List<Text> {
+  exchanges = @call_station(max_replies, (number, _) => Fs.write_file("logs/a", contents(number)))
+  exchanges.map(sent => sent.step.request().text())
+}
+
+// Makes calls until the run ends. `change` gets the numbers of the call and of the command within
+// the run, and its step.
+fn Fetcher.run_to_end(edit self, replies: Int, change: fn(Int, Int, Step) fails io.Error) {
+  var calls = 0, commands = 0
+  while calls == 0 or @next_step() is not none {
+    exchanges = @call_station(replies, (number, step) => change(calls, commands + number, step))
+    commands += exchanges.size
+    expect commands < 1000
+    calls += 1
+  }
+}
+
+// Makes calls until the run ends, and counts its listings. `change` gets the number of the one
+// that's under way, and each step just before it's sent.
+fn Fetcher.count_listings(edit self, replies: Int, change: fn(Int, Step) fails io.Error) -> Int {
+  var listings = 0
+  @run_to_end(replies, (_, _, step) => {
+    if step is :list(:list(_, none)) { listings += 1 }
+    change(listings, step)
+  })
+
+  listings
+}
+
 fn Fetcher.answer(edit self, reply: Reply) -> Bool {
-  @take_reply(@next_step() else panic("there's something to ask"), reply, 0)
+  @take_reply(@next_step() else panic("there's something to ask"), reply, size_of(reply))
 }
 
 fn page_with(contents: Str) -> Reply {
@@ -45,19 +119,14 @@ type Change = grow | replace | remove | deny
 // A call that's cut off after some replies, and what then happens to one file.
 data CutCall { replies: ReplyCount, file: FileNumber, change: Change }
 
-// Returns whether the call began a listing that it didn't finish. The stats of files that won't be
-// read are part of one.
-fn Fetcher.call_station(edit self, max_replies: Int) -> Bool {
-  var station = Folder.new("logs"), has_begun = false, has_more = false
-  @begin_call()
-  for _ in 0..max_replies {
-    step = @next_step() else break
-    reply = station.answer(step.request())
-    if reply is :page(page) {
+// Whether the call that has just had these exchanges began a listing that it didn't finish. The
+// stats of files that won't be read are part of one.
+fn Fetcher.has_cut_a_listing(self, exchanges: [Exchange]) -> Bool {
+  var has_begun = false, has_more = false
+  for sent in exchanges {
+    if sent.reply is :page(page) {
       (has_begun, has_more) = (has_begun or page.after is none, page.has_more)
     }
-
-    expect @take_reply(step, reply, reply.lines().sum(line => line.size))
   }
 
   has_begun and (has_more or @changed.any(name => @set_aside.has(name) or not @chosen.has(name)))
@@ -67,7 +136,8 @@ fn check_cut_calls(calls: [CutCall]) {
   for number in 0..file_count { Fs.write_file("logs/{number}", "") }
   var work = Fetcher.open("out"), cut_listings = 0
   for round, call in calls {
-    if work.call_station(call.replies) { cut_listings += 1 }
+    exchanges = work.call_station(call.replies)
+    if work.has_cut_a_listing(exchanges) { cut_listings += 1 }
     path = "logs/{call.file}"
     Fs.denied = []
     match call.change {
@@ -150,7 +220,7 @@ test "the map has every file that's been listed, whether or not the station coul
   visits: [Visit; 4],
 ) {
   io.make_folders("logs")
-  var work = Fetcher.open("out"), station = Folder.new("logs")
+  var work = Fetcher.open("out")
   var has_been_read = Set<Text>(), never_read = Set<Text>()
   for visit in visits {
     Fs.denied = []
@@ -164,12 +234,8 @@ test "the map has every file that's been listed, whether or not the station coul
       if presence is :denied { Fs.denied.push("logs/{number}") }
     }
 
-    work.begin_call()
-    for _ in 0..visit.replies {
-      step = work.next_step() else break
-      reply = station.answer(step.request())
-      expect work.take_reply(step, reply, 100)
-      :page(page) = reply else continue
+    for sent in work.call_station(visit.replies) {
+      :page(page) = sent.reply else continue
       for number, presence in visit.files {
         name = "{number}"
         if name <= (page.after else "")
@@ -193,26 +259,6 @@ test "the map has every file that's been listed, whether or not the station coul
       work = Fetcher.open("out")
     }
   }
-}
-
-// Works as a call does, and gives logs/a the contents for each command just before it's sent.
-// Returns the commands.
-fn Fetcher.call_changing_station(
-  edit self,
-  max_replies: Int,
-  contents: fn(Int) -> Text,
-) -> List<Text> {
-  var commands = List<Text>()
-  @begin_call()
-  while commands.size < max_replies and @next_step() is some(step) {
-    if step.turn() is some(name) and @reuse_some(name) { continue }
-    Fs.write_file("logs/a", contents(commands.size))
-    var station = Folder.new("logs")
-    expect @take_reply(step, station.answer(step.request()), 0)
-    commands.push(step.request().text())
-  }
-
-  commands
 }
 
 fn open_with_copy(contents: Str) -> Fetcher {
@@ -360,14 +406,12 @@ test "whatever becomes of a file or a run, the map shows as much of it as was ev
     }
 
     if turn.before is not :no_break { work.begin_call() }
-    step = work.next_step() else continue
-    var station = Folder.new("logs")
-    expect work.take_reply(step, station.answer(step.request()), 100)
+    [sent] = work.converse(1) else continue
 
     sizes = gap_map.text(journal.read_catalog("out"))
       .words()
       .filter_map(word => word.cut('/').1?.to_int())
-    if step is :list(_) and turn.shape is some(shape) {
+    if sent.step is :list(_) and turn.shape is some(shape) {
       expect sizes.has(shape.contents.size)
       most_listed = max(most_listed, shape.contents.size)
     }
@@ -390,25 +434,6 @@ test "a change that an older version kept in its bookmark goes on the map, unles
 }
 
 type CallReplies = Int where 1 <= it <= 12
-
-// Makes calls until the run ends. `change` gets the numbers of the call and of the command, and its
-// step, just before that's sent.
-fn Fetcher.run_to_end(edit self, replies: Int, change: fn(Int, Int, Step) fails io.Error) {
-  var calls = 0, commands = 0
-  while calls == 0 or @next_step() is not none {
-    @begin_call()
-    for _ in 0..replies {
-      step = @next_step() else break
-      change(calls, commands, step)
-      var station = Folder.new("logs")
-      expect @take_reply(step, station.answer(step.request()), 100)
-      commands += 1
-      expect commands < 1000
-    }
-
-    calls += 1
-  }
-}
 
 // A name's first letter decides which page of a listing it's on.
 table Initial | letter: Str {
@@ -660,18 +685,6 @@ fn fetch_with_status_file() {
   Fs.write_file("logs/z", "round -")
   var work = Fetcher.open("out")
   _ = work.call_station(100)
-}
-
-// Makes calls until the run ends, and counts its listings. `change` gets the number of the one
-// that's under way, and each step just before it's sent.
-fn Fetcher.count_listings(edit self, replies: Int, change: fn(Int, Step) fails io.Error) -> Int {
-  var listings = 0
-  @run_to_end(replies, (_, _, step) => {
-    if step is :list(:list(_, none)) { listings += 1 }
-    change(listings, step)
-  })
-
-  listings
 }
 
 test "the rest of an earlier run's listing doesn't make a file count as rewritten in place" {
