@@ -6,22 +6,27 @@ import /share/protocol { Entry, Name, Version }
 import ./listing { Place }
 import ./sizer { Sizer }
 
-// `generations` counts those that the journal had. `listed` comes only from older versions, which
-// kept a page's changes here, each with the version that the journal had. The others are as in
-// `Fetcher`.
+// `generations` counts those that the journal had. `legacy_changes` comes only from older versions,
+// which kept a page's changes here, each with the version that the journal had. The others are as
+// in `Fetcher`.
 pub data Bookmark {
   sizer: Sizer,
   listing: Place,
   listing_debt: Size = 0,
-  changed: List<Name> = [],
+  stats_due: List<Name> = [],
   restarts: List<(Name, Int)> = [],
   outgrown: List<(Name, Int)> = [],
   is_listing_open: Bool = false,
   generations: Size? = none,
-  listed: List<(Version, Entry)> = [],
+  legacy_changes: List<(Version, Entry)> = [],
 }
 
-Bookmark is Json { is_saved = true }
+// Bookmarks that are already on disk have these two fields under their old names.
+Bookmark is Json {
+  is_saved = true
+  stats_due as "changed"
+  legacy_changes as "listed"
+}
 
 fn bookmark_path(folder: Path) -> Path { "{folder}/fieldfetch.bookmark" }
 

@@ -77,23 +77,23 @@ fn converse(edit work: Fetcher, edit console: Session, plan: Plan) {
     }
 
     (heard, heard_at) = (console.bytes_heard - heard_before, Clock.monotonic())
-    is_answer = tasks.uncanceled(forever, () => work.take_reply(step, reply, heard))
-    if is_answer {
+    is_good = tasks.uncanceled(forever, () => work.take_reply(step, reply, heard))
+    if is_good {
       console.note_good_reply(heard_at)
       bytes_answered += heard
     }
 
-    if plan.is_verbose { log_exchange(step.request(), reply, is_answer) }
-    errors = if is_answer { 0 } else { errors + 1 }
+    if plan.is_verbose { log_exchange(step.request(), reply, is_good) }
+    errors = if is_good { 0 } else { errors + 1 }
     if errors == max_errors_in_a_row { fail CallEnd.too_many_errors }
   }
 }
 
-fn log_exchange(request: protocol.Request, reply: protocol.Reply?, is_answer: Bool) {
+fn log_exchange(request: protocol.Request, reply: protocol.Reply?, is_good: Bool) {
   outcome: Text = match reply {
     none => "damaged or lost"
     some(:error(message)) => "refused: {message}"
-    some(_) => if is_answer { "ok" } else { "not what was asked for" }
+    some(_) => if is_good { "ok" } else { "not what was asked for" }
   }
 
   io.print_error("{request.text()}: {outcome}")
@@ -135,12 +135,12 @@ pub fn run(edit work: Fetcher, command: Command, plan: Plan) {
   loop {
     hash_copies(edit work)
     if tasks.is_canceled() { return }
-    (saved_before, answers_before) = (work.bytes_saved, work.answers)
+    (saved_before, replies_before) = (work.bytes_saved, work.good_replies)
     ending = make_call(edit work, command, plan)
     reuse_the_rest(edit work)
     tasks.uncanceled(forever, () => work.end_call())
     calls += 1
-    idle_calls = if work.answers == answers_before { idle_calls + 1 } else { 0 }
+    idle_calls = if work.good_replies == replies_before { idle_calls + 1 } else { 0 }
     Log.line("fieldfetch: call {calls} saved {work.bytes_saved - saved_before} bytes, and {ending}")
 
     if work.next_step() is none or calls == plan.max_calls or tasks.is_canceled() { return }

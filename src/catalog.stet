@@ -17,19 +17,21 @@ pub type Event =
   | unreadable(Name)    // The station listed the file, and has never been able to read it.
   | ruled_out(Start)    // The station has said that the file doesn't begin that way.
   | next_listing(Size)  // A listing has ended, and its changes have been looked into.
-  | listed(Entry)       // A page showed the file with other contents than its generation has.
+  | changed(Entry)      // A page showed the file with other contents than its generation has.
 
+// A change was at first recorded only for a file that had got longer. Its record keeps that name,
+// so that the journals that have one can still be read.
 pub Event is Json {
   is_saved = true
-  listed as "longer"
+  changed as "longer"
 }
 
 // The generations that a name has had. `earlier` has the replaced ones, oldest first.
 // `needs_time` says that the current one's time was in a record that the disk has damaged.
 // `has_failed` says that it has failed its final check, and is being fetched again.
 // `ruled_out` has the contents that it's known not to begin with.
-// `listed` is what a page last showed of it, until that change has been looked into. `missed` has
-// the listed contents that were lost before then, oldest first.
+// `changed_to` is what a page last showed of it, until that change has been looked into. It gives
+// the map's `changed` line. `missed` has the contents that were lost before then, oldest first.
 pub data History {
   current: Generation,
   earlier: List<Generation> = [],
@@ -37,7 +39,7 @@ pub data History {
   needs_time: Bool = false,
   has_failed: Bool = false,
   ruled_out: Set<Version> = Set(),
-  listed: Entry? = none,
+  changed_to: Entry? = none,
   missed: List<Version> = [],
 }
 
@@ -58,7 +60,7 @@ pub fn Catalog.new() -> Catalog { Catalog { rotations: Rotations.new() } }
 pub fn Event.name(self) -> Name? {
   match self {
     :seen(status) => status.entry.name
-    :listed(entry) => entry.name
+    :changed(entry) => entry.name
     :piece(piece) => piece.name
     :ruled_out(start) => start.name
     :gone(name) | :failed_check(name) | :unreadable(name) => name
@@ -80,7 +82,7 @@ pub spec fn History.shows(self, size: Int) -> Bool {
   @current.version.size >= size
     or (any replaced in @earlier { replaced.version.size >= size })
     or (any version in @missed { version.size >= size })
-    or (@listed is some(entry) and entry.version.size >= size)
+    or (@changed_to is some(entry) and entry.version.size >= size)
 }
 
 // Whether the piece could be right for some file.
@@ -94,7 +96,7 @@ pub spec fn Catalog.has_just_saved(self, piece: Piece, record: Span) -> Bool {
 }
 
 // What the station last showed of the file.
-pub fn History.last_shown(self) -> Version { @listed?.version else @current.version }
+pub fn History.last_shown(self) -> Version { @changed_to?.version else @current.version }
 
 // Whether the file, if it now has this version, can't just have grown since it was last shown.
 pub fn History.is_replaced_by(self, now: Version) -> Bool {
@@ -110,16 +112,23 @@ fn History.start_over(edit self, take next: Generation) {
 
 // The station has shown what the file holds now, or with none that it has gone.
 fn History.note_sighting(edit self, now: Version?) {
-  claim identical(self, History { ..old self, is_gone: now is none, listed: none, missed: @missed })
+  claim identical(self, History {
+    ..old self,
+    is_gone: now is none,
+    changed_to: none,
+    missed: @missed,
+  })
+
   claim every version: Version {
     @missed.has(version)
       == (now != version
         and ((old @missed).has(version)
-          or (old @listed?.version == version and (now?.size else -1) < version.size)))
+          or (old @changed_to?.version == version and (now?.size else -1) < version.size)))
   }
 
   @is_gone = now is none
-  if @listed.take() is some(entry) and not (now is some(seen) and seen.size >= entry.version.size) {
+  if @changed_to.take() is some(entry)
+      and not (now is some(seen) and seen.size >= entry.version.size) {
     @missed.push(entry.version)
   }
 
@@ -154,7 +163,7 @@ fn Catalog.note_rotation(edit self, status: Status) {
   name = status.entry.name
 
   // A change that has had to wait counts in the listing that showed these contents.
-  was_listed = @listed(name)?.version == status.entry.version
+  was_listed = @changed_to(name)?.version == status.entry.version
   listing = if was_listed { @rotations.last_changed[name] } else { @rotations.listing }
   if @files.get(name) is some(history) {
     last = history.current
@@ -182,7 +191,10 @@ pub fn Catalog.apply(edit self, event: Event, record: Span) {
   }
 
   // The map shows as much of a file as is listed, and no later event makes it show less.
-  claim if event is :listed(entry) and @files.get(entry.name) is some(now) { now.listed == entry }
+  claim if event is :changed(entry) and @files.get(entry.name) is some(now) {
+    now.changed_to == entry
+  }
+
   claim every name, before in old @files {
     every size: Int {
       if before.shows(size) { @files.get(name) is some(now) and now.shows(size) }
@@ -190,7 +202,7 @@ pub fn Catalog.apply(edit self, event: Event, record: Span) {
   }
 
   if event is :next_listing(number) { @rotations.move_to(number) }
-  if event is :listed(entry) { @rotations.note_changed(entry.name) }
+  if event is :changed(entry) { @rotations.note_changed(entry.name) }
   if event is :seen(status) { @note_rotation(status) }
   subject = event.name() else return
   edit history = @files.get(subject) else {
@@ -210,9 +222,9 @@ pub fn Catalog.apply(edit self, event: Event, record: Span) {
   match event {
     :seen(status) => history.see(status)
     :gone(_) => history.note_sighting(none)
-    :listed(entry) => {
+    :changed(entry) => {
       history.note_sighting(entry.version)
-      history.listed = entry
+      history.changed_to = entry
     }
     :piece(piece) => _ = history.current.keep(piece, record)
     :failed_check(_) => {
@@ -245,7 +257,7 @@ pub fn Catalog.has_failed(self, name: Name) -> Bool {
   @files.get(name) is some(history) and history.has_failed
 }
 
-pub fn Catalog.listed(self, name: Name) -> read Entry? { (try @files.get(name)).listed }
+pub fn Catalog.changed_to(self, name: Name) -> read Entry? { (try @files.get(name)).changed_to }
 
 // After a failed check, there's no telling whether the wrong bytes were reused ones.
 pub fn Catalog.can_reuse(self, name: Name) -> Bool {

@@ -40,7 +40,7 @@ test "a replacement that's looked into late is a guess for the listing that show
     half_fetched() + [
       :next_listing(1),
       :seen(status_of("b", "abcde")),
-      :listed(status_of("a", "uvwxyz").entry),
+      :changed(status_of("a", "uvwxyz").entry),
       :next_listing(2),
       :seen(status_of("a", "uvwxyz", 4)),
     ]

@@ -26,9 +26,9 @@ pub type Step =
   | question(name: Name, size: Size)
   | read(Ask)
 
-// `changed` has the files whose changes wait for a stat. `restarts` counts the times that each has
-// had to start over since it was last delivered, and `own_restarts` those in this run. `set_aside`
-// has the files that this run has given up on.
+// `stats_due` has the files whose change waits for a stat. `restarts` counts the times that each
+// has had to start over since it was last delivered, and `own_restarts` those in this run.
+// `set_aside` has the files that this run has given up on.
 // `listing_debt` is the bytes of the last listing that no saved data has made up for yet.
 // `is_listing_open` holds from a listing's first page until its changes have been looked into.
 // `has_unreadable` says that the station has failed to read a chosen file in this listing.
@@ -46,14 +46,14 @@ pub unique type Fetcher {
   is_listing_due: Bool = false,
   is_listing_open: Bool = false,
   has_unreadable: Bool = false,
-  changed: Set<Name> = Set(),
+  stats_due: Set<Name> = Set(),
   restarts: Map<Name, Int> = Map(),
   own_restarts: Map<Name, Int> = Map(),
   set_aside: Set<Name> = Set(),
   held_answer: Status? = none,
   outgrown: Map<Name, Int> = Map(),
   pub readonly bytes_saved: Size = 0,
-  pub readonly answers: Size = 0,
+  pub readonly good_replies: Size = 0,
 }
 
 // Carries on where the last run's last call left off.
@@ -77,12 +77,13 @@ pub fn Fetcher.open(
   }
 
   // A run that was killed since may have dealt with these.
-  for (known, entry) in last.listed {
-    if log.catalog.files.get(entry.name)?.current.version == known { log.note_listed([entry]) }
+  for (known, entry) in last.legacy_changes {
+    if log.catalog.files.get(entry.name)?.current.version == known { log.note_changed([entry]) }
   }
 
   // The journal may have lost a file's records since.
-  changed = Set.of(last.changed.filter(name => log.catalog.files.has(name) and chosen.has(name)))
+  stats_due =
+    Set.of(last.stats_due.filter(name => log.catalog.files.has(name) and chosen.has(name)))
 
   var fetcher = Fetcher {
     folder,
@@ -94,7 +95,7 @@ pub fn Fetcher.open(
     reuse: Reuse.new(copies),
     listing_debt: last.listing_debt,
     is_listing_open: last.is_listing_open,
-    changed,
+    stats_due,
     restarts: Map.of_pairs(last.restarts),
     outgrown: Map.of_pairs(last.outgrown),
   }
@@ -103,7 +104,7 @@ pub fn Fetcher.open(
   output.update(folder, edit fetcher.log)  // The last run may have ended before it could.
 
   for name in fetcher.log.catalog.files.keys().sorted() {
-    if copy fetcher.log.catalog.listed(name) is some(entry) { fetcher.follow_listed(entry) }
+    if copy fetcher.log.catalog.changed_to(name) is some(entry) { fetcher.follow_listed(entry) }
   }
 
   fetcher.end_listing_if_settled()
@@ -113,7 +114,7 @@ pub fn Fetcher.open(
 // Whether the run can't end on an earlier run's listing.
 spec fn Fetcher.is_sure_to_list(self) -> Bool {
   has_step = not @listing.place.is_finished
-    or not @changed.is_empty()
+    or not @stats_due.is_empty()
     or not ask.is_nothing_left(@log.catalog, @chosen, @set_aside)
   not @listing.is_inherited or (@is_listing_due and has_step)
 }
@@ -133,7 +134,7 @@ pub fn Fetcher.end_call(edit self) {
     sizer: @sizer,
     listing: @listing.place,
     listing_debt: @listing_debt,
-    changed: @changed.keys(),
+    stats_due: @stats_due.keys(),
     restarts: @to_carry_over(@restarts),
     outgrown: @to_carry_over(@outgrown),
     is_listing_open: @is_listing_open,
@@ -153,7 +154,7 @@ pub fn Fetcher.begin_call(edit self) {
   claim @is_sure_to_list()
   claim if old @listing.is_inherited and not @listing.is_inherited { @listing.place == Place {} }
 
-  @is_listing_due = @listing.begin_call(@changed.any(name => @is_only_listed(name)))
+  @is_listing_due = @listing.begin_call(@stats_due.any(name => @is_only_listed(name)))
   @list_again_if_due()
 }
 
@@ -190,8 +191,8 @@ pub fn Fetcher.hash_next(edit self, name: Name) -> Bool { @reuse.hash_next(@log.
 
 // A copy of a file that has changed may be a stale one, so the change is looked into first.
 pub fn Fetcher.may_reuse(self, name: Name) -> Bool {
-  not @changed.has(name)
-    and @log.catalog.listed(name) is none
+  not @stats_due.has(name)
+    and @log.catalog.changed_to(name) is none
     and @reuse.has_work_for(@log.catalog, name)
 }
 
@@ -232,7 +233,7 @@ pub fn Fetcher.has_everything(self) -> Bool {
     every name, history in @log.catalog.files {
       not @chosen.has(name)
         or history.is_gone
-        or (history.current.is_complete() and history.listed is none)
+        or (history.current.is_complete() and history.changed_to is none)
     }
   }
 
@@ -244,7 +245,7 @@ pub fn Fetcher.has_everything(self) -> Bool {
     and @log.catalog.files.all(
       (name, history) => not @chosen.has(name)
         or history.is_gone
-        or (history.current.is_complete() and history.listed is none)
+        or (history.current.is_complete() and history.changed_to is none)
     )
 }
 
@@ -302,7 +303,7 @@ fn Fetcher.question(self, name: Name) -> Size? {
 pub fn Fetcher.next_step(self) -> Step? {
   // Nothing is read until the files have been listed, and each change has been looked into.
   claim (result is some(:list(_) | :stat(_, _)))
-    == (not @listing.place.is_finished or not @changed.is_empty())
+    == (not @listing.place.is_finished or not @stats_due.is_empty())
   claim if result is some(step) and step.request() is :read(_, _, _, _) {
     step is :read(asked) and asked.is_newest(@log.catalog, @chosen, @skipped())
   }
@@ -322,7 +323,7 @@ pub fn Fetcher.next_step(self) -> Step? {
   claim if result is none { ask.is_nothing_left(@log.catalog, @chosen, @set_aside) }
 
   if not @listing.place.is_finished { return :list(@listing.request(@sizer.page_files())) }
-  for name in @changed {
+  for name in @stats_due {
     return :stat(name, @log.catalog.files[name].current.version.size)
   }
 
@@ -361,20 +362,20 @@ pub fn Fetcher.take_reply(edit self, step: Step, reply: Reply?, bytes_heard: Siz
   // An outdated listing, too, gives way only to one from the start.
   claim if old @listing.is_outdated and not @listing.is_outdated { @listing.place == Place {} }
 
-  is_answer = reply is some(intact) and match step {
+  is_good = reply is some(intact) and match step {
     :list(_) => @take_page(intact)
     :stat(name, base) => @take_status(name, base, intact)
     :question(name, size) => @take_answer(name, size, intact)
     :read(asked) => @take_piece(asked, intact)
   }
 
-  if not is_answer {
+  if not is_good {
     @sizer.note_failure()
     return false
   }
 
   @sizer.note_success(bytes_heard)
-  @answers += 1
+  @good_replies += 1
   if step is :list(_) { @is_listing_open = true }
   if step is :list(_) or (step is :stat(name, _) and @is_only_listed(name)) {
     @listing_debt += bytes_heard
@@ -389,7 +390,7 @@ pub fn Fetcher.take_reply(edit self, step: Step, reply: Reply?, bytes_heard: Siz
 pub fn Fetcher.note_cut(edit self, bytes_answered: Size) { @sizer.note_cut(bytes_answered) }
 
 fn Fetcher.end_listing_if_settled(edit self) {
-  if @is_listing_open and @listing.place.is_finished and @changed.is_empty() {
+  if @is_listing_open and @listing.place.is_finished and @stats_due.is_empty() {
     @log.end_listing()
     @is_listing_open = false
   }
@@ -415,14 +416,14 @@ fn Fetcher.take_page(edit self, reply: Reply) -> Bool {
     }
 
     if @log.catalog.files.get(entry.name) is some(known) and known.last_shown() != entry.version {
-      @listing.note_changed(entry.name)
+      @listing.note_new_contents(entry.name)
       if known.is_replaced_by(entry.version) { @note_replaced(entry.name, :before_page) }
     }
 
     // A page can't tell a file that has grown from one that's been replaced, so that takes a stat.
     match @log.catalog.files.get(entry.name) {
       some(known) if known.current.version != entry.version => differing.push(entry)
-      some(known) if not known.is_gone and not known.needs_time and known.listed is none =>
+      some(known) if not known.is_gone and not known.needs_time and known.changed_to is none =>
         _ = @outgrown.swap_remove(entry.name)
       else => seen.push(Status { entry, prefix: entry.version })
     }
@@ -434,12 +435,12 @@ fn Fetcher.take_page(edit self, reply: Reply) -> Bool {
   // A file that has gone or changed gets what was due to it, whether or not its turn had come.
   for name in vanished + differing.map(entry => entry.name) { @take_from_map(name) }
   @log.note_gone(vanished)
-  @log.note_listed(differing)
+  @log.note_changed(differing)
   @log.note_unreadable(unreadable)
   @log.note_seen(seen)
   for status in seen { @finish(status.entry.name) }  // An empty file is complete already.
   for file in page.files {
-    if @log.catalog.listed(file.name()) is none { @take_from_map(file.name()) }
+    if @log.catalog.changed_to(file.name()) is none { @take_from_map(file.name()) }
   }
 
   for entry in differing { @follow_listed(entry) }
@@ -450,10 +451,10 @@ fn Fetcher.take_page(edit self, reply: Reply) -> Bool {
 fn Fetcher.follow_listed(edit self, entry: Entry) {
   known = @log.catalog.files[entry.name].current.version
   if @chosen.has(entry.name) or entry.version.size > known.size {
-    @changed.add(entry.name)
+    @stats_due.add(entry.name)
   } else {
     @follow_change(Status { entry, prefix: entry.version })
-    @changed.swap_remove(entry.name)
+    @stats_due.swap_remove(entry.name)
   }
 }
 
@@ -481,7 +482,7 @@ fn Fetcher.take_status(edit self, name: Name, base: Size, reply: Reply) -> Bool 
     else => return false
   }
 
-  @changed.swap_remove(name)
+  @stats_due.swap_remove(name)
   true
 }
 
@@ -559,7 +560,7 @@ fn Fetcher.take_answer(edit self, name: Name, size: Size, reply: Reply) -> Bool 
         @note_replaced(name, :any_time)
       }
 
-      @changed.add(name)
+      @stats_due.add(name)
       @held_answer = answer
       @outgrown.increment(name)
     }
@@ -595,7 +596,7 @@ fn Fetcher.take_piece(edit self, asked: Ask, reply: Reply) -> Bool {
 
 // A reply has shown that the file has gone or been replaced since it was listed.
 fn Fetcher.note_loss(edit self, name: Name, reply: Reply) {
-  @changed.add(name)
+  @stats_due.add(name)
   if reply is :missing(_) { @listing.outdate() } else { @note_replaced(name, :any_time) }
 }
 

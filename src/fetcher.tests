@@ -129,7 +129,7 @@ fn Fetcher.has_cut_a_listing(self, exchanges: [Exchange]) -> Bool {
     }
   }
 
-  has_begun and (has_more or @changed.any(name => @set_aside.has(name) or not @chosen.has(name)))
+  has_begun and (has_more or @stats_due.any(name => @set_aside.has(name) or not @chosen.has(name)))
 }
 
 fn check_cut_calls(calls: [CutCall]) {
@@ -357,7 +357,7 @@ test "a confirmed guess isn't asked about again when the old contents come back"
   expect work.has_everything()
 }
 
-test "a bookmark's change to a file that isn't chosen is dropped if a killed run has got past it" {
+test "a change that a killed run has looked into stays settled, if its file isn't chosen next" {
   Fs.write_file("logs/a", "tre")
   var work = Fetcher.open("out")
   _ = work.call_station(100)
@@ -426,8 +426,8 @@ test "a change that an older version kept in its bookmark goes on the map, unles
   _ = work.call_station(100)
   _ = take work
   known = each("tre", "t")
-  listed = [(protocol.Version.of(known), status_of("a", "tremor").entry)]
-  Bookmark { sizer: Sizer.new(), listing: Place {}, listed }.save("out")
+  legacy_changes = [(protocol.Version.of(known), status_of("a", "tremor").entry)]
+  Bookmark { sizer: Sizer.new(), listing: Place {}, legacy_changes }.save("out")
 
   _ = Fetcher.open("out")
   expect io.read_text("out/gaps.txt").contains("a 0 changed ?/6\n") == (known == "tre")

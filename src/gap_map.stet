@@ -64,7 +64,7 @@ fn change_line(name: Name, state: Str, listed: Version) -> Text {
 fn change_lines(name: Name, history: History) -> Text {
   claim result
     == history.missed.flat_map(version => change_line(name, "missed", version).bytes)
-      + if history.listed is some(entry) {
+      + if history.changed_to is some(entry) {
         change_line(name, "changed", entry.version).bytes
       } else {
         []
@@ -72,7 +72,7 @@ fn change_lines(name: Name, history: History) -> Text {
 
   var rows = ""
   for version in history.missed { rows.add(change_line(name, "missed", version)) }
-  if history.listed is some(entry) { rows.add(change_line(name, "changed", entry.version)) }
+  if history.changed_to is some(entry) { rows.add(change_line(name, "changed", entry.version)) }
   rows
 }
 

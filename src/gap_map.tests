@@ -35,13 +35,13 @@ test "missed contents follow a file's other lines, oldest first, until those ver
   var known = Catalog.new()
   events: List<Event> = [
     :seen(status_of("a", "")),
-    :listed(status_of("a", "tremors").entry),
-    :listed(status_of("a", "tremor").entry),
+    :changed(status_of("a", "tremors").entry),
+    :changed(status_of("a", "tremor").entry),
     :gone("a"),
-    :listed(status_of("a", "ash").entry),
-    :listed(status_of("a", "eruption").entry),
+    :changed(status_of("a", "ash").entry),
+    :changed(status_of("a", "eruption").entry),
     :seen(status_of("a", "tilted!")),
-    :listed(status_of("a", "tremor").entry),
+    :changed(status_of("a", "tremor").entry),
   ]
 
   for event in events { known.apply(event, Span { start: 0, end: 1 }) }

@@ -12,9 +12,9 @@ import ./generation { Generation, Kept }
 
 const checksum_digits = 8
 
-// Holds the journal's lock, so only one fetch can use a folder at a time. `changed` has the names
+// Holds the journal's lock, so only one fetch can use a folder at a time. `touched` has the names
 // whose files in the output folder may be out of date.
-pub unique type Journal { log: io.Appender, pub readonly catalog: Catalog, changed: Set<Name> }
+pub unique type Journal { log: io.Appender, pub readonly catalog: Catalog, touched: Set<Name> }
 
 // `end` is where the last whole line ends, and `damaged` counts those that aren't an intact record.
 type Replay { catalog: Catalog, end: Size = 0, damaged: Size = 0 }
@@ -145,8 +145,8 @@ pub fn Journal.open(folder: Path) -> Journal {
   // A crash may have left part of a record, or a whole one that the disk doesn't have yet.
   log.cut_to(end)
   log.sync()
-  changed = Set.of(catalog.files.keys())
-  Journal { log, catalog, changed }
+  touched = Set.of(catalog.files.keys())
+  Journal { log, catalog, touched }
 }
 
 fn Journal.record(edit self, events: [Event]) {
@@ -174,7 +174,7 @@ fn Journal.record(edit self, events: [Event]) {
   @log.sync()
   for at, event in events {
     @catalog.apply(event, records[at])
-    if event.name() is some(name) and @catalog.files.has(name) { @changed.add(name) }
+    if event.name() is some(name) and @catalog.files.has(name) { @touched.add(name) }
   }
 }
 
@@ -184,9 +184,9 @@ pub fn Journal.note_seen(edit self, files: [Status]) {
 
 pub fn Journal.note_gone(edit self, names: [Name]) { @record(names.map(name => Event.gone(name))) }
 
-pub fn Journal.note_listed(edit self, changes: [Entry]) {
-  news = changes.filter(entry => @catalog.listed(entry.name)?.version != entry.version)
-  @record(news.map(entry => Event.listed(entry)))
+pub fn Journal.note_changed(edit self, changes: [Entry]) {
+  news = changes.filter(entry => @catalog.changed_to(entry.name)?.version != entry.version)
+  @record(news.map(entry => Event.changed(entry)))
 }
 
 // Only a file that the catalog has never heard of needs a record.
@@ -223,8 +223,8 @@ pub fn Journal.keep_reused(edit self, take piece: Piece) {
   @record([:piece(piece)])
 }
 
-// Returns the names that have changed since the last call, or all of them at the first.
-pub fn Journal.take_changed(edit self) -> List<Name> { replace(edit @changed, Set()).keys() }
+// Returns the names that have been touched since this was last called, or at first all of them.
+pub fn Journal.take_touched(edit self) -> List<Name> { replace(edit @touched, Set()).keys() }
 
 // Fails with `changed` unless the record is intact, and has the piece that the catalog says it has.
 fn Journal.read_piece(self, kept: Kept) -> Piece {

@@ -53,7 +53,7 @@ pub fn Listing.note_listed_loss(edit self, name: Name) {
 }
 
 // A page has shown new contents for the file.
-pub fn Listing.note_changed(edit self, name: Name) { @rewrites.note_changed(name) }
+pub fn Listing.note_new_contents(edit self, name: Name) { @rewrites.note_new_contents(name) }
 
 pub fn Listing.note_grown(edit self, name: Name) { @rewrites.note_grown(name) }
 
@@ -105,7 +105,7 @@ pub fn Listing.advance(edit self, page: Page) -> Bool {
   @place = Place { after: last, is_finished: not page.has_more }
   if page.after is none { @first_page = @place }
   for file in page.files {
-    for name in @rewrites.note_listed(file.name()) { @note_listed_loss(name) }
+    for name in @rewrites.note_name(file.name()) { @note_listed_loss(name) }
   }
 
   true

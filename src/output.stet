@@ -40,7 +40,7 @@ fn write_map(folder: Path, log: Journal) {
 }
 
 pub fn update(folder: Path, edit log: Journal) {
-  for name in log.take_changed() {
+  for name in log.take_touched() {
     _ = finish(folder, edit log, name)
     stretches.write(folder, log, name)
   }
