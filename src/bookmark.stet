@@ -8,7 +8,7 @@ import ./sizer { Sizer }
 
 // `generations` counts those that the journal had. `legacy_changes` comes only from older versions,
 // which kept a page's changes here, each with the version that the journal had. The others are as
-// in `Fetcher`.
+// in `Fetcher` and its fields.
 pub data Bookmark {
   sizer: Sizer,
   listing: Place,

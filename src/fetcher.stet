@@ -7,7 +7,8 @@ import ./choice { Choice, Unmatched }
 import ./delivery
 import ./generation { Generation }
 import ./journal { Journal }
-import ./listing { Listing, Place, Timing }
+import ./lister { Lister, Timing }
+import ./listing { Place }
 import ./output
 import ./reuse { Reuse }
 import ./sizer { Sizer }
@@ -29,8 +30,6 @@ pub type Step =
 // `stats_due` has the files whose change waits for a stat. `restarts` counts the times that each
 // has had to start over since it was last delivered, and `own_restarts` those in this run.
 // `set_aside` has the files that this run has given up on.
-// `listing_debt` is the bytes of the last listing that no saved data has made up for yet.
-// `is_listing_open` holds from a listing's first page until its changes have been looked into.
 // `has_unreadable` says that the station has failed to read a chosen file in this listing.
 // `held_answer` is one that showed a change, and waits for that to be looked into. `outgrown`
 // counts such answers in a row that have been of no use.
@@ -38,13 +37,10 @@ pub unique type Fetcher {
   folder: Path,
   log: Journal,
   sizer: Sizer,
-  listing: Listing,
+  lister: Lister,
   pub readonly chosen: Choice,
   pub readonly unmatched: Unmatched,
   pub readonly reuse: Reuse,
-  listing_debt: Size = 0,
-  is_listing_due: Bool = false,
-  is_listing_open: Bool = false,
   has_unreadable: Bool = false,
   stats_due: Set<Name> = Set(),
   restarts: Map<Name, Int> = Map(),
@@ -64,7 +60,7 @@ pub fn Fetcher.open(
 ) -> Fetcher {
   // No page that an earlier run had counts as this one's.
   claim if succeeds {
-    result.listing.is_inherited or result.listing.place == Place {}
+    result.lister.listing.is_inherited or result.lister.listing.place == Place {}
   }
 
   var log = Journal.open(folder), last = Bookmark.read(folder)
@@ -89,12 +85,10 @@ pub fn Fetcher.open(
     folder,
     log,
     sizer: last.sizer,
-    listing: Listing.resume(last.listing),
+    lister: Lister.resume(last.listing, last.listing_debt, last.is_listing_open),
     chosen,
     unmatched: Unmatched.new(),
     reuse: Reuse.new(copies),
-    listing_debt: last.listing_debt,
-    is_listing_open: last.is_listing_open,
     stats_due,
     restarts: Map.of_pairs(last.restarts),
     outgrown: Map.of_pairs(last.outgrown),
@@ -113,10 +107,10 @@ pub fn Fetcher.open(
 
 // Whether the run can't end on an earlier run's listing.
 spec fn Fetcher.is_sure_to_list(self) -> Bool {
-  has_step = not @listing.place.is_finished
+  has_step = not @lister.listing.place.is_finished
     or not @stats_due.is_empty()
     or not ask.is_nothing_left(@log.catalog, @chosen, @set_aside)
-  not @listing.is_inherited or (@is_listing_due and has_step)
+  not @lister.listing.is_inherited or (@lister.is_due and has_step)
 }
 
 // Once there's nothing left to ask, no chosen file can hold up another, so their counts start
@@ -132,12 +126,12 @@ pub fn Fetcher.end_call(edit self) {
   output.update(@folder, edit @log)
   Bookmark {
     sizer: @sizer,
-    listing: @listing.place,
-    listing_debt: @listing_debt,
+    listing: @lister.listing.place,
+    listing_debt: @lister.debt,
     stats_due: @stats_due.keys(),
     restarts: @to_carry_over(@restarts),
     outgrown: @to_carry_over(@outgrown),
-    is_listing_open: @is_listing_open,
+    is_listing_open: @lister.is_open,
     generations: @log.catalog.generation_count(),
   }.save(@folder)
 }
@@ -148,35 +142,26 @@ fn Fetcher.is_only_listed(self, name: Name) -> Bool {
   not @chosen.has(name) or @set_aside.has(name)
 }
 
-// Files may have changed since the last call, so they're listed again. A listing that was cut off
-// is finished first.
 pub fn Fetcher.begin_call(edit self) {
   claim @is_sure_to_list()
-  claim if old @listing.is_inherited and not @listing.is_inherited { @listing.place == Place {} }
+  claim if old @lister.listing.is_inherited and not @lister.listing.is_inherited {
+    @lister.listing.place == Place {}
+  }
 
-  @is_listing_due = @listing.begin_call(@stats_due.any(name => @is_only_listed(name)))
+  @lister.begin_call(@stats_due.any(name => @is_only_listed(name)))
   @list_again_if_due()
 }
 
-// A listing can take most of a call, and short calls would then never get to the data. So the next
-// one waits until as much data has been saved as the last one took, or there's nothing else to do.
-// An outdated listing is made again even if no new call has begun, but only at the end.
 fn Fetcher.list_again_if_due(edit self) {
-  claim if old @is_listing_due { @is_sure_to_list() }
-  claim if old @listing.is_outdated and not @listing.is_outdated { @listing.place == Place {} }
+  claim if old @lister.is_due { @is_sure_to_list() }
+  claim if old @lister.is_outdated and not @lister.is_outdated { @lister.listing.place == Place {} }
 
-  if not (@listing.place.is_finished and (@is_listing_due or @listing.is_outdated)) { return }
-  if @next_step() is none {
-    if not @listing.allow_another() { return }
-  } else if not @is_listing_due or @listing_debt > 0 {
-    return
-  }
-
-  (@listing, @listing_debt, @is_listing_due) = (@listing.next(), 0, false)
-  @has_unreadable = false
+  // Finding the next step searches every file, so the cheap test comes first.
+  if not @lister.wants_another() { return }
+  if @lister.begin_another(is_nothing_left: @next_step() is none) { @has_unreadable = false }
 }
 
-pub fn Fetcher.has_given_up_listing(self) -> Bool { @listing.has_given_up() }
+pub fn Fetcher.has_given_up_listing(self) -> Bool { @lister.has_given_up() }
 
 // The files whose gaps may be filled with bytes that we already have.
 pub fn Fetcher.unfinished(self) -> List<Name> {
@@ -200,7 +185,9 @@ pub fn Fetcher.may_reuse(self, name: Name) -> Bool {
 // nothing to do.
 pub fn Fetcher.reuse_some(edit self, name: Name) -> Bool {
   claim if succeeds and (old self).is_sure_to_list() { @is_sure_to_list() }
-  claim if old @listing.is_inherited and not @listing.is_inherited { @listing.place == Place {} }
+  claim if old @lister.listing.is_inherited and not @lister.listing.is_inherited {
+    @lister.listing.place == Place {}
+  }
 
   if not @may_reuse(name) { return false }
   if @hash_next(name) { return true }
@@ -224,9 +211,10 @@ fn Fetcher.take_from_map(edit self, name: Name) {
 // Whether this run has listed every file since it last found one gone, or replaced and not just
 // rewritten in place, and the chosen ones among them have been delivered.
 pub fn Fetcher.has_everything(self) -> Bool {
-  claim if result { not @listing.is_outdated }
+  claim if result { not @lister.is_outdated and not @lister.has_given_up() }
   claim if result {
-    @listing.is_own_and_whole() and every name in @log.catalog.unreadable { not @chosen.has(name) }
+    @lister.listing.is_own_and_whole()
+      and every name in @log.catalog.unreadable { not @chosen.has(name) }
   }
 
   claim if result {
@@ -237,8 +225,7 @@ pub fn Fetcher.has_everything(self) -> Bool {
     }
   }
 
-  @listing.is_own_and_whole()
-    and not @listing.is_outdated
+  @lister.has_listed_everything()
     and @next_step() is none
     and not @has_unreadable
     and not @log.catalog.unreadable.any(name => @chosen.has(name))
@@ -303,7 +290,7 @@ fn Fetcher.question(self, name: Name) -> Size? {
 pub fn Fetcher.next_step(self) -> Step? {
   // Nothing is read until the files have been listed, and each change has been looked into.
   claim (result is some(:list(_) | :stat(_, _)))
-    == (not @listing.place.is_finished or not @stats_due.is_empty())
+    == (not @lister.listing.place.is_finished or not @stats_due.is_empty())
   claim if result is some(step) and step.request() is :read(_, _, _, _) {
     step is :read(asked) and asked.is_newest(@log.catalog, @chosen, @skipped())
   }
@@ -322,7 +309,10 @@ pub fn Fetcher.next_step(self) -> Step? {
 
   claim if result is none { ask.is_nothing_left(@log.catalog, @chosen, @set_aside) }
 
-  if not @listing.place.is_finished { return :list(@listing.request(@sizer.page_files())) }
+  if not @lister.listing.place.is_finished {
+    return :list(@lister.listing.request(@sizer.page_files()))
+  }
+
   for name in @stats_due {
     return :stat(name, @log.catalog.files[name].current.version.size)
   }
@@ -356,11 +346,14 @@ pub fn Fetcher.take_reply(edit self, step: Step, reply: Reply?, bytes_heard: Siz
   claim if succeeds and reply is none { not result }
 
   // An earlier run's listing gives way only to one from the start, and the run doesn't end before.
-  claim if old @listing.is_inherited and not @listing.is_inherited { @listing.place == Place {} }
+  claim if old @lister.listing.is_inherited and not @lister.listing.is_inherited {
+    @lister.listing.place == Place {}
+  }
+
   claim if succeeds and (old self).is_sure_to_list() { @is_sure_to_list() }
 
   // An outdated listing, too, gives way only to one from the start.
-  claim if old @listing.is_outdated and not @listing.is_outdated { @listing.place == Place {} }
+  claim if old @lister.is_outdated and not @lister.is_outdated { @lister.listing.place == Place {} }
 
   is_good = reply is some(intact) and match step {
     :list(_) => @take_page(intact)
@@ -376,9 +369,8 @@ pub fn Fetcher.take_reply(edit self, step: Step, reply: Reply?, bytes_heard: Siz
 
   @sizer.note_success(bytes_heard)
   @good_replies += 1
-  if step is :list(_) { @is_listing_open = true }
   if step is :list(_) or (step is :stat(name, _) and @is_only_listed(name)) {
-    @listing_debt += bytes_heard
+    @lister.note_cost(bytes_heard)
   }
 
   @end_listing_if_settled()
@@ -390,24 +382,24 @@ pub fn Fetcher.take_reply(edit self, step: Step, reply: Reply?, bytes_heard: Siz
 pub fn Fetcher.note_cut(edit self, bytes_answered: Size) { @sizer.note_cut(bytes_answered) }
 
 fn Fetcher.end_listing_if_settled(edit self) {
-  if @is_listing_open and @listing.place.is_finished and @stats_due.is_empty() {
+  if @lister.is_open and @lister.listing.place.is_finished and @stats_due.is_empty() {
     @log.end_listing()
-    @is_listing_open = false
+    @lister.close()
   }
 }
 
 fn Fetcher.take_page(edit self, reply: Reply) -> Bool {
   claim if succeeds and not result { identical(self, old self) }
-  claim if old @listing.is_outdated { @listing.is_outdated }
+  claim if old @lister.is_outdated { @lister.is_outdated }
 
   :page(page) = reply else return false
-  if not @listing.advance(page) { return false }
+  if not @lister.take_page(page) { return false }
   @held_answer = none  // It may be older than what this page shows, which the run has to fetch.
   @unmatched.take_page(@chosen, page)
 
   var seen = List<Status>(), unreadable = List<Name>(), differing = List<Entry>()
   for file in page.files {
-    invariant if old @listing.is_outdated { @listing.is_outdated }
+    invariant if old @lister.is_outdated { @lister.is_outdated }
 
     :file(entry) = file else {
       @note_unreadable(file.name())
@@ -416,7 +408,7 @@ fn Fetcher.take_page(edit self, reply: Reply) -> Bool {
     }
 
     if @log.catalog.files.get(entry.name) is some(known) and known.last_shown() != entry.version {
-      @listing.note_new_contents(entry.name)
+      @lister.note_new_contents(entry.name)
       if known.is_replaced_by(entry.version) { @note_replaced(entry.name, :before_page) }
     }
 
@@ -430,7 +422,7 @@ fn Fetcher.take_page(edit self, reply: Reply) -> Bool {
   }
 
   vanished = listing.vanished(page, @log.catalog)
-  for name in vanished { @listing.note_listed_loss(name) }
+  for name in vanished { @lister.note_loss(name, :before_page) }
 
   // A file that has gone or changed gets what was due to it, whether or not its turn had come.
   for name in vanished + differing.map(entry => entry.name) { @take_from_map(name) }
@@ -466,7 +458,7 @@ fn is_about(status: Status, name: Name, base: Size) -> Bool {
 
 fn Fetcher.take_status(edit self, name: Name, base: Size, reply: Reply) -> Bool {
   claim if succeeds and not result { identical(self, old self) }
-  claim if old @listing.is_outdated { @listing.is_outdated }
+  claim if old @lister.is_outdated { @lister.is_outdated }
 
   match reply {
     :status(status) => {
@@ -475,7 +467,7 @@ fn Fetcher.take_status(edit self, name: Name, base: Size, reply: Reply) -> Bool 
       @follow_change(status)
     }
     :missing(missing) if missing == name => {
-      if not @log.catalog.files[name].is_gone { @listing.outdate() }
+      if not @log.catalog.files[name].is_gone { @lister.note_loss(name, :any_time) }
       @log.note_gone([name])
     }
     :unreadable(unreadable) if unreadable == name => @note_unreadable(name)
@@ -493,12 +485,12 @@ fn Fetcher.note_grown_or_replaced(edit self, status: Status) {
   if known.current.compare(status) is :replaced or known.is_replaced_by(now) {
     @note_replaced(name, if now == known.last_shown() { :before_page } else { :any_time })
   } else {
-    @listing.note_grown(name)
+    @lister.note_grown(name)
   }
 }
 
 fn Fetcher.note_replaced(edit self, name: Name, timing: Timing) {
-  @listing.note_replaced(name, timing, @chosen.has(name))
+  @lister.note_replaced(name, timing, @chosen.has(name))
 }
 
 // Whether the file, on its way from `current` to `latest`, may have grown past the answer.
@@ -546,7 +538,7 @@ fn Fetcher.settle_answer(edit self, answer: Status, latest: Status) {
 
 fn Fetcher.take_answer(edit self, name: Name, size: Size, reply: Reply) -> Bool {
   claim if succeeds and not result { identical(self, old self) }
-  claim if old @listing.is_outdated { @listing.is_outdated }
+  claim if old @lister.is_outdated { @lister.is_outdated }
 
   match reply {
     :status(answer) if not is_about(answer, name, size) => return false
@@ -574,7 +566,7 @@ fn Fetcher.take_answer(edit self, name: Name, size: Size, reply: Reply) -> Bool 
 
 fn Fetcher.take_piece(edit self, asked: Ask, reply: Reply) -> Bool {
   proved require asked.is_newest(@log.catalog, @chosen, @skipped())
-  claim if old @listing.is_outdated { @listing.is_outdated }
+  claim if old @lister.is_outdated { @lister.is_outdated }
   claim if succeeds and reply is :piece(piece) and asked.check(piece) is not none {
     Journal.keep returned _
   }
@@ -584,7 +576,7 @@ fn Fetcher.take_piece(edit self, asked: Ask, reply: Reply) -> Bool {
     :piece(piece) => {
       @log.keep(asked.check(piece) else return false)
       @bytes_saved += piece.bytes.size
-      @listing_debt = max(@listing_debt - piece.bytes.size, 0)
+      @lister.note_saved(piece.bytes.size)
       @finish(asked.name)
     }
     :unreadable(name) if name == asked.name => @note_unreadable(name)
@@ -597,7 +589,11 @@ fn Fetcher.take_piece(edit self, asked: Ask, reply: Reply) -> Bool {
 // A reply has shown that the file has gone or been replaced since it was listed.
 fn Fetcher.note_loss(edit self, name: Name, reply: Reply) {
   @stats_due.add(name)
-  if reply is :missing(_) { @listing.outdate() } else { @note_replaced(name, :any_time) }
+  if reply is :missing(_) {
+    @lister.note_loss(name, :any_time)
+  } else {
+    @note_replaced(name, :any_time)
+  }
 }
 
 fn Fetcher.finish(edit self, name: Name) {
