@@ -7,10 +7,11 @@ import ./choice { Choice, Unmatched }
 import ./delivery
 import ./generation { Generation }
 import ./journal { Journal }
-import ./lister { Lister, Timing }
+import ./lister { Lister }
 import ./listing { Place }
 import ./output
 import ./reuse { Reuse }
+import ./sighting { Sighting }
 import ./sizer { Sizer }
 
 // A file that's replaced again and again is always the newest, and would hold up all the others.
@@ -407,10 +408,7 @@ fn Fetcher.take_page(edit self, reply: Reply) -> Bool {
       continue
     }
 
-    if @log.catalog.files.get(entry.name) is some(known) and known.last_shown() != entry.version {
-      @lister.note_new_contents(entry.name)
-      if known.is_replaced_by(entry.version) { @note_replaced(entry.name, :before_page) }
-    }
+    @note_sighting(entry.name, :page(entry.version))
 
     // A page can't tell a file that has grown from one that's been replaced, so that takes a stat.
     match @log.catalog.files.get(entry.name) {
@@ -463,7 +461,7 @@ fn Fetcher.take_status(edit self, name: Name, base: Size, reply: Reply) -> Bool 
   match reply {
     :status(status) => {
       if not is_about(status, name, base) { return false }
-      @note_grown_or_replaced(status)
+      @note_sighting(name, :stat(status))
       @follow_change(status)
     }
     :missing(missing) if missing == name => {
@@ -478,19 +476,16 @@ fn Fetcher.take_status(edit self, name: Name, base: Size, reply: Reply) -> Bool 
   true
 }
 
-// A replacement came before the file's page only if the stat finds just what that page showed.
-fn Fetcher.note_grown_or_replaced(edit self, status: Status) {
-  (name, now) = (status.entry.name, status.entry.version)
-  known = @log.catalog.files[name]
-  if known.current.compare(status) is :replaced or known.is_replaced_by(now) {
-    @note_replaced(name, if now == known.last_shown() { :before_page } else { :any_time })
-  } else {
-    @lister.note_grown(name)
-  }
+// Has to come before the journal records what the reply showed.
+fn Fetcher.note_sighting(edit self, name: Name, seen: Sighting) {
+  known = @log.catalog.files.get(name) else return
+  @lister.note_sighting(name, known, seen, @chosen.has(name))
 }
 
-fn Fetcher.note_replaced(edit self, name: Name, timing: Timing) {
-  @lister.note_replaced(name, timing, @chosen.has(name))
+// A read or a question has found the file gone. That's recorded once a stat agrees.
+fn Fetcher.note_missing(edit self, name: Name) {
+  @lister.note_loss(name, :any_time)
+  @stats_due.add(name)
 }
 
 // Whether the file, on its way from `current` to `latest`, may have grown past the answer.
@@ -548,15 +543,12 @@ fn Fetcher.take_answer(edit self, name: Name, size: Size, reply: Reply) -> Bool 
       @finish(name)
     }
     :status(answer) => {
-      if @log.catalog.files[name].is_replaced_by(answer.entry.version) {
-        @note_replaced(name, :any_time)
-      }
-
+      @note_sighting(name, :answer(answer.entry.version))
       @stats_due.add(name)
       @held_answer = answer
       @outgrown.increment(name)
     }
-    :missing(missing) if missing == name => @note_loss(name, reply)
+    :missing(missing) if missing == name => @note_missing(name)
     :unreadable(unreadable) if unreadable == name => @note_unreadable(name)
     else => return false
   }
@@ -572,7 +564,11 @@ fn Fetcher.take_piece(edit self, asked: Ask, reply: Reply) -> Bool {
   }
 
   match reply {
-    _ if asked.is_outdated_by(reply) => @note_loss(asked.name, reply)
+    :missing(name) if name == asked.name => @note_missing(name)
+    _ if asked.is_outdated_by(reply) => {
+      @note_sighting(asked.name, :outdated_read)
+      @stats_due.add(asked.name)
+    }
     :piece(piece) => {
       @log.keep(asked.check(piece) else return false)
       @bytes_saved += piece.bytes.size
@@ -584,16 +580,6 @@ fn Fetcher.take_piece(edit self, asked: Ask, reply: Reply) -> Bool {
   }
 
   true
-}
-
-// A reply has shown that the file has gone or been replaced since it was listed.
-fn Fetcher.note_loss(edit self, name: Name, reply: Reply) {
-  @stats_due.add(name)
-  if reply is :missing(_) {
-    @lister.note_loss(name, :any_time)
-  } else {
-    @note_replaced(name, :any_time)
-  }
 }
 
 fn Fetcher.finish(edit self, name: Name) {

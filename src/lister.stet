@@ -1,14 +1,13 @@
 // Decides when the station's files are listed again. There are two reasons to: a new call has
 // begun, or a file has gone or been replaced, and may have a new name that no page has shown.
 import /share/protocol { Name, Page }
+import ./catalog { History }
 import ./listing { Listing, Place }
 import ./rewrites { Rewrites }
+import ./sighting { Sighting, Timing }
 
 // Files that keep going or being replaced mustn't have a run list them forever.
 const max_extra_listings = 4
-
-// Whether a change is known to have come before the file's page was listed.
-pub type Timing = before_page | any_time
 
 // `count` is the times that the run has had nothing left but to list again, after finding a file
 // gone or replaced. `has_loss` says that it has found one since the last of those.
@@ -109,14 +108,25 @@ pub fn Lister.note_loss(edit self, name: Name, timing: Timing) {
   if timing is :any_time or not @listing.is_on_first_page(name) { @is_outdated = true }
 }
 
-// A page has shown new contents for the file.
-pub fn Lister.note_new_contents(edit self, name: Name) { @rewrites.note_new_contents(name) }
-
-pub fn Lister.note_grown(edit self, name: Name) { @rewrites.note_grown(name) }
+// `known` is what was on record before the reply.
+pub fn Lister.note_sighting(
+  edit self,
+  name: Name,
+  known: History,
+  seen: Sighting,
+  is_chosen: Bool,
+) {
+  if seen is :page(now) and now != known.last_shown() { @rewrites.note_new_contents(name) }
+  if seen.replacement(known) is some(timing) {
+    @note_replaced(name, timing, is_chosen)
+  } else if seen is :stat(_) {
+    @rewrites.note_grown(name)
+  }
+}
 
 // A file that's rewritten in place has no new name to look for. A chosen one still counts toward
 // the limit, since short calls could take turns at listing it and fetching it forever.
-pub fn Lister.note_replaced(edit self, name: Name, timing: Timing, is_chosen: Bool) {
+fn Lister.note_replaced(edit self, name: Name, timing: Timing, is_chosen: Bool) {
   @rewrites.note_replaced(name)
   if not @rewrites.has(name) {
     @note_loss(name, timing)
