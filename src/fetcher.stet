@@ -11,11 +11,9 @@ import ./lister { Lister }
 import ./listing { Place }
 import ./output
 import ./reuse { Reuse }
+import ./setbacks { Setbacks }
 import ./sighting { Sighting }
 import ./sizer { Sizer }
-
-// A file that's replaced again and again is always the newest, and would hold up all the others.
-const max_restarts = 3
 
 // Nor may one that grows between any two commands keep the line busy with questions.
 const max_outgrown_answers = 3
@@ -28,9 +26,7 @@ pub type Step =
   | question(name: Name, size: Size)
   | read(Ask)
 
-// `stats_due` has the files whose change waits for a stat. `restarts` counts the times that each
-// has had to start over since it was last delivered, and `own_restarts` those in this run.
-// `set_aside` has the files that this run has given up on.
+// `stats_due` has the files whose change waits for a stat.
 // `has_unreadable` says that the station has failed to read a chosen file in this listing.
 // `held_answer` is one that showed a change, and waits for that to be looked into. `outgrown`
 // counts such answers in a row that have been of no use.
@@ -44,9 +40,7 @@ pub unique type Fetcher {
   pub readonly reuse: Reuse,
   has_unreadable: Bool = false,
   stats_due: Set<Name> = Set(),
-  restarts: Map<Name, Int> = Map(),
-  own_restarts: Map<Name, Int> = Map(),
-  set_aside: Set<Name> = Set(),
+  setbacks: Setbacks,
   held_answer: Status? = none,
   outgrown: Map<Name, Int> = Map(),
   pub readonly bytes_saved: Size = 0,
@@ -91,7 +85,7 @@ pub fn Fetcher.open(
     unmatched: Unmatched.new(),
     reuse: Reuse.new(copies),
     stats_due,
-    restarts: Map.of_pairs(last.restarts),
+    setbacks: Setbacks.resume(last.restarts),
     outgrown: Map.of_pairs(last.outgrown),
   }
 
@@ -110,7 +104,7 @@ pub fn Fetcher.open(
 spec fn Fetcher.is_sure_to_list(self) -> Bool {
   has_step = not @lister.listing.place.is_finished
     or not @stats_due.is_empty()
-    or not ask.is_nothing_left(@log.catalog, @chosen, @set_aside)
+    or not ask.is_nothing_left(@log.catalog, @chosen, @setbacks.set_aside)
   not @lister.listing.is_inherited or (@lister.is_due and has_step)
 }
 
@@ -130,7 +124,7 @@ pub fn Fetcher.end_call(edit self) {
     listing: @lister.listing.place,
     listing_debt: @lister.debt,
     stats_due: @stats_due.keys(),
-    restarts: @to_carry_over(@restarts),
+    restarts: @to_carry_over(@setbacks.restarts),
     outgrown: @to_carry_over(@outgrown),
     is_listing_open: @lister.is_open,
     generations: @log.catalog.generation_count(),
@@ -140,7 +134,7 @@ pub fn Fetcher.end_call(edit self) {
 // The stat of a file that won't be read leads to no data, and a busy file needs one after every
 // listing. So it counts as part of the listing.
 fn Fetcher.is_only_listed(self, name: Name) -> Bool {
-  not @chosen.has(name) or @set_aside.has(name)
+  not @chosen.has(name) or @setbacks.set_aside.has(name)
 }
 
 pub fn Fetcher.begin_call(edit self) {
@@ -256,31 +250,7 @@ pub fn Step.turn(self) -> Name? {
   }
 }
 
-// The files not to read for now. One that earlier runs have kept starting over, or that has failed
-// its check, waits for the others.
-fn Fetcher.skipped(self) -> Set<Name> {
-  claim every name in @set_aside { result.has(name) }
-  claim every name in result {
-    @set_aside.has(name)
-      or (@restarts.get(name) is some(count) and count > max_restarts)
-      or @log.catalog.has_failed(name)
-  }
-
-  var skipped = copy @set_aside
-  for name, count in @restarts {
-    if count > max_restarts { skipped.add(name) }
-  }
-
-  for name in @log.catalog.ever_failed {
-    if @log.catalog.has_failed(name) { skipped.add(name) }
-  }
-
-  if skipped.size > @set_aside.size and ask.newest(@log.catalog, @chosen, skipped, 1) is not none {
-    skipped
-  } else {
-    @set_aside
-  }
-}
+fn Fetcher.skipped(self) -> Set<Name> { @setbacks.skipped(@log.catalog, @chosen) }
 
 fn Fetcher.question(self, name: Name) -> Size? {
   if @outgrown.get(name) is some(count) and count >= max_outgrown_answers { return none }
@@ -308,7 +278,9 @@ pub fn Fetcher.next_step(self) -> Step? {
       and next.name == file
   }
 
-  claim if result is none { ask.is_nothing_left(@log.catalog, @chosen, @set_aside) }
+  claim if result is none {
+    ask.is_nothing_left(@log.catalog, @chosen, @setbacks.set_aside)
+  }
 
   if not @lister.listing.place.is_finished {
     return :list(@lister.listing.request(@sizer.page_files()))
@@ -499,7 +471,7 @@ fn Fetcher.follow_change(edit self, status: Status) {
   if @log.catalog.files[name].current.compare(status) is :grown {
     @take_whole(name)  // Its old digest is about to leave the map.
   } else {
-    @note_restart(name)
+    if @chosen.has(name) { @setbacks.note_restart(name) }
     @outgrown.swap_remove(name)
   }
 
@@ -582,35 +554,13 @@ fn Fetcher.take_piece(edit self, asked: Ask, reply: Reply) -> Bool {
   true
 }
 
+// Delivers the file, if it has no gaps left.
 fn Fetcher.finish(edit self, name: Name) {
-  match output.finish(@folder, edit @log, name) {
-    :has_gaps => {}
-    :delivered | :already_there => {
-      @restarts.swap_remove(name)
-      @own_restarts.swap_remove(name)
-    }
-
-    // Noise can hardly get past both a frame's checksum and a piece's, so this points to a fault
-    // that a second try would only repeat.
-    :failed_check => _ = @set_aside.add(name)
-  }
-}
-
-fn Fetcher.note_restart(edit self, name: Name) {
-  if not @chosen.has(name) { return }
-  @restarts.increment(name)
-  @own_restarts.increment(name)
-  if @own_restarts[name] > max_restarts { @give_up_on(name, "it keeps being replaced") }
+  @setbacks.note_delivery(name, output.finish(@folder, edit @log, name))
 }
 
 fn Fetcher.note_unreadable(edit self, name: Name) {
   if not @chosen.has(name) { return }
   @has_unreadable = true
-  @give_up_on(name, "the station can't read it")
-}
-
-fn Fetcher.give_up_on(edit self, name: Name, reason: LogLine) {
-  if @set_aside.add(name) {
-    Log.line("fieldfetch: {name} is left for the next run: {reason}")
-  }
+  @setbacks.note_unreadable(name)
 }

@@ -129,7 +129,8 @@ fn Fetcher.has_cut_a_listing(self, exchanges: [Exchange]) -> Bool {
     }
   }
 
-  has_begun and (has_more or @stats_due.any(name => @set_aside.has(name) or not @chosen.has(name)))
+  has_begun
+    and (has_more or @stats_due.any(name => @setbacks.set_aside.has(name) or not @chosen.has(name)))
 }
 
 fn check_cut_calls(calls: [CutCall]) {
