@@ -5,7 +5,7 @@ import ./ask { Ask }
 import ./bookmark { Bookmark }
 import ./choice { Choice, Unmatched }
 import ./delivery
-import ./generation { Generation }
+import ./held_answers { HeldAnswers }
 import ./journal { Journal }
 import ./lister { Lister }
 import ./listing { Place }
@@ -14,9 +14,6 @@ import ./reuse { Reuse }
 import ./setbacks { Setbacks }
 import ./sighting { Sighting }
 import ./sizer { Sizer }
-
-// Nor may one that grows between any two commands keep the line busy with questions.
-const max_outgrown_answers = 3
 
 // `stat` asks what has become of a file that was last seen with `base` bytes. `question`
 // asks for the digest of a file's first `size` bytes, which we may have already.
@@ -28,8 +25,6 @@ pub type Step =
 
 // `stats_due` has the files whose change waits for a stat.
 // `has_unreadable` says that the station has failed to read a chosen file in this listing.
-// `held_answer` is one that showed a change, and waits for that to be looked into. `outgrown`
-// counts such answers in a row that have been of no use.
 pub unique type Fetcher {
   folder: Path,
   log: Journal,
@@ -41,8 +36,7 @@ pub unique type Fetcher {
   has_unreadable: Bool = false,
   stats_due: Set<Name> = Set(),
   setbacks: Setbacks,
-  held_answer: Status? = none,
-  outgrown: Map<Name, Int> = Map(),
+  held_answers: HeldAnswers,
   pub readonly bytes_saved: Size = 0,
   pub readonly good_replies: Size = 0,
 }
@@ -86,7 +80,7 @@ pub fn Fetcher.open(
     reuse: Reuse.new(copies),
     stats_due,
     setbacks: Setbacks.resume(last.restarts),
-    outgrown: Map.of_pairs(last.outgrown),
+    held_answers: HeldAnswers.resume(last.outgrown),
   }
 
   delivery.sync_earlier_renames(folder)
@@ -125,7 +119,7 @@ pub fn Fetcher.end_call(edit self) {
     listing_debt: @lister.debt,
     stats_due: @stats_due.keys(),
     restarts: @to_carry_over(@setbacks.restarts),
-    outgrown: @to_carry_over(@outgrown),
+    outgrown: @to_carry_over(@held_answers.outgrown),
     is_listing_open: @lister.is_open,
     generations: @log.catalog.generation_count(),
   }.save(@folder)
@@ -253,7 +247,7 @@ pub fn Step.turn(self) -> Name? {
 fn Fetcher.skipped(self) -> Set<Name> { @setbacks.skipped(@log.catalog, @chosen) }
 
 fn Fetcher.question(self, name: Name) -> Size? {
-  if @outgrown.get(name) is some(count) and count >= max_outgrown_answers { return none }
+  if @held_answers.has_given_up_on(name) { return none }
   @reuse.question(@log.catalog, name)
 }
 
@@ -367,7 +361,7 @@ fn Fetcher.take_page(edit self, reply: Reply) -> Bool {
 
   :page(page) = reply else return false
   if not @lister.take_page(page) { return false }
-  @held_answer = none  // It may be older than what this page shows, which the run has to fetch.
+  @held_answers.discard()  // One may be older than this page, whose contents the run has to fetch.
   @unmatched.take_page(@chosen, page)
 
   var seen = List<Status>(), unreadable = List<Name>(), differing = List<Entry>()
@@ -386,7 +380,7 @@ fn Fetcher.take_page(edit self, reply: Reply) -> Bool {
     match @log.catalog.files.get(entry.name) {
       some(known) if known.current.version != entry.version => differing.push(entry)
       some(known) if not known.is_gone and not known.needs_time and known.changed_to is none =>
-        _ = @outgrown.swap_remove(entry.name)
+        @held_answers.reset_count(entry.name)
       else => seen.push(Status { entry, prefix: entry.version })
     }
   }
@@ -460,47 +454,22 @@ fn Fetcher.note_missing(edit self, name: Name) {
   @stats_due.add(name)
 }
 
-// Whether the file, on its way from `current` to `latest`, may have grown past the answer.
-fn is_outgrown(answer: Status, current: Generation, latest: Status) -> Bool {
-  current.compare(latest) is :grown
-    and current.version.size < answer.entry.version.size < latest.entry.version.size
-}
-
 fn Fetcher.follow_change(edit self, status: Status) {
   name = status.entry.name
   if @log.catalog.files[name].current.compare(status) is :grown {
     @take_whole(name)  // Its old digest is about to leave the map.
   } else {
     if @chosen.has(name) { @setbacks.note_restart(name) }
-    @outgrown.swap_remove(name)
+    @held_answers.reset_count(name)
   }
 
-  held = if @held_answer?.entry.name == name { @held_answer.take() } else { none }
-  if held is some(answer) { @settle_answer(answer, status) } else { @log.note_seen([status]) }
+  if @held_answers.record_change(edit @log, status) is some(answer) {
+    @reuse.take_answer(edit @log, answer)
+  }
+
   @reuse.take_from_map(edit @log, name)
   @reuse.take_answer(edit @log, status)  // A copy of the old size needs no question of its own.
   @finish(name)
-}
-
-// Records the change that an answer showed, and makes what use it can of that answer.
-fn Fetcher.settle_answer(edit self, answer: Status, latest: Status) {
-  // Saved pieces carry over only on the station's own word.
-  claim before Journal.note_seen(_, seen) {
-    seen == [latest]
-      or (old @log.catalog.files).get(latest.entry.name)?.current.pieces.is_empty() == true
-  }
-
-  name = latest.entry.name
-  current = @log.catalog.files[name].current
-  has_outgrown = is_outgrown(answer, current, latest)
-
-  // No digest ties an outgrown answer to the saved pieces, so only a no counts. But a generation
-  // with no pieces has none to mix up, and can grow to just what the answer was about.
-  entry = if has_outgrown and current.pieces.is_empty() { answer.entry } else { latest.entry }
-  @log.note_seen([Status { entry, prefix: latest.prefix }])
-  is_current = answer.entry.version == entry.version
-  if is_current { @outgrown.swap_remove(name) }
-  if is_current or has_outgrown { @reuse.take_answer(edit @log, answer) }
 }
 
 fn Fetcher.take_answer(edit self, name: Name, size: Size, reply: Reply) -> Bool {
@@ -511,14 +480,13 @@ fn Fetcher.take_answer(edit self, name: Name, size: Size, reply: Reply) -> Bool 
     :status(answer) if not is_about(answer, name, size) => return false
     :status(answer) if answer.entry.version == @log.catalog.files[name].current.version => {
       @reuse.take_answer(edit @log, answer)
-      @outgrown.swap_remove(name)
+      @held_answers.reset_count(name)
       @finish(name)
     }
     :status(answer) => {
       @note_sighting(name, :answer(answer.entry.version))
       @stats_due.add(name)
-      @held_answer = answer
-      @outgrown.increment(name)
+      @held_answers.hold(answer)
     }
     :missing(missing) if missing == name => @note_missing(name)
     :unreadable(unreadable) if unreadable == name => @note_unreadable(name)
