@@ -10,6 +10,7 @@ import ./journal { Journal }
 import ./lister { Lister }
 import ./listing { Place }
 import ./output
+import ./resume
 import ./reuse { Reuse }
 import ./setbacks { Setbacks }
 import ./sighting { Sighting }
@@ -52,24 +53,9 @@ pub fn Fetcher.open(
     result.lister.listing.is_inherited or result.lister.listing.place == Place {}
   }
 
-  var log = Journal.open(folder), last = Bookmark.read(folder)
-  if log.catalog.rotations.listing == 0 { log.end_listing() }  // An older version recorded no ends.
-
-  // A call that was killed may have found a file's new name, and not yet that the old one was
-  // replaced. Only a whole listing can make up for that.
-  if last.generations is some(count) and count < log.catalog.generation_count() {
-    (last.listing, last.listing_debt) = (Place {}, 0)
-  }
-
-  // A run that was killed since may have dealt with these.
-  for (known, entry) in last.legacy_changes {
-    if log.catalog.files.get(entry.name)?.current.version == known { log.note_changed([entry]) }
-  }
-
-  // The journal may have lost a file's records since.
-  stats_due =
-    Set.of(last.stats_due.filter(name => log.catalog.files.has(name) and chosen.has(name)))
-
+  var log = Journal.open(folder)
+  last = resume.starting_point(folder, edit log)
+  stats_due = Set.of(last.stats_due.filter(name => chosen.has(name)))
   var fetcher = Fetcher {
     folder,
     log,
@@ -83,15 +69,20 @@ pub fn Fetcher.open(
     held_answers: HeldAnswers.resume(last.outgrown),
   }
 
-  delivery.sync_earlier_renames(folder)
-  output.update(folder, edit fetcher.log)  // The last run may have ended before it could.
+  fetcher.finish_earlier_work()
+  fetcher
+}
 
-  for name in fetcher.log.catalog.files.keys().sorted() {
-    if copy fetcher.log.catalog.changed_to(name) is some(entry) { fetcher.follow_listed(entry) }
+// The last run may have ended before it could update the output folder, or look into the changes
+// that it had listed. Which of those need a stat depends on what this run has chosen.
+fn Fetcher.finish_earlier_work(edit self) {
+  delivery.sync_earlier_renames(@folder)
+  output.update(@folder, edit @log)
+  for name in @log.catalog.files.keys().sorted() {
+    if copy @log.catalog.changed_to(name) is some(entry) { @follow_listed(entry) }
   }
 
-  fetcher.end_listing_if_settled()
-  fetcher
+  @end_listing_if_settled()
 }
 
 // Whether the run can't end on an earlier run's listing.
