@@ -1,5 +1,5 @@
 // Decides what to ask the station next, and saves what it answers.
-import /share/protocol { Entry, Name, Reply, Request, Status, Version }
+import /share/protocol { Entry, Name, Page, Reply, Request, Status, Version }
 import ./archive { Archive }
 import ./ask { Ask }
 import ./bookmark { Bookmark }
@@ -10,6 +10,7 @@ import ./journal { Journal }
 import ./lister { Lister }
 import ./listing { Place }
 import ./output
+import ./page_news { PageNews }
 import ./resume
 import ./reuse { Reuse }
 import ./setbacks { Setbacks }
@@ -355,43 +356,44 @@ fn Fetcher.take_page(edit self, reply: Reply) -> Bool {
   @held_answers.discard()  // One may be older than this page, whose contents the run has to fetch.
   @unmatched.take_page(@chosen, page)
 
-  var seen = List<Status>(), unreadable = List<Name>(), differing = List<Entry>()
+  // The page is compared with the catalog, so it has to be recorded last.
+  news = PageNews.of(page, @log.catalog)
+  @note_losses(page, news.gone)
+  for name in news.unreadable { @note_unreadable(name) }
+  for name in news.unchanged { @held_answers.reset_count(name) }
+  @record_page(page, news)
+  true
+}
+
+// Tells the lister which files the page shows to have gone or been replaced.
+fn Fetcher.note_losses(edit self, page: Page, gone: [Name]) {
+  claim if old @lister.is_outdated { @lister.is_outdated }
+
   for file in page.files {
-    invariant if old @lister.is_outdated { @lister.is_outdated }
-
-    :file(entry) = file else {
-      @note_unreadable(file.name())
-      unreadable.push(file.name())
-      continue
-    }
-
-    @note_sighting(entry.name, :page(entry.version))
-
-    // A page can't tell a file that has grown from one that's been replaced, so that takes a stat.
-    match @log.catalog.files.get(entry.name) {
-      some(known) if known.current.version != entry.version => differing.push(entry)
-      some(known) if not known.is_gone and not known.needs_time and known.changed_to is none =>
-        @held_answers.reset_count(entry.name)
-      else => seen.push(Status { entry, prefix: entry.version })
-    }
+    if file is :file(entry) { @note_sighting(entry.name, :page(entry.version)) }
   }
 
-  vanished = listing.vanished(page, @log.catalog)
-  for name in vanished { @lister.note_loss(name, :before_page) }
+  for name in gone { @lister.note_loss(name, :before_page) }
+}
 
-  // A file that has gone or changed gets what was due to it, whether or not its turn had come.
-  for name in vanished + differing.map(entry => entry.name) { @take_from_map(name) }
-  @log.note_gone(vanished)
-  @log.note_changed(differing)
-  @log.note_unreadable(unreadable)
-  @log.note_seen(seen)
-  for status in seen { @finish(status.entry.name) }  // An empty file is complete already.
+fn Fetcher.record_page(edit self, page: Page, news: PageNews) {
+  // Once a file is recorded as gone or changed, its old contents take no more bytes. So it first
+  // gets what was due to it, whether or not its turn had come.
+  for name in news.gone + news.changed.map(entry => entry.name) { @take_from_map(name) }
+
+  @log.note_gone(news.gone)
+  @log.note_changed(news.changed)
+  @log.note_unreadable(news.unreadable)
+  @log.note_seen(news.seen)
+
+  // A new file has to be on record before it can be delivered, or take what another name has saved.
+  for status in news.seen { @finish(status.entry.name) }  // An empty file is complete already.
   for file in page.files {
     if @log.catalog.changed_to(file.name()) is none { @take_from_map(file.name()) }
   }
 
-  for entry in differing { @follow_listed(entry) }
-  true
+  // This may settle a change at once, and a record of it that came later would open it again.
+  for entry in news.changed { @follow_listed(entry) }
 }
 
 // A file that's no longer than it was has been replaced, so one that isn't chosen needs no stat.

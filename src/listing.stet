@@ -2,7 +2,6 @@
 // and go meanwhile can't make it skip another.
 import json { Json }
 import /share/protocol { Name, Page, Request }
-import ./catalog { Catalog }
 
 // How far a listing has got. `after` is the last name so far.
 pub data Place is Json { after: Name? = none, is_finished: Bool = false }
@@ -43,18 +42,4 @@ pub fn Listing.advance(edit self, page: Page) -> Bool {
   @place = Place { after: last, is_finished: not page.has_more }
   if page.after is none { @first_page = @place }
   true
-}
-
-// Whether the page would have the name, if the station had such a file.
-fn covers(page: Page, name: Name) -> Bool {
-  if page.after is some(after) and name <= after { return false }
-  not page.has_more or (page.files.last() is some(last) and name <= last.name())
-}
-
-// Returns the files that the page shows to have gone since they were last seen.
-pub fn vanished(page: Page, known: Catalog) -> List<Name> {
-  listed = Set.of(page.files.map(file => file.name()))
-  present: List<Name> =
-    known.files.filter_map((name, history) => if history.is_gone { none } else { name })
-  (present + known.unreadable.keys()).filter(name => covers(page, name) and not listed.has(name))
 }

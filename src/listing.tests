@@ -1,9 +1,4 @@
-import ./gaps { Span }
-import ./samples { status_of }
-
-fn page_of(after: Name?, names: [Name], has_more: Bool) -> Page {
-  Page { after, files: names.map(name => protocol.Listed.unreadable(name)), has_more }
-}
+import ./samples { page_of }
 
 test "each page starts after the last name of the one before" {
   var listing = Listing {}
@@ -24,16 +19,4 @@ test "a page that skips, repeats or stalls is refused" {
   )
 
   expect not listing.advance(page) and listing.request(5).text() == "ls 5 b"
-}
-
-test "a page says nothing about the names before or after it" {
-  var known = Catalog.new()
-  names: List<Name> = ["a", "b", "c", "d", "e"]
-  for name in names {
-    known.apply(:seen(status_of(name, "")), Span { start: 0, end: 1 })
-  }
-
-  expect vanished(page_of("a", ["d"], true), known) == ["b", "c"]
-  expect vanished(page_of("a", ["d"], false), known) == ["b", "c", "e"]
-  expect vanished(page_of(none, [], false), known) == names
 }

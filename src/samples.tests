@@ -1,5 +1,5 @@
 // What an honest station says about a file with the given contents.
-import /share/protocol { Entry, Name, Piece, Status, Version }
+import /share/protocol { Entry, Name, Page, Piece, Status, Version }
 import ./ask { Ask }
 import ./gaps { Span }
 import ./journal { Journal }
@@ -8,6 +8,11 @@ import ./journal { Journal }
 pub fn status_of(name: Name, contents: Str, base: Size = 0, modified: Int = 0) -> Status {
   entry = Entry { name, version: Version.of(contents), modified }
   Status { entry, prefix: Version.of(contents.first_bytes(base)) }
+}
+
+// A page of files that the station can't read, so that it has just their names.
+pub fn page_of(after: Name?, names: [Name], has_more: Bool) -> Page {
+  Page { after, files: names.map(name => protocol.Listed.unreadable(name)), has_more }
 }
 
 pub fn piece_of(name: Name, contents: Str, start: Size, end: Size) -> Piece {
