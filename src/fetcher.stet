@@ -172,20 +172,21 @@ pub fn Fetcher.reuse_some(edit self, name: Name) -> Bool {
 
   if not @may_reuse(name) { return false }
   if @hash_next(name) { return true }
-  @take_whole(name)
+  @fill_from(:archive_and_map, name)
   @list_again_if_due()
   true
 }
 
-fn Fetcher.take_whole(edit self, name: Name) {
-  before = @reuse.bytes_filled
-  @reuse.take_whole(edit @log, name)
-  if @reuse.bytes_filled > before { @finish(name) }
-}
+type Source = map | archive_and_map
 
-fn Fetcher.take_from_map(edit self, name: Name) {
+// Fills the file's gaps from whatever has its size and digest, and delivers it if that's enough.
+fn Fetcher.fill_from(edit self, source: Source, name: Name) {
   before = @reuse.bytes_filled
-  @reuse.take_from_map(edit @log, name)
+  match source {
+    :map => @reuse.take_from_map(edit @log, name)
+    :archive_and_map => @reuse.take_whole(edit @log, name)
+  }
+
   if @reuse.bytes_filled > before { @finish(name) }
 }
 
@@ -379,7 +380,7 @@ fn Fetcher.note_losses(edit self, page: Page, gone: [Name]) {
 fn Fetcher.record_page(edit self, page: Page, news: PageNews) {
   // Once a file is recorded as gone or changed, its old contents take no more bytes. So it first
   // gets what was due to it, whether or not its turn had come.
-  for name in news.gone + news.changed.map(entry => entry.name) { @take_from_map(name) }
+  for name in news.gone + news.changed.map(entry => entry.name) { @fill_from(:map, name) }
 
   @log.note_gone(news.gone)
   @log.note_changed(news.changed)
@@ -389,7 +390,7 @@ fn Fetcher.record_page(edit self, page: Page, news: PageNews) {
   // A new file has to be on record before it can be delivered, or take what another name has saved.
   for status in news.seen { @finish(status.entry.name) }  // An empty file is complete already.
   for file in page.files {
-    if @log.catalog.changed_to(file.name()) is none { @take_from_map(file.name()) }
+    if @log.catalog.changed_to(file.name()) is none { @fill_from(:map, file.name()) }
   }
 
   // This may settle a change at once, and a record of it that came later would open it again.
@@ -450,7 +451,7 @@ fn Fetcher.note_missing(edit self, name: Name) {
 fn Fetcher.follow_change(edit self, status: Status) {
   name = status.entry.name
   if @log.catalog.files[name].current.compare(status) is :grown {
-    @take_whole(name)  // Its old digest is about to leave the map.
+    @fill_from(:archive_and_map, name)  // Its old digest is about to leave the map.
   } else {
     if @chosen.has(name) { @setbacks.note_restart(name) }
     @held_answers.reset_count(name)
