@@ -11,7 +11,7 @@ const max_errors_in_a_row = 30
 
 pub type CallCount = Int where it >= 1
 
-// An idle call is one in which no command got its answer.
+// An idle call is one in which no command got a good reply.
 pub data Plan {
   login: Login,
   timeout: Duration,
@@ -57,7 +57,7 @@ fn converse(edit work: Fetcher, edit console: Session, plan: Plan) {
     }
   }
 
-  // Only an answer keeps the call up.
+  // Only a good reply keeps the call up.
   claim before Session.note_good_reply(_, _) { last Fetcher.take_reply returned true }
 
   console.log_in(plan.login)
