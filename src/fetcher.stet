@@ -276,6 +276,10 @@ pub fn Fetcher.next_step(self) -> Step? {
     ask.is_nothing_left(@log.catalog, @chosen, @setbacks.set_aside)
   }
 
+  claim if result is some(:question(_, _) | :read(_)) {
+    not ask.is_nothing_left(@log.catalog, @chosen, @setbacks.set_aside)
+  }
+
   if not @lister.listing.place.is_finished {
     return :list(@lister.listing.request(@sizer.page_files()))
   }

@@ -28,6 +28,13 @@ pub type Lister {
   extras: Extras = Extras {},
 }
 
+// Whether no reason to list again has been forgotten since `before`.
+pub spec fn Lister.keeps_reasons_of(self, before: Lister) -> Bool {
+  @listing.is_inherited == before.listing.is_inherited
+    and @is_due == before.is_due
+    and (@is_outdated or not before.is_outdated)
+}
+
 pub fn Lister.resume(place: Place, debt: Size, is_open: Bool) -> Lister {
   Lister { listing: Listing.resume(place), debt, is_open }
 }

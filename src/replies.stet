@@ -59,7 +59,7 @@ pub fn Fetcher.take_reply(edit self, step: Step, reply: Reply?, bytes_heard: Siz
 
 fn Fetcher.take_page(edit self, reply: Reply) -> Bool {
   claim if succeeds and not result { identical(self, old self) }
-  claim if old @lister.is_outdated { @lister.is_outdated }
+  claim @lister.keeps_reasons_of(old @lister)
 
   :page(page) = reply else return false
   if not @lister.take_page(page) { return false }
@@ -77,7 +77,7 @@ fn Fetcher.take_page(edit self, reply: Reply) -> Bool {
 
 // Tells the lister which files the page shows to have gone or been replaced.
 fn Fetcher.note_losses(edit self, page: Page, gone: [Name]) {
-  claim if old @lister.is_outdated { @lister.is_outdated }
+  claim @lister.keeps_reasons_of(old @lister)
 
   for file in page.files {
     if file is :file(entry) { @note_sighting(entry.name, :page(entry.version)) }
@@ -125,7 +125,7 @@ fn is_about(status: Status, name: Name, base: Size) -> Bool {
 
 fn Fetcher.take_status(edit self, name: Name, base: Size, reply: Reply) -> Bool {
   claim if succeeds and not result { identical(self, old self) }
-  claim if old @lister.is_outdated { @lister.is_outdated }
+  claim @lister.keeps_reasons_of(old @lister)
 
   match reply {
     :status(status) => {
@@ -165,7 +165,7 @@ fn Fetcher.follow_change(edit self, status: Status) {
 
 fn Fetcher.take_answer(edit self, name: Name, size: Size, reply: Reply) -> Bool {
   claim if succeeds and not result { identical(self, old self) }
-  claim if old @lister.is_outdated { @lister.is_outdated }
+  claim @lister.keeps_reasons_of(old @lister)
 
   match reply {
     :status(answer) if not is_about(answer, name, size) => return false
@@ -189,7 +189,7 @@ fn Fetcher.take_answer(edit self, name: Name, size: Size, reply: Reply) -> Bool 
 
 fn Fetcher.take_piece(edit self, asked: Ask, reply: Reply) -> Bool {
   proved require asked.is_newest(@log.catalog, @chosen, @skipped())
-  claim if old @lister.is_outdated { @lister.is_outdated }
+  claim @lister.keeps_reasons_of(old @lister)
   claim if succeeds and reply is :piece(piece) and asked.check(piece) is not none {
     Journal.keep returned _
   }
