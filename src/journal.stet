@@ -218,7 +218,7 @@ pub fn Journal.keep(edit self, checked: Checked) {
 
 // Saves a piece that didn't come over the line.
 pub fn Journal.keep_reused(edit self, take piece: Piece) {
-  require @catalog.has_room_for(piece)
+  proved require @catalog.has_room_for(piece)
 
   @record([:piece(piece)])
 }
