@@ -75,11 +75,12 @@ These are the ones that neither SPEC.md nor README.md gives.
   count of replacements as it was.
 
 ### Listing again
-- **For a new call.** Each call lists the files again, after finishing any listing that was cut off.
-  If less data has been saved than the last listing took, the next one waits until it has, or until
-  nothing else is left. The stats of files that aren't chosen, or are left for the next run, count
-  as part of a listing, both in what it took and in whether it was cut. A run ends when it has all
-  the chosen files as its own last listing showed them, so a call doesn't follow a growing file.
+- **For a new call.** Each call finishes any listing that was cut off, and then lists the files
+  again, unless that was the second cut one in a row. If less data has been saved than the last
+  listing took, the next one waits until it has, or until nothing else is left. The stats of files
+  that aren't chosen, or are left for the next run, count as part of a listing, both in what it took
+  and in whether it was cut. A run ends when it has all the chosen files as its own last listing
+  showed them, so a call doesn't follow a growing file.
 - **For a new run.** Its first call carries on from the last run's last: it finishes that listing,
   looks into the changes that it showed, and fetches the data that's due. Until then, "newest" goes
   by that listing. A listing of its own always follows, and the last run's doesn't count among the

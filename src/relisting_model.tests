@@ -1,6 +1,6 @@
 // Whether a run has to list the files again, worked out from the station's bytes at each reply.
-// It's written from NOTES.md, and shares no code with the fetcher. It takes for granted that no
-// file is unreadable, and that a replacement never begins with contents from before.
+// It's written from README.md and NOTES.md, and shares no code with the fetcher. It takes for
+// granted that no file is unreadable, and that a replacement never begins with earlier contents.
 
 pub type Files = Map<Text, List<u8>>
 
