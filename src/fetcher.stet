@@ -152,7 +152,11 @@ pub fn Fetcher.begin_call(edit self) {
 }
 
 fn Fetcher.list_again_if_due(edit self) {
-  claim if old @lister.is_due { @is_sure_to_list() }
+  claim if old @lister.is_due or not old @lister.listing.is_inherited { @is_sure_to_list() }
+  claim if old @lister.listing.is_inherited and not @lister.listing.is_inherited {
+    @lister.listing.place == Place {}
+  }
+
   claim if old @lister.is_outdated and not @lister.is_outdated { @lister.listing.place == Place {} }
 
   // Finding the next step searches every file, so the cheap test comes first.
@@ -162,6 +166,8 @@ fn Fetcher.list_again_if_due(edit self) {
 
 // A listing ends once it has had every page, and its changes have been looked into.
 fn Fetcher.end_listing_if_settled(edit self) {
+  claim @lister.keeps_reasons_of(old @lister)
+
   if @lister.is_open and @lister.listing.place.is_finished and @stats_due.is_empty() {
     @log.end_listing()
     @lister.close()

@@ -189,6 +189,7 @@ fn Fetcher.take_answer(edit self, name: Name, size: Size, reply: Reply) -> Bool 
 
 fn Fetcher.take_piece(edit self, asked: Ask, reply: Reply) -> Bool {
   proved require asked.is_newest(@log.catalog, @chosen, @skipped())
+  claim if succeeds and not result { identical(self, old self) }
   claim @lister.keeps_reasons_of(old @lister)
   claim if succeeds and reply is :piece(piece) and asked.check(piece) is not none {
     Journal.keep returned _
